@@ -1,0 +1,102 @@
+// Reads and writes the quantities that go with a value: tolerances, voltages, powers and lengths.
+import unicode
+import ../rules/units { Amount, BasisPoints, Kind, Microns, Microwatts, Millivolts, Tolerance }
+import ./decimals
+
+// Writes a value with the prefix that suits it, as in "4.7 kΩ" or "100 nF".
+pub fn amount_text(kind: Kind, amount: Int) -> Text {
+  require amount >= 0
+
+  (prefix, places) = prefix_for(kind, amount)
+  "{decimals.write(amount, places)} {prefix}{kind.symbol}"
+}
+
+// The prefix for a value, and how many powers of ten it's above an Amount's unit. Capacitors skip
+// millifarads, as their makers do.
+pub table prefix_for(kind: Kind, amount: Int) -> (Str, Int) {
+  :resistor  | ..=999_999            => ("", 3)
+  :resistor  | ..=999_999_999        => ("k", 6)
+  :resistor  | ..=999_999_999_999    => ("M", 9)
+  :resistor  | _                     => ("G", 12)
+  :capacitor | ..=999_999            => ("p", 3)
+  :capacitor | ..=999_999_999        => ("n", 6)
+  :capacitor | ..=99_999_999_999_999 => ("µ", 9)
+  :capacitor | _                     => ("", 15)
+}
+
+pub fn percent_text(points: Int) -> Text { "{decimals.write(points, 2)}%" }
+
+pub fn tolerance_text(tolerance: Tolerance) -> Text {
+  if tolerance.below == tolerance.above { return "±{percent_text(tolerance.above)}" }
+  "+{decimals.write(tolerance.above, 2)}/−{percent_text(tolerance.below)}"
+}
+
+pub fn voltage_text(voltage: Millivolts) -> Text { "{decimals.write(voltage, 3)} V" }
+
+pub fn power_text(power: Microwatts) -> Text {
+  if power < 1_000_000 { "{decimals.write(power, 3)} mW" } else { "{decimals.write(power, 6)} W" }
+}
+
+pub fn millimeters_text(length: Int) -> Text { decimals.write(length, 3) }
+
+// Reads "5", "5%" or "±0.5 %".
+pub fn read_percent(text: Str) -> BasisPoints? {
+  typed = tidy(text)
+  unsigned = typed.strip_prefix("±")
+    else typed.strip_prefix("+/-")
+    else typed.strip_prefix("+-")
+    else typed[..]
+  (number, "" | "%") = decimals.split_number(unsigned) else return none
+  BasisPoints.of(try decimals.read(number, 2))
+}
+
+// Reads a percentage, or a lopsided tolerance such as "+80/-20%".
+pub fn read_tolerance(text: Str) -> Tolerance? {
+  if read_percent(text) is some(points) { return Tolerance.even(points) }
+
+  typed = tidy(text).replace("/", "")
+  (above, some(below)) = (try typed.strip_prefix("+")).cut('-') else return none
+  Tolerance { below: try read_percent(below), above: try read_percent(above) }
+}
+
+// Reads "5", "3.3 V", "3V3", "500 mV" or "1 kV".
+pub fn read_voltage(text: Str) -> Millivolts? {
+  typed = tidy(text)
+  (number, unit) = decimals.split_number(typed)
+  Millivolts.of(try match unit {
+    "" | "v" => decimals.read(number, 3)
+    "mv" => decimals.read(number, 0)
+    "kv" => decimals.read(number, 6)
+    else => decimals.read("{number}.{try unit.strip_prefix("v")}", 3)
+  })
+}
+
+// Reads "0.25", "250 mW" or "1/4 W".
+pub fn read_power(text: Str) -> Microwatts? {
+  typed = tidy(text)
+  (number, unit) = decimals.split_number(typed)
+  Microwatts.of(try match unit {
+    "" | "w" => decimals.read(number, 6)
+    "mw" => decimals.read(number, 3)
+    else => {
+      (divisor, "" | "w") = decimals.split_number(try unit.strip_prefix("/")) else return none
+
+      // A third of a watt rounds down, which is the safe way for a rating.
+      (try decimals.read(number, 6)).checked_div(try divisor.to_int())
+    }
+  })
+}
+
+// Reads "3.2" or "3.2 mm".
+pub fn read_length(text: Str) -> Microns? {
+  typed = tidy(text)
+  (number, "" | "mm") = decimals.split_number(typed) else return none
+  Microns.of(try decimals.read(number, 3))
+}
+
+fn tidy(text: Str) -> Text {
+  typed = unicode.trim(text).lower_ascii().replace("−", "-")
+
+  // A space inside a number stays, so that "1 1/2" is refused and not read as "11/2".
+  typed.replace("± ", "±").replace(" /", "/").replace("/ ", "/")
+}

@@ -1,0 +1,44 @@
+test "values are written with the prefix that suits them" {
+  expect amount_text(:resistor, 470) == "0.47 Ω"
+  expect amount_text(:resistor, 999_000) == "999 Ω"
+  expect amount_text(:resistor, 4_700_000) == "4.7 kΩ"
+  expect amount_text(:resistor, 1_000_000_000) == "1 MΩ"
+  expect amount_text(:capacitor, 22_000) == "22 pF"
+  expect amount_text(:capacitor, 100_000_000) == "100 nF"
+  expect amount_text(:capacitor, 4_700_000_000_000) == "4700 µF"
+  expect amount_text(:capacitor, 220_000_000_000_000) == "0.22 F"
+}
+
+test "tolerances" {
+  expect read_percent(each("5", "5%", "±5 %", "+/-5", " 5.00 ")) == 500
+  expect read_percent(each("", "100", "-5", "5V", "0.001")) is none
+  expect read_tolerance(each("+80/-20%", "+80% -20%")) == Tolerance { below: 2000, above: 8000 }
+}
+
+test "voltages" {
+  expect read_voltage(each("3.3", "3,3 V", "3V3", "3300mV", "0.0033 kV")) == 3300
+  expect read_voltage("0") == 0
+  expect read_voltage(each("", "V", "-5", "5 A", "3.3V3", "101kV")) is none
+}
+
+test "powers" {
+  expect read_power(each("0.25", "1/4", "1/4 W", "250 mW")) == 250_000
+  expect read_power(each("", "0", "1/0", "1 1/2", "5 V")) is none
+}
+
+test "lengths" {
+  expect read_length(each("3.2", "3,2 mm")) == 3200
+  expect read_length(each("", "0", "1 in")) is none
+}
+
+test "what's written reads back" (
+  tolerance: Tolerance,
+  voltage: Millivolts,
+  power: Microwatts,
+  length: Microns,
+) {
+  expect read_tolerance(tolerance_text(tolerance)) == tolerance
+  expect read_voltage(voltage_text(voltage)) == voltage
+  expect read_power(power_text(power)) == power
+  expect read_length(millimeters_text(length)) == length
+}
