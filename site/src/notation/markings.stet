@@ -1,0 +1,75 @@
+// Works out what someone means by a value, however it's written.
+import unicode
+import ../rules/units { Kind, Millivolts, Tolerance }
+import ./codes
+import ./decimals
+import ./prefixed
+import ./quantities
+import ./reading { Reading }
+
+// Every value that the text could stand for on this kind of part, the likeliest first.
+pub fn readings(text: Str, kind: Kind) -> List<Reading> {
+  (value, tolerance, voltage) = split_ratings(respell(text))
+  written = prefixed.read(value, kind)
+  coded = codes.read(value.lower_ascii(), kind)
+
+  var found = List<Reading>()
+  for reading in if looks_coded(value, kind) { coded + written } else { written + coded } {
+    if found.any(earlier => earlier.amount == reading.amount) { continue }
+    found.push(Reading {
+      ..reading,
+      tolerance: if tolerance is none { reading.tolerance } else { tolerance },
+      voltage: if voltage is none { reading.voltage } else { voltage },
+    })
+  }
+
+  found
+}
+
+// The likeliest meaning of the text.
+pub fn read(text: Str, kind: Kind) -> Reading? { readings(text, kind).first() }
+
+// The kind of part that the text names. It stays as it was unless only the other kind makes sense.
+pub fn kind_of(text: Str, current: Kind) -> Kind {
+  is_other = read(text, current) is none and read(text, current.other()) is not none
+  if is_other { current.other() } else { current }
+}
+
+// Someone who types "470" most likely wants 470, but "472" is surely a code. With a letter, "104K"
+// is a code on a capacitor, and 104 kΩ on a resistor.
+fn looks_coded(value: Str, kind: Kind) -> Bool {
+  if decimals.is_digits(value) { not value.ends_with("0") } else { kind == :capacitor }
+}
+
+// Unicode has two omegas and two mus, and each is typed as whichever the keyboard has.
+fn respell(text: Str) -> Text {
+  unicode.trim(text)
+    .replace("\u{3a9}", "ohm")
+    .replace("\u{2126}", "ohm")
+    .replace("\u{3c9}", "ohm")
+    .replace("\u{b5}", "u")
+    .replace("\u{3bc}", "u")
+    .replace("\u{a0}", " ")
+    .replace("\u{202f}", " ")
+}
+
+// Takes words such as "5%" and "50V" off the end of a value.
+fn split_ratings(text: Str) -> (Text, Tolerance?, Millivolts?) {
+  var words = text.words().list()
+  var tolerance: Tolerance? = none
+  var voltage: Millivolts? = none
+  while words.size > 1 {
+    word = words[words.size - 1].lower_ascii()
+    if tolerance is none and word.ends_with("%") {
+      tolerance = quantities.read_tolerance(word) else break
+    } else if voltage is none and word.has('v') {
+      voltage = quantities.read_voltage(word) else break
+    } else {
+      break
+    }
+
+    words.truncate(words.size - 1)
+  }
+
+  (words.join(" "), tolerance, voltage)
+}

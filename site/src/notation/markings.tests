@@ -1,0 +1,133 @@
+import ../rules/units { Amount }
+
+fn meanings(text: Str, kind: Kind) -> List<Text> {
+  readings(text, kind).map(reading => quantities.amount_text(kind, reading.amount))
+}
+
+fn meaning(text: Str, kind: Kind) -> Text { meanings(text, kind).first() else "nothing" }
+
+test "every way to write 4.7 kΩ" {
+  text = each(
+    "4k7",
+    "4K7",
+    "4.7k",
+    "4,7 k",
+    "4700",
+    "4,700",
+    "4700R",
+    "4700 ohms",
+    "4.7 kΩ",
+    "4.7k\u{2126}",
+    "4.7 kilohm",
+    "4.7 kilo ohms",
+    "0.0047M",
+    "472",
+    "4701",
+    "472J",
+    "4k7J",
+    " 4k70 ",
+    "4k7 5%",
+  )
+  expect meaning(text, :resistor) == "4.7 kΩ"
+}
+
+test "every way to write 100 nF" {
+  text = each(
+    "100n",
+    "100 nF",
+    "100NF",
+    "0.1uF",
+    "0.1 µF",
+    "0.1\u{3bc}f",
+    ".1",
+    "0,1u",
+    "u1",
+    "104",
+    "104K",
+    "104m",
+    "2A104J",
+    "100000",
+    "100,000 pF",
+    "0.1 MFD",
+    ".1MF",
+    "100nK63",
+    "104Z 50V",
+    "0.1 microfarad",
+    "0.0000001 F",
+  )
+  expect meaning(text, :capacitor) == "100 nF"
+}
+
+test "small and large values" {
+  expect meaning(each("R47", "0R47", "0.47", "470 mΩ"), :resistor) == "0.47 Ω"
+  expect meaning(each("2M2", "2.2meg", "2.2 megohms", "225", "2204"), :resistor) == "2.2 MΩ"
+  expect meaning(each("4p7", "479", "4.7"), :capacitor) == "4.7 pF"
+  expect meaning(each("47u", "476"), :capacitor) == "47 µF"
+}
+
+test "EIA-96 codes" {
+  expect meaning("01C", :resistor) == "10 kΩ"
+  expect meaning("68x", :resistor) == "49.9 Ω"
+  expect meaning("96A", :resistor) == "976 Ω"
+  expect meaning(each("00A", "97A"), :resistor) == "nothing"
+}
+
+test "a text with two meanings gives both, the likelier first" {
+  expect meanings("470", :resistor) == ["470 Ω", "47 Ω"]
+  expect meanings("472", :resistor) == ["4.7 kΩ", "472 Ω"]
+  expect meanings("499", :resistor) == ["499 Ω"]
+  expect meanings("104K", :resistor) == ["104 kΩ", "100 kΩ"]
+  expect meanings("1m", :resistor) == ["0.001 Ω", "1 MΩ"]
+  expect meanings("1M", :resistor) == ["1 MΩ"]
+  expect meanings("47", :capacitor) == ["47 pF", "47 µF"]
+  expect meanings("1mF", :capacitor) == ["1000 µF", "1 µF"]
+  expect meanings("108", :capacitor) == ["0.1 pF", "1000 µF", "108 pF", "108 µF"]
+}
+
+test "a marking's tolerance and voltage are kept" {
+  expect read("2A104J", :capacitor) is some(Reading { voltage: some(100_000), .. })
+  expect read("100nK63", :capacitor) is some(Reading { voltage: some(63_000), .. })
+  expect read("10u 6.3V", :capacitor) is some(Reading { voltage: some(6300), .. })
+  expect read("2A104J", :capacitor)?.tolerance == Tolerance.even(500)
+  expect read("104Z", :capacitor)?.tolerance == Tolerance { below: 2000, above: 8000 }
+  expect read("4k7F", :resistor)?.tolerance == Tolerance.even(100)
+  expect read("100nF", :capacitor)?.tolerance is none
+
+  // A quarter of a picofarad is 5.32% of 4.7 pF.
+  expect read("4p7C", :capacitor)?.tolerance == Tolerance.even(532)
+}
+
+test "nonsense, zero and values out of range are refused" {
+  text = each("", "k", "0", "000", "0R0", "-47", "4.7k7", "4k7k7", "4 7", "1e99", "9999G", "✓")
+  expect readings(text, each(Kind.resistor, Kind.capacitor)).is_empty()
+}
+
+test "the kind only changes for a text that needs it" {
+  expect kind_of("100nF", :resistor) == :capacitor
+  expect kind_of("4k7", :capacitor) == :resistor
+  expect kind_of(each("104", "", "what"), :capacitor) == :capacitor
+}
+
+test "any value reads back from each way of writing it" (kind: Kind, amount: Amount) {
+  expect read(quantities.amount_text(kind, amount), kind)?.amount == amount
+  expect read(prefixed.letter_code(kind, amount), kind)?.amount == amount
+}
+
+test "every two-figure value reads back from each way of writing it" {
+  for kind in Kind.all {
+    for digits in 10..=99 {
+      for zeros in 0..=7 {
+        amount: Amount = digits * Int(10).pow(zeros + 3)
+        expect codes.digit_code(kind, amount) == "{digits}{zeros}"
+        expect readings("{digits}{zeros}", kind).any(reading => reading.amount == amount)
+        expect read(quantities.amount_text(kind, amount), kind)?.amount == amount
+        expect read(prefixed.letter_code(kind, amount), kind)?.amount == amount
+      }
+    }
+  }
+}
+
+test "no text makes the reader panic" (text: Text, kind: Kind) {
+  _ = readings(text, kind)
+  _ = readings("1{text}", kind)
+}

@@ -1,0 +1,127 @@
+// Values that are written out, such as "4700", "4.7 kΩ", "4k7", "0.1 µF" and "100nK63".
+import ../rules/units { Amount, Kind, Millivolts }
+import ./decimals
+import ./quantities
+import ./reading { Reading, lettered_tolerance }
+
+// A prefix multiplies a number by 10^places to make an Amount.
+data Prefix { word: Str, places: Int }
+
+// The likelier meaning comes first. Only "M" and "m" differ by their case, and since people don't
+// always keep to that, "m" can have the other meaning too.
+const resistor_prefixes = [
+  Prefix { word: "r", places: 3 },
+  Prefix { word: "k", places: 6 },
+  Prefix { word: "kil", places: 6 },
+  Prefix { word: "kilo", places: 6 },
+  Prefix { word: "M", places: 9 },
+  Prefix { word: "meg", places: 9 },
+  Prefix { word: "mega", places: 9 },
+  Prefix { word: "g", places: 12 },
+  Prefix { word: "milli", places: 0 },
+  Prefix { word: "m", places: 0 },
+  Prefix { word: "m", places: 9 },
+]
+
+// Older capacitors say "MF" or "mfd" for microfarads.
+const capacitor_prefixes = [
+  Prefix { word: "p", places: 3 },
+  Prefix { word: "pico", places: 3 },
+  Prefix { word: "n", places: 6 },
+  Prefix { word: "nano", places: 6 },
+  Prefix { word: "u", places: 9 },
+  Prefix { word: "micro", places: 9 },
+  Prefix { word: "mfd", places: 9 },
+  Prefix { word: "MF", places: 9 },
+  Prefix { word: "milli", places: 12 },
+  Prefix { word: "m", places: 12 },
+  Prefix { word: "mf", places: 9 },
+]
+
+// Every way to read the text as a number with a prefix or a unit, the likeliest first.
+pub fn read(text: Str, kind: Kind) -> List<Reading> {
+  (number, rest) = decimals.split_number(text)
+  if rest.is_empty() { return read_bare(number, kind) }
+
+  var found = List<Reading>()
+  unit_places = if kind == :resistor { 3 } else { 15 }
+  if without_unit(rest.lower_ascii(), kind) == "" {
+    found.extend(plain(number, kind, [unit_places]))
+  }
+
+  prefixes = if kind == :resistor { resistor_prefixes[..] } else { capacitor_prefixes[..] }
+  for prefix in prefixes {
+    tail = after_prefix(rest, prefix.word) else continue
+    found.push(read_prefixed(number, prefix.places, tail, kind) else continue)
+  }
+
+  found
+}
+
+// By custom, a capacitor's bare number is in microfarads if it's below 1, and else in picofarads.
+fn read_bare(number: Str, kind: Kind) -> List<Reading> {
+  if kind == :resistor { return plain(number, kind, [3]) }
+
+  is_below_one = (decimals.read(number, 9) else Int.max_value()) < 1_000_000_000
+  plain(number, kind, if is_below_one { [9, 3] } else { [3, 9] })
+}
+
+fn plain(number: Str, kind: Kind, choices: [Int]) -> List<Reading> {
+  choices.filter_map(places => {
+    Reading { kind, amount: try Amount.of(try decimals.read(number, places)), notation: :plain }
+  })
+}
+
+// What follows a prefix, in lower case, or none if the text doesn't start with it.
+fn after_prefix(text: Str, word: Str) -> Text? {
+  is_cased = word == "m" or word.starts_with("M")
+  compared = if is_cased { copy text } else { text.lower_ascii() }
+  (try compared.strip_prefix(word)).lower_ascii()
+}
+
+// The tail may have more digits, as "4k7" does, and then a unit, and then a tolerance letter.
+fn read_prefixed(number: Str, places: Int, tail: Str, kind: Kind) -> Reading? {
+  (fraction, rest) = decimals.split_number(tail)
+  has_fraction = not fraction.is_empty()
+  if has_fraction and not decimals.is_digits("{number}{fraction}") { return none }
+
+  joined = if has_fraction { "{number}.{fraction}" } else { copy number }
+  amount = try Amount.of(try decimals.read(joined, places))
+  reading = Reading { kind, amount, notation: if has_fraction { :letter_code } else { :plain } }
+  with_rating(reading, without_unit(rest, kind) else rest)
+}
+
+// Reads an ending such as "j", or the "k63" that stands for ±10% and 63 V on a film capacitor.
+fn with_rating(take reading: Reading, ending: Str) -> Reading? {
+  if ending.is_empty() { return reading }
+
+  letter = ending.first_bytes(1)
+  volts = ending[letter.size..]
+  reading.tolerance = try lettered_tolerance(reading.kind, reading.amount, letter)
+  if not volts.is_empty() {
+    if reading.kind != :capacitor or not decimals.is_digits(volts) { return none }
+    reading.voltage = try Millivolts.of(try decimals.read(volts, 3))
+  }
+
+  reading
+}
+
+fn without_unit(text: Str, kind: Kind) -> Str? {
+  names = if kind == :resistor { ["ohms", "ohm", "r"] } else { ["farads", "farad", "f"] }
+  for name in names {
+    if text.strip_prefix(name) is some(rest) { return rest.trim() }
+  }
+
+  none
+}
+
+// Writes a value with a letter in place of its point, as in "4k7", "470R" or "100n".
+pub fn letter_code(kind: Kind, amount: Amount) -> Text {
+  (prefix, places) = quantities.prefix_for(kind, amount)
+  if kind == :capacitor and prefix.is_empty() { return "{decimals.write(amount, places)}F" }
+
+  letter = if prefix.is_empty() { "R" } else { prefix }
+  number = decimals.write(amount, places)
+  (before, after) = number.cut('.')
+  "{before}{letter}{after else ""}"
+}

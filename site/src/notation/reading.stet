@@ -1,0 +1,41 @@
+import ../rules/units { Amount, BasisPoints, Kind, Millivolts, Tolerance, whole }
+
+pub table Notation | label: Str {
+  plain            | "a plain value"
+  letter_code      | "a letter in place of the point"
+  digit_code       | "digits and a count of zeros"
+  eia_96           | "an EIA-96 code"
+  color_bands      | "color bands"
+}
+
+// One thing that a text could mean. Some markings also give the part's tolerance or voltage.
+pub data Reading {
+  kind: Kind,
+  amount: Amount,
+  notation: Notation,
+  tolerance: Tolerance? = none,
+  voltage: Millivolts? = none,
+}
+
+// The tolerance that the letter after a value stands for, as the J does in "104J".
+pub fn lettered_tolerance(kind: Kind, amount: Amount, letter: Str) -> Tolerance? {
+  if letter == "z" { return Tolerance { below: 2000, above: 8000 } }
+  points = try points_for(letter)
+  is_in_picofarads = kind == :capacitor and amount < 10_000 and points <= 200
+  if not is_in_picofarads { return Tolerance.even(points) }
+
+  // Below 10 pF, C means ±0.25 pF and not ±0.25%. Rounding up keeps the whole of that range.
+  Tolerance.even(try BasisPoints.of((points * 10 * whole).ceil_div(amount)))
+}
+
+table points_for(letter: Str) -> BasisPoints? {
+  "b"  => 10
+  "c"  => 25
+  "d"  => 50
+  "f"  => 100
+  "g"  => 200
+  "j"  => 500
+  "k"  => 1000
+  "m"  => 2000
+  else => none
+}
