@@ -1,6 +1,7 @@
 // Works out what someone means by a value, however it's written.
 import unicode
 import ../rules/units { Kind, Millivolts, Tolerance }
+import ./bands
 import ./codes
 import ./decimals
 import ./prefixed
@@ -9,6 +10,8 @@ import ./reading { Reading }
 
 // Every value that the text could stand for on this kind of part, the likeliest first.
 pub fn readings(text: Str, kind: Kind) -> List<Reading> {
+  if bands.read(text.lower_ascii()) is some(banded) and kind == :resistor { return [banded] }
+
   (value, tolerance, voltage) = split_ratings(respell(text))
   written = prefixed.read(value, kind)
   coded = codes.read(value.lower_ascii(), kind)

@@ -27,6 +27,7 @@ test "every way to write 4.7 kΩ" {
     "4k7J",
     " 4k70 ",
     "4k7 5%",
+    "Yellow Violet Red Gold",
   )
   expect meaning(text, :resistor) == "4.7 kΩ"
 }

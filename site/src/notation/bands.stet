@@ -1,0 +1,79 @@
+// A resistor's color code.
+import ../rules/units { Amount, BasisPoints, Tolerance }
+import ./codes
+import ./reading { Reading }
+
+// `figure` is a band's digit, and also the power of ten that it multiplies by.
+pub table Band | figure: Int | tolerance: BasisPoints? | paint: Literal {
+  black        | 0           | none                    | "#1f1d1b"
+  brown        | 1           | 100                     | "#7b4423"
+  red          | 2           | 200                     | "#d42f25"
+  orange       | 3           | none                    | "#f07f1a"
+  yellow       | 4           | none                    | "#f7d21e"
+  green        | 5           | 50                      | "#2f9648"
+  blue         | 6           | 25                      | "#2457c5"
+  violet       | 7           | 10                      | "#8340bd"
+  gray         | 8           | 5                       | "#858585"
+  white        | 9           | none                    | "#fbfbf8"
+  gold         | -1          | 500                     | "#b8902c"
+  silver       | -2          | 1000                    | "#bfc3c9"
+}
+
+// A resistor with only three bands has this tolerance.
+const unmarked = Tolerance.even(2000)
+
+// Reads three to six colors in lower case, as in "yellow violet red gold".
+pub fn read(text: Str) -> Reading? {
+  var bands = List<Band>()
+  for word in text.replace(",", " ").replace("-", " ").words() { bands.push(try named(word)) }
+
+  // Gold and silver never come first, so this resistor is being held backward.
+  if (try bands.first()).figure < 0 { bands.reverse() }
+
+  match bands.size {
+    3 => decode(bands[..2], bands[2], unmarked)
+    4 => decode(bands[..2], bands[2], Tolerance.even(try bands[3].tolerance))
+    // A sixth band is about temperature, which the search doesn't use.
+    5 | 6 => decode(bands[..3], bands[3], Tolerance.even(try bands[4].tolerance))
+    else => none
+  }
+}
+
+fn named(word: Str) -> Band? {
+  match word {
+    "purple" => Band.violet
+    "grey" => Band.gray
+    else => Band.from_name(word)
+  }
+}
+
+fn decode(digits: [Band], multiplier: Band, tolerance: Tolerance) -> Reading? {
+  var number = 0
+  for band in digits {
+    if band.figure < 0 { return none }
+    number = number * 10 + band.figure
+  }
+
+  amount = try Amount.of(number * Int(10).pow(multiplier.figure + 3))
+  Reading { kind: :resistor, amount, notation: :color_bands, tolerance }
+}
+
+// The bands on a resistor, or none if no bands could say this. Precise parts have three digits.
+pub fn of(amount: Amount, tolerance: Tolerance) -> List<Band>? {
+  if tolerance == unmarked { return value_bands(amount, 2) }
+
+  last = try Band.all.first_where(band => band.tolerance.map(Tolerance.even) == tolerance)
+  (usual, other) = if tolerance.above < 200 { (3, 2) } else { (2, 3) }
+  (try (value_bands(amount, usual) else value_bands(amount, other))) + [last]
+}
+
+fn value_bands(amount: Amount, digit_count: Int) -> List<Band>? {
+  (digits, zeros) = try codes.significant(amount, digit_count)
+  var bands = List<Band>()
+  for digit in "{digits}".bytes { bands.push(try with_figure(digit - '0')) }
+  bands + [try with_figure(zeros - 3)]
+}
+
+fn with_figure(figure: Int) -> Band? { Band.all.first_where(band => band.figure == figure) }
+
+pub fn names(bands: [Band]) -> Text { bands.map(band => band.name).join(" ") }
