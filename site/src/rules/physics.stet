@@ -1,0 +1,125 @@
+// What real parts do, as a textbook has it. Nothing here runs: the claims about the search are
+// written in these terms. A real part's value is counted in ten-thousandths of an Amount's unit.
+import ./part { Part }
+import ./shape { Shape, Wiring }
+import ./units { Kind, whole }
+
+pub spec data Ratio { top: Int, bottom: Int }
+
+pub spec fn ratio(number: Int) -> Ratio { Ratio { top: number, bottom: 1 } }
+
+pub spec fn is_positive(x: Ratio) -> Bool { x.top > 0 and x.bottom > 0 }
+
+pub spec fn at_most(x: Ratio, y: Ratio) -> Bool { x.top * y.bottom <= y.top * x.bottom }
+
+pub spec fn plus(x: Ratio, y: Ratio) -> Ratio {
+  Ratio { top: x.top * y.bottom + y.top * x.bottom, bottom: x.bottom * y.bottom }
+}
+
+pub spec fn one_over(x: Ratio) -> Ratio { Ratio { top: x.bottom, bottom: x.top } }
+
+pub spec fn lowest(part: Part) -> Int { part.amount * (whole - part.tolerance.below) }
+
+pub spec fn highest(part: Part) -> Int { part.amount * (whole + part.tolerance.above) }
+
+// Whether these could be the real values of these parts.
+pub spec fn could_be(values: [Int], parts: [Part]) -> Bool {
+  values.size == parts.size
+    and every i in 0..parts.size { lowest(parts[i]) <= values[i] <= highest(parts[i]) }
+}
+
+pub spec fn joined(kind: Kind, wiring: Wiring, x: Ratio, y: Ratio) -> Ratio {
+  match (kind, wiring) {
+    (:resistor, :series) | (:capacitor, :parallel) => plus(x, y)
+    (:resistor, :parallel) | (:capacitor, :series) => one_over(plus(one_over(x), one_over(y)))
+  }
+}
+
+// The value that a meter would show across parts that have these real values.
+pub spec fn measured(kind: Kind, shape: Shape, values: [Int]) -> Ratio {
+  require values.size == shape.count
+
+  if shape.count == 1 { return ratio(values[0]) }
+  joined(kind, shape.outer, ratio(values[0]), measured_rest(kind, shape, values))
+}
+
+// The same, for the parts after the first.
+pub spec fn measured_rest(kind: Kind, shape: Shape, values: [Int]) -> Ratio {
+  require values.size == shape.count and shape.count > 1
+
+  if shape.count == 2 { return ratio(values[1]) }
+  joined(kind, shape.inner, ratio(values[1]), ratio(values[2]))
+}
+
+pub proof fn at_most_chains(x: Ratio, y: Ratio, z: Ratio) {
+  require x.bottom > 0 and y.bottom > 0 and z.bottom > 0 and at_most(x, y) and at_most(y, z)
+  claim at_most(x, z)
+}
+
+proof fn plus_grows(x: Ratio, y: Ratio, larger_x: Ratio, larger_y: Ratio) {
+  require is_positive(x) and is_positive(y) and is_positive(larger_x) and is_positive(larger_y)
+  require at_most(x, larger_x) and at_most(y, larger_y)
+  claim at_most(plus(x, y), plus(larger_x, larger_y))
+}
+
+proof fn joined_grows(
+  kind: Kind,
+  wiring: Wiring,
+  x: Ratio,
+  y: Ratio,
+  larger_x: Ratio,
+  larger_y: Ratio,
+) {
+  require is_positive(x) and is_positive(y) and is_positive(larger_x) and is_positive(larger_y)
+  require at_most(x, larger_x) and at_most(y, larger_y)
+  claim is_positive(joined(kind, wiring, x, y))
+    and is_positive(joined(kind, wiring, larger_x, larger_y))
+  claim at_most(joined(kind, wiring, x, y), joined(kind, wiring, larger_x, larger_y))
+
+  plus_grows(x, y, larger_x, larger_y)
+  plus_grows(one_over(larger_x), one_over(larger_y), one_over(x), one_over(y))
+}
+
+// Raising any part's value never lowers the whole.
+proof fn measured_grows(kind: Kind, shape: Shape, values: [Int], larger: [Int]) {
+  require values.size == shape.count and larger.size == shape.count
+  require every i in 0..shape.count { 0 < values[i] <= larger[i] }
+  claim is_positive(measured(kind, shape, values)) and is_positive(measured(kind, shape, larger))
+  claim at_most(measured(kind, shape, values), measured(kind, shape, larger))
+
+  if shape.count == 3 {
+    joined_grows(
+      kind,
+      shape.inner,
+      ratio(values[1]),
+      ratio(values[2]),
+      ratio(larger[1]),
+      ratio(larger[2]),
+    )
+  }
+
+  if shape.count > 1 {
+    joined_grows(
+      kind,
+      shape.outer,
+      ratio(values[0]),
+      measured_rest(kind, shape, values),
+      ratio(larger[0]),
+      measured_rest(kind, shape, larger),
+    )
+  }
+}
+
+// So the worst cases have every part at its lowest, and every part at its highest.
+pub proof fn stays_between(kind: Kind, shape: Shape, parts: [Part], values: [Int]) {
+  require parts.size == shape.count and could_be(values, parts)
+
+  spec low = measured(kind, shape, parts.map(lowest))
+  spec real = measured(kind, shape, values)
+  spec high = measured(kind, shape, parts.map(highest))
+  claim is_positive(low) and is_positive(real) and is_positive(high)
+  claim at_most(low, real) and at_most(real, high)
+
+  measured_grows(kind, shape, parts.map(lowest), values)
+  measured_grows(kind, shape, values, parts.map(highest))
+}
