@@ -4,6 +4,8 @@ import ./part { Part }
 import ./shape { Shape, Wiring }
 import ./units { Kind, whole }
 
+pub const steps_per_ohm = 1000 * whole
+
 pub spec data Ratio { top: Int, bottom: Int }
 
 pub spec fn ratio(number: Int) -> Ratio { Ratio { top: number, bottom: 1 } }
@@ -17,6 +19,10 @@ pub spec fn plus(x: Ratio, y: Ratio) -> Ratio {
 }
 
 pub spec fn one_over(x: Ratio) -> Ratio { Ratio { top: x.bottom, bottom: x.top } }
+
+pub spec fn times(x: Ratio, y: Ratio) -> Ratio {
+  Ratio { top: x.top * y.top, bottom: x.bottom * y.bottom }
+}
 
 pub spec fn lowest(part: Part) -> Int { part.amount * (whole - part.tolerance.below) }
 
@@ -49,6 +55,43 @@ pub spec fn measured_rest(kind: Kind, shape: Shape, values: [Int]) -> Ratio {
 
   if shape.count == 2 { return ratio(values[1]) }
   joined(kind, shape.inner, ratio(values[1]), ratio(values[2]))
+}
+
+// Resistors side by side each get all of a voltage, and those in a row share it by their values.
+pub spec fn divided(wiring: Wiring, own: Ratio, other: Ratio) -> Ratio {
+  if wiring == :parallel { ratio(1) } else { times(own, one_over(plus(own, other))) }
+}
+
+// The share of an arrangement's voltage that's across one of its resistors.
+pub spec fn voltage_share(shape: Shape, values: [Int], at: Int) -> Ratio {
+  require values.size == shape.count and 0 <= at < shape.count
+
+  if shape.count == 1 { return ratio(1) }
+  (first, rest) = (ratio(values[0]), measured_rest(:resistor, shape, values))
+  if at == 0 { return divided(shape.outer, first, rest) }
+
+  across_rest = divided(shape.outer, rest, first)
+  if shape.count == 2 { return across_rest }
+  times(across_rest, divided(shape.inner, ratio(values[at]), ratio(values[3 - at])))
+}
+
+// The square of millivolts, divided by ohms, is microwatts.
+pub spec fn heat(millivolts: Ratio, value: Ratio) -> Ratio {
+  times(times(times(millivolts, millivolts), ratio(steps_per_ohm)), one_over(value))
+}
+
+// Whether a part is within its ratings, when the parts have these real values.
+//
+// Under a steady voltage, capacitors in a row share it by how much each one leaks, which no
+// marking gives. So each has to stand all of it.
+pub spec fn survives(shape: Shape, parts: [Part], values: [Int], at: Int, voltage: Int) -> Bool {
+  require parts.size == shape.count and values.size == shape.count and 0 <= at < shape.count
+
+  part = parts[at]
+  max_power = part.max_power else return voltage <= part.max_voltage
+  across = times(ratio(voltage), voltage_share(shape, values, at))
+  at_most(across, ratio(part.max_voltage))
+    and at_most(heat(across, ratio(values[at])), ratio(max_power))
 }
 
 pub proof fn at_most_chains(x: Ratio, y: Ratio, z: Ratio) {
