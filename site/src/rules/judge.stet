@@ -1,0 +1,104 @@
+// The one place that decides whether an arrangement passes. The search only proposes.
+import ./cabinet { Cabinet, Pick, owns }
+import ./load
+import ./load_proof
+import ./part { Part }
+import ./physics { at_most, at_most_chains, could_be, highest, lowest, measured, ratio, survives }
+import ./range { Range }
+import ./shape { Shape }
+import ./space { Space, Spot, is_layout, lay_out }
+import ./units { Amount, BasisPoints, Kind, Millivolts, whole }
+
+pub type PartCount = Int where 1 <= it <= 3
+
+// What someone needs. It holds no text, so how a value was written can't affect a search.
+pub data Request {
+  kind: Kind,
+  amount: Amount,
+  error: BasisPoints,
+  voltage: Millivolts,
+  space: Space = Space {},
+  max_parts: PartCount = 3,
+}
+
+pub fn Request.allowed(self) -> Range { range.around(@amount, @error) }
+
+pub data Arrangement { shape: Shape, picks: List<Pick> } where picks.size == shape.count
+
+pub fn Arrangement.parts(self) -> List<Part> { @picks.map(pick => pick.part) }
+
+// An arrangement that has passed, with its worst-case range and its parts' places in the gap.
+pub data Match { arrangement: Arrangement, range: Range, spots: List<Spot> }
+
+// All that the page promises about a match.
+pub spec fn is_sound(found: Match, request: Request, cabinet: Cabinet) -> Bool {
+  (shape, parts) = (found.arrangement.shape, found.arrangement.parts())
+  parts.size <= request.max_parts
+    and parts.all(part => part.kind == request.kind)
+    and owns(cabinet, found.arrangement.picks)
+    and is_layout(found.spots, parts.map(part => part.size), request.space)
+    and found.range.low.value() == measured(request.kind, shape, parts.map(lowest))
+    and found.range.high.value() == measured(request.kind, shape, parts.map(highest))
+    and every values: List<Int> {
+      if could_be(values, parts) { works(shape, parts, values, request) }
+    }
+}
+
+// Whether parts with these real values give what was asked for, and all survive it.
+spec fn works(shape: Shape, parts: [Part], values: [Int], request: Request) -> Bool {
+  require parts.size == shape.count and values.size == shape.count
+
+  real = measured(request.kind, shape, values)
+  real.bottom > 0
+    and at_most(ratio(request.amount * (whole - request.error)), real)
+    and at_most(real, ratio(request.amount * (whole + request.error)))
+    and every at in 0..parts.size { survives(shape, parts, values, at, request.voltage) }
+}
+
+pub fn judge(arrangement: Arrangement, request: Request, cabinet: Cabinet) -> Match? {
+  claim if result is some(found) {
+    found.arrangement == arrangement and is_sound(found, request, cabinet)
+  }
+
+  (shape, parts) = (arrangement.shape, arrangement.parts())
+  if parts.size > request.max_parts or parts.any(part => part.kind != request.kind) { return none }
+  if not cabinet.has(arrangement.picks) { return none }
+  spots = try lay_out(parts.map(part => part.size), request.space)
+
+  worst = range.worst_case(request.kind, shape, parts)
+  if not worst.is_within(request.allowed()) { return none }
+  for at in 0..parts.size {
+    invariant every done in 0..at { load.peak_is_rated(shape, parts, done, request.voltage) }
+
+    if not load.is_rated(shape, parts, at, request.voltage) { return none }
+  }
+
+  prove every values: List<Int> {
+    if could_be(values, parts) { works(shape, parts, values, request) }
+  } by {
+    if could_be(values, parts) { worst_cases_suffice(shape, parts, values, request) }
+  }
+
+  Match { arrangement, range: worst, spots }
+}
+
+proof fn worst_cases_suffice(shape: Shape, parts: [Part], values: [Int], request: Request) {
+  require parts.size == shape.count and could_be(values, parts)
+
+  spec least = ratio(request.amount * (whole - request.error))
+  spec most = ratio(request.amount * (whole + request.error))
+  spec low = measured(request.kind, shape, parts.map(lowest))
+  spec high = measured(request.kind, shape, parts.map(highest))
+
+  require at_most(least, low) and at_most(high, most)
+  require every at in 0..parts.size { load.peak_is_rated(shape, parts, at, request.voltage) }
+
+  claim works(shape, parts, values, request)
+
+  physics.stays_between(request.kind, shape, parts, values)
+  at_most_chains(least, low, measured(request.kind, shape, values))
+  at_most_chains(measured(request.kind, shape, values), high, most)
+  prove every at in 0..parts.size { survives(shape, parts, values, at, request.voltage) } by {
+    load_proof.rated_survives(shape, parts, values, at, request.voltage)
+  }
+}
