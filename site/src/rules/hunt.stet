@@ -1,0 +1,188 @@
+// Finds the best arrangements without trying them all. Once all but one of the parts are chosen,
+// the value rises with the last part's, so a binary search finds the few that are worth a look.
+import ./cabinet { Cabinet }
+import ./estimate { Stock, combine, join, share_of, slack }
+import ./judge { Arrangement, Request, judge }
+import ./shape { Shape, Wiring }
+import ./space { lay_out }
+
+pub fn propose(request: Request, cabinet: Cabinet, limit: Size) -> List<Arrangement> {
+  var hunt = Hunt { request, cabinet, limit, pool: usable_stock(request, cabinet) }
+  hunt.try_singles()
+  var found = hunt.take_best()
+
+  if request.max_parts >= 2 {
+    hunt.drop_those_that_pass_alone()
+    hunt.try_pairs()
+    found.append(hunt.take_best())
+  }
+
+  if request.max_parts == 3 {
+    hunt.try_triples()
+    found.append(hunt.take_best())
+  }
+
+  found
+}
+
+// The drawers that could play a part, in order of value.
+fn usable_stock(request: Request, cabinet: Cabinet) -> List<Stock> {
+  var pool = List<Stock>()
+  for id, drawer in cabinet.drawers {
+    part = drawer.part
+    if part.kind != request.kind or drawer.count == 0 { continue }
+    if part.kind == :capacitor and part.max_voltage < request.voltage { continue }
+    if lay_out([part.size], request.space) is none { continue }
+    pool.push(Stock(id, part))
+  }
+
+  pool.sort_by(stock => (stock.pick.part.amount, stock.pick.id))
+  pool
+}
+
+// An arrangement, as positions in the pool. A smaller shape ignores those that it doesn't need.
+data Candidate { shape: Shape, a: Size, b: Size, c: Size }
+
+// Smaller is better: the worst-case error in millionths, the area, and the drawers to open. The
+// rest only settles ties, so that the order never depends on which was found first.
+type Rank = (Int, Int, Int, Int, Int, Int, Int)
+
+data Ranked { rank: Rank, candidate: Candidate }
+
+type Hunt {
+  request: read Request,
+  cabinet: read Cabinet,
+  limit: Size,
+  pool: List<Stock>,
+  best: List<Ranked> = [],
+  verdicts: Map<Candidate, Bool> = Map(),
+}
+
+fn Hunt.try_singles(edit self) {
+  for a in 0..@pool.size { @consider(single(a)) }
+}
+
+fn Hunt.drop_those_that_pass_alone(edit self) {
+  var kept = List<Stock>()
+  for a in 0..@pool.size {
+    if not @passes(single(a)) { kept.push(@pool[a]) }
+  }
+
+  @pool = kept
+  @verdicts.clear()
+}
+
+fn Hunt.try_pairs(edit self) {
+  for wiring in Wiring.all {
+    for b in 0..@pool.size {
+      (from, to) = @reach(wiring, @pool[b].value)
+      for a in from..min(to, b + 1) { @consider(pair(wiring, a, b)) }
+    }
+  }
+}
+
+fn Hunt.try_triples(edit self) {
+  for shape in Shape.all {
+    if shape.count < 3 { continue }
+    for c in 0..@pool.size {
+      for b in 0..=c {
+        rest = join(@request.kind, shape.inner, @pool[b].value, @pool[c].value)
+        (from, to) = @reach(shape.outer, rest)
+
+        // If all three are wired alike, their order makes no difference.
+        end = if shape.outer == shape.inner { min(to, b + 1) } else { to }
+        for a in from..end { @consider(Candidate { shape, a, b, c }) }
+      }
+    }
+  }
+}
+
+fn single(a: Size) -> Candidate { Candidate { shape: :single, a, b: a, c: a } }
+
+fn pair(wiring: Wiring, one: Size, other: Size) -> Candidate {
+  Candidate { shape: wiring.pair(), a: min(one, other), b: max(one, other), c: max(one, other) }
+}
+
+// The run of the pool whose parts, wired to `rest`, come near enough to be worth a look.
+fn Hunt.reach(self, wiring: Wiring, rest: F64) -> (Size, Size) {
+  (kind, target, error) = (@request.kind, F64(@request.amount), @cutoff())
+  (
+    @pool.partition_point(it => join(kind, wiring, it.value, rest) < target * (1.0 - error)),
+    @pool.partition_point(it => join(kind, wiring, it.value, rest) <= target * (1.0 + error)),
+  )
+}
+
+// The largest error that could still get on the list, which shrinks as the list fills.
+fn Hunt.cutoff(self) -> F64 {
+  allowed = share_of(@request.error) + slack
+  if @best.size < @limit { return allowed }
+  last = @best.last() else return 0.0
+  min(allowed, F64(last.rank.0 + 1) / 1e6)
+}
+
+// The checks go from the cheapest to the dearest.
+fn Hunt.consider(edit self, candidate: Candidate) {
+  error = @error_of(candidate)
+  if error > @cutoff() { return }
+
+  rank = @rank_of(candidate, error)
+  place = @best.partition_point(other => other.rank < rank)
+  if place >= @limit or @has_spare_part(candidate) or not @passes(candidate) { return }
+  @best.insert(place, Ranked { rank, candidate })
+  @best.truncate(@limit)
+}
+
+fn Hunt.error_of(self, candidate: Candidate) -> F64 {
+  (a, b, c) = (@pool[candidate.a], @pool[candidate.b], @pool[candidate.c])
+  target = F64(@request.amount)
+  low = combine(@request.kind, candidate.shape, a.low, b.low, c.low)
+  high = combine(@request.kind, candidate.shape, a.high, b.high, c.high)
+  max(target - low, high - target) / target
+}
+
+fn Hunt.rank_of(self, candidate: Candidate, error: F64) -> Rank {
+  Candidate { shape, a, b, c } = candidate
+  area = candidate.positions().sum(at => @pool[at].pick.part.area())
+  drawers = if a == b and b == c { 1 } else if a == b or b == c or a == c { 2 } else { 3 }
+  ((error * 1e6).round().to_int_clamped(0, 1_000_000), area, drawers, Int(shape), a, b, c)
+}
+
+fn Candidate.positions(self) -> List<Size> { [@a, @b, @c][..@shape.count] }
+
+// Parts that pass alone have left the pool, so only a triple can have one to spare.
+fn Hunt.has_spare_part(edit self, candidate: Candidate) -> Bool {
+  Candidate { shape, a, b, c } = candidate
+  shape.count == 3
+    and (@passes(pair(shape.inner, b, c))
+      or @passes(pair(shape.outer, a, b))
+      or @passes(pair(shape.outer, a, c)))
+}
+
+fn Hunt.passes(edit self, candidate: Candidate) -> Bool {
+  if @error_of(candidate) > share_of(@request.error) + slack { return false }
+  if candidate.shape.count == 3 { return @is_approved(candidate) }
+
+  // Each pair is asked about again for every triple that holds it.
+  if @verdicts.get(candidate) is some(verdict) { return verdict }
+  verdict = @is_approved(candidate)
+  @verdicts[candidate] = verdict
+  verdict
+}
+
+fn Hunt.is_approved(self, candidate: Candidate) -> Bool {
+  stock = candidate.positions().map(at => @pool[at])
+  for at in 0..stock.size {
+    if estimate.is_overloaded(candidate.shape, stock, at, @request.voltage) { return false }
+  }
+
+  judge(@arrangement_of(candidate), @request, @cabinet) is not none
+}
+
+fn Hunt.arrangement_of(self, candidate: Candidate) -> Arrangement {
+  Arrangement { shape: candidate.shape, picks: candidate.positions().map(at => @pool[at].pick) }
+}
+
+fn Hunt.take_best(edit self) -> List<Arrangement> {
+  best = replace(edit @best, [])
+  best.map(ranked => @arrangement_of(ranked.candidate))
+}

@@ -1,0 +1,174 @@
+import ../notation/quantities { amount_text }
+import ./cabinet { Drawer, Pick }
+import ./examples { amount, capacitor, resistor }
+import ./judge { Arrangement }
+import ./part { Dimensions, Part }
+import ./shape { Shape }
+import ./space { Space }
+import ./units { BasisPoints, Kind }
+
+fn stocked(parts: [(Part, Int)]) -> Cabinet {
+  Cabinet.of(parts.map(((part, count)) => Drawer { label: "", part, count }))
+}
+
+fn ohms(text: Str, error: BasisPoints = 500, voltage: Int = 1000) -> Request {
+  Request { kind: :resistor, amount: amount(text), error, voltage }
+}
+
+fn listed(request: Request, cabinet: Cabinet) -> List<Text> {
+  search(request, cabinet, 10).map(found => {
+    values = found.arrangement.parts().map(part => amount_text(part.kind, part.amount))
+    "{found.arrangement.shape.name}: {values.join(", ")}"
+  })
+}
+
+test "singles come before pairs and triples, and the tighter before the looser" {
+  cabinet = stocked([
+    (resistor("3k"), 1), (resistor("1k", 100), 3), (resistor("1k5", 200), 2),
+    (resistor("2k", 100), 1),
+  ])
+  expect listed(ohms("3k"), cabinet) == [
+    "single: 3 kΩ",
+    "series_2: 1 kΩ, 2 kΩ",
+    "series_2: 1.5 kΩ, 1.5 kΩ",
+    "series_3: 1 kΩ, 1 kΩ, 1 kΩ",
+  ]
+}
+
+test "a part isn't added to one that passes without it" {
+  cabinet = stocked([(resistor("10k", 100), 5), (resistor("1R", 100), 5)])
+  expect listed(ohms("10k"), cabinet) == ["single: 10 kΩ"]
+  expect listed(ohms("20k"), cabinet) == ["series_2: 10 kΩ, 10 kΩ"]
+}
+
+test "two resistors share a load that's too much for one" {
+  cabinet = stocked([(resistor("100R"), 1), (resistor("200R"), 2)])
+  expect listed(ohms("100R", voltage: 6000), cabinet) == ["parallel_2: 200 Ω, 200 Ω"]
+}
+
+test "only as many as are owned are used" {
+  request = Request {
+    kind: :capacitor,
+    amount: amount("300n", :capacitor),
+    error: 1000,
+    voltage: 5000,
+  }
+
+  expect listed(request, stocked([(capacitor("100n"), 2)])).is_empty()
+  expect listed(request, stocked([(capacitor("100n"), 2), (capacitor("100n"), 1)])).size == 1
+  expect listed(request, stocked([])).is_empty()
+}
+
+// Few enough choices that values tie, add up exactly and land right on the limits.
+type Choice = Int where 0 <= it <= 11
+data Sketch { value: Choice, tolerance: Choice, rating: Choice, size: Choice, count: Choice }
+
+const tens_of_units = [1, 10, 10, 15, 20, 22, 30, 33, 47, 60, 100, 1000]
+
+fn drawer_for(kind: Kind, sketch: Sketch) -> Drawer {
+  part = Part {
+    kind,
+    amount: tens_of_units[sketch.value] * 10_000,
+    tolerance: units.Tolerance {
+      below: [0, 100, 500, 1000][sketch.tolerance % 4],
+      above: [0, 100, 500, 1000, 0, 2000][sketch.tolerance % 6],
+    },
+    max_voltage: [50_000, 5000, 3000][sketch.rating % 3],
+    max_power: if kind == :resistor {
+      [250_000, 125_000, 62_500, 31_000][sketch.rating % 4]
+    } else {
+      none
+    },
+    body: :chip,
+    size: Dimensions { length: 2000 + 1000 * (sketch.size % 3), width: 1000, height: 500 },
+  }
+
+  Drawer { label: "", part, count: [3, 2, 1, 0][sketch.count % 4] }
+}
+
+fn request_for(kind: Kind, sketch: Sketch) -> Request {
+  Request {
+    kind,
+    amount: tens_of_units[sketch.value] * 10_000,
+    error: [2000, 1000, 500, 5000, 100, 0][sketch.tolerance % 6],
+    voltage: [0, 3000, 5000, 8000][sketch.rating % 4],
+    space: [
+      Space {},
+      Space { length: 3000, width: 2000 },
+      Space { length: 7000, width: 1000 },
+    ][sketch.size % 3],
+    max_parts: [3, 3, 2, 1][sketch.count % 4],
+  }
+}
+
+// Names an arrangement so that those that differ only by swapping like places get the same name.
+fn name_of(arrangement: Arrangement) -> Text {
+  var ids = arrangement.picks.map(pick => pick.id)
+  fixed = if arrangement.shape is :before_a_pair | :beside_a_row { 1 } else { 0 }
+  ids[fixed..].sort()
+  "{arrangement.shape.name} {ids.map(id => "{id}").join(" ")}"
+}
+
+fn passes(shape: Shape, picks: [Pick], request: Request, cabinet: Cabinet) -> Bool {
+  judge(Arrangement { shape, picks }, request, cabinet) is not none
+}
+
+// The slow way: put every part in every place, and ask the judge about each.
+fn every_match(request: Request, cabinet: Cabinet) -> Set<Text> {
+  picks = cabinet.drawers.map((id, drawer) => Pick { id, part: drawer.part })
+  var names = Set<Text>()
+  for a in picks {
+    if passes(:single, [a], request, cabinet) { names.add("single {a.id}") }
+  }
+
+  needed = picks.filter(pick => not names.has("single {pick.id}"))
+  for shape in Shape.all[1..] {
+    for a in needed {
+      for b in needed {
+        for c in needed {
+          chosen = [a, b, c][..shape.count]
+          pairs = [(shape.outer, a, b), (shape.outer, a, c), (shape.inner, b, c)]
+          if not passes(shape, chosen, request, cabinet) { continue }
+          if shape.count == 3
+              and pairs.any(((wiring, x, y)) => passes(wiring.pair(), [x, y], request, cabinet)) {
+            continue
+          }
+
+          names.add(name_of(Arrangement { shape, picks: chosen }))
+        }
+      }
+    }
+  }
+
+  names
+}
+
+test "it finds just what trying everything finds" (kind: Kind, owned: [Sketch; 4], wanted: Sketch) {
+  (request, cabinet) =
+    (request_for(kind, wanted), Cabinet.of(owned.map(it => drawer_for(kind, it))))
+  names = search(request, cabinet, 1000).map(found => name_of(found.arrangement))
+  expect Set.of(names) == every_match(request, cabinet)
+  expect Set.of(names).size == names.size
+}
+
+fn worst_error(found: Match, request: Request) -> F64 {
+  errors = [found.range.low, found.range.high].map(end => {
+    ((end.top.divide_to_float(end.bottom) else 0.0) / 1e4 / F64(request.amount) - 1.0).abs()
+  })
+
+  max(errors[0], errors[1])
+}
+
+test "a short list is the top of the full one" (kind: Kind, owned: [Sketch; 7], wanted: Sketch) {
+  (request, cabinet) =
+    (request_for(kind, wanted), Cabinet.of(owned.map(it => drawer_for(kind, it))))
+  (short, full) = (search(request, cabinet, 2), search(request, cabinet, 1000))
+  for count in 1..=3 {
+    group = full.filter(found => found.arrangement.shape.count == count)
+    expect short.filter(found => found.arrangement.shape.count == count)
+      == group[..min(2, group.size)]
+    for at in 1..group.size {
+      expect worst_error(group[at - 1], request) <= worst_error(group[at], request) + 1e-6
+    }
+  }
+}
