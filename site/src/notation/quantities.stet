@@ -1,5 +1,6 @@
 // Reads and writes the quantities that go with a value: tolerances, voltages, powers and lengths.
 import unicode
+import ../rules/part { Dimensions }
 import ../rules/units { Amount, BasisPoints, Kind, Microns, Microwatts, Millivolts, Tolerance }
 import ./decimals
 
@@ -38,6 +39,10 @@ pub fn power_text(power: Microwatts) -> Text {
 }
 
 pub fn millimeters_text(length: Int) -> Text { decimals.write(length, 3) }
+
+pub fn size_text(size: Dimensions) -> Text {
+  "{[size.length, size.width, size.height].map(side => millimeters_text(side)).join(" × ")} mm"
+}
 
 // Reads "5", "5%" or "±0.5 %".
 pub fn read_percent(text: Str) -> BasisPoints? {
@@ -92,6 +97,13 @@ pub fn read_length(text: Str) -> Microns? {
   typed = tidy(text)
   (number, "" | "mm") = decimals.split_number(typed) else return none
   Microns.of(try decimals.read(number, 3))
+}
+
+// Reads "6.5 × 2.5 × 2.5 mm" or "6.5x2.5x2.5".
+pub fn read_size(text: Str) -> Dimensions? {
+  sides = tidy(text).replace("×", "x").split('x').list().map(read_length)
+  [some(length), some(width), some(height)] = sides[..] else return none
+  Dimensions { length, width, height }
 }
 
 fn tidy(text: Str) -> Text {

@@ -21,7 +21,7 @@ pub fn resistor(
     tolerance: Tolerance.even(points),
     max_voltage: voltage,
     max_power: power,
-    body: :chip,
+    package: :chip_0805,
     size: small,
   }
 }
@@ -33,7 +33,7 @@ pub fn capacitor(text: Str, points: BasisPoints = 1000, voltage: Millivolts = 50
     tolerance: Tolerance.even(points),
     max_voltage: voltage,
     max_power: none,
-    body: :chip,
+    package: :chip_0805,
     size: small,
   }
 }

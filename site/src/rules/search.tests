@@ -79,7 +79,7 @@ fn drawer_for(kind: Kind, sketch: Sketch) -> Drawer {
     } else {
       none
     },
-    body: :chip,
+    package: :chip_0805,
     size: Dimensions { length: 2000 + 1000 * (sketch.size % 3), width: 1000, height: 500 },
   }
 

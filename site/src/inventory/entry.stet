@@ -1,0 +1,122 @@
+// A drawer as someone types it, whether into the form or into a spreadsheet.
+import unicode
+import ../notation/decimals
+import ../notation/markings
+import ../notation/quantities
+import ../notation/reading { Reading }
+import ../rules/cabinet { Count, Drawer }
+import ../rules/part { Dimensions, Package, Part }
+import ../rules/units { Kind, Microwatts, Millivolts, Tolerance }
+
+// A blank tolerance or voltage is taken from the marking, as in "104K 50V". A blank size, and a
+// resistor's blank ratings, are taken from the package.
+pub data Entry {
+  label: Text = "",
+  kind: Kind = :resistor,
+  value: Text = "",
+  tolerance: Text = "",
+  voltage: Text = "",
+  power: Text = "",
+  package: Package = :axial_quarter,
+  size: Text = "",
+  count: Text = "",
+}
+
+pub table Problem | message: Str {
+  label           | "Give the drawer a label of up to 12 characters, such as B4."
+  value           | "Give a value such as 4k7, 100 nF or 104."
+  tolerance       | "Give a tolerance such as 5% or +80/-20%."
+  voltage         | "Give the rated voltage, such as 50 V."
+  power           | "Give the rated power, such as 1/4 W or 100 mW."
+  package         | "That package doesn't suit this kind of part."
+  size            | "Give three lengths in millimeters, such as 6.5 × 2.5 × 2.5."
+  count           | "Give a whole number, from 0 to a million."
+}
+
+const max_label_length = 12
+
+// The drawer that's described, or none if there are any `problems`.
+pub fn Entry.drawer(self) -> Drawer? {
+  if not @package.suits(@kind) { return none }
+
+  part = Part {
+    kind: @kind,
+    amount: (try @reading()).amount,
+    tolerance: try @read_tolerance(),
+    max_voltage: try @read_voltage(),
+    max_power: if @kind == :resistor { some(try @read_power()) } else { none },
+    package: @package,
+    size: try @read_size(),
+  }
+
+  Drawer { label: try @read_label(), part, count: try @read_count() }
+}
+
+pub fn Entry.problems(self) -> List<Problem> {
+  // The wrong package has no typical ratings to offer, and asking for those would only mislead.
+  if not @package.suits(@kind) { return [:package] }
+
+  Problem.all.filter(problem => match problem {
+    :label => @read_label() is none
+    :value => @reading() is none
+    :tolerance => @read_tolerance() is none
+    :voltage => @read_voltage() is none
+    :power => @kind == :resistor and @read_power() is none
+    :package => false
+    :size => @read_size() is none
+    :count => @read_count() is none
+  })
+}
+
+pub fn Entry.reading(self) -> Reading? { markings.read(@value, @kind) }
+
+fn Entry.read_label(self) -> Text? {
+  label = unicode.trim(@label)
+  if 1 <= label.char_count() <= max_label_length { copy label } else { none }
+}
+
+pub fn Entry.read_tolerance(self) -> Tolerance? {
+  if @tolerance.is_blank() { @reading()?.tolerance } else { quantities.read_tolerance(@tolerance) }
+}
+
+pub fn Entry.read_voltage(self) -> Millivolts? {
+  if not @voltage.is_blank() { return quantities.read_voltage(@voltage) }
+  if @reading()?.voltage is some(marked) { return marked }
+  if @kind == :resistor { @package.voltage } else { none }
+}
+
+fn Entry.read_power(self) -> Microwatts? {
+  if @power.is_blank() { @package.power } else { quantities.read_power(@power) }
+}
+
+fn Entry.read_size(self) -> Dimensions? {
+  if @size.is_blank() { @package.size() } else { quantities.read_size(@size) }
+}
+
+fn Entry.read_count(self) -> Count? { Count.of(try decimals.read(@count.trim(), 0)) }
+
+// Writes out every field, so that nothing depends on the package's typical figures.
+pub fn Entry.of(drawer: Drawer) -> Entry {
+  part = drawer.part
+  Entry {
+    label: drawer.label,
+    kind: part.kind,
+    value: quantities.amount_text(part.kind, part.amount),
+    tolerance: quantities.tolerance_text(part.tolerance),
+    voltage: quantities.voltage_text(part.max_voltage),
+    power: part.max_power.map(quantities.power_text) else "",
+    package: part.package,
+    size: quantities.size_text(part.size),
+    count: "{drawer.count}",
+  }
+}
+
+// Leaves blank whatever is typical of the package, so that it follows a change of package.
+pub fn Entry.to_edit(drawer: Drawer) -> Entry {
+  part = drawer.part
+  var entry = Entry.of(drawer)
+  if part.size == part.package.size() { entry.size = "" }
+  if part.max_power == part.package.power { entry.power = "" }
+  if part.kind == :resistor and part.package.voltage == part.max_voltage { entry.voltage = "" }
+  entry
+}

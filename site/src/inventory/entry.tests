@@ -1,0 +1,41 @@
+const resistor = Entry { label: " B4 ", value: "4k7", tolerance: "5", count: "12" }
+
+test "a resistor's ratings and size come from its package" {
+  drawer = resistor.drawer() else panic("it's complete")
+  expect Entry.of(drawer) == Entry {
+    label: "B4",
+    value: "4.7 kΩ",
+    tolerance: "±5%",
+    voltage: "250 V",
+    power: "250 mW",
+    size: "6.5 × 2.5 × 2.5 mm",
+    count: "12",
+  }
+}
+
+test "a marking gives the tolerance and the voltage, unless they're typed" {
+  entry = Entry { label: "C1", kind: :capacitor, value: "2A104J", package: :box, count: "1" }
+  expect entry.read_tolerance() == Tolerance.even(500) and entry.read_voltage() == 100_000
+  expect Entry { ..entry, voltage: "63" }.read_voltage() == 63_000
+  expect Entry { ..entry, tolerance: "10" }.read_tolerance() == Tolerance.even(1000)
+}
+
+test "a capacitor's voltage is never guessed" {
+  entry = Entry { label: "C1", kind: :capacitor, value: "104K", package: :chip_0805, count: "1" }
+  expect entry.problems() == [:voltage] and entry.drawer() is none
+}
+
+test "each mistake is named" {
+  expect Entry {}.problems() == [:label, :value, :tolerance, :count]
+  expect Entry { ..resistor, count: each("-1", "1.5", "1000001") }.problems() == [:count]
+  expect Entry { ..resistor, size: each("1 x 2", "1x2x0") }.problems() == [:size]
+  expect Entry { ..resistor, power: "lots" }.problems() == [:power]
+  expect Entry { ..resistor, package: :disc }.problems() == [:package]
+}
+
+test "a drawer that's opened and saved stays the same" (part: Part, count: Count) {
+  if not part.package.suits(part.kind) { return }
+  drawer = Drawer { label: "A1", part, count }
+  expect Entry.of(drawer).drawer() == drawer and Entry.to_edit(drawer).drawer() == drawer
+  expect Entry.of(drawer).problems().is_empty()
+}

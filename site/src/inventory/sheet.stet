@@ -1,0 +1,98 @@
+// The drawers as a CSV file, to keep as a backup or to fill in with a spreadsheet.
+import csv
+import ../notation/markings
+import ../rules/cabinet { Drawer }
+import ../rules/part { Package }
+import ../rules/units { Kind }
+import ./entry { Entry }
+
+const columns: List<Text> = [
+  "drawer", "kind", "value", "tolerance", "count", "package", "voltage", "power", "size",
+]
+
+const needed_columns = ["drawer", "value", "count", "package"]
+
+pub data Unreadable { message: Text }
+
+pub fn write(drawers: [Drawer]) -> Text {
+  var out = csv.Writer.for_people(',')
+  out.write_row(columns)
+  for drawer in drawers {
+    Entry { label, kind, value, tolerance, count, package, voltage, power, size } = Entry.of(drawer)
+    out.write_row([label, kind.name, value, tolerance, count, package.label, voltage, power, size])
+  }
+
+  // Excel needs this mark to read Ω and µ.
+  "\u{feff}{out.take_text()}"
+}
+
+// Reads all of the rows or none, so that a mistake can't quietly lose a drawer.
+pub fn read(text: Str) -> List<Drawer> fails Unreadable {
+  read_rows(text) catch csv.ParseError(error) {
+    fail Unreadable { message: "Line {error.line} isn't valid CSV." }
+  }
+}
+
+fn read_rows(text: Str) -> List<Drawer> {
+  var rows = csv.named_reader(text, csv.guess_separator(text))
+  rows.rename_columns(name => name.trim().lower_ascii())
+  for name in needed_columns {
+    if not rows.names.has(name) {
+      fail Unreadable { message: "There's no column called “{name}”." }
+    }
+  }
+
+  var drawers = List<Drawer>()
+  while rows.next() {
+    if rows.row.all(text_in_cell => text_in_cell.is_blank()) { continue }
+    drawers.push(read_row(rows))
+  }
+
+  drawers
+}
+
+fn read_row(row: csv.Reader) -> Drawer {
+  package = package_named(cell(row, "package")) else fail at_line(
+    row,
+    "The package has to be one of: {Package.all.map(it => it.label).join(", ")}.",
+  )
+  kind = kind_in(row, package) else fail at_line(row, "The kind has to be resistor or capacitor.")
+  entry = Entry {
+    label: cell(row, "drawer"),
+    kind,
+    value: cell(row, "value"),
+    tolerance: cell(row, "tolerance"),
+    voltage: cell(row, "voltage"),
+    power: cell(row, "power"),
+    package,
+    size: cell(row, "size"),
+    count: cell(row, "count"),
+  }
+
+  entry.drawer() else fail at_line(row, entry.problems()[0].message)
+}
+
+// The kind can be left out if the value or the package shows it. A chip marked 104 could be either.
+fn kind_in(row: csv.Reader, package: Package) -> Kind? {
+  named = cell(row, "kind").lower_ascii()
+  if not named.is_empty() { return Kind.from_name(named) }
+
+  value = cell(row, "value")
+  suited = Kind.all.filter(kind => package.suits(kind))
+  readable = suited.filter(kind => markings.read(value, kind) is not none)
+  if readable.size > 1 { none } else { readable.first() else suited[0] }
+}
+
+// A spreadsheet may have turned 0603 into 603.
+fn package_named(name: Str) -> Package? {
+  wanted = name.lower_ascii().replace(" ", "").pad_start(4, '0')
+  Package.all.first_where(package => package.label.lower_ascii().replace(" ", "") == wanted)
+}
+
+fn cell(row: csv.Reader, column: Str) -> Text {
+  csv.unescape_formula(row.get(column) else "").trim()
+}
+
+fn at_line(row: csv.Reader, message: Str) -> Unreadable {
+  Unreadable { message: "Line {row.line}: {message}" }
+}

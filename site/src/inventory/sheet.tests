@@ -1,0 +1,36 @@
+import ../rules/cabinet { Count }
+import ../rules/part { Part }
+import ./sample
+
+fn complaint(text: Str) -> Text {
+  _ = read(text) catch error { return error.message }
+  "none"
+}
+
+test "the sample survives being saved and opened" {
+  drawers = sample.stocked.drawers.values()
+  expect drawers.size == 48 and read(write(drawers)) == drawers
+}
+
+test "any drawer survives being saved and opened" (part: Part, count: Count) {
+  if not part.package.suits(part.kind) { return }
+  drawers = [Drawer { label: each("A1", "=1+1", "a, \"b\"", "'top", "07"), part, count }]
+  expect read(write(drawers)) == drawers
+}
+
+test "a sheet from a spreadsheet, with its own order and separator" {
+  drawers = read("Count;Value;Drawer;Package\n3;4,7k 1%;A1;603\n;;;\n2;104K 50V;A2;Ceramic Disc\n")
+  expect drawers.map(it => (it.part.kind, Int(it.part.amount), it.part.package))
+    == [(:resistor, 4_700_000, :chip_0603), (:capacitor, 100_000_000, :disc)]
+}
+
+test "a mistake is reported with its line" {
+  header = "drawer,value,count,package\n"
+  expect complaint("") == "There's no column called “drawer”."
+  expect complaint("{header}A1,1k 1%,1,0603\nA2,1k 1%,few,0603")
+    == "Line 3: Give a whole number, from 0 to a million."
+  expect complaint("{header}A1,104J,1,0603") == "Line 2: The kind has to be resistor or capacitor."
+  expect complaint("{header}A1,1k 1%,1,crate")
+    .starts_with("Line 2: The package has to be one of: 0402,")
+  expect complaint("{header}A1,1k") == "Line 2 isn't valid CSV."
+}
