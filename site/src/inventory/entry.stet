@@ -104,7 +104,7 @@ pub fn Entry.of(drawer: Drawer) -> Entry {
     value: quantities.amount_text(part.kind, part.amount),
     tolerance: quantities.tolerance_text(part.tolerance),
     voltage: quantities.voltage_text(part.max_voltage),
-    power: part.max_power.map(quantities.power_text) else "",
+    power: part.max_power.map(power => quantities.power_text(power)) else "",
     package: part.package,
     size: quantities.size_text(part.size),
     count: "{drawer.count}",

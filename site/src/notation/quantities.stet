@@ -32,9 +32,9 @@ pub fn tolerance_text(tolerance: Tolerance) -> Text {
   "+{decimals.write(tolerance.above, 2)}/−{percent_text(tolerance.below)}"
 }
 
-pub fn voltage_text(voltage: Millivolts) -> Text { "{decimals.write(voltage, 3)} V" }
+pub fn voltage_text(voltage: Int) -> Text { "{decimals.write(voltage, 3)} V" }
 
-pub fn power_text(power: Microwatts) -> Text {
+pub fn power_text(power: Int) -> Text {
   if power < 1_000_000 { "{decimals.write(power, 3)} mW" } else { "{decimals.write(power, 6)} W" }
 }
 

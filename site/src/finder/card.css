@@ -1,0 +1,32 @@
+.match {
+  display: grid;
+  overflow: hidden;
+  background: var(--card);
+  border: 1px solid var(--border);
+  border-radius: 12px;
+}
+
+.details { display: grid; gap: 0.7rem; align-content: start; padding: 0.9rem 1.1rem; min-width: 0 }
+header { display: flex; justify-content: space-between; align-items: start; gap: 0.75rem }
+h3 { margin: 0; font-size: 1.1rem }
+hgroup p { margin: 0; font-size: 0.85rem }
+
+.worst-case p { display: flex; flex-wrap: wrap; gap: 0 0.4rem; margin: 0 0 0.4rem }
+.offsets { margin-left: auto }
+
+.track {
+  position: relative;
+  height: 14px;
+  background: var(--secondary);
+  border-inline: 2px solid var(--input);
+}
+
+.band { position: absolute; top: 3px; bottom: 3px; min-width: 3px; border-radius: 2px; background: var(--success-mark) }
+.track::after { content: ""; position: absolute; inset: -2px auto -2px 50%; border-left: 1px solid var(--foreground) }
+.scale { display: flex; justify-content: space-between; font-size: 0.72rem; color: var(--muted-foreground) }
+
+.needs { display: grid; gap: 0.45rem; margin: 0; padding: 0; list-style: none }
+.needs li { display: grid; grid-template-columns: auto 1fr auto; gap: 0.65rem; align-items: start; margin: 0 }
+.load { display: block; color: var(--muted-foreground) }
+.stock { font-size: 0.85rem; white-space: nowrap }
+.stock:not(.warning) { color: var(--muted-foreground) }

@@ -1,0 +1,72 @@
+// One arrangement on the shortlist.
+import ../inventory/store
+import ../notation/quantities { amount_text, tolerance_text }
+import ../rules/judge { Match, Request }
+import ./figures { Need, formula, offset_text }
+
+pub view MatchCard(found: Match, request: Request, ...article) {
+  name = formula(found.arrangement)
+
+  <article class="match" aria-label={name} ...>
+    <div class="details">
+      <header>
+        <hgroup><h3>{name}</h3><p>{found.arrangement.shape.title}</p></hgroup>
+      </header>
+      <WorstCase found={found} request={request}/>
+      <ul class="needs" aria-label="Drawers to open">
+        for need in figures.needs(found.arrangement, request.voltage) key need.pick.id {
+          <NeedRow need={need}/>
+        }
+      </ul>
+    </div>
+  </article>
+}
+
+// The track is the range that was asked for, and the band on it is the arrangement's.
+view WorstCase(found: Match, request: Request) {
+  (low, high) = figures.offsets(found.range, request.amount)
+  span = F64(max(2 * request.error, 1))
+
+  <div class="worst-case">
+    <p>
+      <span class="muted">"Worst case "</span>
+      <strong class="range">{figures.range_text(request.kind, found.range)}</strong>
+      <span class="offsets muted">"{offset_text(low)} to {offset_text(high)}"</span>
+    </p>
+    <div class="track" aria-hidden="true">
+      <div
+        class="band"
+        style.left="{50.0 + 100.0 * F64(low) / span}%"
+        style.width="{100.0 * F64(high - low) / span}%"
+      ></div>
+    </div>
+    <div class="scale" aria-hidden="true">
+      <span>{offset_text(-request.error)}</span>
+      <span>{amount_text(request.kind, request.amount)}</span>
+      <span>{offset_text(request.error)}</span>
+    </div>
+  </div>
+}
+
+view NeedRow(need: Need) {
+  drawer = store.owned.drawers.get(need.pick.id) else return
+  part = drawer.part
+
+  <li>
+    <span class="drawer-tag">{drawer.label}</span>
+    <div>
+      <strong>"{need.count} × {amount_text(part.kind, part.amount)}"</strong>
+      " {tolerance_text(part.tolerance)}, {part.package.label}"
+      <small class="load">{need.load_text()}</small>
+    </div>
+    <span class="stock" class.warning={need.count == drawer.count}>
+      if need.count < drawer.count {
+        "{drawer.count} in stock"
+      } else if need.count == 1 {
+        "Your last one"
+      } else {
+        "Your last {need.count}"
+      }
+    </span>
+  </li>
+}

@@ -1,0 +1,95 @@
+// The figures that are shown for a match. Each is rounded the cautious way: a range outward, and a
+// load upward.
+import big { Integer }
+import ../notation/decimals
+import ../notation/quantities { amount_text, percent_text, power_text, voltage_text }
+import ../rules/cabinet { Pick, uses }
+import ../rules/fraction { Fraction }
+import ../rules/judge { Arrangement }
+import ../rules/load
+import ../rules/range { Range }
+import ../rules/shape { Wiring }
+import ../rules/units { Amount, Kind, Millivolts, whole }
+
+pub fn range_text(kind: Kind, range: Range) -> Text {
+  "{end_text(kind, range.low, :floor)} to {end_text(kind, range.high, :ceiling)}"
+}
+
+// A range counts in ten-thousandths of an Amount's unit, which is four more decimal places.
+fn end_text(kind: Kind, end: Fraction, rounding: Round) -> Text {
+  (digits, zeros) = to_figures(end, 5, rounding)
+  (prefix, places) = quantities.prefix_for(kind, Int(i128(digits) * power_of_ten(zeros) / whole))
+  "{decimals.write(digits, places + 4 - zeros)} {prefix}{kind.symbol}"
+}
+
+// Rounds to a whole number of so many significant figures, and returns those and a count of zeros.
+fn to_figures(number: Fraction, figures: Int, rounding: Round) -> (Int, Int) {
+  all = divide(number.top, number.bottom, rounding)
+  zeros = max(all.decimal().size - figures, 0)
+  (to_int(divide(all, Integer.from_i128(power_of_ten(zeros)), rounding)), zeros)
+}
+
+fn power_of_ten(zeros: Int) -> i128 { i128(Int(10).pow(zeros)) }
+
+fn divide(top: Integer, bottom: Integer, rounding: Round) -> Integer {
+  top.div_rounded(bottom, rounding) else panic("a fraction's bottom is never zero")
+}
+
+fn to_int(number: Integer) -> Int { number.to_int() else panic("a match's figures are small") }
+
+// How far each end of a range is from the wanted value, in basis points.
+pub fn offsets(range: Range, wanted: Amount) -> (Int, Int) {
+  low = divide(range.low.top, range.low.bottom.mul_int(wanted), :floor)
+  high = divide(range.high.top, range.high.bottom.mul_int(wanted), :ceiling)
+  (to_int(low) - whole, to_int(high) - whole)
+}
+
+pub fn offset_text(points: Int) -> Text {
+  sign = if points < 0 { "−" } else if points > 0 { "+" } else { "" }
+  "{sign}{percent_text(points.abs())}"
+}
+
+// What an arrangement needs from one drawer, and the most that any of those parts has to bear.
+pub data Need { pick: Pick, count: Int, millivolts: Int, microwatts: Int }
+
+pub fn needs(arrangement: Arrangement, voltage: Millivolts) -> List<Need> {
+  var found = Map<Int, Need>()
+  for at, pick in arrangement.picks {
+    peak = load.peak(arrangement.shape, arrangement.parts(), at, voltage)
+    count = uses(arrangement.picks, pick.id)
+    edit need = found.get_or_insert(pick.id, Need { pick, count, millivolts: 0, microwatts: 0 })
+    need.millivolts = max(need.millivolts, rounded_up(peak.millivolts, pick.part.max_voltage))
+    need.microwatts = max(need.microwatts, rounded_up(peak.microwatts, pick.part.max_power else 0))
+  }
+
+  found.values()
+}
+
+// A match's loads are within its ratings, so rounding mustn't make one look as if it weren't.
+fn rounded_up(peak: Fraction, rating: Int) -> Int {
+  (digits, zeros) = to_figures(peak, 3, :ceiling)
+  min(digits * Int(10).pow(zeros), rating)
+}
+
+pub fn Need.load_text(self) -> Text {
+  volts = "{voltage_text(@millivolts)} of its {voltage_text(@pick.part.max_voltage)}"
+  max_power = @pick.part.max_power else return "Bears up to {volts}"
+  "Bears up to {power_text(@microwatts)} of its {power_text(max_power)}, and {volts}"
+}
+
+pub fn formula(arrangement: Arrangement) -> Text {
+  (shape, kind) = (arrangement.shape, arrangement.picks[0].part.kind)
+  values = arrangement.parts().map(part => amount_text(kind, part.amount))
+  if shape.count == 1 { return values[0] }
+
+  rest = values[1..].join(" {sign(shape.inner, kind)} ")
+  is_mixed = shape.count == 3 and shape.inner != shape.outer
+  "{values[0]} {sign(shape.outer, kind)} {if is_mixed { "({rest})" } else { rest }}"
+}
+
+// Capacitors in a row don't add up, so a plus sign would mislead.
+table sign(wiring: Wiring, kind: Kind) -> Str {
+  :parallel | _          => "∥"
+  :series   | :resistor  => "+"
+  :series   | :capacitor => "then"
+}

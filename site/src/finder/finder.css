@@ -1,0 +1,17 @@
+.request {
+  display: grid;
+  grid-template-columns: minmax(0, 1fr) minmax(0, 1fr);
+  gap: 1.25rem 2rem;
+  padding: 1.1rem 1.25rem;
+  background: var(--card);
+  border: 1px solid var(--border);
+  border-radius: 12px;
+}
+
+.limits { display: grid; grid-template-columns: 1fr 1fr auto; gap: 0.9rem 0.75rem; align-items: start; align-content: start }
+.bench { display: grid; gap: 1.75rem; align-items: start; margin-top: 1.5rem }
+.results { display: grid; gap: 1rem; min-width: 0 }
+
+@media (max-width: 760px) {
+  .request { grid-template-columns: minmax(0, 1fr); padding: 1rem }
+}

@@ -1,0 +1,47 @@
+// A request as it's typed into the form.
+import ../notation/markings
+import ../notation/quantities
+import ../notation/reading { Reading }
+import ../rules/judge { PartCount, Request }
+import ../rules/space { Space }
+import ../rules/units { Kind, Microns }
+
+pub data Query {
+  kind: Kind,
+  value: Text,
+  error: Text,
+  volts: Text,
+  length: Text,
+  width: Text,
+  height: Text,
+  parts: PartCount,
+}
+
+// This is none while any field can't be read, so a mistyped limit is never taken as no limit.
+pub fn Query.request(self) -> Request? {
+  if not [@length, @width, @height].all(side => is_side(side)) { return none }
+
+  Request {
+    kind: @kind,
+    amount: (try markings.read(@value, @kind)).amount,
+    error: try quantities.read_percent(@error),
+    voltage: try quantities.read_voltage(@volts),
+    space: Space {
+      length: quantities.read_length(@length),
+      width: quantities.read_length(@width),
+      height: quantities.read_length(@height),
+    },
+    max_parts: @parts,
+  }
+}
+
+// A side of the gap can be left blank.
+pub fn is_side(text: Str) -> Bool { text.is_blank() or quantities.read_length(text) is not none }
+
+// What else a value might mean, on this kind of part or on the other.
+pub fn other_readings(value: Str, kind: Kind) -> List<Reading> {
+  var others = markings.readings(value, kind)
+  if not others.is_empty() { _ = others.remove(0) }
+  if markings.read(value, kind.other()) is some(other) { others.push(other) }
+  others
+}

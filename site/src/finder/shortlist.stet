@@ -1,0 +1,65 @@
+// The arrangements that pass, grouped by how many parts they take.
+import ../notation/quantities { amount_text, percent_text }
+import ../rules/judge { Match, Request }
+import ./card { MatchCard }
+import ./figures
+
+// How many of each size are shown at first, and how many there can be.
+const first_few = 3
+pub const longest = 10
+
+table group_words(count: Int) -> (Str, Str) {
+  1    => ("Single parts", "No single part passes.")
+  2    => ("Pairs", "No pair passes without a spare part.")
+  else => ("Triples", "No triple passes without a spare part.")
+}
+
+pub view Shortlist(matches: List<Match>, request: Request) {
+  <header>
+    <h2>"{amount_text(request.kind, request.amount)} ±{percent_text(request.error)}"</h2>
+    <p id="allowed" class="muted">
+      "Has to stay within {figures.range_text(request.kind, request.allowed())}"
+    </p>
+  </header>
+  if matches.is_empty() {
+    <p class="empty">"Nothing in your drawers passes."</p>
+  } else {
+    for count in 1..=request.max_parts {
+      <Group
+        key={request}
+        count={count}
+        matches={matches.filter(found => found.arrangement.shape.count == count)}
+        request={request}
+      />
+    }
+  }
+}
+
+view Group(count: Int, matches: List<Match>, request: Request) {
+  var shows_all = false
+  (title, absence) = group_words(count)
+  shown = if @shows_all { matches.size } else { min(matches.size, first_few) }
+
+  <section aria-label={title}>
+    if matches.is_empty() {
+      <p class="absence">{absence}</p>
+    } else {
+      <p class="group-title">{title}</p>
+    }
+    for at, found in matches[..shown] key at { <MatchCard found={found} request={request}/> }
+    if matches.size > first_few {
+      <button
+        type="button"
+        class="ghost"
+        aria-expanded={@shows_all}
+        on.click={@shows_all = not @shows_all}
+      >
+        if @shows_all {
+          "Show fewer {title.lower_ascii()}"
+        } else {
+          "Show more {title.lower_ascii()}"
+        }
+      </button>
+    }
+  </section>
+}

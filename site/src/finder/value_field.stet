@@ -1,0 +1,95 @@
+// The field for the wanted value, which says how it read what was typed.
+import ../notation/decimals
+import ../notation/markings
+import ../notation/quantities { amount_text, percent_text }
+import ../notation/reading { Reading }
+import ../rules/units { Kind }
+import ./query { other_readings }
+
+table Example | text: Str                | kind: Kind | error: Str {
+  letter_code | "4k7"                    | :resistor  | "2"
+  digit_code  | "104K"                   | :capacitor | "10"
+  plain       | "330 nF"                 | :capacitor | "10"
+  eia_96      | "18C"                    | :resistor  | "1"
+  bands       | "green brown brown gold" | :resistor  | "5"
+}
+
+pub view ValueField(edit kind: Kind, edit text: Text, edit error: Text) {
+  live reading = markings.read(@text, @kind)
+
+  fn write(typed: Str) {
+    @text = typed
+    @kind = markings.kind_of(typed, @kind)
+  }
+
+  fn try_example(example: Example) {
+    @text = example.text
+    @kind = example.kind
+    @error = example.error
+  }
+
+  <div class="value-field">
+    <div class="heading">
+      <label for="value">"Value or marking"</label>
+      <div class="segmented" role="group" aria-label="Kind of part">
+        for choice in Kind.all {
+          <button type="button" aria-pressed={choice == @kind} on.click={@kind = choice}>
+            {choice.title}
+          </button>
+        }
+      </div>
+    </div>
+    <input
+      id="value"
+      value={@text}
+      on.input={write(value)}
+      placeholder="4k7, 104, 0.1 µF…"
+      autocomplete="off"
+      autocapitalize="off"
+      spellcheck="false"
+      aria-describedby="reading"
+      aria-invalid={@reading is none and not @text.is_blank()}
+    />
+    <p id="reading" aria-live="polite">
+      if @reading is some(reading) {
+        "Read as "
+        <strong>{amount_text(@kind, reading.amount)}</strong>
+        ", from {reading.notation.label}. "
+        <MarkedTolerance reading={reading} error={edit @error}/>
+      } else if @text.is_blank() {
+        "Type what's on the part, or on the schematic."
+      } else {
+        <span class="danger">"That doesn't read as a {@kind.name}'s value."</span>
+      }
+    </p>
+    <div class="suggestions">
+      others = other_readings(@text, @kind)
+      if others.is_empty() {
+        "Try"
+        for example in Example.all {
+          <button type="button" class="small" on.click={try_example(example)}>
+            {example.text}
+          </button>
+        }
+      } else {
+        "Or did you mean"
+        for at, other in others key at {
+          spelled = amount_text(other.kind, other.amount)
+          <button type="button" class="small" on.click={write(spelled)}>{spelled}</button>
+        }
+      }
+    </div>
+  </div>
+}
+
+// A marking's tolerance is only offered, since "104K" has to find just what "100 nF" does.
+view MarkedTolerance(reading: Reading, edit error: Text) {
+  tolerance = reading.tolerance else return
+  points = min(tolerance.below, tolerance.above)
+
+  if quantities.read_percent(@error) != points {
+    <button type="button" class="link" on.click={@error = decimals.write(points, 2)}>
+      "Allow its marked ±{percent_text(points)}"
+    </button>
+  }
+}
