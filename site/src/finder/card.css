@@ -1,9 +1,21 @@
 .match {
   display: grid;
+  grid-template-columns: minmax(0, 2fr) minmax(0, 3fr);
   overflow: hidden;
   background: var(--card);
   border: 1px solid var(--border);
   border-radius: 12px;
+}
+
+.picture {
+  display: flex;
+  flex-direction: column;
+  align-items: center;
+  justify-content: center;
+  gap: 0.6rem;
+  padding: 1rem 0.75rem;
+  background: radial-gradient(rgb(0 0 0 / 0.2) 1.2px, transparent 1.6px) center / 14px 14px, var(--board);
+  print-color-adjust: exact;
 }
 
 .details { display: grid; gap: 0.7rem; align-content: start; padding: 0.9rem 1.1rem; min-width: 0 }
@@ -30,3 +42,7 @@ hgroup p { margin: 0; font-size: 0.85rem }
 .load { display: block; color: var(--muted-foreground) }
 .stock { font-size: 0.85rem; white-space: nowrap }
 .stock:not(.warning) { color: var(--muted-foreground) }
+
+@media (max-width: 680px) {
+  .match { grid-template-columns: minmax(0, 1fr) }
+}

@@ -1,4 +1,6 @@
 // One arrangement on the shortlist.
+import ../drawing/board { Board }
+import ../drawing/footprint { Footprint }
 import ../inventory/store
 import ../notation/quantities { amount_text, tolerance_text }
 import ../rules/judge { Match, Request }
@@ -8,6 +10,12 @@ pub view MatchCard(found: Match, request: Request, ...article) {
   name = formula(found.arrangement)
 
   <article class="match" aria-label={name} ...>
+    <div class="picture">
+      <Board arrangement={found.arrangement} cabinet={store.owned}/>
+      if request.space.length is not none or request.space.width is not none {
+        <Footprint spots={found.spots} space={request.space}/>
+      }
+    </div>
     <div class="details">
       <header>
         <hgroup><h3>{name}</h3><p>{found.arrangement.shape.title}</p></hgroup>
