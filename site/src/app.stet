@@ -1,4 +1,5 @@
 import icons { Icon }
+import widgets/tooltips
 import ./finder/finder { Finder }
 import ./rules/judge { PartCount }
 import ./rules/units { Kind }
@@ -33,4 +34,5 @@ view Page(
       parts={edit @parts}
     />
   </main>
+  <tooltips.Tooltips/>
 }

@@ -9,8 +9,17 @@
 }
 
 .limits { display: grid; grid-template-columns: 1fr 1fr auto; gap: 0.9rem 0.75rem; align-items: start; align-content: start }
-.bench { display: grid; gap: 1.75rem; align-items: start; margin-top: 1.5rem }
+.bench { display: grid; grid-template-columns: minmax(0, 1fr) 20.5rem; gap: 1.75rem; align-items: start; margin-top: 1.5rem }
 .results { display: grid; gap: 1rem; min-width: 0 }
+
+aside { position: sticky; top: 1rem }
+aside h2 { margin: 0; font-size: 1.1rem }
+aside > p { margin: 0.15rem 0 0.6rem }
+
+@media (max-width: 1060px) {
+  .bench { grid-template-columns: minmax(0, 1fr) }
+  aside { position: static; max-width: 30rem }
+}
 
 @media (max-width: 760px) {
   .request { grid-template-columns: minmax(0, 1fr); padding: 1rem }

@@ -1,12 +1,14 @@
 // The search screen: a request, and what the drawers can make of it.
 import ../inventory/store
-import ../rules/judge { PartCount }
+import ../rules/judge { Arrangement, PartCount }
 import ../rules/search { search }
 import ../rules/units { Kind }
+import ./figures { formula }
 import ./limits
 import ./query { Query }
 import ./shortlist { Shortlist }
 import ./value_field { ValueField }
+import ./wall { Wall }
 
 pub view Finder(
   edit kind: Kind,
@@ -35,6 +37,14 @@ pub view Finder(
     []
   }
 
+  // The cabinet follows the match that was last pointed at, for as long as that's on the list.
+  var pointed: Arrangement? = none
+  live featured = if @matches.any(found => found.arrangement == @pointed) {
+    @pointed
+  } else {
+    @matches.first()?.arrangement
+  }
+
   <section class="request" aria-label="What you need">
     <ValueField kind={edit @kind} text={edit @wanted} error={edit @error}/>
     <div class="limits">
@@ -47,10 +57,24 @@ pub view Finder(
   <div class="bench">
     <section class="results" aria-label="Shortlist">
       if @request is some(request) {
-        <Shortlist matches={@matches} request={request}/>
+        <Shortlist
+          matches={@matches}
+          request={request}
+          featured={@featured}
+          on.point={@pointed = value}
+        />
       } else {
         <p class="empty">"The shortlist will show once every field above can be read."</p>
       }
     </section>
+    if store.owned.drawers.size > 0 {
+      <aside>
+        <h2>"Drawers to open"</h2>
+        <p class="muted">
+          if @featured is some(featured) { "For {formula(featured)}" } else { "None yet" }
+        </p>
+        <Wall cabinet={store.owned} picks={@featured?.picks else []}/>
+      </aside>
+    }
   </div>
 }

@@ -7,3 +7,4 @@ section > button { justify-self: center }
 .group-title, .absence { display: flex; align-items: center; gap: 0.75rem; margin: 0; color: var(--muted-foreground) }
 .group-title { font-size: 0.78rem; font-weight: 700; letter-spacing: 0.08em; text-transform: uppercase }
 .group-title::after, .absence::after { content: ""; flex: 1; border-top: 1px solid var(--border) }
+section > .featured { border-color: var(--ring); box-shadow: 0 0 0 1px var(--ring) }

@@ -1,6 +1,6 @@
 // The arrangements that pass, grouped by how many parts they take.
 import ../notation/quantities { amount_text, percent_text }
-import ../rules/judge { Match, Request }
+import ../rules/judge { Arrangement, Match, Request }
 import ./card { MatchCard }
 import ./figures
 
@@ -14,7 +14,12 @@ table group_words(count: Int) -> (Str, Str) {
   else => ("Triples", "No triple passes without a spare part.")
 }
 
-pub view Shortlist(matches: List<Match>, request: Request) {
+pub view Shortlist(
+  matches: List<Match>,
+  request: Request,
+  featured: Arrangement?,
+  on.point: Arrangement,
+) {
   <header>
     <h2>"{amount_text(request.kind, request.amount)} ±{percent_text(request.error)}"</h2>
     <p id="allowed" class="muted">
@@ -30,12 +35,20 @@ pub view Shortlist(matches: List<Match>, request: Request) {
         count={count}
         matches={matches.filter(found => found.arrangement.shape.count == count)}
         request={request}
+        featured={featured}
+        on.point={on.point(value)}
       />
     }
   }
 }
 
-view Group(count: Int, matches: List<Match>, request: Request) {
+view Group(
+  count: Int,
+  matches: List<Match>,
+  request: Request,
+  featured: Arrangement?,
+  on.point: Arrangement,
+) {
   var shows_all = false
   (title, absence) = group_words(count)
   shown = if @shows_all { matches.size } else { min(matches.size, first_few) }
@@ -46,7 +59,15 @@ view Group(count: Int, matches: List<Match>, request: Request) {
     } else {
       <p class="group-title">{title}</p>
     }
-    for at, found in matches[..shown] key at { <MatchCard found={found} request={request}/> }
+    for at, found in matches[..shown] key at {
+      <MatchCard
+        found={found}
+        request={request}
+        class.featured={found.arrangement == featured}
+        on.pointerenter={on.point(found.arrangement)}
+        on.focusin={on.point(found.arrangement)}
+      />
+    }
     if matches.size > first_few {
       <button
         type="button"
