@@ -1,6 +1,8 @@
 import icons { Icon }
+import widgets/toasts
 import widgets/tooltips
 import ./finder/finder { Finder }
+import ./inventory/store
 import ./rules/judge { PartCount }
 import ./rules/units { Kind }
 
@@ -21,6 +23,15 @@ view Page(
       <h1><Icon name={icons.circuit_board}/>"Parts Drawer Search"</h1>
       <p>"Make the value you need from the parts you have."</p>
     </hgroup>
+    <button
+      type="button"
+      class="ghost"
+      aria-label="Undo the last change"
+      disabled={not store.can_undo}
+      on.click={store.undo_last()}
+    >
+      <Icon name={icons.undo_2}/><span class="wide-only">"Undo"</span>
+    </button>
   </header>
   <main>
     <Finder
@@ -34,5 +45,6 @@ view Page(
       parts={edit @parts}
     />
   </main>
+  <toasts.ToastList/>
   <tooltips.Tooltips/>
 }

@@ -1,6 +1,7 @@
 import json
 import test_tabs { BrowserTab, open_blank_tab }
 import ./inventory/sheet
+import ./inventory/store { Saved }
 import ./rules/cabinet { Cabinet }
 
 // Few enough parts that the answers can be worked out by hand.
@@ -17,7 +18,7 @@ const few_parts = """
 pub fn open_with_few_parts(address: Str = "/") -> BrowserTab {
   drawers = sheet.read(few_parts) catch error { panic("the test's drawers should read") }
   tab = open_blank_tab()
-  tab.store(:local, "drawers", json.encode(Cabinet.of(drawers)))
+  tab.store(:local, "drawers", json.encode(Saved { cabinet: Cabinet.of(drawers) }))
   tab.visit(address)
   tab
 }

@@ -20,6 +20,7 @@
 
 .details { display: grid; gap: 0.7rem; align-content: start; padding: 0.9rem 1.1rem; min-width: 0 }
 header { display: flex; justify-content: space-between; align-items: start; gap: 0.75rem }
+header button { flex: none }
 h3 { margin: 0; font-size: 1.1rem }
 hgroup p { margin: 0; font-size: 0.85rem }
 

@@ -1,4 +1,5 @@
 // One arrangement on the shortlist.
+import icons { Icon }
 import ../drawing/board { Board }
 import ../drawing/footprint { Footprint }
 import ../inventory/store
@@ -19,6 +20,15 @@ pub view MatchCard(found: Match, request: Request, ...article) {
     <div class="details">
       <header>
         <hgroup><h3>{name}</h3><p>{found.arrangement.shape.title}</p></hgroup>
+        <button
+          type="button"
+          class="small"
+          aria-label="Take {name}"
+          on.click={store.take_out(found.arrangement.picks)}
+        >
+          <Icon name={icons.hand}/>
+          if found.arrangement.shape == :single { "Take it" } else { "Take them" }
+        </button>
       </header>
       <WorstCase found={found} request={request}/>
       <ul class="needs" aria-label="Drawers to open">

@@ -1,7 +1,71 @@
-// The person's drawers, which are kept in their browser.
+// The person's drawers, which are kept in their browser. Every change can be undone.
+import json { Json }
 import storage
+import extra/undo
+import widgets/toasts
+import ../rules/cabinet { Cabinet, Pick, uses }
 import ./sample
 
-live saved = storage.slot("drawers", sample.stocked)
+// `is_sample` stays true until the person says that the drawers are their own.
+pub data Saved { cabinet: Cabinet, is_sample: Bool = false }
 
-pub live owned = @saved.value
+pub Saved is Json
+
+live saved = storage.slot(
+  "drawers",
+  Saved { cabinet: sample.stocked, is_sample: true },
+  on.outside_change: forget_steps(),
+)
+
+var history = undo.History<Saved>.new(max_steps: 100)
+
+pub live owned = @saved.value.cabinet
+pub live can_undo = @history.can_undo()
+
+pub action take_out(picks: List<Pick>) {
+  skip if running
+
+  before = copy @saved.value
+  if @saved.change(it => it.cabinet.take_out(picks)) {
+    finish_step(before, "Took {taken_text(picks)}.")
+  } else {
+    toasts.show("Those parts aren't in your drawers any more.", kind: :warning)
+  }
+
+  // The second half of a double click would take them again, or take the next match's.
+  await sleep(500ms)
+}
+
+fn taken_text(picks: [Pick]) -> Text {
+  var counts = List<Text>()
+  for id in Set.of(picks.map(pick => pick.id)) {
+    counts.push("{uses(picks, id)} from {@owned.drawers.get(id)?.label else ""}")
+  }
+
+  counts.join(", ")
+}
+
+pub fn undo_last() {
+  offer_undo.stop()
+  var earlier = copy @saved.value
+  if @history.undo(edit earlier) { @saved.set(earlier) }
+}
+
+fn finish_step(take before: Saved, message: Str) {
+  if before == @saved.value { return }
+  @history.record(before)
+  offer_undo(message)
+}
+
+// Only the newest notice stays, since Undo takes back the newest step.
+action offer_undo(message: Text) {
+  restart if running
+
+  if await toasts.show_with_button(message, "Undo") { undo_last() }
+}
+
+// Once another tab has changed the drawers, an undo here would erase its work.
+fn forget_steps() {
+  offer_undo.stop()
+  @history.clear()
+}
