@@ -1,13 +1,21 @@
 import icons { Icon }
+import widgets/tabs
 import widgets/toasts
 import widgets/tooltips
 import ./finder/finder { Finder }
+import ./inventory/drawers { Drawers }
 import ./inventory/store
 import ./rules/judge { PartCount }
 import ./rules/units { Kind }
 
+table Screen | title: Str {
+  find       | "Find a value"
+  drawers    | "Your drawers"
+}
+
 // The request is in the address, so it outlasts a reload and can be bookmarked.
 view Page(
+  edit show: Screen = :find,
   edit kind: Kind = :resistor,
   edit wanted: Text = "4k7",
   edit error: Text = "2",
@@ -23,6 +31,15 @@ view Page(
       <h1><Icon name={icons.circuit_board}/>"Parts Drawer Search"</h1>
       <p>"Make the value you need from the parts you have."</p>
     </hgroup>
+    <tabs.Tabs
+      id="screens"
+      aria-label="Screens"
+      items={Screen.all}
+      selected={@show}
+      on.select={@show = value}
+    >
+      view label(screen) { {screen.title} }
+    </tabs.Tabs>
     <button
       type="button"
       class="ghost"
@@ -34,16 +51,21 @@ view Page(
     </button>
   </header>
   <main>
-    <Finder
-      kind={edit @kind}
-      wanted={edit @wanted}
-      error={edit @error}
-      volts={edit @volts}
-      length={edit @length}
-      width={edit @width}
-      height={edit @height}
-      parts={edit @parts}
-    />
+    <tabs.Panel id="screens">
+      match @show {
+        :find => <Finder
+          kind={edit @kind}
+          wanted={edit @wanted}
+          error={edit @error}
+          volts={edit @volts}
+          length={edit @length}
+          width={edit @width}
+          height={edit @height}
+          parts={edit @parts}
+        />
+        :drawers => <Drawers/>
+      }
+    </tabs.Panel>
   </main>
   <toasts.ToastList/>
   <tooltips.Tooltips/>

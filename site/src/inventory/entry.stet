@@ -37,9 +37,13 @@ const max_label_length = 12
 
 // The drawer that's described, or none if there are any `problems`.
 pub fn Entry.drawer(self) -> Drawer? {
+  Drawer { label: try @read_label(), part: try @part(), count: try @read_count() }
+}
+
+pub fn Entry.part(self) -> Part? {
   if not @package.suits(@kind) { return none }
 
-  part = Part {
+  Part {
     kind: @kind,
     amount: (try @reading()).amount,
     tolerance: try @read_tolerance(),
@@ -48,8 +52,6 @@ pub fn Entry.drawer(self) -> Drawer? {
     package: @package,
     size: try @read_size(),
   }
-
-  Drawer { label: try @read_label(), part, count: try @read_count() }
 }
 
 pub fn Entry.problems(self) -> List<Problem> {

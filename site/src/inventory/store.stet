@@ -3,7 +3,7 @@ import json { Json }
 import storage
 import extra/undo
 import widgets/toasts
-import ../rules/cabinet { Cabinet, Pick, uses }
+import ../rules/cabinet { Cabinet, Drawer, Pick, uses }
 import ./sample
 
 // `is_sample` stays true until the person says that the drawers are their own.
@@ -32,7 +32,7 @@ pub action take_out(picks: List<Pick>) {
     toasts.show("Those parts aren't in your drawers any more.", kind: :warning)
   }
 
-  // The second half of a double click would take them again, or take the next match's.
+  // The second half of a double click would take them again.
   await sleep(500ms)
 }
 
@@ -43,6 +43,26 @@ fn taken_text(picks: [Pick]) -> Text {
   }
 
   counts.join(", ")
+}
+
+// Changes a drawer, or adds one if there's no id.
+pub fn put(id: Int?, drawer: Drawer) {
+  before = copy @saved.value
+  @saved.change(it => if id is some(known) {
+    it.cabinet.replace(known, drawer)
+  } else {
+    it.cabinet.add(drawer)
+  })
+
+  finish_step(before, "Saved drawer {drawer.label}.")
+}
+
+pub fn remove(id: Int) {
+  before = copy @saved.value
+  label = before.cabinet.drawers.get(id)?.label else return
+  message = "Removed drawer {label}."
+  @saved.change(it => it.cabinet.remove(id))
+  finish_step(before, message)
 }
 
 pub fn undo_last() {

@@ -1,0 +1,152 @@
+// The dialog in which a drawer is added or changed.
+import widgets/dialog
+import ../drawing/part_art { PartArt }
+import ../notation/markings
+import ../notation/quantities { amount_text, power_text, size_text, tolerance_text, voltage_text }
+import ../rules/part { Package }
+import ../rules/units { Kind }
+import ./entry { Entry, Problem }
+import ./store
+
+// `id` is none for a new drawer.
+pub data Draft { id: Int? = none, entry: Entry = Entry {} }
+
+pub view DrawerForm(draft: Draft, on.close) {
+  var typed = draft.entry
+  var was_refused = false
+  live problems = if @was_refused { @typed.problems() } else { [] }
+  title = if draft.id is none { "Add a drawer" } else { "Edit drawer {draft.entry.label}" }
+
+  fn set_kind(kind: Kind) {
+    @typed.kind = kind
+    if not @typed.package.suits(kind) {
+      @typed.package = if kind == :resistor { :axial_quarter } else { :disc }
+    }
+  }
+
+  fn save() -> Bool {
+    @was_refused = @typed.drawer() is none
+    store.put(draft.id, @typed.drawer() else return false)
+    true
+  }
+
+  // Parts tend to come in sets, so the next drawer starts with this one's package and ratings.
+  fn save_and_go_on() {
+    if not save() { return }
+    @typed = Entry { ..@typed, label: "", value: "" }
+    Window.focus("drawer-label")
+  }
+
+  <dialog.AlertDialog class="drawer-form" aria-label={title} on.close={on.close()}>
+    <form on.submit={if save() { on.close() }}>
+      <header><h2>{title}</h2><Preview entry={@typed}/></header>
+      <div class="fields">
+        <Field
+          label="Drawer label"
+          id="drawer-label"
+          autofocus
+          placeholder="B4"
+          text={edit @typed.label}
+          about={:label}
+          problems={@problems}
+        />
+        <Field
+          label="How many"
+          inputmode="numeric"
+          text={edit @typed.count}
+          about={:count}
+          problems={@problems}
+        />
+        <Field
+          label="Value"
+          placeholder="4k7, 104K…"
+          text={edit @typed.value}
+          about={:value}
+          problems={@problems}
+          on.input={set_kind(markings.kind_of(@typed.value, @typed.kind))}
+        />
+        <label>
+          "Kind"
+          <select value={@typed.kind} on.change={set_kind(value)}>
+            for kind in Kind.all { <option value={kind.name}>{kind.title}</option> }
+          </select>
+        </label>
+        <Field
+          label="Tolerance"
+          placeholder={@typed.read_tolerance().map(tolerance_text) else ""}
+          text={edit @typed.tolerance}
+          about={:tolerance}
+          problems={@problems}
+        />
+        <label>
+          "Package"
+          <select value={edit @typed.package}>
+            for package in Package.all if package.suits(@typed.kind) {
+              <option value={package.name}>{package.label}</option>
+            }
+          </select>
+        </label>
+        <Field
+          label="Rated voltage"
+          placeholder={@typed.read_voltage().map(it => voltage_text(it)) else ""}
+          text={edit @typed.voltage}
+          about={:voltage}
+          problems={@problems}
+        />
+        if @typed.kind == :resistor {
+          <Field
+            label="Rated power"
+            placeholder={@typed.package.power.map(it => power_text(it)) else ""}
+            text={edit @typed.power}
+            about={:power}
+            problems={@problems}
+          />
+        }
+        <Field
+          label="Length × width × height"
+          placeholder={size_text(@typed.package.size())}
+          text={edit @typed.size}
+          about={:size}
+          problems={@problems}
+        />
+      </div>
+      <p class="muted">
+        "A blank size, tolerance or rating takes the gray figure, which comes from the marking or is typical of the package."
+      </p>
+      <footer>
+        <button type="button" on.click={on.close()}>"Cancel"</button>
+        if draft.id is none {
+          <button type="button" on.click={save_and_go_on()}>"Save and add another"</button>
+        }
+        <button class="primary">"Save"</button>
+      </footer>
+    </form>
+  </dialog.AlertDialog>
+}
+
+view Field(label: Str, edit text: Text, about: Problem, problems: List<Problem>, ...input) {
+  <label>
+    {label}
+    <input
+      aria-label={label}
+      autocomplete="off"
+      spellcheck="false"
+      value={edit @text}
+      aria-invalid={problems.has(about)}
+      ...
+    />
+    if problems.has(about) { <small class="danger" role="alert">{about.message}</small> }
+  </label>
+}
+
+// Says how the value was read, and draws the part to compare with the one in the hand.
+view Preview(entry: Entry) {
+  reading = entry.reading() else return
+
+  <div class="preview">
+    <strong>{amount_text(entry.kind, reading.amount)}</strong>
+    if entry.part() is some(part) {
+      <svg viewBox="-42 -24 84 48" aria-hidden="true"><PartArt part={part}/></svg>
+    }
+  </div>
+}

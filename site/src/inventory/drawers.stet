@@ -1,0 +1,129 @@
+// The screen that lists every drawer, and where they're added, changed and removed.
+import fields
+import icons { Icon }
+import extra/data_table { DataTable }
+import ../drawing/part_art { PartArt }
+import ../notation/codes
+import ../notation/prefixed { letter_code }
+import ../notation/quantities { amount_text, power_text, tolerance_text, voltage_text }
+import ../rules/cabinet { Drawer }
+import ./drawer_form { Draft, DrawerForm }
+import ./entry { Entry }
+import ./store
+
+// A drawer as the table sorts and searches it.
+data Row {
+  id: Int,
+  label: Text,
+  kind: Text,
+  order: Int,
+  spellings: Text,
+  tolerance: Text,
+  rating: Text,
+  package: Text,
+  count: Int,
+}
+
+pub Row is fields.Fields
+
+// This is above any Amount, so that sorting by value keeps the two kinds apart.
+const kind_step = 2_000_000_000_000_000
+
+fn row_of(id: Int, drawer: Drawer) -> Row {
+  part = drawer.part
+  (kind, amount, volts) = (part.kind, part.amount, voltage_text(part.max_voltage))
+  Row {
+    id,
+    label: drawer.label,
+    kind: kind.title,
+    order: Int(kind) * kind_step + amount,
+    spellings: [
+      amount_text(kind, amount),
+      letter_code(kind, amount),
+      letter_code(kind, amount).replace("µ", "u"),
+      codes.digit_code(kind, amount) else "",
+    ].join(" "),
+    tolerance: tolerance_text(part.tolerance),
+    rating: if part.max_power is some(power) { "{power_text(power)}, {volts}" } else { volts },
+    package: part.package.label,
+    count: drawer.count,
+  }
+}
+
+pub view Drawers() {
+  var draft: Draft? = none
+  live columns = [
+    data_table.column("label", "Drawer", also_shows: ["spellings"]),
+    data_table.column("order", "Value", searchable: false),
+    data_table.column("kind", "Kind", filter: true),
+    data_table.column("tolerance", "Tolerance"),
+    data_table.column("rating", "Rated for", sortable: false),
+    data_table.column("package", "Package", filter: true),
+    data_table.column("count", "In stock", searchable: false),
+    data_table.actions_column("Change", width: 96),
+  ]
+  live table = data_table.table(
+    store.owned.drawers.map(row_of),
+    row => "{row.id}",
+    @columns,
+    default_sort: "label",
+  )
+
+  <section class="drawers" aria-label="Your drawers">
+    <DataTable
+      table={@table}
+      label="Your drawers"
+      empty="You have no drawers yet. Add one, or import a list."
+    >
+      view cell(row, field) {
+        drawer = store.owned.drawers.get(row.id) else return
+        match field {
+          "label" => <span class="drawer-tag">{row.label}</span>
+          "order" => <Contents drawer={drawer}/>
+          "actions" => <RowButtons
+            id={row.id}
+            drawer={drawer}
+            on.edit={@draft = Draft { id: row.id, entry: Entry.to_edit(drawer) }}
+          />
+          else => "{@table.cell_text(row, field)}"
+        }
+      }
+      view buttons() {
+        <button type="button" class="primary" on.click={@draft = Draft {}}>
+          <Icon name={icons.plus}/>"Add a drawer"
+        </button>
+      }
+    </DataTable>
+  </section>
+  if @draft is some(draft) { <DrawerForm draft={draft} on.close={@draft = none}/> }
+}
+
+view Contents(drawer: Drawer) {
+  <span class="contents">
+    <strong>{amount_text(drawer.part.kind, drawer.part.amount)}</strong>
+    <svg viewBox="-40 -22 80 44" aria-hidden="true"><PartArt part={drawer.part}/></svg>
+  </span>
+}
+
+view RowButtons(id: Int, drawer: Drawer, on.edit) {
+  name = "{drawer.label}, {amount_text(drawer.part.kind, drawer.part.amount)}"
+
+  <button
+    type="button"
+    class="ghost icon small"
+    aria-label="Edit {name}"
+    data-tip="Edit"
+    on.click={on.edit()}
+  >
+    <Icon name={icons.pencil}/>
+  </button>
+  <button
+    type="button"
+    class="ghost icon small"
+    aria-label="Remove {name}"
+    data-tip="Remove"
+    on.click={store.remove(id)}
+  >
+    <Icon name={icons.trash_2}/>
+  </button>
+}

@@ -1,0 +1,78 @@
+import test_tabs { BrowserTab, css }
+import ../helpers { open_with_few_parts }
+
+with test_tabs
+
+fn column(tab: BrowserTab, number: Int) -> List<Text> {
+  tab.texts(css("tbody tr > :nth-child({number})"))
+}
+
+fn labels(tab: BrowserTab) -> List<Text> { column(tab, 1) }
+
+fn fill(tab: BrowserTab, entries: [(Str, Str)]) {
+  for (field, text) in entries { tab.type(css("dialog input[aria-label='{field}']"), text) }
+}
+
+test "the table lists each drawer, and finds a value however it's written" {
+  tab = open_with_few_parts("/?show=drawers")
+  expect labels(tab) == ["A1", "A2", "A3", "A10", "B1", "B2"]
+  expect tab.texts(css(".contents strong")) == ["1 kΩ", "2 kΩ", "3 kΩ", "6 kΩ", "100 nF", "47 µF"]
+  expect column(tab, 4) == ["±1%", "±1%", "±5%", "±2%", "±10%", "±20%"]
+  expect column(tab, 5)[3..] == ["125 mW, 150 V", "50 V", "10 V"]
+  expect column(tab, 7) == ["3", "1", "8", "2", "4", "2"]
+  tab.type("Search", each("47u", "476", "47 µF"))
+  expect labels(tab) == ["B2"]
+}
+
+test "a new drawer is searched at once" {
+  tab = open_with_few_parts("/?show=drawers&kind=capacitor&wanted=44n&error=5&volts=100")
+  tab.click("Add a drawer")
+  fill(tab, [("Drawer label", "C1"), ("Value", "2A223J"), ("How many", "2")])
+  expect tab.texts(css(".preview strong")) == ["22 nF"]
+  tab.click("Save")
+  expect tab.count(css("dialog")) == 0
+  tab.click("Find a value")
+  expect tab.texts(css(".match h3")) == ["22 nF ∥ 22 nF"]
+}
+
+test "a half-filled form says what's missing, and saves nothing" {
+  tab = open_with_few_parts("/?show=drawers")
+  tab.click("Add a drawer")
+  fill(tab, [("Drawer label", "C1"), ("Value", "10uF"), ("How many", "2")])
+  expect tab.count(css("dialog .danger")) == 0
+  tab.click(each("Save", "Save and add another"))
+  expect tab.texts(css("dialog .danger"))
+    == ["Give a tolerance such as 5% or +80/-20%.", "Give the rated voltage, such as 50 V."]
+  tab.press("escape")
+  expect labels(tab).size == 6
+  tab.click("Add a drawer")
+  expect tab.value("Drawer label") == ""
+}
+
+test "several drawers are added in a row" {
+  tab = open_with_few_parts("/?show=drawers")
+  tab.click("Add a drawer")
+  fill(tab, [("Drawer label", "C1"), ("Value", "10k"), ("Tolerance", "1"), ("How many", "20")])
+  tab.click("Save and add another")
+  expect tab.is_focused("Drawer label") and tab.value("Drawer label") == ""
+  fill(tab, [("Drawer label", "C2"), ("Value", "22k")])
+  tab.press("enter")
+  expect labels(tab)[6..] == ["C1", "C2"] and column(tab, 7)[6..] == ["20", "20"]
+}
+
+test "a change of package brings its ratings" {
+  tab = open_with_few_parts("/?show=drawers")
+  tab.click("Edit A1, 1 kΩ")
+  tab.type(css("dialog label:nth-of-type(6) select"), "0402")
+  fill(tab, [("How many", "9")])
+  tab.click("Save")
+  expect labels(tab).size == 6 and column(tab, 5)[0] == "62.5 mW, 50 V" and column(tab, 7)[0] == "9"
+}
+
+test "a drawer that's removed can be brought back" {
+  tab = open_with_few_parts("/?show=drawers")
+  tab.double_click("Remove A2, 2 kΩ")
+  expect labels(tab) == ["A1", "A3", "A10", "B1", "B2"]
+  tab.click("Undo the last change")
+  expect labels(tab) == ["A1", "A2", "A3", "A10", "B1", "B2"]
+}
