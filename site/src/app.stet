@@ -4,6 +4,7 @@ import widgets/toasts
 import widgets/tooltips
 import ./finder/finder { Finder }
 import ./inventory/drawers { Drawers }
+import ./inventory/notices { SampleNotice }
 import ./inventory/store
 import ./rules/judge { PartCount }
 import ./rules/units { Kind }
@@ -51,6 +52,7 @@ view Page(
     </button>
   </header>
   <main>
+    <SampleNotice on.start={@show = :drawers}/>
     <tabs.Panel id="screens">
       match @show {
         :find => <Finder

@@ -1,4 +1,5 @@
 .drawers {
+  --background: var(--card);
   display: grid;
   grid-template-columns: minmax(0, 1fr);
   gap: 1rem;

@@ -10,6 +10,7 @@ import ../rules/cabinet { Drawer }
 import ./drawer_form { Draft, DrawerForm }
 import ./entry { Entry }
 import ./store
+import ./transfer { TransferButtons }
 
 // A drawer as the table sorts and searches it.
 data Row {
@@ -89,6 +90,7 @@ pub view Drawers() {
         }
       }
       view buttons() {
+        <TransferButtons/>
         <button type="button" class="primary" on.click={@draft = Draft {}}>
           <Icon name={icons.plus}/>"Add a drawer"
         </button>

@@ -20,6 +20,8 @@ live saved = storage.slot(
 var history = undo.History<Saved>.new(max_steps: 100)
 
 pub live owned = @saved.value.cabinet
+pub live is_sample = @saved.value.is_sample
+pub live is_unreadable = @saved.is_unreadable
 pub live can_undo = @history.can_undo()
 
 pub action take_out(picks: List<Pick>) {
@@ -63,6 +65,18 @@ pub fn remove(id: Int) {
   message = "Removed drawer {label}."
   @saved.change(it => it.cabinet.remove(id))
   finish_step(before, message)
+}
+
+pub fn replace_all(drawers: [Drawer], message: Str) {
+  before = copy @saved.value
+  @saved.set(Saved { cabinet: Cabinet.of(drawers) })
+  finish_step(before, message)
+}
+
+pub fn adopt_sample() {
+  before = copy @saved.value
+  @saved.change(it => it.is_sample = false)
+  finish_step(before, "These are your drawers now.")
 }
 
 pub fn undo_last() {

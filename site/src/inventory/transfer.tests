@@ -1,0 +1,59 @@
+import test_tabs { BrowserTab, css, open_blank_tab, open_tab }
+import ../helpers { open_with_few_parts }
+
+with test_tabs
+
+fn labels(tab: BrowserTab) -> List<Text> { tab.texts(css("tbody .drawer-tag")) }
+
+fn import_bytes(tab: BrowserTab, bytes: [u8]) {
+  tab.add_file("parts.csv", "text/csv", bytes)
+  tab.type(css("input[type=file]"), "parts.csv")
+}
+
+const sample_notice = "These are sample drawers, so that there's something to search."
+
+test "an exported file moves the drawers to another browser, however often it's imported" {
+  tab = open_with_few_parts("/?show=drawers")
+  tab.click("Export")
+  other = open_tab("/?show=drawers", browser: "laptop")
+  expect other.is_visible(sample_notice)
+  for _ in 0..2 {
+    import_bytes(other, tab.downloads()[0].body)
+    expect other.texts(css("tbody tr")) == tab.texts(css("tbody tr"))
+  }
+
+  expect not other.is_visible(sample_notice)
+}
+
+test "a bad file changes nothing" {
+  tab = open_with_few_parts("/?show=drawers")
+  header = "drawer,value,count,package\n"
+  (bytes, reason) = each(
+    (
+      concat([header, "Z1,1k 1%,1,0603\nZ2,1k,1,0603"]),
+      "Line 3: Give a tolerance such as 5% or +80/-20%.",
+    ),
+    (concat([header]), "The file has no drawers in it."),
+    (List.filled(3, u8(0xb5)), "Save the file as CSV in UTF-8."),
+  )
+  import_bytes(tab, bytes)
+  expect tab.is_visible("Nothing was imported. {reason}") and labels(tab).size == 6
+}
+
+test "the sample can be emptied, brought back and kept" {
+  tab = open_tab("/")
+  tab.click("Empty them and enter my own")
+  expect tab.is_visible("You have no drawers yet. Add one, or import a list.")
+  tab.click("Undo the last change")
+  expect tab.is_visible(sample_notice)
+  tab.click("Keep them")
+  tab.reload()
+  expect labels(tab)[0] == "A1" and not tab.is_visible(sample_notice)
+}
+
+test "damaged storage is owned up to" {
+  tab = open_blank_tab()
+  tab.store(:local, "drawers", "\{\"cabinet\": 7}")
+  tab.visit("/")
+  expect tab.has_text(css(".alert"), "couldn't be read") and tab.is_visible(sample_notice)
+}
