@@ -1,8 +1,10 @@
 // The search screen: a request, and what the drawers can make of it.
 import ../inventory/store
+import ../notation/decimals
 import ../rules/judge { Arrangement, PartCount }
 import ../rules/search { search }
 import ../rules/units { Kind }
+import ./advice { Obstacle }
 import ./figures { formula }
 import ./limits
 import ./query { Query }
@@ -45,6 +47,15 @@ pub view Finder(
     @matches.first()?.arrangement
   }
 
+  fn ease(obstacle: Obstacle) {
+    match obstacle {
+      :error(points) => @error = decimals.write(points, 2)
+      :parts => @parts = 3
+      :space => (@length, @width, @height) = ("", "", "")
+      :voltage => {}
+    }
+  }
+
   <section class="request" aria-label="What you need">
     <ValueField kind={edit @kind} text={edit @wanted} error={edit @error}/>
     <div class="limits">
@@ -62,6 +73,7 @@ pub view Finder(
           request={request}
           featured={@featured}
           on.point={@pointed = value}
+          on.ease={ease(value)}
         />
       } else {
         <p class="empty">"The shortlist will show once every field above can be read."</p>

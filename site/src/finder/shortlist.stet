@@ -1,8 +1,10 @@
 // The arrangements that pass, grouped by how many parts they take.
 import ../notation/quantities { amount_text, percent_text }
 import ../rules/judge { Arrangement, Match, Request }
+import ./advice { Obstacle }
 import ./card { MatchCard }
 import ./figures
+import ./no_match { NoMatch }
 
 // How many of each size are shown at first, and how many there can be.
 const first_few = 3
@@ -19,6 +21,7 @@ pub view Shortlist(
   request: Request,
   featured: Arrangement?,
   on.point: Arrangement,
+  on.ease: Obstacle,
 ) {
   <header>
     <h2>"{amount_text(request.kind, request.amount)} ±{percent_text(request.error)}"</h2>
@@ -27,7 +30,7 @@ pub view Shortlist(
     </p>
   </header>
   if matches.is_empty() {
-    <p class="empty">"Nothing in your drawers passes."</p>
+    <NoMatch request={request} on.ease={on.ease(value)}/>
   } else {
     for count in 1..=request.max_parts {
       <Group

@@ -1,0 +1,39 @@
+import test_tabs { BrowserTab, css, open_tab }
+import ../helpers { open_with_few_parts }
+
+with test_tabs
+
+fn reasons(tab: BrowserTab) -> List<Text> { tab.texts(css(".no-match p > span")) }
+
+fn listed(tab: BrowserTab) -> List<Text> { tab.texts(css(".match h3")) }
+
+test "it offers the least error that would do" {
+  // The 3 kΩ ±5% alone would need 8.07%. Its 1% rivals reach down to 2.97 kΩ, which is 4.2% short.
+  tab = open_with_few_parts("/?wanted=3k1&error=1&parts=2")
+  expect reasons(tab)[0] == "The closest that you can get is within 4.2%."
+  tab.click("Allow ±4.2%")
+  expect listed(tab) == ["1 kΩ + 2 kΩ"]
+  tab.type("Allowed error", "4.19")
+  expect listed(tab) == []
+}
+
+test "it offers more parts, or more space" {
+  (address, remedy) = each(("parts=1", "Allow three parts"), ("height=1", "Lift the space limit"))
+  tab = open_with_few_parts("/?wanted=3k&error=1&{address}")
+  tab.click(remedy)
+  expect listed(tab)[0] == "1 kΩ + 2 kΩ"
+}
+
+test "it says when the voltage is in the way, and offers no way round that" {
+  tab = open_with_few_parts("/?kind=capacitor&wanted=47u&error=20&volts=12")
+  expect reasons(tab) == ["You have the value, but 12 V across it would overload a part."]
+  expect tab.count(css(".no-match button")) == 0
+}
+
+test "it says when nothing is near, or there's nothing to search" {
+  tab = open_tab("/?wanted=1G")
+  expect tab.has_text(css(".no-match"), "Easing any one limit wouldn't be enough")
+  tab.click("Empty them and enter my own")
+  tab.click("Find a value")
+  expect tab.has_text(css(".no-match"), "You have no resistors in stock.")
+}
