@@ -36,26 +36,33 @@ pub fn combine(kind: Kind, shape: Shape, a: F64, b: F64, c: F64) -> F64 {
   }
 }
 
-// Whether the part at a position is sure to be overloaded.
-pub fn is_overloaded(shape: Shape, stock: [Stock], at: Size, voltage: Millivolts) -> Bool {
-  (own, part) = (stock[at], stock[at].pick.part)
-  max_power = part.max_power else return voltage > part.max_voltage
-  [own.low, own.high].any(value => {
-    millivolts = F64(voltage) * voltage_share(shape, stock, at, value)
-    microwatts = millivolts * millivolts * 1000.0 / value
-    max(millivolts / F64(part.max_voltage), microwatts / F64(max_power)) > 1.0 + slack
-  })
+// Whether any of the resistors is sure to be overloaded. Like `combine`, it ignores those that the
+// shape doesn't need.
+pub fn is_overloaded(shape: Shape, a: Stock, b: Stock, c: Stock, voltage: Millivolts) -> Bool {
+  if shape.count == 1 { return overloads(a, voltage) }
+
+  rest = if shape.count == 2 { b.low } else { join(:resistor, shape.inner, b.low, c.low) }
+  overloads(a, voltage, in_a_row: if shape.outer == :series { rest } else { 0.0 })
+    or is_rest_overloaded(shape, a.low, b, c, voltage)
 }
 
-fn voltage_share(shape: Shape, stock: [Stock], at: Size, value: F64) -> F64 {
-  (own, in_a_row) = match (shape, at) {
-    (:series_2, _) => (value, stock[1 - at].low)
-    (:series_3, _) => (value, stock[(at + 1) % 3].low + stock[(at + 2) % 3].low)
-    (:beside_a_row, 1 | 2) => (value, stock[3 - at].low)
-    (:before_a_pair, 0) => (value, join(:resistor, :parallel, stock[1].low, stock[2].low))
-    (:before_a_pair, _) => (join(:resistor, :parallel, value, stock[3 - at].high), stock[0].low)
-    else => (value, 0.0)
-  }
+// The same for the parts after the first, which bear less as the first one's value rises.
+pub fn is_rest_overloaded(shape: Shape, first: F64, b: Stock, c: Stock, voltage: Millivolts) -> Bool {
+  in_a_row = if shape.outer == :series { first } else { 0.0 }
+  if shape.count == 2 { return overloads(b, voltage, in_a_row: in_a_row) }
 
-  own / (own + in_a_row)
+  match shape.inner {
+    :series => overloads(b, voltage, in_a_row: in_a_row + c.low) or overloads(c, voltage, in_a_row: in_a_row + b.low)
+    :parallel => overloads(b, voltage, in_a_row: in_a_row, shunt: 1.0 / c.high) or overloads(c, voltage, in_a_row: in_a_row, shunt: 1.0 / b.high)
+  }
+}
+
+// `in_a_row` is the resistance in a row with the part, and `shunt` is the conductance beside it.
+fn overloads(stock: Stock, voltage: Millivolts, in_a_row: F64 = 0.0, shunt: F64 = 0.0) -> Bool {
+  part = stock.pick.part
+  max_power = part.max_power else return false
+  at_low = F64(voltage) / (1.0 + in_a_row * (1.0 / stock.low + shunt))
+  at_high = F64(voltage) / (1.0 + in_a_row * (1.0 / stock.high + shunt))
+  microwatts = 1000.0 * max(at_low * at_low / stock.low, at_high * at_high / stock.high)
+  at_high > F64(part.max_voltage) * (1.0 + slack) or microwatts > F64(max_power) * (1.0 + slack)
 }

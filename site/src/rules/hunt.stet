@@ -1,7 +1,7 @@
 // Finds the best arrangements without trying them all. Once all but one of the parts are chosen,
 // the value rises with the last part's, so a binary search finds the few that are worth a look.
 import ./cabinet { Cabinet }
-import ./estimate { Stock, combine, join, share_of, slack }
+import ./estimate { Stock, combine, is_overloaded, is_rest_overloaded, join, share_of, slack }
 import ./judge { Arrangement, Request, judge }
 import ./shape { Shape, Wiring }
 import ./space { lay_out }
@@ -85,16 +85,22 @@ fn Hunt.try_triples(edit self) {
   for shape in Shape.all {
     if shape.count < 3 { continue }
     for c in 0..@pool.size {
-      for b in 0..=c {
-        rest = join(@request.kind, shape.inner, @pool[b].value, @pool[c].value)
-        (from, to) = @reach(shape.outer, rest)
-
-        // If all three are wired alike, their order makes no difference.
-        end = if shape.outer == shape.inner { min(to, b + 1) } else { to }
-        for a in from..end { @consider(Candidate { shape, a, b, c }) }
-      }
+      for b in 0..=c { @try_completing(shape, b, c) }
     }
   }
+}
+
+fn Hunt.try_completing(edit self, shape: Shape, b: Size, c: Size) {
+  (from, to) = @reach(shape.outer, join(@request.kind, shape.inner, @pool[b].value, @pool[c].value))
+
+  // If all three are wired alike, their order makes no difference.
+  end = if shape.outer == shape.inner { min(to, b + 1) } else { to }
+  if from >= end { return }
+
+  // If even the largest first part can't shield these two, then none can.
+  largest = @pool[end - 1].value
+  if is_rest_overloaded(shape, largest, @pool[b], @pool[c], @request.voltage) { return }
+  for a in from..end { @consider(Candidate { shape, a, b, c }) }
 }
 
 fn single(a: Size) -> Candidate { Candidate { shape: :single, a, b: a, c: a } }
@@ -123,7 +129,7 @@ fn Hunt.cutoff(self) -> F64 {
 // The checks go from the cheapest to the dearest.
 fn Hunt.consider(edit self, candidate: Candidate) {
   error = @error_of(candidate)
-  if error > @cutoff() { return }
+  if error > @cutoff() or @overloads(candidate) { return }
 
   rank = @rank_of(candidate, error)
   place = @best.partition_point(other => other.rank < rank)
@@ -160,6 +166,7 @@ fn Hunt.has_spare_part(edit self, candidate: Candidate) -> Bool {
 
 fn Hunt.passes(edit self, candidate: Candidate) -> Bool {
   if @error_of(candidate) > share_of(@request.error) + slack { return false }
+  if @overloads(candidate) { return false }
   if candidate.shape.count == 3 { return @is_approved(candidate) }
 
   // Each pair is asked about again for every triple that holds it.
@@ -169,12 +176,12 @@ fn Hunt.passes(edit self, candidate: Candidate) -> Bool {
   verdict
 }
 
-fn Hunt.is_approved(self, candidate: Candidate) -> Bool {
-  stock = candidate.positions().map(at => @pool[at])
-  for at in 0..stock.size {
-    if estimate.is_overloaded(candidate.shape, stock, at, @request.voltage) { return false }
-  }
+fn Hunt.overloads(self, candidate: Candidate) -> Bool {
+  Candidate { shape, a, b, c } = candidate
+  is_overloaded(shape, @pool[a], @pool[b], @pool[c], @request.voltage)
+}
 
+fn Hunt.is_approved(self, candidate: Candidate) -> Bool {
   judge(@arrangement_of(candidate), @request, @cabinet) is not none
 }
 

@@ -172,3 +172,23 @@ test "a short list is the top of the full one" (kind: Kind, owned: [Sketch; 7], 
     }
   }
 }
+
+const e24_series = [
+  10, 11, 12, 13, 15, 16, 18, 20, 22, 24, 27, 30, 33, 36, 39, 43, 47, 51, 56, 62, 68, 75, 82, 91,
+]
+
+test "five hundred drawers, at a voltage that overloads nearly everything" {
+  var parts = List<(Part, Int)>()
+  for points in [100, 200, 500] {
+    for zeros in 2..9 {
+      for digits in e24_series {
+        parts.push((Part { ..resistor("1R", points), amount: digits * Int(10).pow(zeros) }, 3))
+      }
+    }
+  }
+
+  // At 27 V, 990 Ω takes 736 mW. Only three quarter-watt parts that share it evenly can bear that.
+  cabinet = stocked(parts)
+  expect listed(ohms("1k", 100, voltage: 27_000), cabinet)[0] == "parallel_3: 3 kΩ, 3 kΩ, 3 kΩ"
+  expect listed(ohms("1k", 100, voltage: 28_000), cabinet).is_empty()
+}
