@@ -41,8 +41,10 @@ test "a half-filled form says what's missing, and saves nothing" {
   fill(tab, [("Drawer label", "C1"), ("Value", "10uF"), ("How many", "2")])
   expect tab.count(css("dialog .danger")) == 0
   tab.click(each("Save", "Save and add another"))
-  expect tab.texts(css("dialog .danger"))
-    == ["Give a tolerance such as 5% or +80/-20%.", "Give the rated voltage, such as 50 V."]
+  expect tab.texts(css("dialog .danger")) == [
+    "Give a tolerance, such as 5% or +80/-20%, that agrees with any marking.",
+    "Give a rated voltage, such as 50 V, that agrees with any marking.",
+  ]
   tab.press("escape")
   expect labels(tab).size == 6
   tab.click("Add a drawer")

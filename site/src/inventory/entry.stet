@@ -25,8 +25,8 @@ pub data Entry {
 pub table Problem | message: Str {
   label           | "Give the drawer a label of up to 12 characters, such as B4."
   value           | "Give a value such as 4k7, 100 nF or 104."
-  tolerance       | "Give a tolerance such as 5% or +80/-20%."
-  voltage         | "Give the rated voltage, such as 50 V."
+  tolerance       | "Give a tolerance, such as 5% or +80/-20%, that agrees with any marking."
+  voltage         | "Give a rated voltage, such as 50 V, that agrees with any marking."
   power           | "Give the rated power, such as 1/4 W or 100 mW."
   package         | "That package doesn't suit this kind of part."
   size            | "Give three lengths in millimeters, such as 6.5 × 2.5 × 2.5."
@@ -77,14 +77,20 @@ fn Entry.read_label(self) -> Text? {
   if 1 <= label.char_count() <= max_label_length { copy label } else { none }
 }
 
+// A field may be left over from the drawer before, so it's refused if the marking contradicts it.
 pub fn Entry.read_tolerance(self) -> Tolerance? {
-  if @tolerance.is_blank() { @reading()?.tolerance } else { quantities.read_tolerance(@tolerance) }
+  marked = @reading()?.tolerance
+  if @tolerance.is_blank() { marked } else { agreed(quantities.read_tolerance(@tolerance), marked) }
 }
 
 pub fn Entry.read_voltage(self) -> Millivolts? {
-  if not @voltage.is_blank() { return quantities.read_voltage(@voltage) }
-  if @reading()?.voltage is some(marked) { return marked }
-  if @kind == :resistor { @package.voltage } else { none }
+  marked = @reading()?.voltage
+  if not @voltage.is_blank() { return agreed(quantities.read_voltage(@voltage), marked) }
+  if marked is none and @kind == :resistor { @package.voltage } else { marked }
+}
+
+fn agreed<T: Equal + Copy + Owned>(typed: T?, marked: T?) -> T? {
+  if marked is none or typed == marked { typed } else { none }
 }
 
 fn Entry.read_power(self) -> Microwatts? {

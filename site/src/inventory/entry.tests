@@ -13,11 +13,12 @@ test "a resistor's ratings and size come from its package" {
   }
 }
 
-test "a marking gives the tolerance and the voltage, unless they're typed" {
+test "a marking gives the tolerance and the voltage, and a field can't contradict it" {
   entry = Entry { label: "C1", kind: :capacitor, value: "2A104J", package: :box, count: "1" }
   expect entry.read_tolerance() == Tolerance.even(500) and entry.read_voltage() == 100_000
-  expect Entry { ..entry, voltage: "63" }.read_voltage() == 63_000
-  expect Entry { ..entry, tolerance: "10" }.read_tolerance() == Tolerance.even(1000)
+  expect Entry { ..entry, voltage: "250" }.problems() == [:voltage]
+  expect Entry { ..entry, tolerance: "1" }.problems() == [:tolerance]
+  expect Entry { ..entry, voltage: "100", tolerance: "5" }.drawer() == entry.drawer()
 }
 
 test "a capacitor's voltage is never guessed" {

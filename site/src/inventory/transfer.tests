@@ -31,7 +31,7 @@ test "a bad file changes nothing" {
   (bytes, reason) = each(
     (
       concat([header, "Z1,1k 1%,1,0603\nZ2,1k,1,0603"]),
-      "Line 3: Give a tolerance such as 5% or +80/-20%.",
+      "Line 3: Give a tolerance, such as 5% or +80/-20%, that agrees with any marking.",
     ),
     (concat([header]), "The file has no drawers in it."),
     (List.filled(3, u8(0xb5)), "Save the file as CSV in UTF-8."),
