@@ -63,6 +63,7 @@ test "small and large values" {
   expect meaning(each("R47", "0R47", "0.47", "470 mΩ"), :resistor) == "0.47 Ω"
   expect meaning(each("2M2", "2.2meg", "2.2 megohms", "225", "2204"), :resistor) == "2.2 MΩ"
   expect meaning(each("4p7", "479", "4.7"), :capacitor) == "4.7 pF"
+  expect meaning(each("22J", "22p", "220J"), :capacitor) == "22 pF"
   expect meaning(each("47u", "476"), :capacitor) == "47 µF"
 }
 
@@ -104,8 +105,8 @@ test "nonsense, zero and values out of range are refused" {
 }
 
 test "the kind only changes for a text that needs it" {
-  expect kind_of("100nF", :resistor) == :capacitor
-  expect kind_of("4k7", :capacitor) == :resistor
+  expect kind_of(each("100nF", "1mF", ".1MF", "22J"), :resistor) == :capacitor
+  expect kind_of(each("4k7", "10k", "1M"), :capacitor) == :resistor
   expect kind_of(each("104", "", "what"), :capacitor) == :capacitor
 }
 

@@ -43,6 +43,15 @@ pub fn read(text: Str, kind: Kind) -> List<Reading> {
   (number, rest) = decimals.split_number(text)
   if rest.is_empty() { return read_bare(number, kind) }
 
+  // "1mF" is a capacitor, though it could be spelled out as a milliohm with the tolerance F.
+  if kind == :resistor and rest.lower_ascii() == "mf" { return [] }
+
+  // A capacitor may have only its tolerance after the number, as in "22J". A K, an M or an F there
+  // is likelier to be a prefix or a unit.
+  if kind == :capacitor and rest.lower_ascii() is "b" | "c" | "d" | "j" {
+    return read_bare(number, kind).filter_map(reading => with_rating(reading, rest.lower_ascii()))
+  }
+
   var found = List<Reading>()
   unit_places = if kind == :resistor { 3 } else { 15 }
   if without_unit(rest.lower_ascii(), kind) == "" {
