@@ -12,6 +12,7 @@
   box-shadow: inset 0 2px 5px rgb(0 0 0 / 0.14);
 }
 
+#value.long { font-size: 1.05rem }
 #value[aria-invalid="true"] { border-color: var(--destructive) }
 #reading { margin: 0 }
 

@@ -1,9 +1,11 @@
 // The field for the wanted value, which says how it read what was typed.
+import ../notation/bands
 import ../notation/decimals
 import ../notation/markings
 import ../notation/quantities { amount_text, percent_text }
 import ../notation/reading { Reading }
 import ../rules/units { Kind }
+import ./band_picker { BandPicker }
 import ./query { other_readings }
 
 table Example | text: Str                | kind: Kind | error: Str {
@@ -16,6 +18,7 @@ table Example | text: Str                | kind: Kind | error: Str {
 
 pub view ValueField(edit kind: Kind, edit text: Text, edit error: Text) {
   live reading = markings.read(@text, @kind)
+  live is_short_of_bands = (bands.parse(@text.lower_ascii())?.size else 3) < 3
 
   fn write(typed: Str) {
     @text = typed
@@ -48,7 +51,8 @@ pub view ValueField(edit kind: Kind, edit text: Text, edit error: Text) {
       autocapitalize="off"
       spellcheck="false"
       aria-describedby="reading"
-      aria-invalid={@reading is none and not @text.is_blank()}
+      class.long={@text.size > 16}
+      aria-invalid={@reading is none and not @is_short_of_bands}
     />
     <p id="reading" aria-live="polite">
       if @reading is some(reading) {
@@ -58,6 +62,8 @@ pub view ValueField(edit kind: Kind, edit text: Text, edit error: Text) {
         <MarkedTolerance reading={reading} error={edit @error}/>
       } else if @text.is_blank() {
         "Type what's on the part, or on the schematic."
+      } else if @is_short_of_bands {
+        "Keep going: a resistor has at least three bands."
       } else {
         <span class="danger">"That doesn't read as a {@kind.name}'s value."</span>
       }
@@ -79,6 +85,7 @@ pub view ValueField(edit kind: Kind, edit text: Text, edit error: Text) {
         }
       }
     </div>
+    if @kind == :resistor { <BandPicker text={@text} on.write={write(value)}/> }
   </div>
 }
 

@@ -19,13 +19,14 @@ pub table Band | figure: Int | tolerance: BasisPoints? | paint: Literal {
   silver       | -2          | 1000                    | "#bfc3c9"
 }
 
+pub const most = 6
+
 // A resistor with only three bands has this tolerance.
 const unmarked = Tolerance.even(2000)
 
 // Reads three to six colors in lower case, as in "yellow violet red gold".
 pub fn read(text: Str) -> Reading? {
-  var bands = List<Band>()
-  for word in text.replace(",", " ").replace("-", " ").words() { bands.push(try named(word)) }
+  var bands = try parse(text)
 
   // Gold and silver never come first, so this resistor is being held backward.
   if (try bands.first()).figure < 0 { bands.reverse() }
@@ -37,6 +38,13 @@ pub fn read(text: Str) -> Reading? {
     5 | 6 => decode(bands[..3], bands[3], Tolerance.even(try bands[4].tolerance))
     else => none
   }
+}
+
+// The colors that a text lists, whether or not they make a resistor.
+pub fn parse(text: Str) -> List<Band>? {
+  var bands = List<Band>()
+  for word in text.replace(",", " ").replace("-", " ").words() { bands.push(try named(word)) }
+  bands
 }
 
 fn named(word: Str) -> Band? {
