@@ -16,7 +16,7 @@ body { background: var(--bench) }
 main { padding-bottom: 4rem }
 
 .masthead { display: flex; flex-wrap: wrap; align-items: center; justify-content: space-between; gap: 0.5rem 1.5rem; padding-block: 1rem }
-.masthead hgroup { flex: 1 }
+.masthead hgroup { flex: 1 1 20rem }
 .masthead h1 { display: flex; align-items: center; gap: 0.5rem; margin: 0; font-size: 1.35rem }
 .masthead h1 svg { color: var(--primary-text) }
 .masthead p { margin: 0 }

@@ -82,7 +82,8 @@ test "a marking with several meanings offers the others" {
 }
 
 test "a field that can't be read empties the shortlist, and says why" {
-  tab = open_tab("/")
+  tab = open_with_few_parts("/?wanted=3k")
+  expect listed(tab).size > 0
   (field, problem) = each(
     ("Value or marking", "That doesn't read as a resistor's value."),
     ("Allowed error", "Give a percentage below 100."),
@@ -116,4 +117,17 @@ test "each example finds something" {
   tab = open_tab("/")
   tab.click(each("104K", "330 nF", "18C", "green brown brown gold"))
   expect listed(tab).size > 0
+}
+
+test "both screens fit a phone" {
+  tab = open_with_few_parts("/?wanted=orange black red gold&length=20")
+  tab.resize(360, 740)
+  expect listed(tab).size > 0 and not tab.overflows_horizontally(css("html"))
+  tab.click("Your drawers")
+  expect tab.is_visible("Add a drawer") and not tab.overflows_horizontally(css("html"))
+}
+
+test "random use never breaks the page" {
+  set_time_limit(120s)
+  open_with_few_parts(each("/?wanted=3k", "/?show=drawers")).run_random_steps(60)
 }

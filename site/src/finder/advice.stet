@@ -38,6 +38,7 @@ fn least_error(request: Request, cabinet: Cabinet) -> BasisPoints? {
       (low, high) = figures.offsets(found.range, request.amount)
       max(-low, high)
     })
+
     best = needed.min() else break
     least = best
     error = best - 1

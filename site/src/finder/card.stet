@@ -76,6 +76,9 @@ view NeedRow(need: Need) {
       <strong>"{need.count} × {amount_text(part.kind, part.amount)}"</strong>
       " {tolerance_text(part.tolerance)}, {part.package.label}"
       <small class="load">{need.load_text()}</small>
+      if part.package.body == :can {
+        <small class="polarity">"Mind its polarity: the stripe marks the minus side."</small>
+      }
     </div>
     <span class="stock" class.warning={need.count == drawer.count}>
       if need.count < drawer.count {

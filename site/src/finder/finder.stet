@@ -63,6 +63,12 @@ pub view Finder(
       <limits.VoltageField text={edit @volts}/>
       <limits.PartsField most={edit @parts}/>
       <limits.GapField length={edit @length} width={edit @width} height={edit @height}/>
+      <p class="muted">
+        match @kind {
+          :resistor => "Give the most that the voltage can be. It decides how hot each resistor gets."
+          :capacitor => "Give the most that the voltage can be. Each capacitor has to stand all of it, even in a row."
+        }
+      </p>
     </div>
   </section>
   <div class="bench">

@@ -24,7 +24,7 @@ pub view VoltageField(edit text: Text) {
 }
 
 view LimitField(label: Str, unit: Str, edit text: Text, is_valid: Bool, problem: Str) {
-  <label>
+  <label class="limit">
     {label}
     <span class="input">
       <input

@@ -12,8 +12,8 @@ pub const longest = 10
 
 table group_words(count: Int) -> (Str, Str) {
   1    => ("Single parts", "No single part passes.")
-  2    => ("Pairs", "No pair passes without a spare part.")
-  else => ("Triples", "No triple passes without a spare part.")
+  2    => ("Pairs", "No pair passes.")
+  else => ("Triples", "No triple passes.")
 }
 
 pub view Shortlist(
@@ -33,10 +33,14 @@ pub view Shortlist(
     <NoMatch request={request} on.ease={on.ease(value)}/>
   } else {
     for count in 1..=request.max_parts {
+      group = matches.filter(found => found.arrangement.shape.count == count)
+
+      // Once fewer parts will do, an empty group only means that more would be needless.
+      if group.is_empty() and matches[0].arrangement.shape.count < count { continue }
       <Group
         key={request}
         count={count}
-        matches={matches.filter(found => found.arrangement.shape.count == count)}
+        matches={group}
         request={request}
         featured={featured}
         on.point={on.point(value)}

@@ -1,5 +1,6 @@
 import test_tabs { BrowserTab, css }
 import ../helpers { open_with_few_parts }
+import ../rules/examples { resistor }
 
 with test_tabs
 
@@ -20,4 +21,12 @@ test "the open drawers follow the match that's pointed at, and then the new shor
   expect open_drawers(tab) == ["A1", "×1"]
   tab.type("Value or marking", "")
   expect open_drawers(tab) == []
+}
+
+test "a tall cabinet shows the rows around the open drawers" {
+  drawers = List.filled_by(66, at => (at, Drawer { label: "", part: resistor("1k"), count: 1 }))
+  picks = [2, 30].map(id => Pick { id, part: resistor("1k") })
+  expect rows_near(drawers, picks).map(it => it.0)
+    == List.filled_by(12, at => at) + List.filled_by(18, at => 24 + at)
+  expect rows_near(drawers, []).size == 66 and rows_near(drawers[..60], picks).size == 60
 }

@@ -103,7 +103,7 @@ pub view DrawerForm(draft: Draft, on.close) {
           />
         }
         <Field
-          label="Length × width × height"
+          label="Size, L × W × H"
           placeholder={size_text(@typed.package.size())}
           text={edit @typed.size}
           about={:size}

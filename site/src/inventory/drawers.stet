@@ -55,8 +55,8 @@ pub view Drawers() {
   var draft: Draft? = none
   live columns = [
     data_table.column("label", "Drawer", also_shows: ["spellings"]),
-    data_table.column("order", "Value", searchable: false),
-    data_table.column("kind", "Kind", filter: true),
+    data_table.column("order", "Value", cell_class: "card-top", searchable: false),
+    data_table.column("kind", "Kind", filter: true, cell_class: "wide-only"),
     data_table.column("tolerance", "Tolerance"),
     data_table.column("rating", "Rated for", sortable: false),
     data_table.column("package", "Package", filter: true),
@@ -110,22 +110,24 @@ view Contents(drawer: Drawer) {
 view RowButtons(id: Int, drawer: Drawer, on.edit) {
   name = "{drawer.label}, {amount_text(drawer.part.kind, drawer.part.amount)}"
 
-  <button
-    type="button"
-    class="ghost icon small"
-    aria-label="Edit {name}"
-    data-tip="Edit"
-    on.click={on.edit()}
-  >
-    <Icon name={icons.pencil}/>
-  </button>
-  <button
-    type="button"
-    class="ghost icon small"
-    aria-label="Remove {name}"
-    data-tip="Remove"
-    on.click={store.remove(id)}
-  >
-    <Icon name={icons.trash_2}/>
-  </button>
+  <span class="row-buttons">
+    <button
+      type="button"
+      class="ghost icon small"
+      aria-label="Edit {name}"
+      data-tip="Edit"
+      on.click={on.edit()}
+    >
+      <Icon name={icons.pencil}/>
+    </button>
+    <button
+      type="button"
+      class="ghost icon small"
+      aria-label="Remove {name}"
+      data-tip="Remove"
+      on.click={store.remove(id)}
+    >
+      <Icon name={icons.trash_2}/>
+    </button>
+  </span>
 }

@@ -47,13 +47,21 @@ pub fn is_overloaded(shape: Shape, a: Stock, b: Stock, c: Stock, voltage: Milliv
 }
 
 // The same for the parts after the first, which bear less as the first one's value rises.
-pub fn is_rest_overloaded(shape: Shape, first: F64, b: Stock, c: Stock, voltage: Millivolts) -> Bool {
+pub fn is_rest_overloaded(
+  shape: Shape,
+  first: F64,
+  b: Stock,
+  c: Stock,
+  voltage: Millivolts,
+) -> Bool {
   in_a_row = if shape.outer == :series { first } else { 0.0 }
   if shape.count == 2 { return overloads(b, voltage, in_a_row: in_a_row) }
 
   match shape.inner {
-    :series => overloads(b, voltage, in_a_row: in_a_row + c.low) or overloads(c, voltage, in_a_row: in_a_row + b.low)
-    :parallel => overloads(b, voltage, in_a_row: in_a_row, shunt: 1.0 / c.high) or overloads(c, voltage, in_a_row: in_a_row, shunt: 1.0 / b.high)
+    :series => overloads(b, voltage, in_a_row: in_a_row + c.low)
+      or overloads(c, voltage, in_a_row: in_a_row + b.low)
+    :parallel => overloads(b, voltage, in_a_row: in_a_row, shunt: 1.0 / c.high)
+      or overloads(c, voltage, in_a_row: in_a_row, shunt: 1.0 / b.high)
   }
 }
 
