@@ -56,9 +56,10 @@ fn respell(text: Str) -> Text {
     .replace("\u{202f}", " ")
 }
 
-// Takes words such as "5%" and "50V" off the end of a value.
+// Takes words such as "5%" and "50 V" off the end of a value.
 fn split_ratings(text: Str) -> (Text, Tolerance?, Millivolts?) {
-  var words = text.words().list()
+  joined = text.replace(", ", " ").replace(" %", "%").replace(" V", "V").replace(" v", "v")
+  var words = joined.words().list()
   var tolerance: Tolerance? = none
   var voltage: Millivolts? = none
   while words.size > 1 {

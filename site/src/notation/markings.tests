@@ -89,7 +89,8 @@ test "a text with two meanings gives both, the likelier first" {
 test "a marking's tolerance and voltage are kept" {
   expect read("2A104J", :capacitor) is some(Reading { voltage: some(100_000), .. })
   expect read("100nK63", :capacitor) is some(Reading { voltage: some(63_000), .. })
-  expect read("10u 6.3V", :capacitor) is some(Reading { voltage: some(6300), .. })
+  expect read(each("10u 6.3V", "10 µF, 6,3 V, ±20 %"), :capacitor)
+    is some(Reading { voltage: some(6300), .. })
   expect read("2A104J", :capacitor)?.tolerance == Tolerance.even(500)
   expect read("104Z", :capacitor)?.tolerance == Tolerance { below: 2000, above: 8000 }
   expect read("4k7F", :resistor)?.tolerance == Tolerance.even(100)
