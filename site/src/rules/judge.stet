@@ -3,7 +3,7 @@ import ./cabinet { Cabinet, Pick, owns }
 import ./load
 import ./load_proof
 import ./part { Part }
-import ./physics { at_most, at_most_chains, could_be, highest, lowest, measured, ratio, survives }
+import ./physics { at_most, could_be, highest, lowest, measured, ratio, survives }
 import ./range { Range }
 import ./shape { Shape }
 import ./space { Space, Spot, is_layout, lay_out }
@@ -96,8 +96,6 @@ proof fn worst_cases_suffice(shape: Shape, parts: [Part], values: [Int], request
   claim works(shape, parts, values, request)
 
   physics.stays_between(request.kind, shape, parts, values)
-  at_most_chains(least, low, measured(request.kind, shape, values))
-  at_most_chains(measured(request.kind, shape, values), high, most)
   prove every at in 0..parts.size { survives(shape, parts, values, at, request.voltage) } by {
     load_proof.rated_survives(shape, parts, values, at, request.voltage)
   }

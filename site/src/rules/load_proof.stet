@@ -19,22 +19,16 @@ pub proof fn rated_survives(shape: Shape, parts: [Part], values: [Int], at: Int,
   terms = terms_of(shape, parts.map(lowest), parts.map(highest), at)
   x = ratio(values[at])
   (real, harsh) = (voltage_share(shape, values, at), share(terms, x))
-  (millivolts, microwatts) = peak_of(shape, parts, at, voltage)
+  microwatts = peak_of(shape, parts, at, voltage).1
   harshest_is_worst(shape, parts, values, at)
 
   share_grows(terms, values[at], highest(part))
   at_most_chains(real, harsh, share(terms, ratio(highest(part))))
   load_grows(voltage, real, share(terms, ratio(highest(part))), x)
-  at_most_chains(times(ratio(voltage), real), millivolts, ratio(part.max_voltage))
 
   hottest_is_worst(terms, voltage, lowest(part), values[at], highest(part))
   load_grows(voltage, real, harsh, x)
   at_most_chains(heat(times(ratio(voltage), harsh), x), microwatts, ratio(max_power))
-  at_most_chains(
-    heat(times(ratio(voltage), real), x),
-    heat(times(ratio(voltage), harsh), x),
-    ratio(max_power),
-  )
 }
 
 // No real parts give a resistor more of the voltage than the harshest divider does.
@@ -137,8 +131,6 @@ proof fn cancel_common(gain: Int, x: Int, under: Int, hotter: Ratio, hotter_unde
       bottom: hotter_under * hotter.top,
     },
   )
-
-  mul_monotonic(x * hotter_under, hotter.top * hotter.bottom * under, gain * x * hotter.top)
 }
 
 // Heat goes as x / (slope·x + offset)², which rises as x comes nearer to offset / slope.
@@ -151,6 +143,8 @@ proof fn nearer_is_hotter(slope: Int, offset: Int, x: Int, top: Int, bottom: Int
 
   product_grows(slope * x, slope * top, offset, offset * bottom)
   product_grows(offset, offset * bottom, slope * x, slope * top)
+
+  // The claim's two sides differ by this product, whose factors have the same sign.
   prove (top - x * bottom) * (offset * offset * bottom - slope * slope * x * top) >= 0
 }
 
@@ -163,8 +157,6 @@ proof fn load_grows(voltage: Int, lower: Ratio, higher: Ratio, value: Ratio) {
     heat(times(ratio(voltage), higher), value),
   )
 
-  times_grows(lower, lower, higher, higher)
-  times_grows(times(lower, lower), one_over(value), times(higher, higher), one_over(value))
   heat_grows(voltage, lower, value, higher, value)
 }
 
@@ -192,26 +184,4 @@ proof fn heat_grows(
     == Ratio { top: factor * less.top, bottom: less.bottom }
   prove heat(times(ratio(voltage), other_portion), other_value)
     == Ratio { top: factor * more.top, bottom: more.bottom }
-  scale_both(factor, less, more)
-}
-
-proof fn scale_both(factor: Int, x: Ratio, y: Ratio) {
-  require factor >= 0 and at_most(x, y)
-  claim at_most(
-    Ratio { top: factor * x.top, bottom: x.bottom },
-    Ratio { top: factor * y.top, bottom: y.bottom },
-  )
-}
-
-proof fn times_grows(x: Ratio, y: Ratio, larger_x: Ratio, larger_y: Ratio) {
-  require is_positive(x) and is_positive(y) and is_positive(larger_x) and is_positive(larger_y)
-  require at_most(x, larger_x) and at_most(y, larger_y)
-  claim at_most(times(x, y), times(larger_x, larger_y))
-
-  product_grows(
-    x.top * larger_x.bottom,
-    y.top * larger_y.bottom,
-    larger_x.top * x.bottom,
-    larger_y.top * y.bottom,
-  )
 }

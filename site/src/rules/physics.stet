@@ -119,6 +119,7 @@ proof fn joined_grows(
     and is_positive(joined(kind, wiring, larger_x, larger_y))
   claim at_most(joined(kind, wiring, x, y), joined(kind, wiring, larger_x, larger_y))
 
+  // Either the values add up or their reciprocals do, and taking reciprocals twice keeps the order.
   plus_grows(x, y, larger_x, larger_y)
   plus_grows(one_over(larger_x), one_over(larger_y), one_over(x), one_over(y))
 }

@@ -46,8 +46,7 @@ fn line_up(sizes: [Dimensions], space: Space) -> List<Spot>? {
   claim if result is some(spots) { is_layout(spots, sizes, space) }
 
   var spots = List<Spot>(), x = 0
-  for at, size in sizes {
-    invariant x >= 0 and is_layout(spots, sizes[..at], space)
+  for size in sizes {
     invariant every spot in spots { spot.x + spot.length <= x }
 
     (short, long) = (min(size.length, size.width), max(size.length, size.width))
