@@ -37,3 +37,63 @@ test "a limited gap is drawn with the parts in it" with test_tabs {
   expect tab.attribute(css(".footprint svg"), "viewBox") == "0 0 9000 3000"
   expect tab.count(css(".spot[x='6500'][width='800'][height='1600']")) == 1
 }
+
+// Every point that a path of M, H, V and Z steps passes through.
+fn traced(path: Str) -> Set<(Int, Int)> {
+  var points = Set<(Int, Int)>(), here = (0, 0), start = (0, 0)
+  spaced = path.replace("M", ",M ").replace("H", ",H ").replace("V", ",V ").replace("Z", ",Z")
+  for step in spaced[1..].split(',') {
+    numbers = step.words().list().filter_map(word => word.to_int())
+    if step[0] == 'M' {
+      start = (numbers[0], numbers[1])
+      here = start
+      continue
+    }
+
+    next = match step[0] {
+      'H' => (numbers[0], here.1)
+      'V' => (here.0, numbers[0])
+      else => start
+    }
+
+    for x in min(here.0, next.0)..=max(here.0, next.0) {
+      for y in min(here.1, next.1)..=max(here.1, next.1) { points.add((x, y)) }
+    }
+
+    here = next
+  }
+
+  points
+}
+
+fn conducts(plan: Plan, is_fitted: [Bool]) -> Bool {
+  var copper = traced(plan.copper)
+  for at, place in plan.places {
+    if not is_fitted[at] { _ = copper.swap_remove(place) }
+  }
+
+  var frontier: List<(Int, Int)> = [(12, plan.middle)]
+  while frontier.pop() is some((x, y)) {
+    if not copper.has((x, y)) { continue }
+    if (x, y) == (width - 12, plan.middle) { return true }
+    _ = copper.swap_remove((x, y))
+    frontier.extend([(x + 1, y), (x - 1, y), (x, y + 1), (x, y - 1)])
+  }
+
+  false
+}
+
+test "the copper is wired as each shape says, whichever parts are pulled out" {
+  (a, b, c) = (each(false, true), each(false, true), each(false, true))
+  for shape in Shape.all {
+    expect conducts(plan_for(shape), [a, b, c]) == match shape {
+      :single => a
+      :series_2 => a and b
+      :parallel_2 => a or b
+      :series_3 => a and b and c
+      :parallel_3 => a or b or c
+      :before_a_pair => a and (b or c)
+      :beside_a_row => a or (b and c)
+    }
+  }
+}

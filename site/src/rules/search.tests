@@ -192,3 +192,19 @@ test "five hundred drawers, at a voltage that overloads nearly everything" {
   expect listed(ohms("1k", 100, voltage: 27_000), cabinet)[0] == "parallel_3: 3 kΩ, 3 kΩ, 3 kΩ"
   expect listed(ohms("1k", 100, voltage: 28_000), cabinet).is_empty()
 }
+
+// The estimates are likeliest to lose a match when one of its parts is right at its rating.
+test "a match is still found at the highest voltage that it can bear" (
+  owned: [Sketch; 5],
+  wanted: Sketch,
+) {
+  cabinet = Cabinet.of(owned.map(it => drawer_for(:resistor, it)))
+  request = Request { ..request_for(:resistor, wanted), voltage: 0, space: Space {}, max_parts: 3 }
+  for found in search(request, cabinet, 3) {
+    Arrangement { shape, picks } = found.arrangement
+    too_high = Int(200_000)
+      .partition_point(voltage => passes(shape, picks, Request { ..request, voltage }, cabinet))
+    at_the_edge = search(Request { ..request, voltage: too_high - 1 }, cabinet, 1000)
+    expect at_the_edge.any(other => other.arrangement == found.arrangement)
+  }
+}
