@@ -57,7 +57,7 @@ Run `stet prove --thorough` and `stet test --thorough --scripts` to check it all
 
 - **A bare `470` is 470, but `472` is a code.** Digits that end in 0 are read as a plain value, though
   a chip marked 470 is 47 Ω. A capacitor's plain number is in µF below 1, and otherwise in pF. A small
-  `m` is milli. In each case the other meaning is one click away.
+  `m` is milli. In the search, the other meaning is always one click away.
 - **A marking's tolerance or voltage doesn't change a request,** so `104K` finds what `100 nF` does.
   In the drawer form they do count, and a field that contradicts them is refused.
 - **Every capacitor has to stand the whole voltage, even in a row.** Under a steady voltage they share

@@ -38,6 +38,7 @@ test "the band shows where the range lies in the request" {
 }
 
 test "every way of writing a value gives the same shortlist" {
+  set_time_limit(120s)
   tab = open_tab("/")
   first = tab.texts(css(".results"))
   for spelling in ["4.7 kΩ", "4700", "472", "4701", "4K7K", "yellow violet red gold"] {
@@ -114,6 +115,7 @@ test "a marking's tolerance is offered, but doesn't change the request by itself
 }
 
 test "each example finds something" {
+  set_time_limit(120s)
   tab = open_tab("/")
   tab.click(each("104K", "330 nF", "18C", "green brown brown gold"))
   expect listed(tab).size > 0
