@@ -1,5 +1,6 @@
 import test_tabs { css }
 import ../helpers { open_with_few_parts }
+import ../notation/bands { Band }
 
 test "a drawing has each part in its place, with its marking and its drawer" with test_tabs {
   tab = open_with_few_parts("/?wanted=2k5&error=1.2")
@@ -7,8 +8,9 @@ test "a drawing has each part in its place, with its marking and its drawer" wit
   expect tab.texts(css("{board} .placed > text")) == ["A1 1 kΩ", "A2 2 kΩ", "A10 6 kΩ"]
   expect tab.texts(css("{board} .print")) == ["202", "602"]
   expect tab.attribute(css("{board} .placed:has(.metal-film)"), "transform") == "translate(78 62)"
-  for at, color in ["brown", "black", "black", "brown", "brown"] {
-    expect tab.count(css("{board} rect.band-{color}:nth-of-type({at + 1})")) == 1
+  for at, band in [Band.brown, :black, :black, :brown, :brown] {
+    stripe = css("{board} rect.band-{band.name}:nth-of-type({at + 1})")
+    expect tab.count(stripe) == 1 and tab.attribute(stripe, "fill") == band.paint
   }
 }
 

@@ -13,3 +13,11 @@ test "bands are picked one at a time, and a seventh starts over" with test_tabs 
   tab.click("Start over")
   expect tab.value("Value or marking") == ""
 }
+
+test "each swatch shows its own band's paint" with test_tabs {
+  tab = open_with_few_parts()
+  for band in Band.all {
+    rgb = [1, 3, 5].map(at => "{band.paint[at..at + 2].parse_digits(16) else -1}").join(", ")
+    expect tab.attribute("Add {band.name}", "style") == "background-color: rgb({rgb});"
+  }
+}

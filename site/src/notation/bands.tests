@@ -1,3 +1,5 @@
+import ./quantities
+
 fn ohms_and_points(text: Str) -> (Int, Int)? {
   reading = try read(text)
   (reading.amount / 1000, (try reading.tolerance).above)
@@ -34,4 +36,74 @@ test "bands read back as the part that they were drawn for" {
   amount: Amount = each(100, 220, 499, 976) * Int(10).pow(each(1..=12))
   reading = read(names(of(amount, tolerance) else panic("three digits always have bands")))
   expect reading?.amount == amount and reading?.tolerance == tolerance
+}
+
+// The color code, as it's taught.
+const digit_colors = [
+  "black", "brown", "red", "orange", "yellow", "green", "blue", "violet", "gray", "white",
+]
+
+test "each color has its digit in each place, and its multiplier" {
+  for digit, color in digit_colors {
+    expect read("{color} brown black")?.amount == (10 * digit + 1) * 1000
+    expect read("brown {color} black")?.amount == (10 + digit) * 1000
+    expect read("brown black {color} black brown")?.amount == (100 + digit) * 1000
+    expect read("brown black {color}")?.amount == 10_000 * Int(10).pow(digit)
+  }
+
+  expect read("brown black gold")?.amount == 1000 and read("brown black silver")?.amount == 100
+}
+
+test "each color has its tolerance, or none" {
+  tolerances = Band.all.filter_map(band => {
+    "{band.name} {quantities.tolerance_text(try read("red red red {band.name}")?.tolerance)}"
+  })
+
+  expect tolerances == [
+    "brown ±1%", "red ±2%", "green ±0.5%", "blue ±0.25%", "violet ±0.1%", "gray ±0.05%", "gold ±5%",
+    "silver ±10%",
+  ]
+}
+
+// What someone would call a color such as "#d42f25", going by its hue and how light it is.
+fn color_name(paint: Str) -> Str {
+  hex = paint[1..].parse_digits(16) else return "unclear"
+  (red, green, blue) = (hex / 0x10000, hex / 0x100 % 0x100, hex % 0x100)
+  brightest = max(red, max(green, blue))
+  spread = brightest - min(red, min(green, blue))
+  if spread < 20 { return neutral_name(brightest) }
+
+  degrees = if brightest == red {
+    60 * (green - blue) / spread
+  } else if brightest == green {
+    120 + 60 * (blue - red) / spread
+  } else {
+    240 + 60 * (red - green) / spread
+  }
+
+  hue_name(degrees, brightest)
+}
+
+table neutral_name(brightness: Int) -> Str {
+  0..=50    => "black"
+  100..=150 => "gray"
+  175..=215 => "silver"
+  240..=255 => "white"
+  else      => "unclear"
+}
+
+table hue_name(degrees: Int, brightness: Int) -> Str {
+  -10..=10  | 180..=255 => "red"
+  15..=35   | 80..=150  => "brown"
+  20..=35   | 220..=255 => "orange"
+  38..=50   | 160..=215 => "gold"
+  45..=62   | 230..=255 => "yellow"
+  100..=150 | 110..=255 => "green"
+  205..=240 | 150..=255 => "blue"
+  265..=295 | 130..=255 => "violet"
+  _         | _         => "unclear"
+}
+
+test "each band is painted the color that it's named for" {
+  for band in Band.all { expect color_name(band.paint) == band.name }
 }
