@@ -59,7 +59,8 @@ Run `stet prove --thorough` and `stet test --thorough --scripts` to check it all
   a chip marked 470 is 47 Ω. A capacitor's plain number is in µF below 1, and otherwise in pF. A small
   `m` is milli. In the search, the other meaning is always one click away.
 - **A marking's tolerance or voltage doesn't change a request,** so `104K` finds what `100 nF` does.
-  In the drawer form they do count, and a field that contradicts them is refused.
+  In the drawer form they do count, and a field that contradicts them is refused. If the value
+  contradicts itself, as `1E104K 50V` does, the lower voltage and the wider tolerance count.
 - **Every capacitor has to stand the whole voltage, even in a row.** Under a steady voltage they share
   it by their leakage, which no marking gives.
 - **Space is a gap's length, width and height.** Parts are laid in one line, each turned whichever way

@@ -19,11 +19,7 @@ pub fn readings(text: Str, kind: Kind) -> List<Reading> {
   var found = List<Reading>()
   for reading in if looks_coded(value, kind) { coded + written } else { written + coded } {
     if found.any(earlier => earlier.amount == reading.amount) { continue }
-    found.push(Reading {
-      ..reading,
-      tolerance: if tolerance is none { reading.tolerance } else { tolerance },
-      voltage: if voltage is none { reading.voltage } else { voltage },
-    })
+    found.push(reading.rated(tolerance, voltage))
   }
 
   found

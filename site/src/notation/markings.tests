@@ -100,6 +100,13 @@ test "a marking's tolerance and voltage are kept" {
   expect read("4p7C", :capacitor)?.tolerance == Tolerance.even(532)
 }
 
+test "a rating after a marking can't make the part seem better than it's marked" {
+  expect read(each("1E104K 50V", "100nK25 50V", "1H104K 25V"), :capacitor)?.voltage == 25_000
+  expect read(each("104M 1%", "104F 20%"), :capacitor)?.tolerance == Tolerance.even(2000)
+  expect read("104Z 30%", :capacitor)?.tolerance == Tolerance { below: 3000, above: 8000 }
+  expect read("01C 0.1%", :resistor)?.tolerance == Tolerance.even(100)
+}
+
 test "nonsense, zero and values out of range are refused" {
   text = each("", "k", "0", "000", "0R0", "-47", "4.7k7", "4k7k7", "4 7", "1e99", "9999G", "✓")
   expect readings(text, each(Kind.resistor, Kind.capacitor)).is_empty()

@@ -17,6 +17,36 @@ pub data Reading {
   voltage: Millivolts? = none,
 }
 
+// Adds the ratings that were typed after a marking. Where the two disagree, as in "1E104K 50V", the
+// safer one counts.
+pub fn Reading.rated(self, tolerance: Tolerance?, voltage: Millivolts?) -> Reading {
+  claim result == Reading { ..self, tolerance: result.tolerance, voltage: result.voltage }
+  claim result.promises_no_more_than(@tolerance, @voltage)
+  claim result.promises_no_more_than(tolerance, voltage)
+  claim result.voltage == voltage or result.voltage == @voltage
+
+  Reading {
+    ..self,
+    tolerance: match (@tolerance, tolerance) {
+      (some(a), some(b)) => Tolerance { below: max(a.below, b.below), above: max(a.above, b.above) }
+      (some(only), none) | (none, some(only)) => only
+      (none, none) => none
+    },
+    voltage: match (@voltage, voltage) {
+      (some(a), some(b)) => min(a, b)
+      (some(only), none) | (none, some(only)) => only
+      (none, none) => none
+    },
+  }
+}
+
+spec fn Reading.promises_no_more_than(self, tolerance: Tolerance?, voltage: Millivolts?) -> Bool {
+  (if voltage is some(most) { @voltage is some(own) and own <= most })
+    and (if tolerance is some(least) {
+      @tolerance is some(own) and own.below >= least.below and own.above >= least.above
+    })
+}
+
 // The tolerance that the letter after a value stands for, as the J does in "104J".
 pub fn lettered_tolerance(kind: Kind, amount: Amount, letter: Str) -> Tolerance? {
   if letter == "z" { return Tolerance { below: 2000, above: 8000 } }
