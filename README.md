@@ -61,6 +61,8 @@ Run `stet prove --thorough` and `stet test --thorough --scripts` to check it all
 - **A marking's tolerance or voltage doesn't change a request,** so `104K` finds what `100 nF` does.
   In the drawer form they do count, and a field that contradicts them is refused. If the value
   contradicts itself, as `1E104K 50V` does, the lower voltage and the wider tolerance count.
+- **Up to and including 10 pF, the tolerance letters B to G count in picofarads,** so `100D` is
+  10 pF ±0.5 pF. Makers differ at exactly 10 pF, and this is the wider meaning.
 - **Every capacitor has to stand the whole voltage, even in a row.** Under a steady voltage they share
   it by their leakage, which no marking gives.
 - **Space is a gap's length, width and height.** Parts are laid in one line, each turned whichever way

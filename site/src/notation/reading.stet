@@ -51,10 +51,10 @@ spec fn Reading.promises_no_more_than(self, tolerance: Tolerance?, voltage: Mill
 pub fn lettered_tolerance(kind: Kind, amount: Amount, letter: Str) -> Tolerance? {
   if letter == "z" { return Tolerance { below: 2000, above: 8000 } }
   points = try points_for(letter)
-  is_in_picofarads = kind == :capacitor and amount < 10_000 and points <= 200
+  is_in_picofarads = kind == :capacitor and amount <= 10_000 and points <= 200
   if not is_in_picofarads { return Tolerance.even(points) }
 
-  // Below 10 pF, C means ±0.25 pF and not ±0.25%. Rounding up keeps the whole of that range.
+  // Up to 10 pF, C means ±0.25 pF and not ±0.25%. Rounding up keeps the whole of that range.
   Tolerance.even(try BasisPoints.of((points * 10 * whole).ceil_div(amount)))
 }
 

@@ -32,3 +32,7 @@ test "on a few picofarads, the letters up to G count in picofarads" {
   expect shown(:capacitor, 9100, "d") == "±5.5%"
   expect shown(:capacitor, 500, "d") == "nothing"
 }
+
+test "10 pF with a D is within half a picofarad, and not half a percent" {
+  expect shown(:capacitor, 10_000, "d") == "±5%"
+}
