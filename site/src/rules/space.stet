@@ -29,25 +29,60 @@ spec fn is_spot_for(spot: Spot, size: Dimensions, space: Space) -> Bool {
 
 spec fn are_apart(a: Spot, b: Spot) -> Bool { a.x + a.length <= b.x or a.y + a.width <= b.y }
 
+// There's some way to turn the parts so that they fit one after another, along the gap or across
+// it.
+pub spec fn fits_in_a_line(sizes: [Dimensions], space: Space) -> Bool {
+  any line: List<Spot> {
+    is_layout(line, sizes, space) and (runs_along(line) or runs_across(line))
+  }
+}
+
+spec fn runs_along(line: [Spot]) -> Bool {
+  every i in 1..line.size { line[i - 1].x + line[i - 1].length <= line[i].x }
+}
+
+spec fn runs_across(line: [Spot]) -> Bool {
+  every i in 1..line.size { line[i - 1].y + line[i - 1].width <= line[i].y }
+}
+
 // Lays the parts in one line, along the gap's length if they'll go, and otherwise across it.
 pub fn lay_out(sizes: [Dimensions], space: Space) -> List<Spot>? {
   claim if result is some(spots) { is_layout(spots, sizes, space) }
+  claim (result is not none) == fits_in_a_line(sizes, space)
 
   if sizes.any(size => not is_under(size.height, space.height)) { return none }
   if line_up(sizes, space) is some(spots) { return spots }
 
-  across = try line_up(sizes, Space { ..space, length: space.width, width: space.length })
-  across.map(spot => Spot { x: spot.y, y: spot.x, length: spot.width, width: spot.length })
+  turned = Space { ..space, length: space.width, width: space.length }
+  prove every line: List<Spot> {
+    if is_layout(line, sizes, space) and runs_across(line) {
+      is_layout(line.map(mirrored), sizes, turned) and runs_along(line.map(mirrored))
+    }
+  }
+
+  (try line_up(sizes, turned)).map(mirrored)
+}
+
+fn mirrored(spot: Spot) -> Spot {
+  Spot { x: spot.y, y: spot.x, length: spot.width, width: spot.length }
 }
 
 // Each part is turned to take up as little of the line as it can.
 fn line_up(sizes: [Dimensions], space: Space) -> List<Spot>? {
   proved require every size in sizes { is_under(size.height, space.height) }
-  claim if result is some(spots) { is_layout(spots, sizes, space) }
+  claim if result is some(spots) { is_layout(spots, sizes, space) and runs_along(spots) }
+  claim every line: List<Spot> {
+    if is_layout(line, sizes, space) and runs_along(line) { result is not none }
+  }
 
   var spots = List<Spot>(), x = 0
-  for size in sizes {
+  for at, size in sizes {
     invariant every spot in spots { spot.x + spot.length <= x }
+
+    // No other line has got this far in less room.
+    invariant every line: List<Spot> {
+      if is_layout(line, sizes, space) and runs_along(line) and at < line.size { x <= line[at].x }
+    }
 
     (short, long) = (min(size.length, size.width), max(size.length, size.width))
     (length, width) = if is_under(long, space.width) { (short, long) } else { (long, short) }
