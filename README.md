@@ -29,7 +29,7 @@ alone, so export them for a backup.
 
 These hold for everything that the search returns, for any drawers and any request (`is_sound`, in
 [judge.stet](site/src/rules/judge.stet)). The first two hold wherever each part falls in its
-tolerance, in steps of a ten-millionth of an ohm or a picofarad. They're stated against the circuit
+tolerance, at any fraction of an ohm or a picofarad. They're stated against the circuit
 laws in [physics.stet](site/src/rules/physics.stet).
 
 - **Its value is within the request.** Its range is worked out in exact fractions.

@@ -3,7 +3,9 @@ import ./cabinet { Cabinet, Pick, owns }
 import ./load
 import ./load_proof
 import ./part { Part }
-import ./physics { at_most, could_be, highest, lowest, measured, ratio, survives }
+import ./physics {
+  Ratio, all_highest, all_lowest, at_most, could_be, is_between, measured, ratio, survives,
+}
 import ./range { Range }
 import ./shape { Shape }
 import ./space { Space, Spot, is_layout, lay_out }
@@ -37,22 +39,23 @@ pub spec fn is_sound(found: Match, request: Request, cabinet: Cabinet) -> Bool {
     and parts.all(part => part.kind == request.kind)
     and owns(cabinet, found.arrangement.picks)
     and is_layout(found.spots, parts.map(part => part.size), request.space)
-    and found.range.low.value() == measured(request.kind, shape, parts.map(lowest))
-    and found.range.high.value() == measured(request.kind, shape, parts.map(highest))
-    and every values: List<Int> {
+    and found.range.low.value() == measured(request.kind, shape, all_lowest(parts))
+    and found.range.high.value() == measured(request.kind, shape, all_highest(parts))
+    and every values: List<Ratio> {
       if could_be(values, parts) { works(shape, parts, values, request) }
     }
 }
 
 // Whether parts with these real values give what was asked for, and all survive it.
-spec fn works(shape: Shape, parts: [Part], values: [Int], request: Request) -> Bool {
+spec fn works(shape: Shape, parts: [Part], values: [Ratio], request: Request) -> Bool {
   require parts.size == shape.count and values.size == shape.count
 
   real = measured(request.kind, shape, values)
-  real.bottom > 0
-    and at_most(ratio(request.amount * (whole - request.error)), real)
-    and at_most(real, ratio(request.amount * (whole + request.error)))
-    and every at in 0..parts.size { survives(shape, parts, values, at, request.voltage) }
+  is_between(
+    request.amount * (whole - request.error),
+    real,
+    request.amount * (whole + request.error),
+  ) and every at in 0..parts.size { survives(shape, parts, values, at, request.voltage) }
 }
 
 pub fn judge(arrangement: Arrangement, request: Request, cabinet: Cabinet) -> Match? {
@@ -73,7 +76,7 @@ pub fn judge(arrangement: Arrangement, request: Request, cabinet: Cabinet) -> Ma
     if not load.is_rated(shape, parts, at, request.voltage) { return none }
   }
 
-  prove every values: List<Int> {
+  prove every values: List<Ratio> {
     if could_be(values, parts) { works(shape, parts, values, request) }
   } by {
     if could_be(values, parts) { worst_cases_suffice(shape, parts, values, request) }
@@ -82,13 +85,13 @@ pub fn judge(arrangement: Arrangement, request: Request, cabinet: Cabinet) -> Ma
   Match { arrangement, range: worst, spots }
 }
 
-proof fn worst_cases_suffice(shape: Shape, parts: [Part], values: [Int], request: Request) {
+proof fn worst_cases_suffice(shape: Shape, parts: [Part], values: [Ratio], request: Request) {
   require parts.size == shape.count and could_be(values, parts)
 
   spec least = ratio(request.amount * (whole - request.error))
   spec most = ratio(request.amount * (whole + request.error))
-  spec low = measured(request.kind, shape, parts.map(lowest))
-  spec high = measured(request.kind, shape, parts.map(highest))
+  spec low = measured(request.kind, shape, all_lowest(parts))
+  spec high = measured(request.kind, shape, all_highest(parts))
 
   require at_most(least, low) and at_most(high, most)
   require every at in 0..parts.size { load.peak_is_rated(shape, parts, at, request.voltage) }

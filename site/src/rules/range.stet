@@ -2,7 +2,7 @@
 import big { Integer }
 import ./fraction { Fraction }
 import ./part { Part }
-import ./physics { highest, joined, lowest, measured, ratio }
+import ./physics { all_highest, all_lowest, highest, joined, lowest, measured, ratio }
 import ./shape { Shape, Wiring }
 import ./units { Amount, BasisPoints, Kind, whole }
 
@@ -37,8 +37,8 @@ pub fn around(amount: Amount, error: BasisPoints) -> Range {
 pub fn worst_case(kind: Kind, shape: Shape, parts: [Part]) -> Range {
   require parts.size == shape.count
 
-  claim result.low.value() == measured(kind, shape, parts.map(lowest))
-  claim result.high.value() == measured(kind, shape, parts.map(highest))
+  claim result.low.value() == measured(kind, shape, all_lowest(parts))
+  claim result.high.value() == measured(kind, shape, all_highest(parts))
 
   Range {
     low: combine(kind, shape, parts.map(low_end)),
@@ -48,7 +48,7 @@ pub fn worst_case(kind: Kind, shape: Shape, parts: [Part]) -> Range {
 
 fn combine(kind: Kind, shape: Shape, values: [Integer]) -> Fraction {
   require values.size == shape.count
-  claim result.value() == measured(kind, shape, values.map(it => it.value()))
+  claim result.value() == measured(kind, shape, values.map(it => ratio(it.value())))
 
   first = Fraction.whole(values[0])
   if shape.count == 1 { return first }
