@@ -3,12 +3,13 @@ import ./cabinet { Cabinet, Pick, owns }
 import ./load
 import ./load_proof
 import ./part { Part }
+import ./peak_proof
 import ./physics {
   Ratio, all_highest, all_lowest, at_most, could_be, is_between, measured, ratio, survives,
 }
 import ./range { Range }
 import ./shape { Shape }
-import ./space { Space, Spot, is_layout, lay_out }
+import ./space { Space, Spot, fits_in_a_line, is_layout, lay_out }
 import ./units { Amount, BasisPoints, Kind, Millivolts, whole }
 
 pub type PartCount = Int where 1 <= it <= 3
@@ -41,9 +42,15 @@ pub spec fn is_sound(found: Match, request: Request, cabinet: Cabinet) -> Bool {
     and is_layout(found.spots, parts.map(part => part.size), request.space)
     and found.range.low.value() == measured(request.kind, shape, all_lowest(parts))
     and found.range.high.value() == measured(request.kind, shape, all_highest(parts))
-    and every values: List<Ratio> {
-      if could_be(values, parts) { works(shape, parts, values, request) }
-    }
+    and always_works(shape, parts, request)
+}
+
+spec fn always_works(shape: Shape, parts: [Part], request: Request) -> Bool {
+  require parts.size == shape.count
+
+  every values: List<Ratio> {
+    if could_be(values, parts) { works(shape, parts, values, request) }
+  }
 }
 
 // Whether parts with these real values give what was asked for, and all survive it.
@@ -58,7 +65,18 @@ spec fn works(shape: Shape, parts: [Part], values: [Ratio], request: Request) ->
   ) and every at in 0..parts.size { survives(shape, parts, values, at, request.voltage) }
 }
 
+// What it takes to pass, in terms of real parts and not of the judge's own sums.
+pub spec fn should_pass(arrangement: Arrangement, request: Request, cabinet: Cabinet) -> Bool {
+  parts = arrangement.parts()
+  parts.size <= request.max_parts
+    and parts.all(part => part.kind == request.kind)
+    and owns(cabinet, arrangement.picks)
+    and fits_in_a_line(parts.map(part => part.size), request.space)
+    and always_works(arrangement.shape, parts, request)
+}
+
 pub fn judge(arrangement: Arrangement, request: Request, cabinet: Cabinet) -> Match? {
+  claim (result is not none) == should_pass(arrangement, request, cabinet)
   claim if result is some(found) {
     found.arrangement == arrangement and is_sound(found, request, cabinet)
   }
@@ -67,6 +85,10 @@ pub fn judge(arrangement: Arrangement, request: Request, cabinet: Cabinet) -> Ma
   if parts.size > request.max_parts or parts.any(part => part.kind != request.kind) { return none }
   if not cabinet.has(arrangement.picks) { return none }
   spots = try lay_out(parts.map(part => part.size), request.space)
+
+  prove if always_works(shape, parts, request) { worst_cases_pass(shape, parts, request) } by {
+    worst_cases_are_real(shape, parts, request)
+  }
 
   worst = range.worst_case(request.kind, shape, parts)
   if not worst.is_within(request.allowed()) { return none }
@@ -85,21 +107,34 @@ pub fn judge(arrangement: Arrangement, request: Request, cabinet: Cabinet) -> Ma
   Match { arrangement, range: worst, spots }
 }
 
+// What the judge works out: the two ends of the range, and each part's peak load.
+spec fn worst_cases_pass(shape: Shape, parts: [Part], request: Request) -> Bool {
+  require parts.size == shape.count
+
+  least = ratio(request.amount * (whole - request.error))
+  most = ratio(request.amount * (whole + request.error))
+  at_most(least, measured(request.kind, shape, all_lowest(parts)))
+    and at_most(measured(request.kind, shape, all_highest(parts)), most)
+    and every at in 0..parts.size { load.peak_is_rated(shape, parts, at, request.voltage) }
+}
+
 proof fn worst_cases_suffice(shape: Shape, parts: [Part], values: [Ratio], request: Request) {
   require parts.size == shape.count and could_be(values, parts)
-
-  spec least = ratio(request.amount * (whole - request.error))
-  spec most = ratio(request.amount * (whole + request.error))
-  spec low = measured(request.kind, shape, all_lowest(parts))
-  spec high = measured(request.kind, shape, all_highest(parts))
-
-  require at_most(least, low) and at_most(high, most)
-  require every at in 0..parts.size { load.peak_is_rated(shape, parts, at, request.voltage) }
-
+  require worst_cases_pass(shape, parts, request)
   claim works(shape, parts, values, request)
 
   physics.stays_between(request.kind, shape, parts, values)
   prove every at in 0..parts.size { survives(shape, parts, values, at, request.voltage) } by {
     load_proof.rated_survives(shape, parts, values, at, request.voltage)
+  }
+}
+
+proof fn worst_cases_are_real(shape: Shape, parts: [Part], request: Request) {
+  require parts.size == shape.count and always_works(shape, parts, request)
+  claim worst_cases_pass(shape, parts, request)
+
+  prove could_be(all_lowest(parts), parts) and could_be(all_highest(parts), parts)
+  prove every at in 0..parts.size { load.peak_is_rated(shape, parts, at, request.voltage) } by {
+    peak_proof.survivor_is_rated(shape, parts, at, request.voltage)
   }
 }

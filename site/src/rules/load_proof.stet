@@ -51,7 +51,7 @@ proof fn harshest_is_worst(shape: Shape, parts: [Part], values: [Ratio], at: Int
 }
 
 // The divider that the other parts make, when they have these real values.
-spec fn real_terms(shape: Shape, values: [Ratio], at: Int) -> Terms {
+pub spec fn real_terms(shape: Shape, values: [Ratio], at: Int) -> Terms {
   require values.size == shape.count and 0 <= at < shape.count
 
   match (shape, at) {
@@ -76,7 +76,7 @@ spec fn after_and_beside(first: Ratio, beside: Ratio) -> Terms {
   }
 }
 
-proof fn divider_is_exact(shape: Shape, values: [Ratio], at: Int) {
+pub proof fn divider_is_exact(shape: Shape, values: [Ratio], at: Int) {
   require values.size == shape.count and 0 <= at < shape.count
   require every value in values { is_positive(value) }
   claim is_positive(voltage_share(shape, values, at))
@@ -231,7 +231,7 @@ proof fn nearer_is_hotter(slope: Int, offset: Int, x: Ratio, nearer: Ratio) {
     >= 0
 }
 
-proof fn load_grows(voltage: Int, lower: Ratio, higher: Ratio, value: Ratio) {
+pub proof fn load_grows(voltage: Int, lower: Ratio, higher: Ratio, value: Ratio) {
   require voltage >= 0 and is_positive(lower) and is_positive(higher) and is_positive(value)
   require at_most(lower, higher)
   claim at_most(times(ratio(voltage), lower), times(ratio(voltage), higher))
