@@ -2,6 +2,7 @@ import ../notation/quantities { amount_text }
 import ./cabinet { Drawer, Pick }
 import ./examples { amount, capacitor, resistor }
 import ./judge { Arrangement }
+import ./model { exact, name_of }
 import ./part { Dimensions, Part }
 import ./shape { Shape }
 import ./space { Space }
@@ -101,54 +102,25 @@ fn request_for(kind: Kind, sketch: Sketch) -> Request {
   }
 }
 
-// Names an arrangement so that those that differ only by swapping like places get the same name.
-fn name_of(arrangement: Arrangement) -> Text {
-  var ids = arrangement.picks.map(pick => pick.id)
-  fixed = if arrangement.shape is :before_a_pair | :beside_a_row { 1 } else { 0 }
-  ids[fixed..].sort()
-  "{arrangement.shape.name} {ids.map(id => "{id}").join(" ")}"
-}
-
 fn passes(shape: Shape, picks: [Pick], request: Request, cabinet: Cabinet) -> Bool {
   judge(Arrangement { shape, picks }, request, cabinet) is not none
 }
 
-// The slow way: put every part in every place, and ask the judge about each.
-fn every_match(request: Request, cabinet: Cabinet) -> Set<Text> {
-  picks = cabinet.drawers.map((id, drawer) => Pick { id, part: drawer.part })
-  var names = Set<Text>()
-  for a in picks {
-    if passes(:single, [a], request, cabinet) { names.add("single {a.id}") }
-  }
+// The search has to list the model's matches, once each, by size, then error, then area.
+fn expect_as_modeled(request: Request, cabinet: Cabinet) {
+  found = search(request, cabinet, 1000).map(it => it.arrangement)
+  expect found.map(name_of).sorted() == model.every_match(request, cabinet).map(name_of).sorted()
 
-  needed = picks.filter(pick => not names.has("single {pick.id}"))
-  for shape in Shape.all[1..] {
-    for a in needed {
-      for b in needed {
-        for c in needed {
-          chosen = [a, b, c][..shape.count]
-          pairs = [(shape.outer, a, b), (shape.outer, a, c), (shape.inner, b, c)]
-          if not passes(shape, chosen, request, cabinet) { continue }
-          if shape.count == 3
-              and pairs.any(((wiring, x, y)) => passes(wiring.pair(), [x, y], request, cabinet)) {
-            continue
-          }
+  ranks = found.map(it => {
+    millionths = model.worst_error(it, request).times(exact(1_000_000)).rounded(:half_up)
+    (it.picks.size, millionths, it.parts().sum(part => Int(part.size.length) * part.size.width))
+  })
 
-          names.add(name_of(Arrangement { shape, picks: chosen }))
-        }
-      }
-    }
-  }
-
-  names
+  expect ranks == ranks.sorted()
 }
 
 test "it finds just what trying everything finds" (kind: Kind, owned: [Sketch; 4], wanted: Sketch) {
-  (request, cabinet) =
-    (request_for(kind, wanted), Cabinet.of(owned.map(it => drawer_for(kind, it))))
-  names = search(request, cabinet, 1000).map(found => name_of(found.arrangement))
-  expect Set.of(names) == every_match(request, cabinet)
-  expect Set.of(names).size == names.size
+  expect_as_modeled(request_for(kind, wanted), Cabinet.of(owned.map(it => drawer_for(kind, it))))
 }
 
 fn worst_error(found: Match, request: Request) -> F64 {
