@@ -6,7 +6,7 @@ import ./model { exact, name_of }
 import ./part { Dimensions, Part }
 import ./shape { Shape }
 import ./space { Space }
-import ./units { BasisPoints, Kind }
+import ./units { Amount, BasisPoints, Kind, Microns }
 
 fn stocked(parts: [(Part, Int)]) -> Cabinet {
   Cabinet.of(parts.map(((part, count)) => Drawer { label: "", part, count }))
@@ -121,6 +121,89 @@ fn expect_as_modeled(request: Request, cabinet: Cabinet) {
 
 test "it finds just what trying everything finds" (kind: Kind, owned: [Sketch; 4], wanted: Sketch) {
   expect_as_modeled(request_for(kind, wanted), Cabinet.of(owned.map(it => drawer_for(kind, it))))
+}
+
+// How far each limit is from the tightest that an arrangement can meet.
+type Margin = exact | just_short | roomy
+data Margins { error: Margin, voltage: Margin, length: Margin, height: Margin }
+
+fn eased(limit: Int, margin: Margin, step: Int = 1) -> Int {
+  limit
+    + step * match margin {
+      :exact => 0
+      :just_short => -1
+      :roomy => 300
+    }
+}
+
+// A request that's cut to fit one arrangement, since one that's picked blindly is seldom met.
+fn tailored(planted: Arrangement, margins: Margins, cabinet: Cabinet) -> Request? {
+  parts = planted.parts()
+  kind = parts[0].kind
+  nominal = model.value_of(kind, planted.shape, parts.map(part => exact(part.amount)))
+  loose = Request {
+    kind,
+    amount: try Amount.of(nominal.rounded(:half_up)),
+    error: 9999,
+    voltage: 0,
+  }
+
+  points = model.worst_error(planted, loose).times(exact(10_000)).rounded(:ceiling)
+  too_high = Int(100_000_001).partition_point(
+    voltage => passes(planted.shape, planted.picks, Request { ..loose, voltage }, cabinet)
+  )
+
+  Request {
+    ..loose,
+    error: eased(points, margins.error).clamp(0, 9999),
+    voltage: eased(too_high - 1, margins.voltage, step: -1).clamp(0, 100_000_000),
+    space: Space {
+      length: Microns.of(eased(parts.sum(part => Int(part.size.width)), margins.length)),
+      width: parts.map(part => part.size.length).max(),
+      height: Microns.of(eased(try parts.map(part => part.size.height).max(), margins.height)),
+    },
+  }
+}
+
+fn expect_modeled_near_the_limits(cabinet: Cabinet, choice: u16, margins: Margins) {
+  all = model.every_arrangement(cabinet)
+  request = tailored(all[Int(choice) * 37 % all.size], margins, cabinet) else return
+  expect_as_modeled(request, cabinet)
+  expect_as_modeled(Request { ..request, space: Space {} }, cabinet)
+}
+
+test "it agrees with the model when a request only just lets something pass" (
+  kind: Kind,
+  owned: [Sketch; 4],
+  choice: u16,
+  margins: Margins,
+) {
+  expect_modeled_near_the_limits(Cabinet.of(owned.map(it => drawer_for(kind, it))), choice, margins)
+}
+
+test "it agrees with the model for parts of any kind, value and rating" (
+  owned: [Part; 3],
+  choice: u16,
+  margins: Margins,
+) {
+  expect_modeled_near_the_limits(stocked(owned.map(part => (part, 3))), choice, margins)
+}
+
+test "a triple is left out whichever of its parts is the spare one" {
+  // The 1 Ω is too small to matter in a row, and the 1 MΩ is too large to matter side by side.
+  cabinet = stocked(["1R", "1k", "2k", "1M"].map(value => (resistor(value, 100), 1)))
+  expect listed(ohms("3k"), cabinet) == ["series_2: 1 kΩ, 2 kΩ"]
+  expect listed(ohms("667R"), cabinet) == ["parallel_2: 1 kΩ, 2 kΩ"]
+}
+
+test "of two that are equally close, the one that covers less board comes first" {
+  (thin, squat) = (
+    Dimensions { length: 6000, width: 1000, height: 500 },
+    Dimensions { length: 3000, width: 3000, height: 500 },
+  )
+  cabinet = stocked([squat, thin].map(size => (Part { ..resistor("1k"), size }, 1)))
+  expect search(ohms("1k"), cabinet, 10).map(found => found.arrangement.parts()[0].size)
+    == [thin, squat]
 }
 
 fn worst_error(found: Match, request: Request) -> F64 {
