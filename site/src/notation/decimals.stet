@@ -1,16 +1,54 @@
 // Reads and writes decimal numbers as whole counts of a small unit, without any floats.
 
+// Whether `count` is exactly number × 10^exponent.
+pub spec fn is_scaled(count: Int, number: Int, exponent: Int) -> Bool {
+  if exponent >= 0 {
+    count == number * Int(10).power(exponent)
+  } else {
+    count * Int(10).power(-exponent) == number
+  }
+}
+
+// Whether the text is digits with at most one point, and `count` is exactly that number ×
+// 10^places.
+pub spec fn stands_for(text: [u8], places: Int, count: Int) -> Bool {
+  (before, after) = text.cut('.')
+  fraction = after else []
+  digits = before + fraction
+  digits.size > 0
+    and (every byte in digits { '0' <= byte <= '9' })
+    and is_scaled(count, value_of_digits(digits, 10), places - fraction.size)
+}
+
 // Reads a number such as "4.7", "4,7", ".47" or "4,700", and multiplies it by 10^places. Returns
 // none if the answer isn't a whole number that fits an Int, so nothing is ever rounded.
 pub fn read(text: Str, places: Int) -> Int? {
+  claim if not text.has(',') {
+    every count: Int { (result == count) == stands_for(text, places, count) }
+  }
+
   plain = if has_thousands(text) { text.replace(",", "") } else { text.replace(",", ".") }
   (before, after) = plain.cut('.')
   fraction = after else ""
-  var digits = "{before}{fraction}"
+  digits = "{before}{fraction}"
   if digits.is_empty() or not is_digits(digits) { return none }
+  scale(digits, places - fraction.size)
+}
 
-  var exponent = places - fraction.size
+fn scale(written: Str, places: Int) -> Int? {
+  proved require written.size > 0 and every byte in written.bytes { '0' <= byte <= '9' }
+  claim every count: Int {
+    (result == count) == is_scaled(count, value_of_digits(written, 10), places)
+  }
+
+  var digits: Text = written, exponent = places
   while exponent < 0 and digits.size > 1 and digits.ends_with("0") {
+    invariant digits.size > 0 and every byte in digits.bytes { '0' <= byte <= '9' }
+    invariant every count: Int {
+      is_scaled(count, value_of_digits(digits, 10), exponent)
+        == is_scaled(count, value_of_digits(written, 10), places)
+    }
+
     digits.truncate(digits.size - 1)
     exponent += 1
   }

@@ -37,7 +37,9 @@ pub fn Exact.rounded(self, rounding: Round) -> Int {
   @top.div_rounded(@bottom, rounding)?.to_int() else panic("the tests' figures are small")
 }
 
-fn larger(a: Exact, b: Exact) -> Exact { if a.exceeds(b) { a } else { b } }
+fn larger(a: Exact, b: Exact) -> Exact {
+  if a.exceeds(b) { a } else { b }
+}
 
 fn in_a_row(kind: Kind, a: Exact, b: Exact) -> Exact {
   if kind == :resistor { a.plus(b) } else { a.times(b).over(a.plus(b)) }
@@ -132,7 +134,9 @@ pub fn peak_load(arrangement: Arrangement, at: Size, voltage: Int) -> (Exact, Ex
 // Tries each part both ways round, in a line along the gap and in a line across it.
 fn fits(parts: [Part], space: Space) -> Bool {
   [length, width, height] = [
-    space.length else Int.max_value(), space.width else Int.max_value(), space.height else Int.max_value(),
+    space.length else Int.max_value(),
+    space.width else Int.max_value(),
+    space.height else Int.max_value(),
   ]
   if parts.any(part => part.size.height > height) { return false }
 
