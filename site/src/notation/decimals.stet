@@ -61,7 +61,10 @@ fn scale(written: Str, places: Int) -> Int? {
 
 // Whether the commas group thousands, as in "4,700". In "4,7" and "0,047" they're decimal marks.
 fn has_thousands(text: Str) -> Bool {
-  groups = text.cut('.').0.split(',').list()
+  (before, after) = text.cut('.')
+  if (after else "").has(',') { return false }
+
+  groups = before.split(',').list()
   [first, _, ..] = groups[..] else return false
   1 <= first.size <= 3 and not first.starts_with("0") and groups[1..].all(group => group.size == 3)
 }

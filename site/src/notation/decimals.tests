@@ -11,7 +11,7 @@ test "commas before three digits group thousands" {
 }
 
 test "what isn't an exact number is refused" {
-  expect read(each("", ".", "-1", "+1", "1.2.3", "1,2,3", "1 0", "x"), 3) is none
+  expect read(each("", ".", "-1", "+1", "1.2.3", "1,2,3", "1,000.5,5", "1 0", "x"), 3) is none
   expect read("0.0001", 3) is none
   expect read("99999999999999999999", 0) is none
   expect read("1", 40) is none
