@@ -1,5 +1,9 @@
 // Reads and writes decimal numbers as whole counts of a small unit, without any floats.
 
+pub spec fn are_digits(text: [u8]) -> Bool {
+  every byte in text { '0' <= byte <= '9' }
+}
+
 // Whether `count` is exactly number × 10^exponent.
 pub spec fn is_scaled(count: Int, number: Int, exponent: Int) -> Bool {
   if exponent >= 0 {
@@ -16,16 +20,18 @@ pub spec fn stands_for(text: [u8], places: Int, count: Int) -> Bool {
   fraction = after else []
   digits = before + fraction
   digits.size > 0
-    and (every byte in digits { '0' <= byte <= '9' })
+    and are_digits(digits)
     and is_scaled(count, value_of_digits(digits, 10), places - fraction.size)
 }
 
 // Reads a number such as "4.7", "4,7", ".47" or "4,700", and multiplies it by 10^places. Returns
 // none if the answer isn't a whole number that fits an Int, so nothing is ever rounded.
 pub fn read(text: Str, places: Int) -> Int? {
-  claim if not text.has(',') {
-    every count: Int { (result == count) == stands_for(text, places, count) }
+  claim every count: Int {
+    if stands_for(text, places, count) { result == count }
   }
+
+  claim if result is some(count) and not text.has(',') { stands_for(text, places, count) }
 
   plain = if has_thousands(text) { text.replace(",", "") } else { text.replace(",", ".") }
   (before, after) = plain.cut('.')
@@ -36,14 +42,14 @@ pub fn read(text: Str, places: Int) -> Int? {
 }
 
 fn scale(written: Str, places: Int) -> Int? {
-  proved require written.size > 0 and every byte in written.bytes { '0' <= byte <= '9' }
+  proved require written.size > 0 and are_digits(written)
   claim every count: Int {
     (result == count) == is_scaled(count, value_of_digits(written, 10), places)
   }
 
   var digits: Text = written, exponent = places
   while exponent < 0 and digits.size > 1 and digits.ends_with("0") {
-    invariant digits.size > 0 and every byte in digits.bytes { '0' <= byte <= '9' }
+    invariant digits.size > 0 and are_digits(digits)
     invariant every count: Int {
       is_scaled(count, value_of_digits(digits, 10), exponent)
         == is_scaled(count, value_of_digits(written, 10), places)

@@ -2,7 +2,8 @@
 import ../rules/units { Amount, Kind, Millivolts }
 import ./decimals
 import ./quantities
-import ./reading { Reading, lettered_tolerance }
+import ./reading { Reading, lettered_tolerance, leads_with }
+import ./spellings { is_in_ohms, is_prefixed, is_scaled_by, is_written_out, letter_places }
 
 // A prefix multiplies a number by 10^places to make an Amount.
 data Prefix { word: Str, places: Int }
@@ -40,7 +41,16 @@ const capacitor_prefixes = [
 
 // Every way to read the text as a number with a prefix or a unit, the likeliest first.
 pub fn read(text: Str, kind: Kind) -> List<Reading> {
+  claim every amount: Amount {
+    if is_written_out(text, kind, amount) { leads_with(result, amount) }
+  }
+
   (number, rest) = decimals.split_number(text)
+  prove every amount: Amount {
+    is_written_out(text, kind, amount)
+      == (is_prefixed(number, rest, kind, amount) or is_in_ohms(number, rest, kind, amount))
+  }
+
   if rest.is_empty() { return read_bare(number, kind) }
 
   // "1mF" is a capacitor, though it could be spelled out as a milliohm with the tolerance F.
@@ -58,13 +68,60 @@ pub fn read(text: Str, kind: Kind) -> List<Reading> {
     found.extend(plain(number, kind, [unit_places]))
   }
 
+  prove every amount: Amount {
+    if is_in_ohms(number, rest, kind, amount) { leads_with(found, amount) }
+  }
+
+  prove every amount: Amount {
+    if is_prefixed(number, rest, kind, amount) { found.is_empty() or leads_with(found, amount) }
+  }
+
   prefixes = if kind == :resistor { resistor_prefixes[..] } else { capacitor_prefixes[..] }
-  for prefix in prefixes {
+  for at, prefix in prefixes {
+    invariant every amount: Amount {
+      if is_written_out(text, kind, amount) {
+        leads_with(found, amount)
+          or (found.is_empty()
+            and is_prefixed(number, rest, kind, amount)
+            and is_untried(rest[0], prefixes[..at]))
+      }
+    }
+
+    proof first_prefix_is_the_letter(kind, at, rest[0])
     tail = after_prefix(rest, prefix.word) else continue
     found.push(read_prefixed(number, prefix.places, tail, kind) else continue)
   }
 
   found
+}
+
+spec fn is_untried(letter: u8, tried: [Prefix]) -> Bool {
+  every prefix in tried {
+    prefix.word.size > 0 and prefix.word[0].lower_ascii() != letter.lower_ascii()
+  }
+}
+
+// Of the prefixes that start with one of the textbook's letters, the first is that letter alone,
+// and has the textbook's power of ten.
+proof fn first_prefix_is_the_letter(kind: Kind, at: Int, letter: u8) {
+  spec prefixes = if kind == :resistor { resistor_prefixes[..] } else { capacitor_prefixes[..] }
+
+  require 0 <= at < prefixes.size
+
+  claim prefixes[at].word.size > 0
+  claim if letter_places(kind, letter) is some(places)
+      and is_untried(letter, prefixes[..at])
+      and prefixes[at].word[0].lower_ascii() == letter.lower_ascii() {
+    is_word_for(prefixes[at].word, letter) and prefixes[at].places == places
+  } by {
+    cases kind
+    cases at
+  }
+}
+
+spec fn is_word_for(word: [u8], letter: u8) -> Bool {
+  word.size == 1
+    and word[0] == if letter.lower_ascii() == 'm' { letter } else { letter.lower_ascii() }
 }
 
 // By custom, a capacitor's bare number is in microfarads if it's below 1, and else in picofarads.
@@ -76,6 +133,12 @@ fn read_bare(number: Str, kind: Kind) -> List<Reading> {
 }
 
 fn plain(number: Str, kind: Kind, choices: [Int]) -> List<Reading> {
+  claim every amount: Amount {
+    if choices.size > 0 and decimals.stands_for(number, choices[0], amount) {
+      leads_with(result, amount)
+    }
+  }
+
   choices.filter_map(places => {
     Reading { kind, amount: try Amount.of(try decimals.read(number, places)), notation: :plain }
   })
@@ -83,6 +146,14 @@ fn plain(number: Str, kind: Kind, choices: [Int]) -> List<Reading> {
 
 // What follows a prefix, in lower case, or none if the text doesn't start with it.
 fn after_prefix(text: Str, word: Str) -> Text? {
+  claim if result is not none and word.size > 0 {
+    text.size > 0 and text[0].lower_ascii() == word[0].lower_ascii()
+  }
+
+  claim if text.size > 0 and text[0] < 128 and is_word_for(word, text[0]) {
+    result is some(tail) and tail.bytes == text.bytes[1..].lower_ascii()
+  }
+
   is_cased = word == "m" or word.starts_with("M")
   compared = if is_cased { copy text } else { text.lower_ascii() }
   (try compared.strip_prefix(word)).lower_ascii()
@@ -90,6 +161,10 @@ fn after_prefix(text: Str, word: Str) -> Text? {
 
 // The tail may have more digits, as "4k7" does, and then a unit, and then a tolerance letter.
 fn read_prefixed(number: Str, places: Int, tail: Str, kind: Kind) -> Reading? {
+  claim every amount: Amount {
+    if is_scaled_by(number, places, tail, kind, amount) { result?.amount == amount }
+  }
+
   (fraction, rest) = decimals.split_number(tail)
   has_fraction = not fraction.is_empty()
   if has_fraction and not decimals.is_digits("{number}{fraction}") { return none }
@@ -116,6 +191,12 @@ fn with_rating(take reading: Reading, ending: Str) -> Reading? {
 }
 
 fn without_unit(text: Str, kind: Kind) -> Str? {
+  claim if spellings.is_unit(text, kind) { result == "" }
+  claim if result == "" {
+    text.size > 0
+      and (if kind == :capacitor { text[0] == 'f' } else { text[0] == 'o' or text[0] == 'r' })
+  }
+
   names = if kind == :resistor { ["ohms", "ohm", "r"] } else { ["farads", "farad", "f"] }
   for name in names {
     if text.strip_prefix(name) is some(rest) { return rest.trim() }

@@ -17,6 +17,11 @@ pub data Reading {
   voltage: Millivolts? = none,
 }
 
+// Whether the likeliest of these readings has this value.
+pub spec fn leads_with(readings: [Reading], amount: Int) -> Bool {
+  readings.size > 0 and readings[0].amount == amount
+}
+
 // Adds the ratings that were typed after a marking. Where the two disagree, as in "1E104K 50V", the
 // safer one counts.
 pub fn Reading.rated(self, tolerance: Tolerance?, voltage: Millivolts?) -> Reading {
