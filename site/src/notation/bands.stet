@@ -2,6 +2,7 @@
 import ../rules/units { Amount, BasisPoints, Tolerance }
 import ./codes
 import ./reading { Reading }
+import ./spellings { are_bands_for, color_figure, is_color_code }
 
 // `figure` is a band's digit, and also the power of ten that it multiplies by.
 pub table Band | figure: Int | tolerance: BasisPoints? | paint: Literal {
@@ -26,7 +27,17 @@ const unmarked = Tolerance.even(2000)
 
 // Reads three to six colors in lower case, as in "yellow violet red gold".
 pub fn read(text: Str) -> Reading? {
+  claim every amount: Amount {
+    if is_color_code(text, amount) { result?.amount == amount }
+  }
+
+  claim if text.bytes.any(byte => byte.is_digit()) { result is none }
+
+  proof digits_are_not_colors(text)
   var bands = try parse(text)
+  prove every amount: Amount {
+    if is_color_code(text, amount) { are_bands_for(bands.map(band => band.figure), amount) }
+  }
 
   // Gold and silver never come first, so this resistor is being held backward.
   if (try bands.first()).figure < 0 { bands.reverse() }
@@ -42,12 +53,43 @@ pub fn read(text: Str) -> Reading? {
 
 // The colors that a text lists, whether or not they make a resistor.
 pub fn parse(text: Str) -> List<Band>? {
+  spec words = text.bytes.replace(",", " ").replace("-", " ").word_list()
+  claim (result is not none) == every word in words { color_figure(word) is not none }
+  claim if result is some(bands) {
+    bands.map(band => band.figure) == words.map(word => color_figure(word) else 0)
+  }
+
   var bands = List<Band>()
   for word in text.replace(",", " ").replace("-", " ").words() { bands.push(try named(word)) }
   bands
 }
 
+// A digit stays in some word, and no color has one.
+proof fn digits_are_not_colors(text: [u8]) {
+  spec spaced = text.replace(",", " ").replace("-", " ")
+  claim if text.any(byte => byte.is_digit()) {
+    any word in spaced.word_list() { color_figure(word) is none }
+  }
+
+  digit = text.first_where(byte => byte.is_digit()) else return
+  replace_keeps(text, ',', digit)
+  replace_keeps(text.replace(",", " "), '-', digit)
+  some_word_has(spaced, digit)
+}
+
+proof fn replace_keeps(text: [u8], mark: u8, kept: u8) {
+  require text.has(kept) and kept != mark
+  claim text.replace([mark], " ").has(kept)
+}
+
+proof fn some_word_has(text: [u8], digit: u8) {
+  require text.has(digit) and '0' <= digit <= '9'
+  claim any word in text.word_list() { word.has(digit) }
+}
+
 fn named(word: Str) -> Band? {
+  claim result?.figure == color_figure(word)
+
   match word {
     "purple" => Band.violet
     "grey" => Band.gray
@@ -56,14 +98,29 @@ fn named(word: Str) -> Band? {
 }
 
 fn decode(digits: [Band], multiplier: Band, tolerance: Tolerance) -> Reading? {
+  proved require 2 <= digits.size <= 3
+  claim every amount: Amount {
+    if (every band in digits { band.figure >= 0 })
+        and amount == number_of(digits) * Int(10).power(multiplier.figure + 3) {
+      result?.amount == amount
+    }
+  }
+
   var number = 0
-  for band in digits {
+  for at, band in digits {
+    invariant number == number_of(digits[..at])
+
     if band.figure < 0 { return none }
     number = number * 10 + band.figure
   }
 
   amount = try Amount.of(number * Int(10).pow(multiplier.figure + 3))
   Reading { kind: :resistor, amount, notation: :color_bands, tolerance }
+}
+
+spec fn number_of(digits: [Band]) -> Int {
+  last = digits.last() else return 0
+  10 * number_of(digits[..digits.size - 1]) + last.figure
 }
 
 // The bands on a resistor, or none if no bands could say this. Precise parts have three digits.

@@ -1,10 +1,21 @@
 // The codes that are printed on small parts, such as "472", "4701", "01C" and "2A104J".
 import ../rules/units { Amount, Kind, Millivolts }
 import ./decimals
-import ./reading { Reading, lettered_tolerance }
+import ./reading { Reading, leads_with, lettered_tolerance }
+import ./spellings { is_digit_code }
 
 // Every way to read a lower-case text as a code, the likeliest first.
 pub fn read(text: Str, kind: Kind) -> List<Reading> {
+  claim every amount: Amount {
+    if is_digit_code(text, kind, amount) { leads_with(result, amount) }
+  }
+
+  // A value that's written out, such as "47" or "100n", isn't mistaken for a code.
+  claim if decimals.are_digits(text) and text.size is not 3 | 4 { result.is_empty() }
+  claim if kind == :capacitor and text.bytes.any(byte => byte is 'p' | 'n' | 'u') {
+    result.is_empty()
+  }
+
   if kind == :resistor and read_eia_96(text) is some(reading) { return [reading] }
 
   voltage = if kind == :capacitor { coded_voltage(text.first_bytes(2)) } else { none }

@@ -48,3 +48,56 @@ pub spec fn is_written_out(text: [u8], kind: Kind, amount: Int) -> Bool {
   (number, ending) = (text[..end], text[end..].trim())
   is_prefixed(number, ending, kind, amount) or is_in_ohms(number, ending, kind, amount)
 }
+
+// Two or three figures and a count of zeros, as in "472" and "4701". A capacitor's code may end
+// with a tolerance letter, as "104k" does. The text is in lower case.
+pub spec fn is_digit_code(text: [u8], kind: Kind, amount: Int) -> Bool {
+  is_lettered = kind == :capacitor and text.size == 4 and text[3] is 'j' | 'k' | 'm' | 'z'
+  digits = if is_lettered { text[..3] } else { text }
+  if digits.size != 3 and (digits.size != 4 or kind != :resistor) { return false }
+
+  (figures, zeros) = (digits[..digits.size - 1], Int(digits[digits.size - 1]) - '0')
+  are_digits(digits)
+    and digits[0] != '0'
+    and figures.size + zeros <= 9
+    and stands_for(figures, zeros + 3, amount)
+}
+
+pub spec fn color_figure(color: [u8]) -> Int? {
+  match color {
+    "silver" => -2
+    "gold" => -1
+    "black" => 0
+    "brown" => 1
+    "red" => 2
+    "orange" => 3
+    "yellow" => 4
+    "green" => 5
+    "blue" => 6
+    "violet" | "purple" => 7
+    "gray" | "grey" => 8
+    "white" => 9
+    else => none
+  }
+}
+
+// Colors in lower case, with spaces between them: two or three digits, a multiplier, and perhaps a
+// tolerance and one band more.
+pub spec fn is_color_code(text: [u8], amount: Int) -> Bool {
+  words = text.word_list()
+  not text.has(',')
+    and not text.has('-')
+    and (every word in words { color_figure(word) is not none })
+    and are_bands_for(words.map(word => color_figure(word) else 0), amount)
+}
+
+pub spec fn are_bands_for(figures: [Int], amount: Int) -> Bool {
+  if not 3 <= figures.size <= 6 { return false }
+
+  count = if figures.size <= 4 { 2 } else { 3 }
+  two_digits = 10 * figures[0] + figures[1]
+  number = if count == 2 { two_digits } else { 10 * two_digits + figures[2] }
+  (every digit in figures[..count] { digit >= 0 })
+    and (figures.size == 3 or figures[count + 1] is not 0 | 3 | 4 | 9)
+    and decimals.is_scaled(amount, number, figures[count] + 3)
+}
