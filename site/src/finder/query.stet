@@ -2,9 +2,10 @@
 import ../notation/markings
 import ../notation/quantities
 import ../notation/reading { Reading }
+import ../notation/spellings { spells }
 import ../rules/judge { PartCount, Request }
 import ../rules/space { Space }
-import ../rules/units { Kind, Microns }
+import ../rules/units { Amount, Kind, Microns }
 
 pub data Query {
   kind: Kind,
@@ -19,6 +20,12 @@ pub data Query {
 
 // This is none while any field can't be read, so a mistyped limit is never taken as no limit.
 pub fn Query.request(self) -> Request? {
+  claim if result is some(request) {
+    (request.space.length is not none or @length.is_blank())
+      and (request.space.width is not none or @width.is_blank())
+      and (request.space.height is not none or @height.is_blank())
+  }
+
   if not [@length, @width, @height].all(side => is_side(side)) { return none }
 
   Request {
@@ -32,6 +39,18 @@ pub fn Query.request(self) -> Request? {
       height: quantities.read_length(@height),
     },
     max_parts: @parts,
+  }
+}
+
+// Two spellings of one value make the same request, which is all that a search is told.
+pub proof fn spelling_makes_no_difference(query: Query, other: Text, amount: Amount) {
+  require spells(query.value, query.kind, amount) and spells(other, query.kind, amount)
+  claim if query.request() returns one and Query { ..query, value: other }.request() returns two {
+    one == two
+  }
+
+  claim if query.request() returns some(request) {
+    request.kind == query.kind and request.amount == amount
   }
 }
 

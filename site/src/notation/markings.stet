@@ -1,23 +1,35 @@
 // Works out what someone means by a value, however it's written.
 import unicode
-import ../rules/units { Kind, Millivolts, Tolerance }
+import ../rules/units { Amount, Kind, Millivolts, Tolerance }
 import ./bands
 import ./codes
 import ./decimals
 import ./prefixed
 import ./quantities
-import ./reading { Reading }
+import ./reading { Reading, leads_with }
+import ./spellings { has_ratings_or_commas, in_ascii, spells }
 
 // Every value that the text could stand for on this kind of part, the likeliest first.
 pub fn readings(text: Str, kind: Kind) -> List<Reading> {
+  claim every amount: Amount {
+    if spells(text, kind, amount) { leads_with(result, amount) }
+  }
+
   if bands.read(text.lower_ascii()) is some(banded) and kind == :resistor { return [banded] }
 
   (value, tolerance, voltage) = split_ratings(respell(text))
   written = prefixed.read(value, kind)
   coded = codes.read(value.lower_ascii(), kind)
 
+  in_order = if looks_coded(value, kind) { coded + written } else { written + coded }
+  prove every amount: Amount {
+    if spells(text, kind, amount) { leads_with(in_order, amount) }
+  }
+
   var found = List<Reading>()
-  for reading in if looks_coded(value, kind) { coded + written } else { written + coded } {
+  for at, reading in in_order {
+    invariant if at == 0 { found.is_empty() } else { leads_with(found, in_order[0].amount) }
+
     if found.any(earlier => earlier.amount == reading.amount) { continue }
     found.push(reading.rated(tolerance, voltage))
   }
@@ -26,7 +38,13 @@ pub fn readings(text: Str, kind: Kind) -> List<Reading> {
 }
 
 // The likeliest meaning of the text.
-pub fn read(text: Str, kind: Kind) -> Reading? { readings(text, kind).first() }
+pub fn read(text: Str, kind: Kind) -> Reading? {
+  claim every amount: Amount {
+    if spells(text, kind, amount) { result?.amount == amount }
+  }
+
+  readings(text, kind).first()
+}
 
 // The kind of part that the text names. It stays as it was unless only the other kind makes sense.
 pub fn kind_of(text: Str, current: Kind) -> Kind {
@@ -42,6 +60,8 @@ fn looks_coded(value: Str, kind: Kind) -> Bool {
 
 // Unicode has two omegas and two mus, and each is typed as whichever the keyboard has.
 fn respell(text: Str) -> Text {
+  claim result.bytes == in_ascii(text)
+
   unicode.trim(text)
     .replace("\u{3a9}", "ohm")
     .replace("\u{2126}", "ohm")
@@ -54,11 +74,19 @@ fn respell(text: Str) -> Text {
 
 // Takes words such as "5%" and "50 V" off the end of a value.
 fn split_ratings(text: Str) -> (Text, Tolerance?, Millivolts?) {
+  claim if not has_ratings_or_commas(text) { result.0.bytes == text.bytes.word_list().join(" ") }
+
   joined = text.replace(", ", " ").replace(" %", "%").replace(" V", "V").replace(" v", "v")
+  prove if not has_ratings_or_commas(text) { joined == text }
+  proof words_have_no_ratings(text)
   var words = joined.words().list()
   var tolerance: Tolerance? = none
   var voltage: Millivolts? = none
   while words.size > 1 {
+    invariant if not has_ratings_or_commas(text) {
+      words.map(it => it.bytes) == text.bytes.word_list()
+    }
+
     word = words[words.size - 1].lower_ascii()
     if tolerance is none and word.ends_with("%") {
       tolerance = quantities.read_tolerance(word) else break
@@ -72,4 +100,10 @@ fn split_ratings(text: Str) -> (Text, Tolerance?, Millivolts?) {
   }
 
   (words.join(" "), tolerance, voltage)
+}
+
+proof fn words_have_no_ratings(text: [u8]) {
+  claim if not has_ratings_or_commas(text) {
+    every word in text.word_list() { not has_ratings_or_commas(word) }
+  }
 }

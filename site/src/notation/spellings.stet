@@ -1,7 +1,46 @@
 // What the common spellings of a value mean, as a textbook has it. Nothing here runs: the claims
 // about reading are written in these terms. An Amount counts thousandths of an ohm or a picofarad.
+import unicode
 import ../rules/units { Kind }
 import ./decimals { are_digits, stands_for }
+
+// Whether the text is one of the common ways to write this value.
+pub spec fn spells(text: Str, kind: Kind, amount: Int) -> Bool {
+  (kind == :resistor and is_color_code(text.bytes.lower_ascii(), amount))
+    or is_in_figures(text, kind, amount)
+}
+
+spec fn is_in_figures(text: Str, kind: Kind, amount: Int) -> Bool {
+  ascii = in_ascii(text)
+  if not text.bytes.any(byte => byte.is_digit()) or has_ratings_or_commas(ascii) { return false }
+
+  // Of bare digits, "470" is a plain value and "472" is a code.
+  value: [u8] = ascii.word_list().join(" ".bytes)
+  if are_digits(value) and value.size is 3 | 4 and value[value.size - 1] != '0' {
+    is_digit_code(value, kind, amount)
+  } else {
+    is_written_out(value, kind, amount)
+      or (kind == :capacitor
+        and not are_digits(value)
+        and is_digit_code(value.lower_ascii(), kind, amount))
+  }
+}
+
+// Each omega is an ohm, each mu is a u, and a space that doesn't break is still a space.
+pub spec fn in_ascii(text: Str) -> [u8] {
+  unicode.trim(text).bytes
+    .replace("\u{3a9}", "ohm")
+    .replace("\u{2126}", "ohm")
+    .replace("\u{3c9}", "ohm")
+    .replace("\u{b5}", "u")
+    .replace("\u{3bc}", "u")
+    .replace("\u{a0}", " ")
+    .replace("\u{202f}", " ")
+}
+
+pub spec fn has_ratings_or_commas(text: [u8]) -> Bool {
+  text.any(byte => byte is '%' | 'v' | 'V' | ',')
+}
 
 // How many powers of ten a prefix is above an Amount's unit.
 pub table letter_places(kind: Kind, letter: u8) -> Int? {
