@@ -49,6 +49,37 @@ test "every way of writing a value gives the same shortlist" {
   }
 }
 
+test "the same goes for capacitors, and for resistors with other kinds of marking" {
+  set_time_limit(120s)
+  (address, best, spellings): (Str, Str, List<Str>) = each(
+    (
+      "kind=capacitor&error=10&wanted=100n",
+      "100 nF",
+      ["0.1 µF", ".1", "u1", "104", "104K", "2A104J", "100nK63"],
+    ),
+    ("kind=capacitor&error=5&wanted=32p", "10 pF ∥ 22 pF", ["32", "0,032 nF", "320J", "32 pF 50V"]),
+    (
+      "error=1&wanted=15k",
+      "15 kΩ",
+      ["18C", "153", "1502", "0M015", "15,000", "brown green black red brown"],
+    ),
+    (
+      "error=5&volts=0.5&wanted=0R5",
+      "1 Ω ∥ 1 Ω",
+      ["R5", "500 mΩ", "0,5", "green black silver gold"],
+    ),
+  )
+  tab = open_tab("/?parts=2&{address}")
+  first = tab.texts(css(".results"))
+  expect listed(tab)[0] == best
+  for spelling in spellings {
+    tab.type("Value or marking", "")
+    expect listed(tab) == []
+    tab.type("Value or marking", spelling)
+    expect tab.texts(css(".results")) == first
+  }
+}
+
 test "each limit narrows the shortlist" {
   tab = open_with_few_parts("/?wanted=3k&error=5&parts=2")
   expect listed(tab) == ["3 kΩ", "1 kΩ + 2 kΩ", "6 kΩ ∥ 6 kΩ"]
