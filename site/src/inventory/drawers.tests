@@ -71,6 +71,18 @@ test "a change of package brings its ratings" {
   expect labels(tab).size == 6 and column(tab, 5)[0] == "62.5 mW, 50 V" and column(tab, 7)[0] == "9"
 }
 
+test "a change to a drawer is saved, and can be undone" {
+  tab = open_with_few_parts("/?show=drawers")
+  tab.click("Edit A2, 2 kΩ")
+  fill(tab, [("How many", "9")])
+  tab.click("Save")
+  expect column(tab, 7) == ["3", "9", "8", "2", "4", "2"]
+  is_undone = each(false, true)
+  if is_undone { tab.click("Undo the last change") }
+  tab.reload()
+  expect column(tab, 7) == ["3", if is_undone { "1" } else { "9" }, "8", "2", "4", "2"]
+}
+
 test "a drawer that's removed can be brought back" {
   tab = open_with_few_parts("/?show=drawers")
   tab.double_click("Remove A2, 2 kΩ")

@@ -41,6 +41,29 @@ pub fn Entry.drawer(self) -> Drawer? {
 }
 
 pub fn Entry.part(self) -> Part? {
+  // The part is what its marking says, whatever the other fields and the package have.
+  claim if result is some(part) and @reading() returns reading {
+    reading is some(marked)
+      and (part.kind, part.amount) == (@kind, marked.amount)
+      and (marked.tolerance is none or marked.tolerance == part.tolerance)
+      and (marked.voltage is none or marked.voltage == part.max_voltage)
+  }
+
+  // A figure that's typed is never passed over for a typical one.
+  claim if result is some(part) {
+    (@tolerance.is_blank() or quantities.read_tolerance(@tolerance) == part.tolerance)
+      and (@voltage.is_blank() or quantities.read_voltage(@voltage) == part.max_voltage)
+      and (@power.is_blank()
+        or @kind == :capacitor
+        or quantities.read_power(@power) == part.max_power)
+      and (@size.is_blank() or quantities.read_size(@size) == part.size)
+  }
+
+  // A capacitor's voltage is never guessed.
+  claim if result is not none and @kind == :capacitor and @reading() returns some(marked) {
+    marked.voltage is not none or not @voltage.is_blank()
+  }
+
   if not @package.suits(@kind) { return none }
 
   Part {

@@ -21,6 +21,36 @@ test "a marking gives the tolerance and the voltage, and a field can't contradic
   expect Entry { ..entry, voltage: "100", tolerance: "5" }.drawer() == entry.drawer()
 }
 
+test "a resistor's marked voltage counts, and not its package's" {
+  expect Entry { ..resistor, value: "4k7 50V" }.part()?.max_voltage == 50_000
+}
+
+test "a label may have twelve characters, of any size" {
+  expect Entry { ..resistor, label: "Ω".repeat(12) }.problems().is_empty()
+  expect Entry { ..resistor, label: "A".repeat(13) }.problems() == [:label]
+}
+
+// Otherwise the form would refuse to save and not say why, and an import would panic.
+test "an entry is refused just when it has a problem to show" (
+  kind: Kind,
+  package: Package,
+  choices: [u8; 7],
+) {
+  entry = Entry {
+    kind,
+    package,
+    label: ["A1", "A1", " "][choices[0] % 3],
+    value: ["104", "1H104J", "104 5% 50V", "?"][choices[1] % 4],
+    tolerance: ["5", "", "1", "?"][choices[2] % 4],
+    voltage: ["50", "", "16", "?"][choices[3] % 4],
+    power: ["", "1/4", "?"][choices[4] % 3],
+    size: ["", "1x2x3", "?"][choices[5] % 3],
+    count: ["1", "0", ""][choices[6] % 3],
+  }
+
+  expect (entry.drawer() is none) == not entry.problems().is_empty()
+}
+
 test "a capacitor's voltage is never guessed" {
   entry = Entry { label: "C1", kind: :capacitor, value: "104K", package: :chip_0805, count: "1" }
   expect entry.problems() == [:voltage] and entry.drawer() is none

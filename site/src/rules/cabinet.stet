@@ -17,6 +17,8 @@ pub Drawer is Json
 pub Cabinet is Json
 
 pub fn Cabinet.of(drawers: [Drawer]) -> Cabinet {
+  claim result.drawers.values() == drawers
+
   var cabinet = Cabinet {}
   for drawer in drawers { cabinet.add(drawer) }
   cabinet
@@ -24,6 +26,7 @@ pub fn Cabinet.of(drawers: [Drawer]) -> Cabinet {
 
 pub fn Cabinet.add(edit self, take drawer: Drawer) {
   claim @drawers.size == old @drawers.size + 1
+  claim @drawers.values() == (old @drawers).values() + [old drawer]
   claim every id, other in old @drawers { @drawers.get(id) == other }
 
   @drawers[@next_id] = drawer
@@ -32,10 +35,24 @@ pub fn Cabinet.add(edit self, take drawer: Drawer) {
 
 // If the drawer has been removed meanwhile, as from another tab, it's added again.
 pub fn Cabinet.replace(edit self, id: Int, take drawer: Drawer) {
+  claim if (old @drawers).has(id) {
+    @drawers.get(id) == old drawer and @drawers.size == old @drawers.size
+  } else {
+    @drawers.values() == (old @drawers).values() + [old drawer]
+  }
+
+  claim every other, kept in old @drawers { other == id or @drawers.get(other) == kept }
+
   if @drawers.has(id) { @drawers[id] = drawer } else { @add(drawer) }
 }
 
-pub fn Cabinet.remove(edit self, id: Int) { @drawers.retain((other, _) => other != id) }
+pub fn Cabinet.remove(edit self, id: Int) {
+  claim every other: Int {
+    @drawers.get(other) == if other == id { none } else { (old @drawers).get(other) }
+  }
+
+  @drawers.retain((other, _) => other != id)
+}
 
 // How many of the picks come from one drawer.
 pub fn uses(picks: [Pick], id: Int) -> Int { picks.count(pick => pick.id == id) }

@@ -37,3 +37,10 @@ test "a cabinet reads back as it was saved" (drawers: List<Drawer>) {
   cabinet = Cabinet.of(drawers)
   expect json.try_decode<Cabinet>(json.encode(cabinet)) == cabinet
 }
+
+// The proofs rely on this, and the next drawer to be added would overwrite one.
+test "a saved cabinet whose next id is in use is refused" {
+  saved = json.encode(two_drawers())
+  expect json.try_decode<Cabinet>(saved.replace(`"next_id":3`, `"next_id":9`)) is not none
+  expect json.try_decode<Cabinet>(saved.replace(`"next_id":3`, `"next_id":2`)) is none
+}
