@@ -7,6 +7,7 @@ import ../rules/cabinet { Pick, uses }
 import ../rules/fraction { Fraction }
 import ../rules/judge { Arrangement }
 import ../rules/load
+import ../rules/physics { at_most, is_positive, ratio }
 import ../rules/range { Range }
 import ../rules/shape { Wiring }
 import ../rules/units { Amount, Kind, Millivolts, whole }
@@ -24,6 +25,12 @@ fn end_text(kind: Kind, end: Fraction, rounding: Round) -> Text {
 
 // Rounds to a whole number of so many significant figures, and returns those and a count of zeros.
 fn to_figures(number: Fraction, figures: Int, rounding: Round) -> (Int, Int) {
+  claim if is_positive(number.value()) {
+    rounded = ratio(result.0 * Int(10).power(result.1))
+    (rounding != :floor or at_most(rounded, number.value()))
+      and (rounding != :ceiling or at_most(number.value(), rounded))
+  }
+
   all = divide(number.top, number.bottom, rounding)
   zeros = max(all.decimal().size - figures, 0)
   (to_int(divide(all, Integer.from_i128(power_of_ten(zeros)), rounding)), zeros)
@@ -39,6 +46,14 @@ fn to_int(number: Integer) -> Int { number.to_int() else panic("a match's figure
 
 // How far each end of a range is from the wanted value, in basis points.
 pub fn offsets(range: Range, wanted: Amount) -> (Int, Int) {
+  claim if is_positive(range.low.value()) {
+    at_most(ratio(wanted * (whole + result.0)), range.low.value())
+  }
+
+  claim if is_positive(range.high.value()) {
+    at_most(range.high.value(), ratio(wanted * (whole + result.1)))
+  }
+
   low = divide(range.low.top, range.low.bottom.mul_int(wanted), :floor)
   high = divide(range.high.top, range.high.bottom.mul_int(wanted), :ceiling)
   (to_int(low) - whole, to_int(high) - whole)
@@ -67,6 +82,11 @@ pub fn needs(arrangement: Arrangement, voltage: Millivolts) -> List<Need> {
 
 // A match's loads are within its ratings, so rounding mustn't make one look as if it weren't.
 fn rounded_up(peak: Fraction, rating: Int) -> Int {
+  claim result <= rating
+  claim if is_positive(peak.value()) and at_most(peak.value(), ratio(rating)) {
+    at_most(peak.value(), ratio(result))
+  }
+
   (digits, zeros) = to_figures(peak, 3, :ceiling)
   min(digits * Int(10).pow(zeros), rating)
 }

@@ -1,5 +1,9 @@
-import ../rules/examples { amount, resistor }
+import ../notation/markings
+import ../rules/examples { amount, capacitor, resistor }
+import ../rules/model { Exact, exact }
+import ../rules/part { Part }
 import ../rules/range { around, worst_case }
+import ../rules/shape { Shape }
 import ../rules/units { BasisPoints }
 
 test "a range is rounded outward" {
@@ -27,4 +31,55 @@ test "a drawer that gives two parts shows the heavier load" {
     "2: Bears up to 160 mW of its 250 mW, and 4 V of its 200 V",
     "1: Bears up to 35.6 mW of its 250 mW, and 2.67 V of its 200 V",
   ]
+}
+
+test "capacitors in a row aren't written as a sum" {
+  picks = ["1n", "2n", "3n"].map(value => Pick { id: 1, part: capacitor(value) })
+  expect formula(Arrangement { shape: :before_a_pair, picks }) == "1 nF then (2 nF ∥ 3 nF)"
+  expect formula(Arrangement { shape: :series_3, picks }) == "1 nF then 2 nF then 3 nF"
+}
+
+// Reads an end such as "4.653 kΩ" back, in an Amount's units.
+fn read_back(text: Str, kind: Kind) -> Exact {
+  (number, unit) = decimals.split_number(text)
+  one = markings.read("1 {unit}", kind)?.amount else panic("it has a unit")
+  places = (number.cut('.').1 else "").size
+  digits = number.replace(".", "").to_int() else panic("it has a number")
+  exact(digits, Int(10).pow(places)).times(exact(one))
+}
+
+test "a range's text takes in the whole range, and is within a ten-thousandth of it" (
+  kind: Kind,
+  wanted: Amount,
+  error: BasisPoints,
+) {
+  (low_text, high_text) = range_text(kind, around(wanted, error)).cut_text(" to ")
+  (low, high) = (read_back(low_text, kind), read_back(high_text else "", kind))
+  (real_low, real_high) = (
+    exact(wanted).times(exact(whole - error, whole)),
+    exact(wanted).times(exact(whole + error, whole)),
+  )
+  expect not low.exceeds(real_low) and low.times(exact(10_001, 10_000)).exceeds(real_low)
+  expect not real_high.exceeds(high) and real_high.times(exact(10_001, 10_000)).exceeds(high)
+}
+
+test "the loads that are shown are the model's, rounded up by less than a hundredth" (
+  shape: Shape,
+  values: [u16; 3],
+  points: BasisPoints,
+  voltage: u16,
+) {
+  picks = List.filled_by(shape.count, id => {
+    part = resistor("1R", points % 5000, power: 10_000_000_000)
+    Pick { id, part: Part { ..part, amount: 1000 + 100 * Int(values[id]) } }
+  })
+
+  arrangement = Arrangement { shape, picks }
+  for at, need in needs(arrangement, voltage) {
+    (millivolts, microwatts) = model.peak_load(arrangement, at, voltage)
+    for (shown, real) in [(need.millivolts, millivolts), (need.microwatts, microwatts)] {
+      least = real.rounded(:ceiling)
+      expect least <= shown <= least + least / 100
+    }
+  }
 }
