@@ -29,6 +29,16 @@ test "each match shows its range, its drawers and its loads" {
   expect tab.texts(css(".load"))[2] == "Bears up to 6.13 mW of its 125 mW, and 6 V of its 150 V"
 }
 
+test "a match says which parts to look for, and warns of a can's polarity" {
+  tab = open_with_few_parts("/?kind=capacitor&wanted=47u&error=25&volts=9")
+  expect tab.texts(css(".scale span")) == ["−25%", "47 µF", "+25%"]
+  expect tab.has_text(css(".needs"), "1 × 47 µF ±20%, small can")
+  expect tab.texts(css(".needs small"))
+    == ["Bears up to 9 V of its 10 V", "Mind its polarity: the stripe marks the minus side."]
+  tab.type("Value or marking", "100n")
+  expect tab.texts(css(".needs small")) == ["Bears up to 9 V of its 50 V"]
+}
+
 test "the band shows where the range lies in the request" {
   tab = open_with_few_parts("/?wanted=1k25&error=25&parts=1")
   expect tab.texts(css(".offsets")) == ["−20.8% to −19.2%"]
@@ -143,6 +153,10 @@ test "a marking's tolerance is offered, but doesn't change the request by itself
   tab.click("Allow its marked ±10%")
   expect tab.value("Allowed error") == "10" and listed(tab)[0] == "100 nF"
   expect not tab.is_visible("Allow its marked ±10%")
+}
+
+test "a lopsided marking offers its narrower side, so that nothing falls outside it" {
+  expect open_with_few_parts("/?kind=capacitor&wanted=104Z").is_visible("Allow its marked ±20%")
 }
 
 test "each example finds something" {

@@ -16,7 +16,11 @@ const few_parts = """
   """
 
 pub fn open_with_few_parts(address: Str = "/") -> BrowserTab {
-  drawers = sheet.read(few_parts) catch error { panic("the test's drawers should read") }
+  open_with_drawers(few_parts, address)
+}
+
+pub fn open_with_drawers(csv: Str, address: Str) -> BrowserTab {
+  drawers = sheet.read(csv) catch error { panic("the test's drawers should read") }
   tab = open_blank_tab()
   tab.store(:local, "drawers", json.encode(Saved { cabinet: Cabinet.of(drawers) }))
   tab.visit(address)

@@ -37,7 +37,7 @@ test "a limited gap is drawn with the parts in it" with test_tabs {
   // The axial part has to lie along the gap, and the chip can be turned across it.
   expect tab.texts(css(".footprint figcaption")) == ["Covers 7.3 × 2.5 mm"]
   expect tab.attribute(css(".footprint svg"), "viewBox") == "0 0 9000 3000"
-  expect tab.count(css(".spot[x='6500'][width='800'][height='1600']")) == 1
+  expect tab.count(css(".spot[x='6500'][y='0'][width='800'][height='1600']")) == 1
 }
 
 // Every point that a path of M, H, V and Z steps passes through.

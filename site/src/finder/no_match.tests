@@ -1,5 +1,5 @@
 import test_tabs { BrowserTab, css, open_tab }
-import ../helpers { open_with_few_parts }
+import ../helpers { open_with_drawers, open_with_few_parts }
 
 with test_tabs
 
@@ -18,7 +18,12 @@ test "it offers the least error that would do" {
 }
 
 test "it offers more parts, or more space" {
-  (address, remedy) = each(("parts=1", "Allow three parts"), ("height=1", "Lift the space limit"))
+  (address, remedy) = each(
+    ("parts=1", "Allow three parts"),
+    ("height=1", "Lift the space limit"),
+    ("length=1", "Lift the space limit"),
+    ("width=1", "Lift the space limit"),
+  )
   tab = open_with_few_parts("/?wanted=3k&error=1&{address}")
   tab.click(remedy)
   expect listed(tab)[0] == "1 kΩ + 2 kΩ"
@@ -35,5 +40,10 @@ test "it says when nothing is near, or there's nothing to search" {
   expect tab.has_text(css(".no-match"), "Easing any one limit wouldn't be enough")
   tab.click("Empty them and enter my own")
   tab.click("Find a value")
+  expect tab.has_text(css(".no-match"), "You have no resistors in stock.")
+}
+
+test "an empty drawer doesn't count as stock" {
+  tab = open_with_drawers("drawer,value,count,package\nA1,1k 1%,0,axial 1/4 W", "/?wanted=1k")
   expect tab.has_text(css(".no-match"), "You have no resistors in stock.")
 }

@@ -5,6 +5,7 @@ import ./judge { Arrangement }
 import ./model { exact, name_of }
 import ./part { Dimensions, Part }
 import ./shape { Shape }
+import ./sketches { Sketch, drawer_for, request_for }
 import ./space { Space }
 import ./units { Amount, BasisPoints, Kind, Microns }
 
@@ -58,48 +59,6 @@ test "only as many as are owned are used" {
   expect listed(request, stocked([(capacitor("100n"), 2)])).is_empty()
   expect listed(request, stocked([(capacitor("100n"), 2), (capacitor("100n"), 1)])).size == 1
   expect listed(request, stocked([])).is_empty()
-}
-
-// Few enough choices that values tie, add up exactly and land right on the limits.
-type Choice = Int where 0 <= it <= 11
-data Sketch { value: Choice, tolerance: Choice, rating: Choice, size: Choice, count: Choice }
-
-const tens_of_units = [1, 10, 10, 15, 20, 22, 30, 33, 47, 60, 100, 1000]
-
-fn drawer_for(kind: Kind, sketch: Sketch) -> Drawer {
-  part = Part {
-    kind,
-    amount: tens_of_units[sketch.value] * 10_000,
-    tolerance: units.Tolerance {
-      below: [0, 100, 500, 1000][sketch.tolerance % 4],
-      above: [0, 100, 500, 1000, 0, 2000][sketch.tolerance % 6],
-    },
-    max_voltage: [50_000, 5000, 3000][sketch.rating % 3],
-    max_power: if kind == :resistor {
-      [250_000, 125_000, 62_500, 31_000][sketch.rating % 4]
-    } else {
-      none
-    },
-    package: :chip_0805,
-    size: Dimensions { length: 2000 + 1000 * (sketch.size % 3), width: 1000, height: 500 },
-  }
-
-  Drawer { label: "", part, count: [3, 2, 1, 0][sketch.count % 4] }
-}
-
-fn request_for(kind: Kind, sketch: Sketch) -> Request {
-  Request {
-    kind,
-    amount: tens_of_units[sketch.value] * 10_000,
-    error: [2000, 1000, 500, 5000, 100, 0][sketch.tolerance % 6],
-    voltage: [0, 3000, 5000, 8000][sketch.rating % 4],
-    space: [
-      Space {},
-      Space { length: 3000, width: 2000 },
-      Space { length: 7000, width: 1000 },
-    ][sketch.size % 3],
-    max_parts: [3, 3, 2, 1][sketch.count % 4],
-  }
 }
 
 fn passes(shape: Shape, picks: [Pick], request: Request, cabinet: Cabinet) -> Bool {
