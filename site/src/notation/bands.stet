@@ -72,14 +72,7 @@ proof fn digits_are_not_colors(text: [u8]) {
   }
 
   digit = text.first_where(byte => byte.is_digit()) else return
-  replace_keeps(text, ',', digit)
-  replace_keeps(text.replace(",", " "), '-', digit)
   some_word_has(spaced, digit)
-}
-
-proof fn replace_keeps(text: [u8], mark: u8, kept: u8) {
-  require text.has(kept) and kept != mark
-  claim text.replace([mark], " ").has(kept)
 }
 
 proof fn some_word_has(text: [u8], digit: u8) {

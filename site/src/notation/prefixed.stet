@@ -46,11 +46,6 @@ pub fn read(text: Str, kind: Kind) -> List<Reading> {
   }
 
   (number, rest) = decimals.split_number(text)
-  prove every amount: Amount {
-    is_written_out(text, kind, amount)
-      == (is_prefixed(number, rest, kind, amount) or is_in_ohms(number, rest, kind, amount))
-  }
-
   if rest.is_empty() { return read_bare(number, kind) }
 
   // "1mF" is a capacitor, though it could be spelled out as a milliohm with the tolerance F.
@@ -78,6 +73,7 @@ pub fn read(text: Str, kind: Kind) -> List<Reading> {
 
   prefixes = if kind == :resistor { resistor_prefixes[..] } else { capacitor_prefixes[..] }
   for at, prefix in prefixes {
+    // Nothing is found before the right prefix has had its turn, so its reading comes first.
     invariant every amount: Amount {
       if is_written_out(text, kind, amount) {
         leads_with(found, amount)
@@ -113,9 +109,6 @@ proof fn first_prefix_is_the_letter(kind: Kind, at: Int, letter: u8) {
       and is_untried(letter, prefixes[..at])
       and prefixes[at].word[0].lower_ascii() == letter.lower_ascii() {
     is_word_for(prefixes[at].word, letter) and prefixes[at].places == places
-  } by {
-    cases kind
-    cases at
   }
 }
 

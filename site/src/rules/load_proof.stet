@@ -117,6 +117,7 @@ proof fn one_of_a_pair(a: Ratio, b: Ratio, c: Ratio) {
   claim is_same(across_both, share(after_and_beside(a, c), b))
   claim is_same(across_both, share(after_and_beside(a, b), c))
 
+  // Both parts of the pair get the same share, with the same factor to cancel.
   common = joined(:resistor, :parallel, b, c).bottom
   cancels(common, across_both, share(after_and_beside(a, c), b))
   cancels(common, across_both, share(after_and_beside(a, b), c))
@@ -218,10 +219,8 @@ proof fn nearer_is_hotter(slope: Int, offset: Int, x: Ratio, nearer: Ratio) {
   claim x.top * x.bottom * nearer_under * nearer_under <= nearer.top * nearer.bottom * under * under
 
   if at_most(x, nearer) and at_most(nearer, matched) {
-    at_most_chains(x, nearer, matched)
     product_grows(slope * x.top, slope * nearer.top, offset * x.bottom, offset * nearer.bottom)
   } else {
-    at_most_chains(matched, nearer, x)
     product_grows(offset * x.bottom, offset * nearer.bottom, slope * x.top, slope * nearer.top)
   }
 
