@@ -27,10 +27,9 @@ alone, so export them for a backup.
 
 ### Proved
 
-These hold for everything that the search returns, for any drawers and any request (`is_sound`, in
-[judge.stet](site/src/rules/judge.stet)). The first two hold wherever each part falls in its
-tolerance, at any fraction of an ohm or a picofarad. They're stated against the circuit
-laws in [physics.stet](site/src/rules/physics.stet).
+**Everything that the search returns is sound,** for any drawers and any request (`is_sound`, in
+[judge.stet](site/src/rules/judge.stet)). The first two points hold wherever each part falls in its
+tolerance, at any fraction of an ohm or a picofarad.
 
 - **Its value is within the request.** Its range is worked out in exact fractions.
 - **No part exceeds its rating:** power and voltage for a resistor, and voltage for a capacitor. That
@@ -39,17 +38,52 @@ laws in [physics.stet](site/src/rules/physics.stet).
   kind that you asked for.
 - **Its parts' bodies fit in the gap** without overlapping.
 
-It's also proved that taking parts removes just those from the stock, or nothing if any is missing.
+**The judge refuses nothing without cause** (`should_pass`). It accepts every arrangement that meets
+those four points with its parts in one line. That the search offers it the right ones is only
+tested.
+
+**The common ways of writing a value make the same request,** which is all that the search is told
+(`spelling_makes_no_difference`, in [query.stet](site/src/finder/query.stet)). With the kind of part
+chosen, each of these is read as exactly the value that it stands for, at any size in range:
+
+- a number with R, k, M or G, or with p, n or µ, with or without its unit: `4.7k`, `4.7 kΩ`, `0.1 µF`
+- the same with the letter in place of the point: `4k7`, `R47`, `u1`
+- plain ohms: `4700`, `4700 ohms`. Three or four bare digits count only if they end in 0.
+- digit codes for values below a billion ohms or picofarads: `472`, `4701`, `104`. Bare digits count
+  only if they don't end in 0, and a capacitor's may have a J, K, M or Z after them.
+- three to six colors, in their order and with spaces between: `yellow violet red gold`
+
+**Also proved:**
+
+- A side of the gap that can't be read is never taken as no limit.
+- A drawer's part has the value, tolerance and voltage that were read from its marking, and the
+  figures that were read from its other fields. A capacitor's voltage is never guessed.
+- Taking parts removes just those from the stock, or nothing if any is missing. Adding, changing or
+  removing a drawer leaves the others as they were.
+- A range's percentages are rounded outward, and each load upward. Their text, and that of the range's
+  ends, is only tested.
+
+### Where the proofs stop
+
+- They take the circuit laws in [physics.stet](site/src/rules/physics.stet) and the meanings in
+  [spellings.stet](site/src/notation/spellings.stet) as given. Tests check both against examples.
+- They trust a drawer's figures. If a part isn't what its drawer says, nothing here can tell.
+- They cover calls that return. An overflow or a bad index is caught at run time, and panics.
+- They don't cover the views or the storage. Saved drawers are checked each time they're loaded.
 
 ### Only tested
 
-- **Different ways of writing a value give identical results.** Each is read into a whole number with
-  no rounding, and the search never sees the text. The reading itself is tested.
+- **The other spellings:** EIA-96 codes, voltage codes, commas, a capacitor's bare number, milli,
+  prefixes as words, other tolerance letters, ratings after a value, and bands held backward. So is
+  the switch from one kind of part to the other. On the page, whole shortlists are compared across
+  spellings, for resistors and for capacitors.
+- **The figures that a marking or a package gives.** Every tolerance letter and band, voltage code,
+  EIA-96 value and package is pinned by a test, as is each band's paint.
 - **The search misses nothing, and lists the best first.** The proofs would allow an empty shortlist.
-  So it's compared with trying every arrangement of small cabinets, and tried right at each limit.
-- **What's shown is what was found:** the figures, the drawings and the advice. Shown ranges are
-  rounded outward, and loads upward.
-- **Saving, Undo, the drawer form and CSV files.**
+  So on small cabinets it's compared with [a model](site/src/rules/model.tests) that tries every
+  arrangement with its own sums, also right at each limit. The advice is compared with it too.
+- **What's shown is what was found:** the figures' text, the drawings and the drawers to open.
+- **Reading the limits and a drawer's fields, saving, Undo and CSV files.**
 
 Run `stet prove --thorough` and `stet test --thorough --scripts` to check it all.
 
@@ -67,8 +101,8 @@ Run `stet prove --thorough` and `stet test --thorough --scripts` to check it all
   it by their leakage, which no marking gives.
 - **Space is a gap's length, width and height.** Parts are laid in one line, each turned whichever way
   fits, so a cleverer packing may be missed. Leave your own room for leads and solder.
-- **The order** is fewest parts, then smallest worst-case error, then smallest area, with up to ten of
-  each size. An arrangement is left out if it would still pass with a part taken away.
+- **The order** is fewest parts, then smallest worst-case error to a millionth, then smallest area,
+  with up to ten of each size. An arrangement is left out if it would still pass with parts taken away.
 - **A package's size, and a resistor's ratings, are typical figures** unless you enter your own.
   Temperature, aging, ripple and a ceramic's loss of capacitance under bias aren't modeled.
 
@@ -79,7 +113,7 @@ All of it is in site/src, with each file's tests beside it.
 | Folder | What's in it |
 |-|-|
 | rules/ | The physics, the judge, the search and their proofs. `hunt` proposes in floats, and `judge` decides exactly. |
-| notation/ | Reading and writing values, markings and other quantities |
+| notation/ | Reading and writing values, markings and other quantities, and what each spelling means |
 | finder/ | The search screen |
 | inventory/ | The saved drawers, their screen and their CSV files |
 | drawing/ | Pictures of parts, boards and gaps |
