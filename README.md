@@ -60,8 +60,8 @@ chosen, each of these is read as exactly the value that it stands for, at any si
   figures that were read from its other fields. A capacitor's voltage is never guessed.
 - Taking parts removes just those from the stock, or nothing if any is missing. Adding, changing or
   removing a drawer leaves the others as they were.
-- A range's percentages are rounded outward, and each load upward. Their text, and that of the range's
-  ends, is only tested.
+- Rounding only widens a range's percentages, and only raises a load. Which load is shown, the
+  range's ends and all of their text are only tested.
 
 ### Where the proofs stop
 
