@@ -46,3 +46,27 @@ test "two tabs share the drawers, and neither can undo the other's work" {
   expect first_stock(first) == "Your last one" and first_stock(second) == "Your last one"
   expect first.is_disabled("Undo the last change") and first.count(css(".toast")) == 0
 }
+
+test "a form that's left open doesn't put back parts that were taken meanwhile" {
+  editing = open_with_few_parts("/?show=drawers")
+  editing.click("Edit A1, 1 kΩ")
+  editing.type("Drawer label", "Z9")
+  other = open_tab("/?wanted=1k")
+  other.click("Take 1 kΩ")
+  editing.click("Save")
+  expect first_stock(other) == "2 in stock"
+
+  // What was typed is still there to copy from.
+  expect editing.has_text(css("dialog .alert"), "has changed since you opened it")
+  expect editing.value("Drawer label") == "Z9"
+}
+
+test "a form that's left open doesn't save over a drawer that was imported meanwhile" {
+  editing = open_with_few_parts("/?show=drawers")
+  editing.click("Edit A1, 1 kΩ")
+  other = open_tab("/?show=drawers")
+  other.add_file("parts.csv", "text/csv", "drawer,value,count,package\nZ1,9k 1%,5,0603".bytes)
+  other.type(css("input[type=file]"), "parts.csv")
+  editing.click("Save")
+  expect other.texts(css("tbody .drawer-tag")) == ["Z1"]
+}
