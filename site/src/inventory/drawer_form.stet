@@ -3,19 +3,20 @@ import widgets/dialog
 import ../drawing/part_art { PartArt }
 import ../notation/markings
 import ../notation/quantities { amount_text, power_text, size_text, tolerance_text, voltage_text }
+import ../rules/cabinet { Opened }
 import ../rules/part { Package }
 import ../rules/units { Kind }
 import ./entry { Entry, Problem }
 import ./store
 
-// `id` is none for a new drawer.
-pub data Draft { id: Int? = none, entry: Entry = Entry {} }
+// `opened` is none for a new drawer.
+pub data Draft { opened: Opened? = none, entry: Entry = Entry {} }
 
 pub view DrawerForm(draft: Draft, on.close) {
   var typed = draft.entry
   var was_refused = false
   live problems = if @was_refused { @typed.problems() } else { [] }
-  title = if draft.id is none { "Add a drawer" } else { "Edit drawer {draft.entry.label}" }
+  title = if draft.opened is none { "Add a drawer" } else { "Edit drawer {draft.entry.label}" }
 
   fn set_kind(kind: Kind) {
     @typed.kind = kind
@@ -26,7 +27,7 @@ pub view DrawerForm(draft: Draft, on.close) {
 
   fn save() -> Bool {
     @was_refused = @typed.drawer() is none
-    store.put(draft.id, @typed.drawer() else return false)
+    store.put(draft.opened, @typed.drawer() else return false)
     true
   }
 
@@ -115,7 +116,7 @@ pub view DrawerForm(draft: Draft, on.close) {
       </p>
       <footer>
         <button type="button" on.click={on.close()}>"Cancel"</button>
-        if draft.id is none {
+        if draft.opened is none {
           <button type="button" on.click={save_and_go_on()}>"Save and add another"</button>
         }
         <button class="primary">"Save"</button>

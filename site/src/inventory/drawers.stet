@@ -6,7 +6,7 @@ import ../drawing/part_art { PartArt }
 import ../notation/codes
 import ../notation/prefixed { letter_code }
 import ../notation/quantities { amount_text, power_text, tolerance_text, voltage_text }
-import ../rules/cabinet { Drawer }
+import ../rules/cabinet { Drawer, Opened }
 import ./drawer_form { Draft, DrawerForm }
 import ./entry { Entry }
 import ./store
@@ -84,7 +84,10 @@ pub view Drawers() {
           "actions" => <RowButtons
             id={row.id}
             drawer={drawer}
-            on.edit={@draft = Draft { id: row.id, entry: Entry.to_edit(drawer) }}
+            on.edit={@draft = Draft {
+              opened: Opened { id: row.id, drawer },
+              entry: Entry.to_edit(drawer),
+            }}
           />
           else => "{@table.cell_text(row, field)}"
         }

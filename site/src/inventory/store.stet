@@ -3,7 +3,7 @@ import json { Json }
 import storage
 import extra/undo
 import widgets/toasts
-import ../rules/cabinet { Cabinet, Drawer, Pick, uses }
+import ../rules/cabinet { Cabinet, Drawer, Opened, Pick, uses }
 import ./sample
 
 // `is_sample` stays true until the person says that the drawers are their own.
@@ -47,10 +47,10 @@ fn taken_text(picks: [Pick]) -> Text {
   counts.join(", ")
 }
 
-// Changes a drawer, or adds one if there's no id.
-pub fn put(id: Int?, drawer: Drawer) {
+// Changes a drawer, or adds one if none was opened.
+pub fn put(opened: Opened?, drawer: Drawer) {
   before = copy @saved.value
-  @saved.change(it => if id is some(known) {
+  @saved.change(it => if opened is some(known) {
     it.cabinet.replace(known, drawer)
   } else {
     it.cabinet.add(drawer)

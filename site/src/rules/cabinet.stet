@@ -10,6 +10,10 @@ pub data Drawer { label: Text, part: Part, count: Count }
 // One part out of one drawer.
 pub data Pick { id: Int, part: Part }
 
+// A drawer as it was when someone began to edit it. An id alone won't do, since an import or an
+// undo can give it to another drawer.
+pub data Opened { id: Int, drawer: Drawer }
+
 pub type Cabinet { pub readonly drawers: Map<Int, Drawer> = Map(), next_id: Int = 1 }
   claim every id, _ in @drawers { id < @next_id }
 
@@ -34,16 +38,21 @@ pub fn Cabinet.add(edit self, take drawer: Drawer) {
 }
 
 // If the drawer has been removed meanwhile, as from another tab, it's added again.
-pub fn Cabinet.replace(edit self, id: Int, take drawer: Drawer) {
-  claim if (old @drawers).has(id) {
-    @drawers.get(id) == old drawer and @drawers.size == old @drawers.size
-  } else {
+pub fn Cabinet.replace(edit self, opened: Opened, take drawer: Drawer) {
+  // Nothing is overwritten but the very drawer that the person saw.
+  claim every id, kept in old @drawers {
+    @drawers.get(id) == kept or (id == opened.id and kept == opened.drawer)
+  }
+
+  claim if (old @drawers).get(opened.id) == opened.drawer {
+    @drawers.get(opened.id) == old drawer and @drawers.size == old @drawers.size
+  }
+
+  claim if not (old @drawers).has(opened.id) {
     @drawers.values() == (old @drawers).values() + [old drawer]
   }
 
-  claim every other, kept in old @drawers { other == id or @drawers.get(other) == kept }
-
-  if @drawers.has(id) { @drawers[id] = drawer } else { @add(drawer) }
+  if @drawers.has(opened.id) { @drawers[opened.id] = drawer } else { @add(drawer) }
 }
 
 pub fn Cabinet.remove(edit self, id: Int) {

@@ -27,9 +27,10 @@ test "nothing is taken from a drawer that holds something else now, or has gone"
 
 test "an edit to a drawer that has gone isn't lost" {
   var cabinet = two_drawers()
+  opened = cabinet.drawers.map((id, drawer) => Opened { id, drawer })
   cabinet.remove(1)
-  cabinet.replace(1, Drawer { label: "A1", part: resistor("1k"), count: 9 })
-  cabinet.replace(2, Drawer { label: "A2", part: resistor("2k2"), count: 7 })
+  cabinet.replace(opened[0], Drawer { label: "A1", part: resistor("1k"), count: 9 })
+  cabinet.replace(opened[1], Drawer { label: "A2", part: resistor("2k2"), count: 7 })
   expect counts(cabinet) == [7, 9]
 }
 
