@@ -59,7 +59,8 @@ chosen, each of these is read as exactly the value that it stands for, at any si
 - A drawer's part has the value, tolerance and voltage that were read from its marking, and the
   figures that were read from its other fields. A capacitor's voltage is never guessed.
 - Taking parts removes just those from the stock, or nothing if any is missing. Adding, changing or
-  removing a drawer leaves the others as they were.
+  removing a drawer leaves the others as they were. An edit is refused just if the drawer has changed
+  since it was opened, as from another tab. One that has been removed is added again.
 - Rounding only widens a range's percentages, and only raises a load. Which load is shown, the
   range's ends and all of their text are only tested.
 

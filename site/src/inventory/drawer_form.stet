@@ -15,6 +15,7 @@ pub data Draft { opened: Opened? = none, entry: Entry = Entry {} }
 pub view DrawerForm(draft: Draft, on.close) {
   var typed = draft.entry
   var was_refused = false
+  var is_out_of_date = false
   live problems = if @was_refused { @typed.problems() } else { [] }
   title = if draft.opened is none { "Add a drawer" } else { "Edit drawer {draft.entry.label}" }
 
@@ -27,8 +28,8 @@ pub view DrawerForm(draft: Draft, on.close) {
 
   fn save() -> Bool {
     @was_refused = @typed.drawer() is none
-    store.put(draft.opened, @typed.drawer() else return false)
-    true
+    @is_out_of_date = not store.put(draft.opened, @typed.drawer() else return false)
+    not @is_out_of_date
   }
 
   // Parts tend to come in sets, so the next drawer starts with this one's package and ratings.
@@ -114,6 +115,11 @@ pub view DrawerForm(draft: Draft, on.close) {
       <p class="muted">
         "A blank size, tolerance or rating takes the gray figure, which comes from the marking or is typical of the package."
       </p>
+      if @is_out_of_date {
+        <p class="alert danger" role="alert">
+          "This drawer has changed since you opened it, so nothing was saved. Cancel, and open it again to see what it holds now."
+        </p>
+      }
       <footer>
         <button type="button" on.click={on.close()}>"Cancel"</button>
         if draft.opened is none {

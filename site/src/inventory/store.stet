@@ -47,16 +47,17 @@ fn taken_text(picks: [Pick]) -> Text {
   counts.join(", ")
 }
 
-// Changes a drawer, or adds one if none was opened.
-pub fn put(opened: Opened?, drawer: Drawer) {
+// Changes a drawer, or adds one if none was opened. Returns false if it has changed since then.
+pub fn put(opened: Opened?, drawer: Drawer) -> Bool {
   before = copy @saved.value
-  @saved.change(it => if opened is some(known) {
-    it.cabinet.replace(known, drawer)
-  } else {
+  is_saved = @saved.change(it => {
+    if opened is some(known) { return it.cabinet.replace(known, drawer) }
     it.cabinet.add(drawer)
+    true
   })
 
-  finish_step(before, "Saved drawer {drawer.label}.")
+  if is_saved { finish_step(before, "Saved drawer {drawer.label}.") }
+  is_saved
 }
 
 pub fn remove(id: Int) {

@@ -37,22 +37,25 @@ pub fn Cabinet.add(edit self, take drawer: Drawer) {
   @next_id += 1
 }
 
-// If the drawer has been removed meanwhile, as from another tab, it's added again.
-pub fn Cabinet.replace(edit self, opened: Opened, take drawer: Drawer) {
+// Returns false if the drawer has changed meanwhile, as from another tab. If it has been removed,
+// it's added again.
+pub fn Cabinet.replace(edit self, opened: Opened, take drawer: Drawer) -> Bool {
   // Nothing is overwritten but the very drawer that the person saw.
   claim every id, kept in old @drawers {
     @drawers.get(id) == kept or (id == opened.id and kept == opened.drawer)
   }
 
-  claim if (old @drawers).get(opened.id) == opened.drawer {
-    @drawers.get(opened.id) == old drawer and @drawers.size == old @drawers.size
-  }
-
   claim if not (old @drawers).has(opened.id) {
-    @drawers.values() == (old @drawers).values() + [old drawer]
+    result and @drawers.values() == (old @drawers).values() + [old drawer]
+  } else if (old @drawers).get(opened.id) == opened.drawer {
+    result and @drawers.get(opened.id) == old drawer and @drawers.size == old @drawers.size
+  } else {
+    not result and identical(self, old self)
   }
 
+  if @drawers.get(opened.id) is some(now) and now != opened.drawer { return false }
   if @drawers.has(opened.id) { @drawers[opened.id] = drawer } else { @add(drawer) }
+  true
 }
 
 pub fn Cabinet.remove(edit self, id: Int) {

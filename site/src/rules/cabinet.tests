@@ -29,8 +29,8 @@ test "an edit to a drawer that has gone isn't lost" {
   var cabinet = two_drawers()
   opened = cabinet.drawers.map((id, drawer) => Opened { id, drawer })
   cabinet.remove(1)
-  cabinet.replace(opened[0], Drawer { label: "A1", part: resistor("1k"), count: 9 })
-  cabinet.replace(opened[1], Drawer { label: "A2", part: resistor("2k2"), count: 7 })
+  expect cabinet.replace(opened[0], Drawer { label: "A1", part: resistor("1k"), count: 9 })
+  expect cabinet.replace(opened[1], Drawer { label: "A2", part: resistor("2k2"), count: 7 })
   expect counts(cabinet) == [7, 9]
 }
 
