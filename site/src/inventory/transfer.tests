@@ -51,6 +51,21 @@ test "the sample can be emptied, brought back and kept" {
   expect labels(tab)[0] == "A1" and not tab.is_visible(sample_notice)
 }
 
+test "emptying the sample leaves the drawers that were added to it, or made over" {
+  tab = open_tab("/?show=drawers")
+  tab.click("Add a drawer")
+  for (field, text) in [("Drawer label", "Z1"), ("Value", "9k1 1%"), ("How many", "5")] {
+    tab.type(css("dialog input[aria-label='{field}']"), text)
+  }
+
+  tab.click("Save")
+  tab.click("Edit A2, 10 Ω")
+  tab.type(css("dialog input[aria-label='Value']"), "12R")
+  tab.click("Save")
+  tab.click("Empty them and enter my own")
+  expect labels(tab) == ["A2", "Z1"] and not tab.is_visible(sample_notice)
+}
+
 test "damaged storage is owned up to" {
   tab = open_blank_tab()
   tab.store(:local, "drawers", "\{\"cabinet\": 7}")
