@@ -14,7 +14,7 @@ pub view SampleNotice(on.start) {
         type="button"
         class="link"
         on.click={
-          store.replace_all([], "Removed the sample drawers.")
+          store.remove_sample()
           on.start()
         }
       >

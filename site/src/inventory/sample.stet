@@ -6,3 +6,18 @@ const sample_csv: [u8] = embed "sample.csv"
 
 pub const stocked =
   Cabinet.of(sheet.read(sample_csv.utf8_lossy()) catch _ { panic("the sample reads") })
+
+// What's left of a cabinet that began as the sample, once the sample's drawers are gone.
+pub fn without_sample(cabinet: Cabinet) -> Cabinet {
+  // Whatever the person put there stays. Taking parts to try the page doesn't make a drawer hers.
+  claim every id, drawer in cabinet.drawers {
+    is_untouched = stocked.drawers.get(id) is some(first)
+      and (drawer.label, drawer.part) == (first.label, first.part)
+      and drawer.count <= first.count
+    result.drawers.get(id) == if is_untouched { none } else { some(drawer) }
+  }
+
+  claim every id, _ in result.drawers { cabinet.drawers.has(id) }
+
+  Cabinet.of([])
+}

@@ -74,6 +74,12 @@ pub fn replace_all(drawers: [Drawer], message: Str) {
   finish_step(before, message)
 }
 
+pub fn remove_sample() {
+  before = copy @saved.value
+  @saved.change(it => it = Saved { cabinet: sample.without_sample(it.cabinet) })
+  finish_step(before, "Removed the sample drawers.")
+}
+
 pub fn adopt_sample() {
   before = copy @saved.value
   @saved.change(it => it.is_sample = false)
