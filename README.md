@@ -61,6 +61,8 @@ chosen, each of these is read as exactly the value that it stands for, at any si
 - Taking parts removes just those from the stock, or nothing if any is missing. Adding, changing or
   removing a drawer leaves the others as they were. An edit is refused just if the drawer has changed
   since it was opened, as from another tab. One that has been removed is added again.
+- Emptying the sample keeps every drawer that you added or changed, unless all that you did was to
+  lower its count.
 - Rounding only widens a range's percentages, and only raises a load. Which load is shown, the
   range's ends and all of their text are only tested.
 

@@ -1,5 +1,5 @@
 // The drawers that the page starts with, so that there's something to search.
-import ../rules/cabinet { Cabinet }
+import ../rules/cabinet { Cabinet, Drawer }
 import ./sheet
 
 const sample_csv: [u8] = embed "sample.csv"
@@ -19,5 +19,20 @@ pub fn without_sample(cabinet: Cabinet) -> Cabinet {
 
   claim every id, _ in result.drawers { cabinet.drawers.has(id) }
 
-  Cabinet.of([])
+  var left = copy cabinet
+  for id, drawer in cabinet.drawers {
+    invariant every other, kept in cabinet.drawers {
+      is_gone = not _rest.has(other) and is_from_sample(other, kept)
+      left.drawers.get(other) == if is_gone { none } else { some(kept) }
+    }
+
+    if is_from_sample(id, drawer) { left.remove(id) }
+  }
+
+  left
+}
+
+fn is_from_sample(id: Int, drawer: Drawer) -> Bool {
+  first = stocked.drawers.get(id) else return false
+  Drawer { ..drawer, count: max(drawer.count, first.count) } == first
 }
