@@ -47,3 +47,14 @@ test "an empty drawer doesn't count as stock" {
   tab = open_with_drawers("drawer,value,count,package\nA1,1k 1%,0,axial 1/4 W", "/?wanted=1k")
   expect tab.has_text(css(".no-match"), "You have no resistors in stock.")
 }
+
+test "it doesn't blame the space when the parts would fit, though not in one line" {
+  // Two of these 2 × 1.25 mm chips lie side by side, and the third goes across their ends.
+  drawers = "drawer,value,count,package\nA1,1k 1%,3,0805"
+  tab = open_with_drawers(drawers, "/?wanted=3k&length=3.25&width=2.5")
+  expect listed(tab) == ["1 kΩ + 1 kΩ + 1 kΩ"]
+  expect tab.texts(css(".footprint figcaption")) == ["Covers 3.25 × 2.5 mm"]
+  tab.type("Length", "3.24")
+  expect reasons(tab)
+    == ["The closest that you can get is within 34%.", "It can be done, but not in that space."]
+}
