@@ -9,7 +9,7 @@ import ./physics {
 }
 import ./range { Range }
 import ./shape { Shape }
-import ./space { Space, Spot, fits_in_a_line, is_layout, lay_out }
+import ./space { Space, Spot, can_fit, is_layout, lay_out }
 import ./units { Amount, BasisPoints, Kind, Millivolts, whole }
 
 pub type PartCount = Int where 1 <= it <= 3
@@ -71,7 +71,7 @@ pub spec fn should_pass(arrangement: Arrangement, request: Request, cabinet: Cab
   parts.size <= request.max_parts
     and parts.all(part => part.kind == request.kind)
     and owns(cabinet, arrangement.picks)
-    and fits_in_a_line(parts.map(part => part.size), request.space)
+    and can_fit(parts.map(part => part.size), request.space)
     and always_works(arrangement.shape, parts, request)
 }
 

@@ -3,7 +3,7 @@
 import big { Integer }
 import ./cabinet { Cabinet, Pick }
 import ./judge { Arrangement, Request }
-import ./part { Part }
+import ./part { Dimensions, Part }
 import ./shape { Shape }
 import ./space { Space }
 import ./units { Kind }
@@ -131,27 +131,44 @@ pub fn peak_load(arrangement: Arrangement, at: Size, voltage: Int) -> (Exact, Ex
   (millivolts, microwatts)
 }
 
-// Tries each part both ways round, in a line along the gap and in a line across it.
-fn fits(parts: [Part], space: Space) -> Bool {
-  [length, width, height] = [
-    space.length else Int.max_value(),
-    space.width else Int.max_value(),
-    space.height else Int.max_value(),
-  ]
-  if parts.any(part => part.size.height > height) { return false }
+const orders = [[0, 1, 2], [0, 2, 1], [1, 0, 2], [1, 2, 0], [2, 0, 1], [2, 1, 0]]
 
-  for choice in 0..(1 << parts.size) {
-    var long = 0, wide = 0
-    for at, part in parts {
-      sides = [part.size.length, part.size.width]
-      long += sides[(choice >> at) & 1]
-      wide = max(wide, sides[1 - ((choice >> at) & 1)])
+// Any packing can be told by two orders of its parts. One part is left of another if it comes first
+// in both, and below it if it comes first in `upward` alone. This tries them all, with each part
+// both ways round.
+pub fn fits(sizes: [Dimensions], space: Space) -> Bool {
+  if sizes.any(size => size.height > (space.height else size.height)) { return false }
+
+  for turns in 0..(1 << sizes.size) {
+    for upward in orders {
+      for downward in orders {
+        (length, width) = covered(sizes, turns, upward, downward)
+        if length <= (space.length else length) and width <= (space.width else width) { return true }
+      }
     }
-
-    if (long <= length and wide <= width) or (long <= width and wide <= length) { return true }
   }
 
   false
+}
+
+fn covered(sizes: [Dimensions], turns: Int, upward: [Int], downward: [Int]) -> (Int, Int) {
+  var rights = [0; 3], tops = [0; 3]
+  for done, at in upward {
+    size = sizes.get(at) else continue
+    for other in upward[..done] {
+      if downward.first_where(it => it == other or it == at) == other {
+        rights[at] = max(rights[at], rights[other])
+      } else {
+        tops[at] = max(tops[at], tops[other])
+      }
+    }
+
+    is_turned = (turns >> at) & 1 == 1
+    rights[at] += if is_turned { size.width } else { size.length }
+    tops[at] += if is_turned { size.length } else { size.width }
+  }
+
+  (rights.max() else 0, tops.max() else 0)
 }
 
 pub fn passes(arrangement: Arrangement, request: Request, cabinet: Cabinet) -> Bool {
@@ -161,7 +178,6 @@ pub fn passes(arrangement: Arrangement, request: Request, cabinet: Cabinet) -> B
     if arrangement.picks.count(pick => pick.id == id) > drawer.count { return false }
   }
 
-  if not fits(parts, request.space) { return false }
   if worst_error(arrangement, request).exceeds(exact(request.error, 10_000)) { return false }
   for at, part in parts {
     (millivolts, microwatts) = peak_load(arrangement, at, request.voltage)
@@ -169,7 +185,7 @@ pub fn passes(arrangement: Arrangement, request: Request, cabinet: Cabinet) -> B
     if microwatts.exceeds(exact(part.max_power else 0)) { return false }
   }
 
-  true
+  fits(parts.map(part => part.size), request.space)
 }
 
 // What's left when a part is taken away, and the others are wired as they were.

@@ -42,7 +42,8 @@ pub fn request_for(kind: Kind, sketch: Sketch) -> Request {
       Space {},
       Space { length: 3000, width: 2000 },
       Space { length: 7000, width: 1000 },
-    ][sketch.size % 3],
+      Space { length: 4000, width: 2000 },
+    ][sketch.size % 4],
     max_parts: [3, 3, 2, 1][sketch.count % 4],
   }
 }

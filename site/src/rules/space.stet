@@ -27,11 +27,18 @@ spec fn is_spot_for(spot: Spot, size: Dimensions, space: Space) -> Bool {
     and (if space.height is some(height) { size.height <= height })
 }
 
-spec fn are_apart(a: Spot, b: Spot) -> Bool { a.x + a.length <= b.x or a.y + a.width <= b.y }
+spec fn are_apart(a: Spot, b: Spot) -> Bool { is_before(a, b) or is_before(b, a) }
+
+spec fn is_before(a: Spot, b: Spot) -> Bool { a.x + a.length <= b.x or a.y + a.width <= b.y }
+
+// There's some way to put the parts in the gap, each square to its sides.
+pub spec fn can_fit(sizes: [Dimensions], space: Space) -> Bool {
+  any spots: List<Spot> { is_layout(spots, sizes, space) }
+}
 
 // There's some way to turn the parts so that they fit one after another, along the gap or across
 // it.
-pub spec fn fits_in_a_line(sizes: [Dimensions], space: Space) -> Bool {
+spec fn fits_in_a_line(sizes: [Dimensions], space: Space) -> Bool {
   any line: List<Spot> {
     is_layout(line, sizes, space) and (runs_along(line) or runs_across(line))
   }
@@ -45,8 +52,15 @@ spec fn runs_across(line: [Spot]) -> Bool {
   every i in 1..line.size { line[i - 1].y + line[i - 1].width <= line[i].y }
 }
 
-// Lays the parts in one line, along the gap's length if they'll go, and otherwise across it.
 pub fn lay_out(sizes: [Dimensions], space: Space) -> List<Spot>? {
+  claim if result is some(spots) { is_layout(spots, sizes, space) }
+  claim if sizes.size <= 3 { (result is not none) == can_fit(sizes, space) }
+
+  in_a_line(sizes, space)
+}
+
+// Lays the parts in one line, along the gap's length if they'll go, and otherwise across it.
+fn in_a_line(sizes: [Dimensions], space: Space) -> List<Spot>? {
   claim if result is some(spots) { is_layout(spots, sizes, space) }
   claim (result is not none) == fits_in_a_line(sizes, space)
 

@@ -1,3 +1,5 @@
+import ./model
+
 const axial = Dimensions { length: 6000, width: 2000, height: 2000 }
 const chip = Dimensions { length: 2000, width: 1000, height: 500 }
 
@@ -34,4 +36,17 @@ test "a gap's length and width can be given either way round" (
   b: Microns?,
 ) {
   expect fits(sizes, a, b) == fits(sizes, b, a)
+}
+
+// Few enough lengths that parts often only just fit.
+type Side = Int where 1 <= it <= 6
+
+test "three parts are laid out just when trying every packing finds a way" (
+  sides: [(Side, Side); 3],
+) {
+  sizes = sides.map(((length, width)) => Dimensions { length, width, height: 1 })
+  for length in 1..=8 {
+    space = Space { length, width: 6 }
+    expect (lay_out(sizes, space) is not none) == model.fits(sizes, space)
+  }
 }
