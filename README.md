@@ -39,8 +39,8 @@ tolerance, at any fraction of an ohm or a picofarad.
 - **Its parts' bodies fit in the gap** without overlapping.
 
 **The judge refuses nothing without cause** (`should_pass`). It accepts every arrangement that meets
-those four points with its parts in one line. That the search offers it the right ones is only
-tested.
+those four points, however its parts have to be turned and packed. That the search offers it the
+right ones is only tested.
 
 **The common ways of writing a value make the same request,** which is all that the search is told
 (`spelling_makes_no_difference`, in [query.stet](site/src/finder/query.stet)). With the kind of part
@@ -102,8 +102,8 @@ Run `stet prove --thorough` and `stet test --thorough --scripts` to check it all
   10 pF ±0.5 pF. Makers differ at exactly 10 pF, and this is the wider meaning.
 - **Every capacitor has to stand the whole voltage, even in a row.** Under a steady voltage they share
   it by their leakage, which no marking gives.
-- **Space is a gap's length, width and height.** Parts are laid in one line, each turned whichever way
-  fits, so a cleverer packing may be missed. Leave your own room for leads and solder.
+- **Space is a gap's length, width and height.** Parts stand as they're usually mounted, square to its
+  sides, and are never stacked. Leave your own room for leads and solder.
 - **The order** is fewest parts, then smallest worst-case error to a millionth, then smallest area,
   with up to ten of each size. An arrangement is left out if it would still pass with parts taken away.
 - **A package's size, and a resistor's ratings, are typical figures** unless you enter your own.

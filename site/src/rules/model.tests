@@ -143,7 +143,9 @@ pub fn fits(sizes: [Dimensions], space: Space) -> Bool {
     for upward in orders {
       for downward in orders {
         (length, width) = covered(sizes, turns, upward, downward)
-        if length <= (space.length else length) and width <= (space.width else width) { return true }
+        if length <= (space.length else length) and width <= (space.width else width) {
+          return true
+        }
       }
     }
   }

@@ -8,7 +8,7 @@ pub data Space { length: Microns? = none, width: Microns? = none, height: Micron
 // The rectangle that one part covers. `x` runs along the gap's length, and `y` along its width.
 pub data Spot { x: Int, y: Int, length: Microns, width: Microns }
 
-pub fn is_under(size: Int, limit: Microns?) -> Bool { size <= (limit else size) }
+fn is_under(size: Int, limit: Int?) -> Bool { size <= (limit else size) }
 
 // Each part has a spot of its own size inside the gap, and no two overlap.
 pub spec fn is_layout(spots: [Spot], sizes: [Dimensions], space: Space) -> Bool {
@@ -52,22 +52,113 @@ spec fn runs_across(line: [Spot]) -> Bool {
   every i in 1..line.size { line[i - 1].y + line[i - 1].width <= line[i].y }
 }
 
+// Lays the parts in a line if they'll go. Three that won't may fit with one across the others'
+// ends.
 pub fn lay_out(sizes: [Dimensions], space: Space) -> List<Spot>? {
   claim if result is some(spots) { is_layout(spots, sizes, space) }
   claim if sizes.size <= 3 { (result is not none) == can_fit(sizes, space) }
 
-  in_a_line(sizes, space)
+  if sizes.any(size => not is_under(size.height, space.height)) { return none }
+  if in_a_line(sizes, space) is some(spots) { return spots }
+
+  prove every spots: List<Spot> {
+    if is_layout(spots, sizes, space) and sizes.size <= 3 {
+      spots.size == 3 and has_one_across(spots[0], spots[1], spots[2], space)
+    }
+  } by {
+    if is_layout(spots, sizes, space) and sizes.size <= 3 {
+      is_a_line_or_has_one_across(spots, sizes, space)
+    }
+  }
+
+  [a, b, c] = sizes else return none
+  if one_across(a, b, c, space) is some((first, second, third)) { return [first, second, third] }
+  if one_across(b, a, c, space) is some((first, second, third)) { return [second, first, third] }
+  (first, second, third) = try one_across(c, a, b, space)
+  [second, third, first]
 }
+
+spec fn has_one_across(a: Spot, b: Spot, c: Spot, space: Space) -> Bool {
+  goes_across(a, b, c, space) or goes_across(b, a, c, space) or goes_across(c, a, b, space)
+}
+
+// Whether `a` would fit across the ends of the other two, with all three turned as they are.
+spec fn goes_across(a: Spot, b: Spot, c: Spot, space: Space) -> Bool {
+  is_room_along(a, b, c, space)
+    or is_room_along(mirrored(a), mirrored(b), mirrored(c), space.turned())
+}
+
+spec fn is_room_along(a: Spot, b: Spot, c: Spot, space: Space) -> Bool {
+  (if space.length is some(length) { a.length + max(b.length, c.length) <= length })
+    and (if space.width is some(width) { max(a.width, b.width + c.width) <= width })
+}
+
+// However three parts lie, one straight cut parts one of them from the other two.
+proof fn is_a_line_or_has_one_across(spots: [Spot], sizes: [Dimensions], space: Space) {
+  require is_layout(spots, sizes, space) and sizes.size <= 3
+  claim fits_in_a_line(sizes, space)
+    or (spots.size == 3 and has_one_across(spots[0], spots[1], spots[2], space))
+
+  match spots {
+    [a, b] => {
+      along = [Spot { ..a, x: 0 }, Spot { ..b, x: a.length }]
+      across = [Spot { ..a, y: 0 }, Spot { ..b, y: a.width }]
+      prove (is_layout(along, sizes, space) and runs_along(along))
+        or (is_layout(across, sizes, space) and runs_across(across))
+    }
+    [a, b, c] => {
+      along = [Spot { ..a, x: 0 }, Spot { ..b, x: a.length }, Spot { ..c, x: a.length + b.length }]
+      across = [Spot { ..a, y: 0 }, Spot { ..b, y: a.width }, Spot { ..c, y: a.width + b.width }]
+      prove (is_layout(along, sizes, space) and runs_along(along))
+        or (is_layout(across, sizes, space) and runs_across(across))
+        or has_one_across(a, b, c, space)
+    }
+    else => { prove runs_along(spots) }
+  }
+}
+
+// Puts `a` across the ends of the other two, which run along the gap or else across it.
+fn one_across(a: Dimensions, b: Dimensions, c: Dimensions, space: Space) -> (Spot, Spot, Spot)? {
+  if one_then_two(a, b, c, space) is some(spots) { return spots }
+  (first, second, third) = try one_then_two(a, b, c, space.turned())
+  (mirrored(first), mirrored(second), mirrored(third))
+}
+
+// The first part leaves as much of the length as it can, and the others as much of the width.
+fn one_then_two(a: Dimensions, b: Dimensions, c: Dimensions, space: Space) -> (Spot, Spot, Spot)? {
+  first = shortest(a, space.width)
+  left = space.length.map(length => length - first.length)
+  second = Spot { ..mirrored(shortest(b, left)), x: first.length }
+  third = Spot { ..mirrored(shortest(c, left)), x: first.length, y: second.width }
+  if is_inside(first, space) and is_inside(second, space) and is_inside(third, space) {
+    (first, second, third)
+  } else {
+    none
+  }
+}
+
+// A part in the corner, turned to take up as little length as it can within this width.
+fn shortest(size: Dimensions, width: Int?) -> Spot {
+  (short, long) = (min(size.length, size.width), max(size.length, size.width))
+  spot = Spot { x: 0, y: 0, length: short, width: long }
+  if is_under(long, width) { spot } else { mirrored(spot) }
+}
+
+fn is_inside(spot: Spot, space: Space) -> Bool {
+  is_under(spot.x + spot.length, space.length) and is_under(spot.y + spot.width, space.width)
+}
+
+fn Space.turned(self) -> Space { Space { ..self, length: @width, width: @length } }
 
 // Lays the parts in one line, along the gap's length if they'll go, and otherwise across it.
 fn in_a_line(sizes: [Dimensions], space: Space) -> List<Spot>? {
+  proved require every size in sizes { is_under(size.height, space.height) }
   claim if result is some(spots) { is_layout(spots, sizes, space) }
   claim (result is not none) == fits_in_a_line(sizes, space)
 
-  if sizes.any(size => not is_under(size.height, space.height)) { return none }
   if line_up(sizes, space) is some(spots) { return spots }
 
-  turned = Space { ..space, length: space.width, width: space.length }
+  turned = space.turned()
   prove every line: List<Spot> {
     if is_layout(line, sizes, space) and runs_across(line) {
       is_layout(line.map(mirrored), sizes, turned) and runs_along(line.map(mirrored))
@@ -98,11 +189,10 @@ fn line_up(sizes: [Dimensions], space: Space) -> List<Spot>? {
       if is_layout(line, sizes, space) and runs_along(line) and at < line.size { x <= line[at].x }
     }
 
-    (short, long) = (min(size.length, size.width), max(size.length, size.width))
-    (length, width) = if is_under(long, space.width) { (short, long) } else { (long, short) }
-    if not is_under(x + length, space.length) or not is_under(width, space.width) { return none }
-    spots.push(Spot { x, y: 0, length, width })
-    x += length
+    spot = Spot { ..shortest(size, space.width), x }
+    if not is_inside(spot, space) { return none }
+    x += spot.length
+    spots.push(spot)
   }
 
   spots
