@@ -21,6 +21,23 @@ test "a marking gives the tolerance and the voltage, and a field can't contradic
   expect Entry { ..entry, voltage: "100", tolerance: "5" }.drawer() == entry.drawer()
 }
 
+test "a letter that's part of the unit, or may be a voltage, isn't taken for the tolerance" {
+  // Older cans say "uFD" for µF, and on a tantalum a C is 16 V.
+  value = each("10 uFD", "106C")
+  entry = Entry {
+    label: "C1",
+    kind: :capacitor,
+    value,
+    voltage: "16",
+    package: :chip_1206,
+    count: "1",
+  }
+
+  expect entry.problems() == [:tolerance]
+  part = Entry { ..entry, tolerance: "20" }.part()
+  expect part?.amount == 10_000_000_000 and part?.tolerance == Tolerance.even(2000)
+}
+
 test "a resistor's marked voltage counts, and not its package's" {
   expect Entry { ..resistor, value: "4k7 50V" }.part()?.max_voltage == 50_000
 }
