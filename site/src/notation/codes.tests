@@ -23,6 +23,38 @@ test "no other letter is taken for a voltage, and a resistor has no voltage code
   expect first("4a104k", :capacitor) is none and first("1h104k", :resistor) is none
 }
 
+test "no tantalum's voltage letter is taken for a tolerance" {
+  // Each letter, and about the smallest value that's made at its voltage, in nanofarads.
+  smallest = [
+    ("g", 1500), ("j", 1500), ("a", 1000), ("c", 470), ("d", 100), ("e", 100), ("v", 100),
+    ("h", 100),
+  ]
+
+  for (letter, nanofarads) in smallest {
+    for figures in [10, 15, 22, 33, 47, 68] {
+      for zeros in 4..=8 {
+        if figures * Int(10).pow(zeros - 3) < nanofarads { continue }
+
+        // A last 8 can also mean a ceramic of under 1 pF, whose letter is a tolerance.
+        expect read("{figures}{zeros}{letter}", :capacitor)
+          .all(reading => reading.tolerance is none or reading.amount < 1000)
+      }
+    }
+  }
+}
+
+test "a letter is still a tolerance where it can't be a voltage" {
+  (text, kind, points) = each(
+    ("683d", Kind.capacitor, 50),
+    ("105j", Kind.capacitor, 500),
+    ("105g", Kind.capacitor, 200),
+    ("106k", Kind.capacitor, 1000),
+    ("2a475j", Kind.capacitor, 500),
+    ("106j", Kind.resistor, 500),
+  )
+  expect first(text, kind)?.tolerance == Tolerance.even(points)
+}
+
 test "each EIA-96 code has the value that defines the series" {
   // In thousandths of an ohm.
   letters = [

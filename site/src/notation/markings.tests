@@ -107,6 +107,19 @@ test "a rating after a marking can't make the part seem better than it's marked"
   expect read("01C 0.1%", :resistor)?.tolerance == Tolerance.even(100)
 }
 
+test "a value with its unit, however that's spelled, promises no tolerance of its own" {
+  for prefix in ["p", "pico", "n", "nano", "u", "µ", "micro", "m", "M", "milli"] {
+    for unit in ["f", "F", "fd", "Fd", "FD", "farad", "Farads"] {
+      for text in ["4.7{prefix}{unit}", "47 {prefix}{unit}"] {
+        expect readings(text, :capacitor).all(reading => reading.tolerance is none)
+        if prefix != "M" {
+          expect read("{text} K", :capacitor)?.tolerance == Tolerance.even(1000)
+        }
+      }
+    }
+  }
+}
+
 test "nonsense, zero and values out of range are refused" {
   text = each("", "k", "0", "000", "0R0", "-47", "4.7k7", "4k7k7", "4 7", "1e99", "9999G", "✓")
   expect readings(text, each(Kind.resistor, Kind.capacitor)).is_empty()
