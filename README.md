@@ -100,6 +100,9 @@ Run `stet prove --thorough` and `stet test --thorough --scripts` to check it all
   contradicts itself, as `1E104K 50V` does, the lower voltage and the wider tolerance count.
 - **Up to and including 10 pF, the tolerance letters B to G count in picofarads,** so `100D` is
   10 pF ±0.5 pF. Makers differ at exactly 10 pF, and this is the wider meaning.
+- **A letter that may be a tantalum's voltage isn't taken for a tolerance,** so you type that in. It
+  applies after a digit code, to C and D from 100 nF up, and to G and J above 1 µF. `106C` is just
+  10 µF, but `2A475J` has its voltage in front, and so is ±5%. The `FD` of `10 uFD` is only the unit.
 - **Every capacitor has to stand the whole voltage, even in a row.** Under a steady voltage they share
   it by their leakage, which no marking gives.
 - **Space is a gap's length, width and height.** Parts stand as they're usually mounted, square to its

@@ -22,12 +22,20 @@ pub fn read(text: Str, kind: Kind) -> List<Reading> {
   (digits, letter) = decimals.split_number(if voltage is none { text } else { text[2..] })
   coded_amounts(digits, kind).filter_map(amount => {
     var reading = Reading { kind, amount, notation: :digit_code, voltage }
-    if not letter.is_empty() {
+    is_unclear = kind == :capacitor and voltage is none and may_be_a_voltage(letter, amount)
+    if not letter.is_empty() and not is_unclear {
       reading.tolerance = try lettered_tolerance(kind, amount, letter)
     }
 
     reading
   })
+}
+
+// A tantalum's letter is its voltage, so "106C" is 16 V and not ±0.25%. Nothing in the text says
+// which sort of capacitor it's on, so at the values that tantalums come in, it's taken for neither.
+fn may_be_a_voltage(letter: Str, amount: Amount) -> Bool {
+  nanofarads = amount / 1_000_000
+  (letter is "c" | "d" and nanofarads >= 100) or (letter is "g" | "j" and nanofarads > 1000)
 }
 
 // The last digit says how many zeros follow the others, in ohms or picofarads.

@@ -190,7 +190,7 @@ fn without_unit(text: Str, kind: Kind) -> Str? {
       and (if kind == :capacitor { text[0] == 'f' } else { text[0] == 'o' or text[0] == 'r' })
   }
 
-  names = if kind == :resistor { ["ohms", "ohm", "r"] } else { ["farads", "farad", "f"] }
+  names = if kind == :resistor { ["ohms", "ohm", "r"] } else { ["farads", "farad", "fd", "f"] }
   for name in names {
     if text.strip_prefix(name) is some(rest) { return rest.trim() }
   }
