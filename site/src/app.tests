@@ -115,6 +115,12 @@ test "a value that only suits the other kind of part switches to it" {
   expect tab.is_visible("That doesn't read as a resistor's value.") and listed(tab) == []
 }
 
+test "a capacitor's marking isn't taken for a resistor's because of how it starts" {
+  tab = open_with_few_parts("/?kind=capacitor&wanted=")
+  tab.type("Value or marking", "2G104J")
+  expect tab.texts(css("#reading strong")) == ["100 nF"]
+}
+
 test "a marking with several meanings offers the others" {
   tab = open_tab("/?wanted=100")
   expect tab.texts(css("#reading strong")) == ["100 Ω"]

@@ -71,6 +71,15 @@ test "a change of package brings its ratings" {
   expect labels(tab).size == 6 and column(tab, 5)[0] == "62.5 mW, 50 V" and column(tab, 7)[0] == "9"
 }
 
+test "typing a capacitor's value keeps its kind and its package" {
+  tab = open_with_few_parts("/?show=drawers")
+  tab.click("Edit B2, 47 µF")
+  tab.type(css("dialog input[aria-label='Value']"), each("22 MFD", "0G226M"))
+  fill(tab, [("Rated voltage", "4")])
+  tab.click("Save")
+  expect tab.texts(css(".contents strong"))[5] == "22 µF" and column(tab, 6)[5] == "small can"
+}
+
 test "a change to a drawer is saved, and can be undone" {
   tab = open_with_few_parts("/?show=drawers")
   tab.click("Edit A2, 2 kΩ")
