@@ -4,6 +4,7 @@ import ../notation/decimals
 import ../notation/markings
 import ../notation/quantities { amount_text, percent_text }
 import ../notation/reading { Reading }
+import ../notation/typing { Typing }
 import ../rules/units { Kind }
 import ./band_picker { BandPicker }
 import ./query { other_readings }
@@ -17,12 +18,13 @@ table Example | text: Str                | kind: Kind | error: Str {
 }
 
 pub view ValueField(edit kind: Kind, edit text: Text, edit error: Text) {
+  var typing = Typing()
   live reading = markings.read(@text, @kind)
   live is_short_of_bands = (bands.parse(@text.lower_ascii())?.size else 3) < 3
 
   fn write(typed: Str) {
     @text = typed
-    @kind = markings.kind_of(typed, @kind)
+    @kind = @typing.kind_after(typed, @kind)
   }
 
   fn try_example(example: Example) {

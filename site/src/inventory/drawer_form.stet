@@ -1,8 +1,8 @@
 // The dialog in which a drawer is added or changed.
 import widgets/dialog
 import ../drawing/part_art { PartArt }
-import ../notation/markings
 import ../notation/quantities { amount_text, power_text, size_text, tolerance_text, voltage_text }
+import ../notation/typing { Typing }
 import ../rules/cabinet { Opened }
 import ../rules/part { Package }
 import ../rules/units { Kind }
@@ -14,6 +14,7 @@ pub data Draft { opened: Opened? = none, entry: Entry = Entry {} }
 
 pub view DrawerForm(draft: Draft, on.close) {
   var typed = draft.entry
+  var typing = Typing()
   var was_refused = false
   var is_out_of_date = false
   live problems = if @was_refused { @typed.problems() } else { [] }
@@ -65,7 +66,7 @@ pub view DrawerForm(draft: Draft, on.close) {
           text={edit @typed.value}
           about={:value}
           problems={@problems}
-          on.input={set_kind(markings.kind_of(@typed.value, @typed.kind))}
+          on.input={set_kind(@typing.kind_after(@typed.value, @typed.kind))}
         />
         <label>
           "Kind"
