@@ -27,9 +27,14 @@ pub view ValueField(edit kind: Kind, edit text: Text, edit error: Text) {
     @kind = @typing.kind_after(typed, @kind)
   }
 
+  fn choose(kind: Kind) {
+    @kind = kind
+    @typing = Typing()
+  }
+
   fn try_example(example: Example) {
     @text = example.text
-    @kind = example.kind
+    choose(example.kind)
     @error = example.error
   }
 
@@ -38,7 +43,7 @@ pub view ValueField(edit kind: Kind, edit text: Text, edit error: Text) {
       <label for="value">"Value or marking"</label>
       <div class="segmented" role="group" aria-label="Kind of part">
         for choice in Kind.all {
-          <button type="button" aria-pressed={choice == @kind} on.click={@kind = choice}>
+          <button type="button" aria-pressed={choice == @kind} on.click={choose(choice)}>
             {choice.title}
           </button>
         }

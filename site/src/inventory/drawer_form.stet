@@ -15,16 +15,26 @@ pub data Draft { opened: Opened? = none, entry: Entry = Entry {} }
 pub view DrawerForm(draft: Draft, on.close) {
   var typed = draft.entry
   var typing = Typing()
+  var set_aside: Package? = none
   var was_refused = false
   var is_out_of_date = false
   live problems = if @was_refused { @typed.problems() } else { [] }
   title = if draft.opened is none { "Add a drawer" } else { "Edit drawer {draft.entry.label}" }
 
+  // The kind may switch and switch back as a value is typed, so its package is kept for it.
   fn set_kind(kind: Kind) {
     @typed.kind = kind
-    if not @typed.package.suits(kind) {
-      @typed.package = if kind == :resistor { :axial_quarter } else { :disc }
-    }
+    if @typed.package.suits(kind) { return }
+
+    usual: Package = if kind == :resistor { :axial_quarter } else { :disc }
+    next = if @set_aside is some(kept) and kept.suits(kind) { kept } else { usual }
+    @set_aside = @typed.package
+    @typed.package = next
+  }
+
+  fn choose(kind: Kind) {
+    set_kind(kind)
+    @typing = Typing()
   }
 
   fn save() -> Bool {
@@ -70,7 +80,7 @@ pub view DrawerForm(draft: Draft, on.close) {
         />
         <label>
           "Kind"
-          <select value={@typed.kind} on.change={set_kind(value)}>
+          <select value={@typed.kind} on.change={choose(value)}>
             for kind in Kind.all { <option value={kind.name}>{kind.title}</option> }
           </select>
         </label>
