@@ -79,6 +79,9 @@ test "a text with two meanings gives both, the likelier first" {
   expect meanings("472", :resistor) == ["4.7 kΩ", "472 Ω"]
   expect meanings("499", :resistor) == ["499 Ω"]
   expect meanings("104K", :resistor) == ["104 kΩ", "100 kΩ"]
+  expect meanings("103G", :resistor) == ["10 kΩ", "103 GΩ"]
+  expect meanings("100G", :resistor) == ["100 GΩ", "10 Ω"]
+  expect meanings("103 GΩ", :resistor) == ["103 GΩ"]
   expect meanings("1m", :resistor) == ["0.001 Ω", "1 MΩ"]
   expect meanings("1M", :resistor) == ["1 MΩ"]
   expect meanings("47", :capacitor) == ["47 pF", "47 µF"]
