@@ -14,16 +14,26 @@ spec fn is_in_figures(text: Str, kind: Kind, amount: Int) -> Bool {
   ascii = in_ascii(text)
   if not text.bytes.any(byte => byte.is_digit()) or has_ratings_or_commas(ascii) { return false }
 
-  // Of bare digits, "470" is a plain value and "472" is a code.
+  // Of bare digits, "470" is a plain value and "472" is a code. So it is with "100G" and "103G".
   value: [u8] = ascii.word_list().join(" ".bytes)
   if are_digits(value) and value.size is 3 | 4 and value[value.size - 1] != '0' {
     is_digit_code(value, kind, amount)
+  } else if kind == :resistor and is_digits_and_tolerance(value.lower_ascii()) {
+    is_digit_code(value.lower_ascii(), kind, amount)
   } else {
     is_written_out(value, kind, amount)
       or (kind == :capacitor
         and not are_digits(value)
         and is_digit_code(value.lower_ascii(), kind, amount))
   }
+}
+
+pub spec fn is_digits_and_tolerance(text: [u8]) -> Bool {
+  text.size == 4 and are_digits(text[..3]) and text[2] != '0' and is_tolerance(:resistor, text[3])
+}
+
+spec fn is_tolerance(kind: Kind, letter: u8) -> Bool {
+  if kind == :resistor { letter is 'f' | 'g' | 'j' } else { letter is 'j' | 'k' | 'm' | 'z' }
 }
 
 // Each omega is an ohm, each mu is a u, and a space that doesn't break is still a space.
@@ -88,10 +98,10 @@ pub spec fn is_written_out(text: [u8], kind: Kind, amount: Int) -> Bool {
   is_prefixed(number, ending, kind, amount) or is_in_ohms(number, ending, kind, amount)
 }
 
-// Two or three figures and a count of zeros, as in "472" and "4701". A capacitor's code may end
+// Two or three figures and a count of zeros, as in "472" and "4701". Three digits may end
 // with a tolerance letter, as "104k" does. The text is in lower case.
 pub spec fn is_digit_code(text: [u8], kind: Kind, amount: Int) -> Bool {
-  is_lettered = kind == :capacitor and text.size == 4 and text[3] is 'j' | 'k' | 'm' | 'z'
+  is_lettered = text.size == 4 and is_tolerance(kind, text[3])
   digits = if is_lettered { text[..3] } else { text }
   if digits.size != 3 and (digits.size != 4 or kind != :resistor) { return false }
 

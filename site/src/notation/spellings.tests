@@ -15,6 +15,8 @@ test "the common ways to write 4.7 kΩ count as spellings of it, and of no other
     "0.0047M",
     "472",
     "4701",
+    "472G",
+    "472j",
     "yellow violet red",
     "Yellow Purple Black Brown Brown",
   )
