@@ -46,11 +46,13 @@ right ones is only tested.
 (`spelling_makes_no_difference`, in [query.stet](site/src/finder/query.stet)). With the kind of part
 chosen, each of these is read as exactly the value that it stands for, at any size in range:
 
-- a number with R, k, M or G, or with p, n or µ, with or without its unit: `4.7k`, `4.7 kΩ`, `0.1 µF`
+- a number with R, k, M or G, or with p, n or µ, with or without its unit: `4.7k`, `4.7 kΩ`, `0.1 µF`.
+  Three digits before a bare G count only if they end in 0.
 - the same with the letter in place of the point: `4k7`, `R47`, `u1`
 - plain ohms: `4700`, `4700 ohms`. Three or four bare digits count only if they end in 0.
 - digit codes for values below a billion ohms or picofarads: `472`, `4701`, `104`. Bare digits count
-  only if they don't end in 0, and a capacitor's may have a J, K, M or Z after them.
+  only if they don't end in 0, as do a resistor's three digits before an F, G or J. A capacitor's may
+  have a J, K, M or Z after them.
 - three to six colors, in their order and with spaces between: `yellow violet red gold`
 
 **Also proved:**
@@ -94,7 +96,8 @@ Run `stet prove --thorough` and `stet test --thorough --scripts` to check it all
 
 - **A bare `470` is 470, but `472` is a code.** Digits that end in 0 are read as a plain value, though
   a chip marked 470 is 47 Ω. A capacitor's plain number is in µF below 1, and otherwise in pF. A small
-  `m` is milli. In the search, the other meaning is always one click away.
+  `m` is milli. On a resistor `104K` is 104 kΩ, but `103G` is a code. In the search, the other meaning
+  is one click away. The drawer form shows the one that it took, and an import just takes it.
 - **A marking's tolerance or voltage doesn't change a request,** so `104K` finds what `100 nF` does.
   In the drawer form they do count, and a field that contradicts them is refused. If the value
   contradicts itself, as `1E104K 50V` does, the lower voltage and the wider tolerance count.

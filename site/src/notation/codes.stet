@@ -31,6 +31,11 @@ pub fn read(text: Str, kind: Kind) -> List<Reading> {
   })
 }
 
+// Whether a resistor's lower-case marking is like "103g", and not like "100g" or "103k".
+pub fn ends_in_a_tolerance(text: Str) -> Bool {
+  text.bytes is ['0'..='9', '0'..='9', '1'..='9', 'f' | 'g' | 'j']
+}
+
 // A tantalum's letter is its voltage, so "106C" is 16 V and not ±0.25%. Nothing in the text says
 // which sort of capacitor it's on, so at the values that tantalums come in, it's taken for neither.
 fn may_be_a_voltage(letter: Str, amount: Amount) -> Bool {

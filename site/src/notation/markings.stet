@@ -53,9 +53,10 @@ pub fn kind_of(text: Str, current: Kind) -> Kind {
 }
 
 // Someone who types "470" most likely wants 470, but "472" is surely a code. With a letter, "104K"
-// is a code on a capacitor, and 104 kΩ on a resistor.
+// is a code on a capacitor, and 104 kΩ on a resistor. But nobody makes 103 GΩ, so "103G" is a code.
 fn looks_coded(value: Str, kind: Kind) -> Bool {
-  if decimals.is_digits(value) { not value.ends_with("0") } else { kind == :capacitor }
+  if decimals.is_digits(value) { return not value.ends_with("0") }
+  kind == :capacitor or codes.ends_in_a_tolerance(value.lower_ascii())
 }
 
 // Unicode has two omegas and two mus, and each is typed as whichever the keyboard has.

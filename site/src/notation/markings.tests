@@ -139,6 +139,13 @@ test "any value reads back from each way of writing it" (kind: Kind, amount: Amo
   expect read(prefixed.letter_code(kind, amount), kind)?.amount == amount
 }
 
+test "each whole number of gigaohms reads back, though it may look like a code" {
+  for count in 1..=1000 {
+    amount: Amount = count * 1_000_000_000_000
+    expect read(prefixed.letter_code(:resistor, amount), :resistor)?.amount == amount
+  }
+}
+
 test "every two-figure value reads back from each way of writing it" {
   for kind in Kind.all {
     for digits in 10..=99 {

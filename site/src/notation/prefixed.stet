@@ -1,5 +1,6 @@
 // Values that are written out, such as "4700", "4.7 kΩ", "4k7", "0.1 µF" and "100nK63".
 import ../rules/units { Amount, Kind, Millivolts }
+import ./codes
 import ./decimals
 import ./quantities
 import ./reading { Reading, lettered_tolerance, leads_with }
@@ -206,5 +207,8 @@ pub fn letter_code(kind: Kind, amount: Amount) -> Text {
   letter = if prefix.is_empty() { "R" } else { prefix }
   number = decimals.write(amount, places)
   (before, after) = number.cut('.')
-  "{before}{letter}{after else ""}"
+  code = "{before}{letter}{after else ""}"
+
+  // Without the 0, "103G" would be the marking of a 10 kΩ.
+  if codes.ends_in_a_tolerance(code.lower_ascii()) { "{code}0" } else { code }
 }
