@@ -31,6 +31,12 @@ test "lengths" {
   expect read_length(each("", "0", "1 in")) is none
 }
 
+test "a comma before three digits doesn't make a gap or a power a thousand times as large" {
+  expect read_length("1,250") == 1250
+  expect read_size("2,000 x 1,250 x 0,600") == Dimensions { length: 2000, width: 1250, height: 600 }
+  expect read_power(each("1,000", "1,000 W", "1,000 mW")) == 1_000_000
+}
+
 test "what's written reads back" (
   tolerance: Tolerance,
   voltage: Millivolts,
