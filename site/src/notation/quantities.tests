@@ -37,6 +37,19 @@ test "a comma before three digits doesn't make a gap or a power a thousand times
   expect read_power(each("1,000", "1,000 W", "1,000 mW")) == 1_000_000
 }
 
+test "millimeters, watts and percents mean the same with a comma as with a point" (
+  whole: u8,
+  fraction: u16,
+) {
+  for places in 1..=4 {
+    digits = (Int(fraction) % Int(10).pow(places)).zero_pad(places)
+    (comma, point) = ("{whole},{digits}", "{whole}.{digits}")
+    expect read_length(comma) == read_length(point)
+    expect read_power(comma) == read_power(point)
+    expect read_percent(comma) == read_percent(point)
+  }
+}
+
 test "what's written reads back" (
   tolerance: Tolerance,
   voltage: Millivolts,
