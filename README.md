@@ -98,6 +98,8 @@ Run `stet prove --thorough` and `stet test --thorough --scripts` to check it all
   a chip marked 470 is 47 Ω. A capacitor's plain number is in µF below 1, and otherwise in pF. A small
   `m` is milli. On a resistor `104K` is 104 kΩ, but `103G` is a code. In the search, the other meaning
   is one click away. The drawer form shows the one that it took, and an import just takes it.
+- **A comma before three digits groups thousands in a value or a voltage,** as in `4,700` and
+  `1,000 V`. In millimeters, watts and percents, a comma is always the decimal mark.
 - **A marking's tolerance or voltage doesn't change a request,** so `104K` finds what `100 nF` does.
   In the drawer form they do count, and a field that contradicts them is refused. If the value
   contradicts itself, as `1E104K 50V` does, the lower voltage and the wider tolerance count.

@@ -52,7 +52,7 @@ pub fn read_percent(text: Str) -> BasisPoints? {
     else typed.strip_prefix("+-")
     else typed[..]
   (number, "" | "%") = decimals.split_number(unsigned) else return none
-  BasisPoints.of(try decimals.read(number, 2))
+  BasisPoints.of(try read_small(number, 2))
 }
 
 // Reads a percentage, or a lopsided tolerance such as "+80/-20%".
@@ -81,13 +81,13 @@ pub fn read_power(text: Str) -> Microwatts? {
   typed = tidy(text)
   (number, unit) = decimals.split_number(typed)
   Microwatts.of(try match unit {
-    "" | "w" => decimals.read(number, 6)
+    "" | "w" => read_small(number, 6)
     "mw" => decimals.read(number, 3)
     else => {
       (divisor, "" | "w") = decimals.split_number(try unit.strip_prefix("/")) else return none
 
       // A third of a watt rounds down, which is the safe way for a rating.
-      (try decimals.read(number, 6)).checked_div(try divisor.to_int())
+      (try read_small(number, 6)).checked_div(try divisor.to_int())
     }
   })
 }
@@ -96,7 +96,7 @@ pub fn read_power(text: Str) -> Microwatts? {
 pub fn read_length(text: Str) -> Microns? {
   typed = tidy(text)
   (number, "" | "mm") = decimals.split_number(typed) else return none
-  Microns.of(try decimals.read(number, 3))
+  Microns.of(try read_small(number, 3))
 }
 
 // Reads "6.5 × 2.5 × 2.5 mm" or "6.5x2.5x2.5".
@@ -105,6 +105,9 @@ pub fn read_size(text: Str) -> Dimensions? {
   [some(length), some(width), some(height)] = sides[..] else return none
   Dimensions { length, width, height }
 }
+
+// Nobody means thousands of millimeters, watts or percent here, so "1,250" is one and a quarter.
+fn read_small(number: Str, places: Int) -> Int? { decimals.read(number.replace(",", "."), places) }
 
 fn tidy(text: Str) -> Text {
   typed = unicode.trim(text).lower_ascii().replace("−", "-")
