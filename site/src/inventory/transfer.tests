@@ -40,6 +40,13 @@ test "a bad file changes nothing" {
   expect tab.is_visible("Nothing was imported. {reason}") and labels(tab).size == 6
 }
 
+test "an import says so if it passes over a column" {
+  tab = open_with_few_parts("/?show=drawers")
+  import_bytes(tab, "drawer,value,count,package,Power (W)\nZ1,1k 1%,1,axial 1/4 W,0.1".bytes)
+  expect labels(tab) == ["Z1"]
+  expect tab.has_text(css(".toast", text: "wasn't read"), "“Power (W)” wasn't read")
+}
+
 test "the sample can be emptied, brought back and kept" {
   tab = open_tab("/")
   tab.click("Empty them and enter my own")
