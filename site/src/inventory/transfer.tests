@@ -47,6 +47,22 @@ test "an import says so if it passes over a column" {
   expect tab.has_text(css(".toast", text: "wasn't read"), "“Power (W)” wasn't read")
 }
 
+test "whichever column is misnamed, the import is refused or names it" {
+  tab = open_with_few_parts("/?show=drawers")
+  tab.click("Export")
+  exported = tab.downloads()[0].text().replace("\u{feff}", "")
+  (header, rows) = exported.cut('\n')
+  headings = header.trim().split(',').list()
+  heading = headings[each(0..9)]
+  expect headings.size == 9
+
+  import_bytes(tab, exported.bytes)
+  expect not tab.has_text(css("body"), "wasn't read")
+  import_bytes(tab, "{header.replace(heading, "my {heading}")}\n{rows else ""}".bytes)
+  expect tab.has_text(css("body"), "Nothing was imported.")
+    or tab.has_text(css("body"), "“my {heading}” wasn't read")
+}
+
 test "the sample can be emptied, brought back and kept" {
   tab = open_tab("/")
   tab.click("Empty them and enter my own")
