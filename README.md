@@ -20,8 +20,8 @@ one has only been tried in Chromium.
 3. **Take the parts,** and they come off your stock. Undo puts them back.
 
 The page starts with sample drawers. Under **Your drawers**, enter your own or import a CSV file.
-Export one to see its columns. An import replaces all of the drawers. They're kept in your browser
-alone, so export them for a backup.
+Export one to see its columns. An import replaces all of the drawers, and names any column that it
+didn't read. They're kept in your browser alone, so export them for a backup.
 
 ## The rules that it keeps
 

@@ -33,9 +33,17 @@ pub fn read(text: Str) -> List<Drawer> fails Unreadable {
   }
 }
 
+// The headings that `read` passed over in a file. One may be a note, or a rating by another name.
+pub fn unread_columns(text: Str) -> List<Text> {
+  rows = csv.named_reader(text, csv.guess_separator(text)) catch _ { panic("the file has been read") }
+  rows.names.filter(name => not name.is_blank() and not columns.has(column_for(name)))
+}
+
+fn column_for(heading: Str) -> Text { heading.trim().lower_ascii() }
+
 fn read_rows(text: Str) -> List<Drawer> {
   var rows = csv.named_reader(text, csv.guess_separator(text))
-  rows.rename_columns(name => name.trim().lower_ascii())
+  rows.rename_columns(name => column_for(name))
   for name in needed_columns {
     if not rows.names.has(name) {
       fail Unreadable { message: "There's no column called “{name}”." }

@@ -45,8 +45,18 @@ action import_file(file: File) {
   drawers = sheet.read(text) catch error { return refuse(error.message) }
   if drawers.is_empty() { return refuse("The file has no drawers in it.") }
   store.replace_all(drawers, "Replaced your drawers with the file's {drawers.size}.")
+  warn_of_unread(sheet.unread_columns(text))
 }
 
 fn refuse(reason: Str) {
   toasts.show("Nothing was imported. {reason}", kind: :error, duration: 15s)
+}
+
+fn warn_of_unread(headings: [Text]) {
+  if headings.is_empty() { return }
+  toasts.show(
+    "What's under {headings.map(it => "“{it}”").join(", ")} wasn't read. If that's a rating or a size, name its column as an exported file does, and import it again.",
+    kind: :warning,
+    duration: 30s,
+  )
 }

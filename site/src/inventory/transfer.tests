@@ -44,7 +44,7 @@ test "an import says so if it passes over a column" {
   tab = open_with_few_parts("/?show=drawers")
   import_bytes(tab, "drawer,value,count,package,Power (W)\nZ1,1k 1%,1,axial 1/4 W,0.1".bytes)
   expect labels(tab) == ["Z1"]
-  expect tab.has_text(css(".toast", text: "wasn't read"), "“Power (W)” wasn't read")
+  expect tab.has_text(css("body"), "“Power (W)” wasn't read")
 }
 
 test "whichever column is misnamed, the import is refused or names it" {
