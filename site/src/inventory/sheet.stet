@@ -35,7 +35,10 @@ pub fn read(text: Str) -> List<Drawer> fails Unreadable {
 
 // The headings that `read` passed over in a file. One may be a note, or a rating by another name.
 pub fn unread_columns(text: Str) -> List<Text> {
-  rows = csv.named_reader(text, csv.guess_separator(text)) catch _ { panic("the file has been read") }
+  rows = csv.named_reader(text, csv.guess_separator(text)) catch _ {
+    panic("the file has been read")
+  }
+
   rows.names.filter(name => not name.is_blank() and not columns.has(column_for(name)))
 }
 

@@ -78,45 +78,6 @@ pub fn lay_out(sizes: [Dimensions], space: Space) -> List<Spot>? {
   [second, third, first]
 }
 
-spec fn has_one_across(a: Spot, b: Spot, c: Spot, space: Space) -> Bool {
-  goes_across(a, b, c, space) or goes_across(b, a, c, space) or goes_across(c, a, b, space)
-}
-
-// Whether `a` would fit across the ends of the other two, with all three turned as they are.
-spec fn goes_across(a: Spot, b: Spot, c: Spot, space: Space) -> Bool {
-  is_room_along(a, b, c, space)
-    or is_room_along(mirrored(a), mirrored(b), mirrored(c), space.turned())
-}
-
-spec fn is_room_along(a: Spot, b: Spot, c: Spot, space: Space) -> Bool {
-  (if space.length is some(length) { a.length + max(b.length, c.length) <= length })
-    and (if space.width is some(width) { max(a.width, b.width + c.width) <= width })
-}
-
-// However three parts lie, one straight cut parts one of them from the other two.
-proof fn is_a_line_or_has_one_across(spots: [Spot], sizes: [Dimensions], space: Space) {
-  require is_layout(spots, sizes, space) and sizes.size <= 3
-  claim fits_in_a_line(sizes, space)
-    or (spots.size == 3 and has_one_across(spots[0], spots[1], spots[2], space))
-
-  match spots {
-    [a, b] => {
-      along = [Spot { ..a, x: 0 }, Spot { ..b, x: a.length }]
-      across = [Spot { ..a, y: 0 }, Spot { ..b, y: a.width }]
-      prove (is_layout(along, sizes, space) and runs_along(along))
-        or (is_layout(across, sizes, space) and runs_across(across))
-    }
-    [a, b, c] => {
-      along = [Spot { ..a, x: 0 }, Spot { ..b, x: a.length }, Spot { ..c, x: a.length + b.length }]
-      across = [Spot { ..a, y: 0 }, Spot { ..b, y: a.width }, Spot { ..c, y: a.width + b.width }]
-      prove (is_layout(along, sizes, space) and runs_along(along))
-        or (is_layout(across, sizes, space) and runs_across(across))
-        or has_one_across(a, b, c, space)
-    }
-    else => { prove runs_along(spots) }
-  }
-}
-
 // Puts `a` across the ends of the other two, which run along the gap or else across it.
 fn one_across(a: Dimensions, b: Dimensions, c: Dimensions, space: Space) -> (Spot, Spot, Spot)? {
   if one_then_two(a, b, c, space) is some(spots) { return spots }
@@ -196,4 +157,44 @@ fn line_up(sizes: [Dimensions], space: Space) -> List<Spot>? {
   }
 
   spots
+}
+
+spec fn has_one_across(a: Spot, b: Spot, c: Spot, space: Space) -> Bool {
+  goes_across(a, b, c, space) or goes_across(b, a, c, space) or goes_across(c, a, b, space)
+}
+
+// Whether `a` would fit across the ends of the other two, with all three turned as they are.
+spec fn goes_across(a: Spot, b: Spot, c: Spot, space: Space) -> Bool {
+  is_room_along(a, b, c, space)
+    or is_room_along(mirrored(a), mirrored(b), mirrored(c), space.turned())
+}
+
+spec fn is_room_along(a: Spot, b: Spot, c: Spot, space: Space) -> Bool {
+  (if space.length is some(length) { a.length + max(b.length, c.length) <= length })
+    and (if space.width is some(width) { max(a.width, b.width + c.width) <= width })
+}
+
+// However three parts lie, a straight cut separates one of them from the other two. Pushing them
+// into the corner then gives a line, or one across the others' ends.
+proof fn is_a_line_or_has_one_across(spots: [Spot], sizes: [Dimensions], space: Space) {
+  require is_layout(spots, sizes, space) and sizes.size <= 3
+  claim fits_in_a_line(sizes, space)
+    or (spots.size == 3 and has_one_across(spots[0], spots[1], spots[2], space))
+
+  match spots {
+    [a, b] => {
+      along = [Spot { ..a, x: 0 }, Spot { ..b, x: a.length }]
+      across = [Spot { ..a, y: 0 }, Spot { ..b, y: a.width }]
+      prove (is_layout(along, sizes, space) and runs_along(along))
+        or (is_layout(across, sizes, space) and runs_across(across))
+    }
+    [a, b, c] => {
+      along = [Spot { ..a, x: 0 }, Spot { ..b, x: a.length }, Spot { ..c, x: a.length + b.length }]
+      across = [Spot { ..a, y: 0 }, Spot { ..b, y: a.width }, Spot { ..c, y: a.width + b.width }]
+      prove (is_layout(along, sizes, space) and runs_along(along))
+        or (is_layout(across, sizes, space) and runs_across(across))
+        or has_one_across(a, b, c, space)
+    }
+    else => {}
+  }
 }
