@@ -10,6 +10,26 @@ one has only been tried in Chromium.
     stet run --watch    # serves it at http://127.0.0.1:8080
     stet release        # writes the site to site/dist
 
+## Open questions for the owner
+
+The brief doesn't settle these. Each says what the page does today.
+
+1. **Should an import refuse a value that has two meanings?** It takes the likelier one and doesn't
+   say so. `475` becomes 4.7 MΩ even on an axial part, `47` on a can becomes 47 pF, and a chip marked
+   `100` becomes 100 Ω and not 10 Ω. The search then trusts that. Refusing would be safer, but every
+   bare number in a file would need its unit.
+2. **Should a match say when a rating is only typical?** A resistor entered without ratings gets its
+   package's, and the shortlist shows those just as it shows ones that were typed.
+3. **Should five or six bands be offered backward too?** They're only turned round if gold or silver
+   comes first, so a 1 kΩ ±1% that's held backward reads as 110 Ω.
+4. **Should `22K` or `.047K` be read on a capacitor?** They're taken for resistors, since the K is
+   likelier to mean kilohms. `22p` and `.047uK` work.
+5. **Is `6,300 V` ever 6.3 V?** It's read as thousands, which overrates a part if it wasn't meant so.
+6. **May capacitors in a row share the voltage?** Each has to stand all of it, so two 10 V parts are
+   never offered for 12 V. Allowing that would need balancing resistors.
+7. **Should an import ask before it replaces the drawers?** It doesn't, and its Undo lasts only until
+   a reload or a change in another tab.
+
 ## Using it
 
 1. **Type the value** however you have it: `4k7`, `4.7 kΩ`, `472`, `4701`, `01C`, `0.1 µF`, `104K`,
@@ -39,8 +59,8 @@ tolerance, at any fraction of an ohm or a picofarad.
 - **Its parts' bodies fit in the gap** without overlapping.
 
 **The judge refuses nothing without cause** (`should_pass`). It accepts every arrangement that meets
-those four points, however its parts have to be turned and packed. That the search offers it the
-right ones is only tested.
+those four points, in any packing that keeps its parts square to the gap. That the search offers it
+the right ones is only tested.
 
 **The common ways of writing a value make the same request,** which is all that the search is told
 (`spelling_makes_no_difference`, in [query.stet](site/src/finder/query.stet)). With the kind of part
@@ -88,7 +108,8 @@ chosen, each of these is read as exactly the value that it stands for, at any si
   So on small cabinets it's compared with [a model](site/src/rules/model.tests) that tries every
   arrangement with its own sums, also right at each limit. The advice is compared with it too.
 - **What's shown is what was found:** the figures' text, the drawings and the drawers to open.
-- **Reading the limits and a drawer's fields, saving, Undo and CSV files.**
+- **Reading the limits and a drawer's fields, saving, Undo and CSV files.** That includes which
+  letters count as a tolerance, and handing a form's drawer to the proved edit.
 
 Run `stet prove --thorough` and `stet test --thorough --scripts` to check it all.
 
