@@ -24,6 +24,12 @@ test "the table lists each drawer, and finds a value however it's written" {
   expect labels(tab) == ["B2"]
 }
 
+test "the table finds 100 nF as 0.1uF" {
+  tab = open_with_few_parts("/?show=drawers")
+  tab.type("Search", "0.1uF")
+  expect labels(tab) == ["B1"]
+}
+
 test "a new drawer is searched at once" {
   tab = open_with_few_parts("/?show=drawers&kind=capacitor&wanted=44n&error=5&volts=100")
   tab.click("Add a drawer")
