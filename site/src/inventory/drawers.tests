@@ -30,6 +30,21 @@ test "the table finds 100 nF as 0.1uF" {
   expect labels(tab) == ["B1"]
 }
 
+test "the table finds a drawer by every sort of spelling that the search reads" {
+  tab = open_with_few_parts("/?show=drawers")
+  for (label, spellings) in [
+    ("A10", "6000|6.0k|6K0|6,000 ohms|0.006 MΩ|6001|602J|6k 2%|blue black red red"),
+    ("A1", "01B|1k0|1000R"),
+    ("B1", ".1|u1|100000 pF|104K|2A104J|0.1 MFD"),
+    ("B2", "47 microfarads|47000n|476M|47uF 10V"),
+  ] {
+    for spelling in spellings.split('|') {
+      tab.type("Search", spelling)
+      expect (spelling, labels(tab)) == (spelling, [label])
+    }
+  }
+}
+
 test "a new drawer is searched at once" {
   tab = open_with_few_parts("/?show=drawers&kind=capacitor&wanted=44n&error=5&volts=100")
   tab.click("Add a drawer")
