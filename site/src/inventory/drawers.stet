@@ -1,9 +1,10 @@
 // The screen that lists every drawer, and where they're added, changed and removed.
 import fields
 import icons { Icon }
-import extra/data_table { DataTable }
+import extra/data_table { DataTable, Query }
 import ../drawing/part_art { PartArt }
 import ../notation/codes
+import ../notation/markings
 import ../notation/prefixed { letter_code }
 import ../notation/quantities { amount_text, power_text, tolerance_text, voltage_text }
 import ../rules/cabinet { Drawer, Opened }
@@ -30,7 +31,8 @@ pub Row is fields.Fields
 // This is above any Amount, so that sorting by value keeps the two kinds apart.
 const kind_step = 2_000_000_000_000_000
 
-fn row_of(id: Int, drawer: Drawer) -> Row {
+// The table compares texts, so a row takes on the text that's searched for if that means its value.
+fn row_of(id: Int, drawer: Drawer, search: Str) -> Row {
   part = drawer.part
   (kind, amount, volts) = (part.kind, part.amount, voltage_text(part.max_voltage))
   Row {
@@ -43,6 +45,7 @@ fn row_of(id: Int, drawer: Drawer) -> Row {
       letter_code(kind, amount),
       letter_code(kind, amount).replace("µ", "u"),
       codes.digit_code(kind, amount) else "",
+      if markings.read(search, kind)?.amount == amount { search } else { "" },
     ].join(" "),
     tolerance: tolerance_text(part.tolerance),
     rating: if part.max_power is some(power) { "{power_text(power)}, {volts}" } else { volts },
@@ -53,6 +56,7 @@ fn row_of(id: Int, drawer: Drawer) -> Row {
 
 pub view Drawers() {
   var draft: Draft? = none
+  var query = Query {}
   live columns = [
     data_table.column("label", "Drawer", also_shows: ["spellings"]),
     data_table.column("order", "Value", cell_class: "card-top", searchable: false),
@@ -64,10 +68,12 @@ pub view Drawers() {
     data_table.actions_column("Change", width: 96),
   ]
   live table = data_table.table(
-    store.owned.drawers.map(row_of),
+    store.owned.drawers.map((id, drawer) => row_of(id, drawer, @query.search)),
     row => "{row.id}",
     @columns,
+    @query,
     default_sort: "label",
+    on.query: @query = value,
   )
 
   <section class="drawers" aria-label="Your drawers">

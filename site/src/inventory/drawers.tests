@@ -45,6 +45,14 @@ test "the table finds a drawer by every sort of spelling that the search reads" 
   }
 }
 
+test "the table keeps its order while it's searched" {
+  tab = open_with_few_parts("/?show=drawers")
+  tab.click(css("th button", text: "In stock"))
+  expect labels(tab) == ["A2", "A10", "B2", "A1", "B1", "A3"]
+  tab.type("Search", "resistor")
+  expect labels(tab) == ["A2", "A10", "A1", "A3"]
+}
+
 test "a new drawer is searched at once" {
   tab = open_with_few_parts("/?show=drawers&kind=capacitor&wanted=44n&error=5&volts=100")
   tab.click("Add a drawer")
