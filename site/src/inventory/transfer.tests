@@ -10,6 +10,25 @@ fn import_bytes(tab: BrowserTab, bytes: [u8]) {
   tab.type(css("input[type=file]"), "parts.csv")
 }
 
+fn import_rows(tab: BrowserTab, rows: Str) {
+  import_bytes(tab, "drawer,kind,value,tolerance,count,package,voltage\n{rows}".bytes)
+}
+
+fn question(tab: BrowserTab) -> List<Text> { tab.texts(css("dialog p")) }
+
+// Every figure of every drawer, including those on the table's later pages.
+fn exported(tab: BrowserTab) -> Text {
+  tab.click("Export")
+  (tab.downloads().last() else panic("Export saves a file")).text()
+}
+
+const four_rows = """
+  A1,resistor,475,1%,5,axial 1/4 W,
+  A2,resistor,4k7,5%,5,0805,
+  A3,resistor,100,5%,5,0805,
+  A4,capacitor,100n,10%,5,0805,25V
+  """
+
 const sample_notice = "These are sample drawers, so that there's something to search."
 
 test "an exported file moves the drawers to another browser, however often it's imported" {
@@ -23,6 +42,29 @@ test "an exported file moves the drawers to another browser, however often it's 
   }
 
   expect not other.is_visible(sample_notice)
+}
+
+test "an import asks first, and after Cancel and a reload the drawers are as they were" {
+  tab = open_tab("/?show=drawers")
+  before = exported(tab)
+  import_rows(tab, four_rows)
+  expect question(tab) == ["48 drawers will go, and 4 will come from the file."]
+  tab.click("Cancel")
+  tab.reload()
+  expect exported(tab) == before and tab.is_visible(sample_notice)
+}
+
+test "a file that was turned down can be chosen again, agreed to and undone" {
+  tab = open_tab("/?show=drawers")
+  before = exported(tab)
+  import_rows(tab, four_rows)
+  tab.click("Cancel")
+  tab.type(css("input[type=file]"), "parts.csv")
+  tab.click("Replace my drawers")
+  expect labels(tab) == ["A1", "A2", "A3", "A4"]
+  expect tab.texts(css(".contents strong")) == ["4.7 MΩ", "4.7 kΩ", "100 Ω", "100 nF"]
+  tab.click("Undo the last change")
+  expect exported(tab) == before
 }
 
 test "a bad file changes nothing" {
@@ -49,14 +91,13 @@ test "an import says so if it passes over a column" {
 
 test "whichever column is misnamed, the import is refused or names it" {
   tab = open_with_few_parts("/?show=drawers")
-  tab.click("Export")
-  exported = tab.downloads()[0].text().replace("\u{feff}", "")
-  (header, rows) = exported.cut('\n')
+  file = exported(tab).replace("\u{feff}", "")
+  (header, rows) = file.cut('\n')
   headings = header.trim().split(',').list()
   heading = headings[each(0..9)]
   expect headings.size == 9
 
-  import_bytes(tab, exported.bytes)
+  import_bytes(tab, file.bytes)
   expect not tab.has_text(css("body"), "wasn't read")
   import_bytes(tab, "{header.replace(heading, "my {heading}")}\n{rows else ""}".bytes)
   expect tab.has_text(css("body"), "Nothing was imported.")
