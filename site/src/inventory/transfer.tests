@@ -67,6 +67,46 @@ test "a file that was turned down can be chosen again, agreed to and undone" {
   expect exported(tab) == before
 }
 
+type Answer = replace | cancel | escape | reload
+
+test "an import stores nothing without a yes, and then just the file that it asked about" {
+  tab = open_with_few_parts("/?show=drawers")
+  var owned = labels(tab)
+  answers = [each(Answer.all), each(Answer.all)]
+  for (answer, offered) in [(answers[0], ["X1", "X2", "X3"][..]), (answers[1], ["Y1", "Y2"][..])] {
+    before = tab.stored(:local, "drawers")
+    import_rows(tab, offered.map(label => "{label},resistor,1k,1%,1,0603,").join("\n"))
+    expect tab.stored(:local, "drawers") == before and labels(tab) == owned
+    expect question(tab)
+      == ["{owned.size} drawers will go, and {offered.size} will come from the file."]
+
+    match answer {
+      :replace => tab.click("Replace my drawers")
+      :cancel => tab.click("Cancel")
+      :escape => tab.press("escape")
+      :reload => tab.reload()
+    }
+
+    if answer == :replace { owned = offered.map(label => "{label}") }
+    expect (tab.stored(:local, "drawers") == before) == (answer != :replace)
+    expect labels(tab) == owned and question(tab) == []
+  }
+}
+
+test "the question counts the drawers as they are now, whatever another tab has done" {
+  tab = open_with_few_parts("/?show=drawers")
+  import_rows(tab, four_rows)
+  other = open_tab("/?show=drawers")
+  other.click("Remove A2, 2 kΩ")
+  expect question(tab) == ["5 drawers will go, and 4 will come from the file."]
+
+  import_rows(other, "Z1,resistor,1k,1%,1,0603,")
+  other.click("Replace my drawers")
+  expect question(tab) == ["1 drawer will go, and 4 will come from the file."]
+  tab.click("Replace my drawers")
+  expect labels(other) == ["A1", "A2", "A3", "A4"]
+}
+
 test "a bad file changes nothing" {
   tab = open_with_few_parts("/?show=drawers")
   header = "drawer,value,count,package\n"
