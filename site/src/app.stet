@@ -5,9 +5,15 @@ import widgets/tooltips
 import ./finder/finder { Finder }
 import ./inventory/drawers { Drawers }
 import ./inventory/notices { SampleNotice }
+import ./inventory/question { ImportQuestion }
 import ./inventory/store
 import ./rules/judge { PartCount }
 import ./rules/units { Kind }
+
+// An import stores nothing but the very drawers that it asked about, and only after a yes.
+claim before store.replace_all(drawers, _) {
+  any question.ask(asked) returned true { drawers == asked.drawers }
+}
 
 table Screen | title: Str {
   find       | "Find a value"
@@ -69,6 +75,7 @@ view Page(
       }
     </tabs.Panel>
   </main>
+  <ImportQuestion/>
   <toasts.ToastList/>
   <tooltips.Tooltips/>
 }

@@ -14,6 +14,9 @@ const needed_columns = ["drawer", "value", "count", "package"]
 
 pub data Unreadable { message: Text }
 
+// What a file holds. A column that wasn't read may be a note, or a rating by another name.
+pub data Sheet { drawers: List<Drawer>, unread_columns: List<Text> }
+
 pub fn write(drawers: [Drawer]) -> Text {
   var out = csv.Writer.for_people(',')
   out.write_row(columns)
@@ -27,25 +30,20 @@ pub fn write(drawers: [Drawer]) -> Text {
 }
 
 // Reads all of the rows or none, so that a mistake can't quietly lose a drawer.
-pub fn read(text: Str) -> List<Drawer> fails Unreadable {
+pub fn open(text: Str) -> Sheet fails Unreadable {
   read_rows(text) catch csv.ParseError(error) {
     fail Unreadable { message: "Line {error.line} isn't valid CSV." }
   }
 }
 
-// The headings that `read` passed over in a file. One may be a note, or a rating by another name.
-pub fn unread_columns(text: Str) -> List<Text> {
-  rows = csv.named_reader(text, csv.guess_separator(text)) catch _ {
-    panic("the file has been read")
-  }
-
-  rows.names.filter(name => not name.is_blank() and not columns.has(column_for(name)))
-}
+// Just the drawers, for a text of the program's own.
+pub fn read(text: Str) -> List<Drawer> fails Unreadable { open(text).drawers }
 
 fn column_for(heading: Str) -> Text { heading.trim().lower_ascii() }
 
-fn read_rows(text: Str) -> List<Drawer> {
+fn read_rows(text: Str) -> Sheet {
   var rows = csv.named_reader(text, csv.guess_separator(text))
+  unread = rows.names.filter(name => not name.is_blank() and not columns.has(column_for(name)))
   rows.rename_columns(name => column_for(name))
   for name in needed_columns {
     if not rows.names.has(name) {
@@ -59,7 +57,7 @@ fn read_rows(text: Str) -> List<Drawer> {
     drawers.push(read_row(rows))
   }
 
-  drawers
+  Sheet { drawers, unread_columns: unread }
 }
 
 fn read_row(row: csv.Reader) -> Drawer {

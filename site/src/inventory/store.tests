@@ -67,6 +67,7 @@ test "a form that's left open doesn't save over a drawer that was imported meanw
   other = open_tab("/?show=drawers")
   other.add_file("parts.csv", "text/csv", "drawer,value,count,package\nZ1,9k 1%,5,0603".bytes)
   other.type(css("input[type=file]"), "parts.csv")
+  other.click("Replace my drawers")
   editing.click("Save")
   expect other.texts(css("tbody .drawer-tag")) == ["Z1"]
 }

@@ -3,6 +3,7 @@ import browser
 import icons { Icon }
 import uploads
 import widgets/toasts
+import ./question
 import ./sheet
 import ./store
 
@@ -37,26 +38,23 @@ fn export_file() {
 action import_file(file: File) {
   restart if running
 
+  // It has no other way to change what's saved, so the claim in app.stet covers all that it does.
+  claim never uses Storage except [store.replace_all]
+
   if Files.size(file) > max_file_bytes {
     return refuse("That file is too large to be a list of drawers.")
   }
 
   text = await Files.read_text(file) else return refuse("Save the file as CSV in UTF-8.")
-  drawers = sheet.read(text) catch error { return refuse(error.message) }
-  if drawers.is_empty() { return refuse("The file has no drawers in it.") }
-  store.replace_all(drawers, "Replaced your drawers with the file's {drawers.size}.")
-  warn_of_unread(sheet.unread_columns(text))
+  offered = sheet.open(text) catch error { return refuse(error.message) }
+  if offered.drawers.is_empty() { return refuse("The file has no drawers in it.") }
+  if not await question.ask(offered) { return }
+  store.replace_all(
+    offered.drawers,
+    "Replaced your drawers with the file's {offered.drawers.size}.",
+  )
 }
 
 fn refuse(reason: Str) {
   toasts.show("Nothing was imported. {reason}", kind: :error, duration: 15s)
-}
-
-fn warn_of_unread(headings: [Text]) {
-  if headings.is_empty() { return }
-  toasts.show(
-    "What's under {headings.map(it => "“{it}”").join(", ")} wasn't read. If that's a rating or a size, name its column as an exported file does, and import it again.",
-    kind: :warning,
-    duration: 30s,
-  )
 }

@@ -38,6 +38,7 @@ test "an exported file moves the drawers to another browser, however often it's 
   expect other.is_visible(sample_notice)
   for _ in 0..2 {
     import_bytes(other, tab.downloads()[0].body)
+    other.click("Replace my drawers")
     expect other.texts(css("tbody tr")) == tab.texts(css("tbody tr"))
   }
 
@@ -120,13 +121,29 @@ test "a bad file changes nothing" {
   )
   import_bytes(tab, bytes)
   expect tab.is_visible("Nothing was imported. {reason}") and labels(tab).size == 6
+  expect question(tab) == []
 }
 
 test "an import says so if it passes over a column" {
   tab = open_with_few_parts("/?show=drawers")
   import_bytes(tab, "drawer,value,count,package,Power (W)\nZ1,1k 1%,1,axial 1/4 W,0.1".bytes)
+  expect tab.has_text(css("dialog"), "“Power (W)” wasn't read") and labels(tab).size == 6
+  tab.click("Replace my drawers")
   expect labels(tab) == ["Z1"]
-  expect tab.has_text(css("body"), "“Power (W)” wasn't read")
+}
+
+test "an exported file gets the bare question, until a column is added to it" {
+  tab = open_tab("/?show=drawers")
+  file = exported(tab)
+  import_bytes(tab, file.bytes)
+  expect question(tab) == ["48 drawers will go, and 48 will come from the file."]
+  tab.click("Cancel")
+  import_bytes(tab, file.replace("\r\n", ",notes\r\n").bytes)
+  expect question(tab) == [
+    "48 drawers will go, and 48 will come from the file.",
+    "What's under “notes” wasn't read. If that's a rating or a size, cancel, and name its column as an exported file does.",
+  ]
+  expect tab.is_visible(sample_notice)
 }
 
 test "whichever column is misnamed, the import is refused or names it" {
@@ -139,9 +156,10 @@ test "whichever column is misnamed, the import is refused or names it" {
 
   import_bytes(tab, file.bytes)
   expect not tab.has_text(css("body"), "wasn't read")
+  tab.click("Cancel")
   import_bytes(tab, "{header.replace(heading, "my {heading}")}\n{rows else ""}".bytes)
   expect tab.has_text(css("body"), "Nothing was imported.")
-    or tab.has_text(css("body"), "“my {heading}” wasn't read")
+    or tab.has_text(css("dialog"), "“my {heading}” wasn't read")
 }
 
 test "the sample can be emptied, brought back and kept" {
