@@ -16,6 +16,8 @@ fn import_rows(tab: BrowserTab, rows: Str) {
 
 fn question(tab: BrowserTab) -> List<Text> { tab.texts(css("dialog p")) }
 
+fn guesses(tab: BrowserTab) -> List<Text> { tab.texts(css("dialog li")) }
+
 // Every figure of every drawer, including those on the table's later pages.
 fn exported(tab: BrowserTab) -> Text {
   tab.click("Export")
@@ -66,6 +68,15 @@ test "a file that was turned down can be chosen again, agreed to and undone" {
   expect tab.texts(css(".contents strong")) == ["4.7 MΩ", "4.7 kΩ", "100 Ω", "100 nF"]
   tab.click("Undo the last change")
   expect exported(tab) == before
+}
+
+test "the question lists the rows whose value has another meaning, and no others" {
+  tab = open_tab("/?show=drawers")
+  import_rows(tab, four_rows)
+  expect guesses(tab) == [
+    "Line 2: “475” is taken as 4.7 MΩ, but could be 475 Ω.",
+    "Line 4: “100” is taken as 100 Ω, but could be 10 Ω.",
+  ]
 }
 
 type Answer = replace | cancel | escape | reload
