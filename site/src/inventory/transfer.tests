@@ -1,5 +1,8 @@
 import test_tabs { BrowserTab, css, open_blank_tab, open_tab }
 import ../helpers { open_with_few_parts }
+import ../notation/markings
+import ../notation/quantities { amount_text }
+import ../rules/units { Kind }
 
 with test_tabs
 
@@ -77,6 +80,39 @@ test "the question lists the rows whose value has another meaning, and no others
     "Line 2: “475” is taken as 4.7 MΩ, but could be 475 Ω.",
     "Line 4: “100” is taken as 100 Ω, but could be 10 Ω.",
   ]
+}
+
+const numbers = ["1", "47", "0.1", "100", "108", "475", "4700", "4701"]
+const endings = ["", "R", "k", "K", "m", "M", "G", "J", "n", " mF", " 5%", " 50V"]
+
+test "every meaning that the search has for a row is shown, by the row's own line" {
+  set_time_limit(120s)
+  kind = each(Kind.all)
+  var rows = "", line = 1, expected = List<Text>()
+  for number in numbers {
+    // A blank line has a number too.
+    rows.add("\n")
+    line += 1
+    for ending in endings {
+      value = "{number}{ending}"
+      found = markings.readings(value, kind)
+      taken = found.first() else continue
+      rows.add(
+        "A1,{kind.name},{value},{if taken.tolerance is none { "5%" } else { "" }},1,0805,50V\n"
+      )
+      line += 1
+      meanings = found.map(it => amount_text(kind, it.amount))
+      if meanings.size > 1 {
+        expected.push(
+          "Line {line}: “{value}” is taken as {meanings[0]}, but could be {meanings[1..].join(" or ")}."
+        )
+      }
+    }
+  }
+
+  tab = open_with_few_parts("/?show=drawers")
+  import_rows(tab, rows)
+  expect expected.size > 20 and guesses(tab) == expected
 }
 
 type Answer = replace | cancel | escape | reload
