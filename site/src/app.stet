@@ -12,7 +12,7 @@ import ./rules/units { Kind }
 
 // An import stores nothing but the very drawers that it asked about, and only after a yes.
 claim before store.replace_all(drawers, _) {
-  any question.ask(asked) returned true { drawers == asked.drawers }
+  any question.ask(asked) returned true { drawers == asked.drawers() }
 }
 
 table Screen | title: Str {

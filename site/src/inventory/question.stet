@@ -1,6 +1,7 @@
 // The question that an import asks before it replaces the drawers.
 import widgets/dialog
-import ./sheet { Sheet }
+import ../notation/quantities { amount_text }
+import ./sheet { Guess, Sheet }
 import ./store
 
 var asked: Sheet? = none
@@ -24,17 +25,41 @@ pub view ImportQuestion() {
     on.close={@answer = false}
   >
     <h2 id="import-title">"Replace your drawers?"</h2>
-    <p>
-      "{store.owned.drawers.size.with_noun("drawer")} will go, and {offered.drawers.size.with_commas()} will come from the file."
-    </p>
-    if not offered.unread_columns.is_empty() {
-      <p class="alert warning">
-        "What's under {offered.unread_columns.map(it => "“{it}”").join(", ")} wasn't read. If that's a rating or a size, cancel, and name its column as an exported file does."
+    // Only this part scrolls, so the buttons stay in sight however long the list is.
+    <div class="findings" role="region" aria-label="What the import would do" tabindex="0">
+      <p>
+        "{store.owned.drawers.size.with_noun("drawer")} will go, and {offered.rows.size.with_commas()} will come from the file."
       </p>
-    }
+      if not offered.unread_columns.is_empty() {
+        <p class="alert warning">
+          "What's under {offered.unread_columns.map(it => "“{it}”").join(", ")} wasn't read. If that's a rating or a size, cancel, and name its column as an exported file does."
+        </p>
+      }
+      <Guesses guesses={offered.guesses()}/>
+    </div>
     <footer>
       <button type="button" autofocus on.click={@answer = false}>"Cancel"</button>
       <button type="button" class="danger" on.click={@answer = true}>"Replace my drawers"</button>
     </footer>
   </dialog.AlertDialog>
+}
+
+view Guesses(guesses: List<Guess>) {
+  if guesses.is_empty() { return }
+
+  <h3>"{guesses.size.with_noun("value")} could mean something else"</h3>
+  <small class="muted">
+    "If one is taken wrongly, cancel, and write it with its unit, as it's shown here."
+  </small>
+  <ul>
+    for guess in guesses key guess.row.line {
+      part = guess.row.drawer.part
+      others = guess.others.map(amount => amount_text(part.kind, amount))
+      <li>
+        "Line {guess.row.line}: “{guess.row.value}” is taken as "
+        <strong>{amount_text(part.kind, part.amount)}</strong>
+        ", but could be {others.join(" or ")}."
+      </li>
+    }
+  </ul>
 }

@@ -3,7 +3,7 @@ import csv
 import ../notation/markings
 import ../rules/cabinet { Drawer }
 import ../rules/part { Package }
-import ../rules/units { Kind }
+import ../rules/units { Amount, Kind }
 import ./entry { Entry }
 
 const columns: List<Text> = [
@@ -15,7 +15,36 @@ const needed_columns = ["drawer", "value", "count", "package"]
 pub data Unreadable { message: Text }
 
 // What a file holds. A column that wasn't read may be a note, or a rating by another name.
-pub data Sheet { drawers: List<Drawer>, unread_columns: List<Text> }
+pub data Sheet { rows: List<Row>, unread_columns: List<Text> }
+
+// A drawer, the line of the file that it's on, and its value as it was written there.
+pub data Row { line: Int, value: Text, drawer: Drawer }
+
+// A row whose value has `others` for meanings, besides the one that its drawer has.
+pub data Guess { row: Row, others: List<Amount> }
+
+pub fn Sheet.drawers(self) -> List<Drawer> { @rows.map(row => row.drawer) }
+
+pub fn Sheet.guesses(self) -> List<Guess> {
+  // Whatever a value could mean on its kind of part is either stored or listed.
+  claim every row in @rows {
+    if markings.readings(row.value, row.drawer.part.kind) returns found {
+      every reading in found {
+        reading.amount == row.drawer.part.amount
+          or any guess in result { guess.row == row and guess.others.has(reading.amount) }
+      }
+    }
+  }
+
+  @rows
+    .map(row => Guess { row, others: row.other_meanings() })
+    .filter(it => not it.others.is_empty())
+}
+
+fn Row.other_meanings(self) -> List<Amount> {
+  part = @drawer.part
+  markings.readings(@value, part.kind).map(it => it.amount).filter(amount => amount != part.amount)
+}
 
 pub fn write(drawers: [Drawer]) -> Text {
   var out = csv.Writer.for_people(',')
@@ -37,7 +66,7 @@ pub fn open(text: Str) -> Sheet fails Unreadable {
 }
 
 // Just the drawers, for a text of the program's own.
-pub fn read(text: Str) -> List<Drawer> fails Unreadable { open(text).drawers }
+pub fn read(text: Str) -> List<Drawer> fails Unreadable { open(text).drawers() }
 
 fn column_for(heading: Str) -> Text { heading.trim().lower_ascii() }
 
@@ -51,16 +80,16 @@ fn read_rows(text: Str) -> Sheet {
     }
   }
 
-  var drawers = List<Drawer>()
+  var found = List<Row>()
   while rows.next() {
     if rows.row.all(text_in_cell => text_in_cell.is_blank()) { continue }
-    drawers.push(read_row(rows))
+    found.push(read_row(rows))
   }
 
-  Sheet { drawers, unread_columns: unread }
+  Sheet { rows: found, unread_columns: unread }
 }
 
-fn read_row(row: csv.Reader) -> Drawer {
+fn read_row(row: csv.Reader) -> Row {
   package = package_named(cell(row, "package")) else fail at_line(
     row,
     "The package has to be one of: {Package.all.map(it => it.label).join(", ")}.",
@@ -78,7 +107,8 @@ fn read_row(row: csv.Reader) -> Drawer {
     count: cell(row, "count"),
   }
 
-  entry.drawer() else fail at_line(row, entry.problems()[0].message)
+  drawer = entry.drawer() else fail at_line(row, entry.problems()[0].message)
+  Row { line: row.line, value: entry.value, drawer }
 }
 
 // The kind can be left out if the value or the package shows it. A chip marked 104 could be either.

@@ -15,7 +15,7 @@ test "the sample survives being saved and opened" {
 test "any drawer survives being saved and opened" (part: Part, count: Count) {
   if not part.package.suits(part.kind) { return }
   drawers = [Drawer { label: each("A1", "=1+1", "a, \"b\"", "'top", "07"), part, count }]
-  expect read(write(drawers)) == drawers
+  expect read(write(drawers)) == drawers and open(write(drawers)).guesses().is_empty()
 }
 
 test "a sheet from a spreadsheet, with its own order and separator" {

@@ -1,4 +1,4 @@
-import test_tabs { BrowserTab, css, open_blank_tab, open_tab }
+import test_tabs { BoundingBox, BrowserTab, becomes_true, css, open_blank_tab, open_tab }
 import ../helpers { open_with_few_parts }
 import ../notation/markings
 import ../notation/quantities { amount_text }
@@ -115,6 +115,34 @@ test "every meaning that the search has for a row is shown, by the row's own lin
   expect expected.size > 20 and guesses(tab) == expected
 }
 
+test "a long list can be read to its end, and the buttons stay in sight" {
+  set_time_limit(120s)
+  tab = open_with_few_parts("/?show=drawers")
+  (width, height) = each((1280, 720), (360, 640), (640, 320))
+  tab.resize(width, height)
+  import_rows(tab, "A1,resistor,475,1%,5,0805,\n".repeat(300))
+  expect guesses(tab).size == 300 and tab.is_focused("Cancel")
+
+  list = css("dialog .findings")
+  expect lies_within(tab.bounding_box(css("dialog p")), tab.bounding_box(list))
+  tab.press_in(list, "end")
+  expect becomes_true(10s, () => {
+    lies_within(tab.bounding_box(css("dialog li:last-child")), tab.bounding_box(list))
+  })
+
+  window = BoundingBox { x: 0.0, y: 0.0, width: F64(width), height: F64(height) }
+  for target in [list, "Cancel", "Replace my drawers"] {
+    expect lies_within(tab.bounding_box(target), window)
+  }
+}
+
+fn lies_within(inner: BoundingBox, outer: BoundingBox) -> Bool {
+  outer.x <= inner.x
+    and inner.x + inner.width <= outer.x + outer.width
+    and outer.y <= inner.y
+    and inner.y + inner.height <= outer.y + outer.height
+}
+
 type Answer = replace | cancel | escape | reload
 
 test "an import stores nothing without a yes, and then just the file that it asked about" {
@@ -184,6 +212,7 @@ test "an exported file gets the bare question, until a column is added to it" {
   file = exported(tab)
   import_bytes(tab, file.bytes)
   expect question(tab) == ["48 drawers will go, and 48 will come from the file."]
+  expect guesses(tab) == []
   tab.click("Cancel")
   import_bytes(tab, file.replace("\r\n", ",notes\r\n").bytes)
   expect question(tab) == [
