@@ -238,6 +238,12 @@ test "whichever column is misnamed, the import is refused or names it" {
     or tab.has_text(css("dialog"), "“my {heading}” wasn't read")
 }
 
+test "a column with no heading is named by its place, unless it's empty" {
+  tab = open_with_few_parts("/?show=drawers")
+  import_bytes(tab, "drawer,value,count,package,,\nZ1,1k 1%,1,0603,,\nZ2,1k 1%,1,0603, ,25 V".bytes)
+  expect tab.has_text(css("dialog"), "What's under the blank heading of column 6 wasn't read.")
+}
+
 test "the sample can be emptied, brought back and kept" {
   tab = open_tab("/")
   tab.click("Empty them and enter my own")
