@@ -24,6 +24,16 @@ test "a sheet from a spreadsheet, with its own order and separator" {
     == [(:resistor, 4_700_000, :chip_0603), (:capacitor, 100_000_000, :disc)]
 }
 
+test "an extra column is named wherever it stands, unless it has no heading and nothing in it" {
+  (heading, text, at) = (each("", " ", "notes"), each("", " ", "25 V"), each(0..=4))
+  var headings: List<Text> = ["drawer", "value", "count", "package"]
+  var cells: List<Text> = ["A1", "1k 1%", "1", "0603"]
+  headings.insert(at, heading)
+  cells.insert(at, text)
+  unread = open("{headings.join(",")}\n{cells.join(",")}").unread_columns
+  expect unread.size == if heading.is_blank() and text.is_blank() { 0 } else { 1 }
+}
+
 test "a mistake is reported with its line" {
   header = "drawer,value,count,package\n"
   expect complaint("") == "There's no column called “drawer”."
