@@ -32,7 +32,7 @@ pub view ImportQuestion() {
       </p>
       if not offered.unread_columns.is_empty() {
         <p class="alert warning">
-          "What's under {offered.unread_columns.map(it => "“{it}”").join(", ")} wasn't read. If that's a rating or a size, cancel, and name its column as an exported file does."
+          "What's under {offered.unread_columns.join(", ")} wasn't read. If that's a rating or a size, cancel, and name its column as an exported file does."
         </p>
       }
       <Guesses guesses={offered.guesses()}/>

@@ -72,7 +72,7 @@ fn column_for(heading: Str) -> Text { heading.trim().lower_ascii() }
 
 fn read_rows(text: Str) -> Sheet {
   var rows = csv.named_reader(text, csv.guess_separator(text))
-  unread = rows.names.filter(name => not name.is_blank() and not columns.has(column_for(name)))
+  headings = copy rows.names
   rows.rename_columns(name => column_for(name))
   for name in needed_columns {
     if not rows.names.has(name) {
@@ -80,13 +80,30 @@ fn read_rows(text: Str) -> Sheet {
     }
   }
 
-  var found = List<Row>()
+  var found = List<Row>(), filled = Set<Int>()
   while rows.next() {
     if rows.row.all(text_in_cell => text_in_cell.is_blank()) { continue }
     found.push(read_row(rows))
+    for at, text_in_cell in rows.row {
+      if not text_in_cell.is_blank() { filled.add(at) }
+    }
   }
 
-  Sheet { rows: found, unread_columns: unread }
+  Sheet { rows: found, unread_columns: name_unread(headings, filled) }
+}
+
+// Spreadsheets add empty columns, so one with no heading only counts if it's among the `filled`.
+fn name_unread(headings: [Text], filled: Set<Int>) -> List<Text> {
+  var names = List<Text>()
+  for at, heading in headings {
+    if heading.is_blank() {
+      if filled.has(at) { names.push("the blank heading of column {at + 1}") }
+    } else if not columns.has(column_for(heading)) {
+      names.push("“{heading}”")
+    }
+  }
+
+  names
 }
 
 fn read_row(row: csv.Reader) -> Row {
