@@ -109,6 +109,49 @@ test "typing a capacitor's value keeps its kind and its package" {
   expect tab.texts(css(".contents strong"))[5] == "22 µF" and column(tab, 6)[5] == "small can"
 }
 
+fn save_capacitor(tab: BrowserTab, value: Str, package: Str) {
+  tab.click("Add a drawer")
+  tab.type(css("dialog label:nth-of-type(4) select"), "Capacitor")
+  tab.type(css("dialog label:nth-of-type(6) select"), package)
+  fill(tab, [("Drawer label", "C1"), ("How many", "5"), ("Value", value)])
+  fill(tab, [("Tolerance", "20"), ("Rated voltage", "16")])
+  tab.click("Save")
+}
+
+const write_its_unit = "No can is below 0.1 µF. Write its unit, as in 47 µF."
+
+test "the form refuses a can below 0.1 µF, and says to write its unit" {
+  tab = open_with_few_parts("/?show=drawers")
+  save_capacitor(tab, each("47", "99n"), "medium can")
+  expect tab.texts(css("dialog .danger")) == [write_its_unit] and labels(tab).size == 6
+  expect tab.attribute(css("dialog input[aria-label='Value']"), "aria-invalid") == "true"
+}
+
+test "the form saves a can from 0.1 µF up, and a disc of any value" {
+  (value, package, saved) = each(
+    ("47u", "medium can", "47 µF"),
+    ("0.1uF", "medium can", "100 nF"),
+    ("107", "medium can", "100 µF"),
+    ("47", "ceramic disc", "47 pF"),
+  )
+  tab = open_with_few_parts("/?show=drawers")
+  save_capacitor(tab, value, package)
+  expect tab.texts(css(".contents strong"))[6..] == [saved] and column(tab, 6)[6..] == [package]
+}
+
+test "a can that's already saved below 0.1 µF still opens, and can be put right" {
+  tab = open_with_few_parts("/?show=drawers")
+  saved = tab.stored(:local, "drawers") else panic("the drawers are saved")
+  tab.store(:local, "drawers", saved.replace("47000000000", "47000"))
+  tab.reload()
+  tab.click("Edit B2, 47 pF")
+  tab.click("Save")
+  expect tab.texts(css("dialog .danger")) == [write_its_unit]
+  fill(tab, [("Value", "47 µF")])
+  tab.click("Save")
+  expect tab.texts(css(".contents strong"))[5..] == ["47 µF"]
+}
+
 test "a change to a drawer is saved, and can be undone" {
   tab = open_with_few_parts("/?show=drawers")
   tab.click("Edit A2, 2 kΩ")

@@ -42,5 +42,8 @@ test "a mistake is reported with its line" {
   expect complaint("{header}A1,104J,1,0603") == "Line 2: The kind has to be resistor or capacitor."
   expect complaint("{header}A1,1k 1%,1,crate")
     .starts_with("Line 2: The package has to be one of: 0402,")
+  expect complaint(
+    "drawer,kind,value,tolerance,count,package,voltage\nH1,capacitor,100 16V,20%,5,small can,"
+  ) == "Line 2: No can is below 0.1 µF. Write its unit, as in 47 µF."
   expect complaint("{header}A1,1k") == "Line 2 isn't valid CSV."
 }

@@ -191,6 +191,10 @@ test "a bad file changes nothing" {
       concat([header, "Z1,1k 1%,1,0603\nZ2,1k,1,0603"]),
       "Line 3: Give a tolerance, such as 5% or +80/-20%, that agrees with any marking.",
     ),
+    (
+      concat([header, "H1,100 16V 20%,5,small can"]),
+      "Line 2: No can is below 0.1 µF. Write its unit, as in 47 µF.",
+    ),
     (concat([header]), "The file has no drawers in it."),
     (List.filled(3, u8(0xb5)), "Save the file as CSV in UTF-8."),
   )
