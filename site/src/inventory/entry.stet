@@ -64,6 +64,9 @@ pub fn Entry.part(self) -> Part? {
     marked.voltage is not none or not @voltage.is_blank()
   }
 
+  // However it's written, no can is taken to be below 0.1 µF.
+  claim if result is some(part) and part.package.body == :can { part.amount >= 100_000_000 }
+
   if not @package.suits(@kind) { return none }
 
   Part {
