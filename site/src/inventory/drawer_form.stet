@@ -74,7 +74,7 @@ pub view DrawerForm(draft: Draft, on.close) {
           label="Value"
           placeholder="4k7, 104K…"
           text={edit @typed.value}
-          about={:value}
+          about={if @problems.has(:tiny_can) { :tiny_can } else { :value }}
           problems={@problems}
           on.input={set_kind(@typing.kind_after(@typed.value, @typed.kind))}
         />

@@ -6,7 +6,7 @@ import ../notation/quantities
 import ../notation/reading { Reading }
 import ../rules/cabinet { Count, Drawer }
 import ../rules/part { Dimensions, Package, Part }
-import ../rules/units { Kind, Microwatts, Millivolts, Tolerance }
+import ../rules/units { Amount, Kind, Microwatts, Millivolts, Tolerance }
 
 // A blank tolerance or voltage is taken from the marking, as in "104K 50V". A blank size, and a
 // resistor's blank ratings, are taken from the package.
@@ -25,6 +25,7 @@ pub data Entry {
 pub table Problem | message: Str {
   label           | "Give the drawer a label of up to 12 characters, such as B4."
   value           | "Give a value such as 4k7, 100 nF or 104."
+  tiny_can        | "No can is below 0.1 µF. Write its unit, as in 47 µF."
   tolerance       | "Give a tolerance, such as 5% or +80/-20%, that agrees with any marking."
   voltage         | "Give a rated voltage, such as 50 V, that agrees with any marking."
   power           | "Give the rated power, such as 1/4 W or 100 mW."
@@ -34,6 +35,7 @@ pub table Problem | message: Str {
 }
 
 const max_label_length = 12
+const least_can: Amount = 100_000_000  // 0.1 µF
 
 // The drawer that's described, or none if there are any `problems`.
 pub fn Entry.drawer(self) -> Drawer? {
@@ -67,7 +69,7 @@ pub fn Entry.part(self) -> Part? {
   // However it's written, no can is taken to be below 0.1 µF.
   claim if result is some(part) and part.package.body == :can { part.amount >= 100_000_000 }
 
-  if not @package.suits(@kind) { return none }
+  if not @package.suits(@kind) or @is_tiny_can() { return none }
 
   Part {
     kind: @kind,
@@ -87,6 +89,7 @@ pub fn Entry.problems(self) -> List<Problem> {
   Problem.all.filter(problem => match problem {
     :label => @read_label() is none
     :value => @reading() is none
+    :tiny_can => @is_tiny_can()
     :tolerance => @read_tolerance() is none
     :voltage => @read_voltage() is none
     :power => @kind == :resistor and @read_power() is none
@@ -97,6 +100,12 @@ pub fn Entry.problems(self) -> List<Problem> {
 }
 
 pub fn Entry.reading(self) -> Reading? { markings.read(@value, @kind) }
+
+// A can's bare "100" is in microfarads, though it reads as picofarads. It's refused, not guessed
+// at.
+fn Entry.is_tiny_can(self) -> Bool {
+  @package.body == :can and @reading() is some(marked) and marked.amount < least_can
+}
 
 fn Entry.read_label(self) -> Text? {
   label = unicode.trim(@label)

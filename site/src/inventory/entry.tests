@@ -57,7 +57,7 @@ test "an entry is refused just when it has a problem to show" (
     kind,
     package,
     label: ["A1", "A1", " "][choices[0] % 3],
-    value: ["104", "1H104J", "104 5% 50V", "?"][choices[1] % 4],
+    value: ["104", "1H104J", "104 5% 50V", "47", "?"][choices[1] % 5],
     tolerance: ["5", "", "1", "?"][choices[2] % 4],
     voltage: ["50", "", "16", "?"][choices[3] % 4],
     power: ["", "1/4", "?"][choices[4] % 3],
@@ -73,6 +73,25 @@ test "a capacitor's voltage is never guessed" {
   expect entry.problems() == [:voltage] and entry.drawer() is none
 }
 
+test "a capacitor is refused as too small just if it's a can below 0.1 µF" {
+  for package in Package.all {
+    if not package.suits(:capacitor) { continue }
+    entry = Entry {
+      label: "C1",
+      kind: :capacitor,
+      tolerance: "20",
+      voltage: "16",
+      package,
+      count: "1",
+    }
+
+    below = Entry { ..entry, value: "99.999999 nF" }
+    expect (below.problems() == [:tiny_can]) == package.label.ends_with(" can")
+    expect (below.drawer() is none) == package.label.ends_with(" can")
+    expect Entry { ..entry, value: "100 nF" }.drawer() is not none
+  }
+}
+
 test "each mistake is named" {
   expect Entry {}.problems() == [:label, :value, :tolerance, :count]
   expect Entry { ..resistor, count: each("-1", "1.5", "1000001") }.problems() == [:count]
@@ -84,6 +103,11 @@ test "each mistake is named" {
 test "a drawer that's opened and saved stays the same" (part: Part, count: Count) {
   if not part.package.suits(part.kind) { return }
   drawer = Drawer { label: "A1", part, count }
+  if part.package.body == :can and part.amount < 100_000_000 {
+    expect Entry.of(drawer).problems() == [:tiny_can] and Entry.to_edit(drawer).drawer() is none
+    return
+  }
+
   expect Entry.of(drawer).drawer() == drawer and Entry.to_edit(drawer).drawer() == drawer
   expect Entry.of(drawer).problems().is_empty()
 }

@@ -15,6 +15,11 @@ test "the sample survives being saved and opened" {
 test "any drawer survives being saved and opened" (part: Part, count: Count) {
   if not part.package.suits(part.kind) { return }
   drawers = [Drawer { label: each("A1", "=1+1", "a, \"b\"", "'top", "07"), part, count }]
+  if part.package.body == :can and part.amount < 100_000_000 {
+    expect complaint(write(drawers)).starts_with("Line 2: No can is below 0.1 µF.")
+    return
+  }
+
   expect read(write(drawers)) == drawers and open(write(drawers)).guesses().is_empty()
 }
 

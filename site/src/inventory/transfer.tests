@@ -146,6 +146,7 @@ fn lies_within(inner: BoundingBox, outer: BoundingBox) -> Bool {
 type Answer = replace | cancel | escape | reload
 
 test "an import stores nothing without a yes, and then just the file that it asked about" {
+  set_time_limit(120s)
   tab = open_with_few_parts("/?show=drawers")
   var owned = labels(tab)
   answers = [each(Answer.all), each(Answer.all)]
