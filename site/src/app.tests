@@ -142,6 +142,14 @@ test "a field that can't be read empties the shortlist, and says why" {
   expect tab.is_visible(problem) and listed(tab) == []
 }
 
+test "a search's voltage can't have a comma before three digits" {
+  tab = open_with_few_parts("/?wanted=3k")
+  tab.type("Voltage across it", each("6,300 V", "1,000 V"))
+  expect tab.is_visible("Give volts, such as 3.3.") and listed(tab) == []
+  tab.type("Voltage across it", "6,30 V")
+  expect listed(tab).size > 0
+}
+
 test "a request outlasts a reload, even when it's half filled" {
   tab = open_tab("/")
   tab.type("Value or marking", "10 nF")

@@ -152,6 +152,19 @@ test "a can that's already saved below 0.1 µF still opens, and can be put right
   expect tab.texts(css(".contents strong"))[5..] == ["47 µF"]
 }
 
+test "the form refuses a voltage with a comma before three digits, in either field" {
+  (field, text, problem) = each(
+    ("Rated voltage", "6,300 V", "Give a rated voltage"),
+    ("Rated voltage", "1,000 V", "Give a rated voltage"),
+    ("Value", "100u 6,300V", "Give a value"),
+  )
+  tab = open_with_few_parts("/?show=drawers")
+  tab.click("Edit B2, 47 µF")
+  fill(tab, [(field, text)])
+  tab.click("Save")
+  expect tab.has_text(css("dialog .danger"), problem) and column(tab, 5)[5] == "10 V"
+}
+
 test "a change to a drawer is saved, and can be undone" {
   tab = open_with_few_parts("/?show=drawers")
   tab.click("Edit A2, 2 kΩ")

@@ -39,6 +39,15 @@ test "an extra column is named wherever it stands, unless it has no heading and 
   expect unread.size == if heading.is_blank() and text.is_blank() { 0 } else { 1 }
 }
 
+test "a comma before three digits is refused in a voltage, and groups thousands in a value" {
+  header = "drawer;value;tolerance;count;package;voltage\n"
+  expect complaint("{header}H1;100u;20;1;small can;{each("6,300 V", "1,000 V")}")
+    .starts_with("Line 2: Give a rated voltage")
+  expect complaint("{header}H1;100u 6,300V;20;1;small can;").starts_with("Line 2: Give a value")
+  part = read("{header}A1;4,700;5;1;axial 1/4 W;6,30 V")[0].part
+  expect part.amount == 4_700_000 and part.max_voltage == 6300
+}
+
 test "a mistake is reported with its line" {
   header = "drawer,value,count,package\n"
   expect complaint("") == "There's no column called “drawer”."

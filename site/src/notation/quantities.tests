@@ -21,6 +21,12 @@ test "voltages" {
   expect read_voltage(each("", "V", "-5", "5 A", "3.3V3", "101kV")) is none
 }
 
+test "a voltage's comma before three digits could be either mark, so it's refused" {
+  expect read_voltage(each("6,300 V", "1,000 V")) is none
+  expect read_voltage(each("6,3 V", "6,30 V")) == 6300
+  expect read_voltage(each("1000 V", "1 kV")) == 1_000_000
+}
+
 test "powers" {
   expect read_power(each("0.25", "1/4", "1/4 W", "250 mW")) == 250_000
   expect read_power(each("", "0", "1/0", "1 1/2", "5 V")) is none
