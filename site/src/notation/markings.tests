@@ -110,6 +110,16 @@ test "a rating after a marking can't make the part seem better than it's marked"
   expect read("01C 0.1%", :resistor)?.tolerance == Tolerance.even(100)
 }
 
+test "a value is refused whole if its voltage has a comma before three digits" (fraction: u16) {
+  digits = (fraction % 1000).zero_pad(3)
+  for (value, kind) in [("100u", Kind.capacitor), ("107", :capacitor), ("4,700", :resistor)] {
+    for (before, after) in [(" ", "V"), (", ", " V"), (" 5% ", "v"), (" ", " V 5%"), (" ", "mV")] {
+      expect readings("{value}{before}6,{digits}{after}", kind).is_empty()
+      expect read("{value}{before}6,0{after}", kind)?.voltage is not none
+    }
+  }
+}
+
 test "a value with its unit, however that's spelled, promises no tolerance of its own" {
   for prefix in ["p", "pico", "n", "nano", "u", "µ", "micro", "m", "M", "milli"] {
     for unit in ["f", "F", "fd", "Fd", "FD", "farad", "Farads"] {

@@ -56,6 +56,24 @@ test "millimeters, watts and percents mean the same with a comma as with a point
   }
 }
 
+test "a voltage's comma means a point, or is refused if just three digits follow it" (
+  whole: u8,
+  fraction: u16,
+) {
+  for places in 1..=4 {
+    digits = (Int(fraction) % Int(10).pow(places)).zero_pad(places)
+    for start in ["", "0", "{whole}"] {
+      for unit in ["", "V", " v", " mV", " kV"] {
+        as_point = read_voltage("{start}.{digits}{unit}")
+        expect read_voltage("{start},{digits}{unit}") == if places == 3 { none } else { as_point }
+      }
+    }
+  }
+
+  thousands = "{whole},{(fraction % 1000).zero_pad(3)}"
+  expect read_voltage(each("{thousands}.5 V", "{thousands},000 mV", "{thousands}V5")) is none
+}
+
 test "what's written reads back" (
   tolerance: Tolerance,
   voltage: Millivolts,
