@@ -67,12 +67,21 @@ pub fn read_tolerance(text: Str) -> Tolerance? {
 // Reads "5", "3.3 V", "3V3", "500 mV" or "1 kV".
 pub fn read_voltage(text: Str) -> Millivolts? {
   typed = tidy(text)
+  if has_unclear_comma(typed) { return none }
+
   (number, unit) = decimals.split_number(typed)
   Millivolts.of(try match unit {
     "" | "v" => decimals.read(number, 3)
     "mv" => decimals.read(number, 0)
     "kv" => decimals.read(number, 6)
     else => decimals.read("{number}.{try unit.strip_prefix("v")}", 3)
+  })
+}
+
+// Parts are rated for both 6.3 V and 6300 V, so nothing says which of them "6,300 V" is.
+fn has_unclear_comma(text: Str) -> Bool {
+  text.split(',').list()[1..].any(after => {
+    (after.bytes.find_where(byte => not byte.is_digit()) else after.size) == 3
   })
 }
 
