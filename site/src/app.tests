@@ -129,6 +129,14 @@ test "a marking with several meanings offers the others" {
   expect tab.texts(css(".results h2")) == ["100 pF ±2%"]
 }
 
+test "five colors offer what they'd be if they were held backward" {
+  tab = open_with_few_parts("/?wanted=brown brown black black brown")
+  expect tab.texts(css("#reading strong")) == ["110 Ω"]
+  expect tab.texts(css(".suggestions button")) == ["1 kΩ"]
+  tab.click(css(".suggestions button"))
+  expect listed(tab)[0] == "1 kΩ"
+}
+
 test "a field that can't be read empties the shortlist, and says why" {
   tab = open_with_few_parts("/?wanted=3k")
   expect listed(tab).size > 0

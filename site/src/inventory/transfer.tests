@@ -82,6 +82,13 @@ test "the question lists the rows whose value has another meaning, and no others
   ]
 }
 
+test "the question lists five colors that could be held backward" {
+  tab = open_with_few_parts("/?show=drawers")
+  import_rows(tab, "A1,resistor,brown brown black black brown,,5,axial 1/4 W,")
+  expect guesses(tab)
+    == ["Line 2: “brown brown black black brown” is taken as 110 Ω, but could be 1 kΩ."]
+}
+
 const numbers = ["1", "47", "0.1", "100", "108", "475", "4700", "4701"]
 const endings = ["", "R", "k", "K", "m", "M", "G", "J", "n", " mF", " 5%", " 50V"]
 

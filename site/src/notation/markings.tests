@@ -89,6 +89,21 @@ test "a text with two meanings gives both, the likelier first" {
   expect meanings("108", :capacitor) == ["0.1 pF", "1000 µF", "108 pF", "108 µF"]
 }
 
+test "five or six colors are read as typed, and then backward if that's another value" {
+  expect meanings("brown brown black black brown", :resistor) == ["110 Ω", "1 kΩ"]
+  expect meanings("brown black black black brown", :resistor) == ["100 Ω"]
+  expect meanings("yellow violet black brown brown", :resistor) == ["4.7 kΩ"]
+}
+
+test "five or six colors that only make a resistor backward are read so" {
+  (text, value) = each(
+    ("brown brown black violet yellow", "4.7 kΩ"),
+    ("red brown brown black black brown", "1 kΩ"),
+  )
+  expect meanings(text, :resistor) == [value]
+  expect read(text, :resistor)?.tolerance == Tolerance.even(100)
+}
+
 test "a marking's tolerance and voltage are kept" {
   expect read("2A104J", :capacitor) is some(Reading { voltage: some(100_000), .. })
   expect read("100nK63", :capacitor) is some(Reading { voltage: some(63_000), .. })
