@@ -1,3 +1,4 @@
+import ./markings
 import ./quantities
 
 fn ohms_and_points(text: Str) -> (Int, Int)? {
@@ -52,6 +53,34 @@ test "each color has its digit in each place, and its multiplier" {
   }
 
   expect read("brown black gold")?.amount == 1000 and read("brown black silver")?.amount == 100
+}
+
+// The milliohms and the tolerance's points that these colors stand for, in just this order.
+fn as_taught(colors: [Band]) -> (Int, Int)? {
+  count = if colors.size <= 4 { 2 } else { 3 }
+  var number = 0
+  for color in colors[..count] { number = 10 * number + try digit_colors.find(color.name) }
+  if number == 0 { return none }
+
+  points = if colors.size == 3 { 2000 } else { try colors[count + 1].tolerance }
+  (number * Int(10).pow(colors[count].figure + 3), points)
+}
+
+test "colors mean what they do as typed, then what they do backward, and nothing else" (
+  drawn: [Band; 6],
+) {
+  for size in 3..=6 {
+    colors = drawn[..size]
+    may_turn = size >= 5 or colors[0] is :gold | :silver
+    var expected = List<(Int, Int)>()
+    if as_taught(colors) is some(meaning) { expected.push(meaning) }
+    if may_turn and as_taught(colors.reversed()) is some(meaning) {
+      if expected.first()?.0 != meaning.0 { expected.push(meaning) }
+    }
+
+    found = markings.readings(names(colors), :resistor)
+    expect found.map(it => (Int(it.amount), Int(it.tolerance?.above else 0))) == expected
+  }
 }
 
 test "each color has its tolerance, or none" {

@@ -7,12 +7,19 @@ import ./decimals
 import ./prefixed
 import ./quantities
 import ./reading { Reading, leads_with }
-import ./spellings { has_ratings_or_commas, in_ascii, spells }
+import ./spellings { has_ratings_or_commas, in_ascii, is_backward_color_code, spells }
 
 // Every value that the text could stand for on this kind of part, the likeliest first.
 pub fn readings(text: Str, kind: Kind) -> List<Reading> {
   claim every amount: Amount {
     if spells(text, kind, amount) { leads_with(result, amount) }
+  }
+
+  // Whichever way round five or six bands are held, their true value is among these.
+  claim every amount: Amount {
+    if kind == :resistor and is_backward_color_code(text.bytes.lower_ascii(), amount) {
+      any reading in result { reading.amount == amount }
+    }
   }
 
   if bands.read(text.lower_ascii()) is some(banded) and kind == :resistor { return [banded] }

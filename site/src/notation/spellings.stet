@@ -133,11 +133,23 @@ pub spec fn color_figure(color: [u8]) -> Int? {
 // Colors in lower case, with spaces between them: two or three digits, a multiplier, and perhaps a
 // tolerance and one band more.
 pub spec fn is_color_code(text: [u8], amount: Int) -> Bool {
-  words = text.word_list()
+  are_colors(text) and are_bands_for(color_figures(text), amount)
+}
+
+// Five or six colors that are such a code from the last to the first.
+pub spec fn is_backward_color_code(text: [u8], amount: Int) -> Bool {
+  figures = color_figures(text)
+  are_colors(text) and figures.size >= 5 and are_bands_for(figures.reversed(), amount)
+}
+
+spec fn are_colors(text: [u8]) -> Bool {
   not text.has(',')
     and not text.has('-')
-    and (every word in words { color_figure(word) is not none })
-    and are_bands_for(words.map(word => color_figure(word) else 0), amount)
+    and every word in text.word_list() { color_figure(word) is not none }
+}
+
+spec fn color_figures(text: [u8]) -> [Int] {
+  text.word_list().map(word => color_figure(word) else 0)
 }
 
 pub spec fn are_bands_for(figures: [Int], amount: Int) -> Bool {

@@ -25,6 +25,13 @@ test "the common ways to write 4.7 kΩ count as spellings of it, and of no other
   expect markings.read(text, :resistor)?.amount == 4_700_000
 }
 
+test "five or six colors count as a backward code, and four don't" {
+  text = each("brown brown black black brown", "red brown brown black black brown")
+  claim is_backward_color_code(text, 1_000_000) and not is_backward_color_code(text, 110_000)
+  claim not is_backward_color_code("brown red black brown", 1_000_000)
+  expect markings.readings(text, :resistor).any(reading => reading.amount == 1_000_000)
+}
+
 test "the common ways to write 100 nF count as spellings of it, and of no other value" {
   text = each(
     "100n",
