@@ -2,7 +2,7 @@
 import ../rules/units { Amount, BasisPoints, Tolerance }
 import ./codes
 import ./reading { Reading }
-import ./spellings { are_bands_for, color_figure, is_color_code }
+import ./spellings { are_bands_for, color_figure, is_backward_color_code, is_color_code }
 
 // `figure` is a band's digit, and also the power of ten that it multiplies by.
 pub table Band | figure: Int | tolerance: BasisPoints? | paint: Literal {
@@ -25,10 +25,14 @@ pub const most = 6
 // A resistor with only three bands has this tolerance.
 const unmarked = Tolerance.even(2000)
 
-// Reads three to six colors in lower case, as in "yellow violet red gold".
+// The likeliest meaning of three to six colors in lower case, as in "yellow violet red gold".
 pub fn read(text: Str) -> Reading? {
   claim every amount: Amount {
     if is_color_code(text, amount) { result?.amount == amount }
+  }
+
+  claim every amount: Amount {
+    if is_backward_color_code(text, amount) { result is not none }
   }
 
   claim if text.bytes.any(byte => byte.is_digit()) { result is none }
@@ -41,6 +45,24 @@ pub fn read(text: Str) -> Reading? {
 
   // Gold and silver never come first, so this resistor is being held backward.
   if (try bands.first()).figure < 0 { bands.reverse() }
+
+  read_in_order(bands) else read_backward(text)
+}
+
+// Five or six bands often have a tolerance's color at both ends, so either may be the first.
+pub fn read_backward(text: Str) -> Reading? {
+  claim every amount: Amount {
+    if is_backward_color_code(text, amount) { result?.amount == amount }
+  }
+
+  bands = try parse(text)
+  if bands.size >= 5 { read_in_order(bands.reversed()) } else { none }
+}
+
+fn read_in_order(bands: [Band]) -> Reading? {
+  claim every amount: Amount {
+    if are_bands_for(bands.map(band => band.figure), amount) { result?.amount == amount }
+  }
 
   match bands.size {
     3 => decode(bands[..2], bands[2], unmarked)

@@ -22,7 +22,10 @@ pub fn readings(text: Str, kind: Kind) -> List<Reading> {
     }
   }
 
-  if bands.read(text.lower_ascii()) is some(banded) and kind == :resistor { return [banded] }
+  if bands.read(text.lower_ascii()) is some(banded) and kind == :resistor {
+    turned = bands.read_backward(text.lower_ascii()) else return [banded]
+    return if turned.amount == banded.amount { [banded] } else { [banded, turned] }
+  }
 
   (value, tolerance, voltage) = split_ratings(respell(text))
   written = prefixed.read(value, kind)
