@@ -196,6 +196,18 @@ test "both screens fit a phone" {
   expect tab.is_visible("Add a drawer") and not tab.overflows_horizontally(css("html"))
 }
 
+// The body carries the background, and the window behind it has another color.
+fn expect_background_to_fill(tab: BrowserTab, width: Int, height: Int) {
+  tab.resize(width, height)
+  body = tab.bounding_box(css("body"))
+  expect body.x <= 0.0 and body.y <= 0.0
+  expect body.x + body.width >= F64(width) and body.y + body.height >= F64(height)
+}
+
+test "the background fills the window when there are only a few drawers" {
+  expect_background_to_fill(open_with_few_parts("/?show=drawers"), 1280, 800)
+}
+
 test "random use never breaks the page" {
   set_time_limit(120s)
   open_with_few_parts(each("/?wanted=3k", "/?show=drawers")).run_random_steps(60)
