@@ -1,5 +1,5 @@
 import test_tabs { BrowserTab, css, open_tab, wait }
-import ./helpers { open_with_few_parts }
+import ./helpers { open_with_drawers, open_with_few_parts }
 
 with test_tabs
 
@@ -206,6 +206,20 @@ fn expect_background_to_fill(tab: BrowserTab, width: Int, height: Int) {
 
 test "the background fills the window when there are only a few drawers" {
   expect_background_to_fill(open_with_few_parts("/?show=drawers"), 1280, 800)
+}
+
+test "the background fills any window, on either screen, with or without drawers" {
+  set_time_limit(120s)
+  address = each("/?show=drawers", "/?wanted=")
+  tab = if each(true, false) {
+    open_with_few_parts(address)
+  } else {
+    open_with_drawers("drawer,value,count,package", address)
+  }
+
+  for (width, height) in [(1920, 2000), (1280, 800), (360, 1600)] {
+    expect_background_to_fill(tab, width, height)
+  }
 }
 
 test "random use never breaks the page" {
