@@ -11,7 +11,7 @@
   --sticker-ink: #33290b;
 }
 
-body { background: var(--bench) }
+body { min-height: 100dvh; background: var(--bench) }
 .masthead, main { max-width: 78rem; margin-inline: auto; padding-inline: clamp(0.75rem, 3vw, 1.5rem) }
 main { padding-bottom: 4rem }
 
