@@ -10,26 +10,6 @@ one has only been tried in Chromium.
     stet run --watch    # serves it at http://127.0.0.1:8080
     stet release        # writes the site to site/dist
 
-## Open questions for the owner
-
-The brief doesn't settle these. Each says what the page does today.
-
-1. **Should an import refuse a value that has two meanings?** It takes the likelier one and doesn't
-   say so. `475` becomes 4.7 MΩ even on an axial part, `47` on a can becomes 47 pF, and a chip marked
-   `100` becomes 100 Ω and not 10 Ω. The search then trusts that. Refusing would be safer, but every
-   bare number in a file would need its unit.
-2. **Should a match say when a rating is only typical?** A resistor entered without ratings gets its
-   package's, and the shortlist shows those just as it shows ones that were typed.
-3. **Should five or six bands be offered backward too?** They're only turned round if gold or silver
-   comes first, so a 1 kΩ ±1% that's held backward reads as 110 Ω.
-4. **Should `22K` or `.047K` be read on a capacitor?** They're taken for resistors, since the K is
-   likelier to mean kilohms. `22p` and `.047uK` work.
-5. **Is `6,300 V` ever 6.3 V?** It's read as thousands, which overrates a part if it wasn't meant so.
-6. **May capacitors in a row share the voltage?** Each has to stand all of it, so two 10 V parts are
-   never offered for 12 V. Allowing that would need balancing resistors.
-7. **Should an import ask before it replaces the drawers?** It doesn't, and its Undo lasts only until
-   a reload or a change in another tab.
-
 ## Using it
 
 1. **Type the value** however you have it: `4k7`, `4.7 kΩ`, `472`, `4701`, `01C`, `0.1 µF`, `104K`,
@@ -40,8 +20,8 @@ The brief doesn't settle these. Each says what the page does today.
 3. **Take the parts,** and they come off your stock. Undo puts them back.
 
 The page starts with sample drawers. Under **Your drawers**, enter your own or import a CSV file.
-Export one to see its columns. An import replaces all of the drawers, and names any column that it
-didn't read. They're kept in your browser alone, so export them for a backup.
+Export one to see its columns. An import replaces all of the drawers, so it asks first. They're kept
+in your browser alone, so export them for a backup.
 
 ## The rules that it keeps
 
@@ -75,8 +55,19 @@ chosen, each of these is read as exactly the value that it stands for, at any si
   have a J, K, M or Z after them.
 - three to six colors, in their order and with spaces between: `yellow violet red gold`
 
+**An import changes nothing until you agree, and then stores just the drawers that it asked about**
+(the claim in [app.stet](site/src/app.stet)). That the question shows that file, and that only
+"Replace my drawers" counts as a yes, is only tested.
+
+**An import never picks one of a value's meanings without listing the others** (`Sheet.guesses`, in
+[sheet.stet](site/src/inventory/sheet.stet)). Each meaning that the search has for a row's value, on
+its kind of part, is either the drawer's or on the question's list. Taking the rows from the file,
+and drawing that list, are only tested.
+
 **Also proved:**
 
+- If five or six colors with spaces between make a resistor backward, that's among their meanings.
+- Neither the form nor a file can make a can below 0.1 µF.
 - A side of the gap that can't be read is never taken as no limit.
 - A drawer's part has the value, tolerance and voltage that were read from its marking, and the
   figures that were read from its other fields. A capacitor's voltage is never guessed.
@@ -99,28 +90,44 @@ chosen, each of these is read as exactly the value that it stands for, at any si
 ### Only tested
 
 - **The other spellings:** EIA-96 codes, voltage codes, commas, a capacitor's bare number, milli,
-  prefixes as words, other tolerance letters, ratings after a value, and bands held backward. So is
-  the switch from one kind of part to the other. On the page, whole shortlists are compared across
-  spellings, for resistors and for capacitors.
+  prefixes as words, other tolerance letters, ratings after a value, and three or four bands held
+  backward. So is the switch from one kind of part to the other, and that colors have no meanings but
+  the right ones. On the page, whole shortlists are compared across spellings, for resistors and for
+  capacitors.
 - **The figures that a marking or a package gives.** Every tolerance letter and band, voltage code,
   EIA-96 value and package is pinned by a test, as is each band's paint.
 - **The search misses nothing, and lists the best first.** The proofs would allow an empty shortlist.
   So on small cabinets it's compared with [a model](site/src/rules/model.tests) that tries every
   arrangement with its own sums, also right at each limit. The advice is compared with it too.
-- **What's shown is what was found:** the figures' text, the drawings and the drawers to open.
+- **What's shown is what was found:** the figures' text, the drawings, the drawers to open and
+  each can's polarity warning.
 - **Reading the limits and a drawer's fields, saving, Undo and CSV files.** That includes which
-  letters count as a tolerance, and handing a form's drawer to the proved edit.
+  letters count as a tolerance, refusing a voltage such as `6,300 V`, and handing a form's drawer to
+  the proved edit.
 
 Run `stet prove --thorough` and `stet test --thorough --scripts` to check it all.
 
-## Where the brief was silent
+## Its other rules
 
+- **An import asks first.** It says how many drawers go and how many come, and names any column that
+  it didn't read, by its place if it's filled in but has no heading. It lists each row whose value has
+  another meaning on its kind of part, with the line, what was written, the meaning taken and the
+  others. Cancel or Escape changes nothing. Undo takes an import back, until a reload or a change in
+  another tab. A file with a bad row is refused, with no question.
+- **A can below 0.1 µF is refused,** in the form and in a file, so write `47 µF` and not `47`. One
+  that's already saved still opens and is searched, but its value has to be put right before it's
+  saved from the form, or imported from an export.
 - **A bare `470` is 470, but `472` is a code.** Digits that end in 0 are read as a plain value, though
   a chip marked 470 is 47 Ω. A capacitor's plain number is in µF below 1, and otherwise in pF. A small
   `m` is milli. On a resistor `104K` is 104 kΩ, but `103G` is a code. In the search, the other meaning
-  is one click away. The drawer form shows the one that it took, and an import just takes it.
-- **A comma before three digits groups thousands in a value or a voltage,** as in `4,700` and
-  `1,000 V`. In millimeters, watts and percents, a comma is always the decimal mark.
+  is one click away. The drawer form shows the one that it took, and an import lists them all.
+- **`22K` and `.047K` are resistors.** For capacitors, write `22p` and `.047uK`.
+- **Five or six colors are read in the order typed.** If they make a different value backward, that's
+  offered as another meaning, and if they make one only backward, they're read so. Three or four are
+  turned round only if gold or silver comes first.
+- **A voltage whose comma is followed by exactly three digits is refused,** wherever it's written,
+  since `6,300 V` may be 6.3 V or 6300 V. In a value such a comma groups thousands, as in `4,700`. In
+  millimeters, watts and percents, a comma is always the decimal mark.
 - **A marking's tolerance or voltage doesn't change a request,** so `104K` finds what `100 nF` does.
   In the drawer form they do count, and a field that contradicts them is refused. If the value
   contradicts itself, as `1E104K 50V` does, the lower voltage and the wider tolerance count.
@@ -135,8 +142,9 @@ Run `stet prove --thorough` and `stet test --thorough --scripts` to check it all
   sides, and are never stacked. Leave your own room for leads and solder.
 - **The order** is fewest parts, then smallest worst-case error to a millionth, then smallest area,
   with up to ten of each size. An arrangement is left out if it would still pass with parts taken away.
-- **A package's size, and a resistor's ratings, are typical figures** unless you enter your own.
-  Temperature, aging, ripple and a ceramic's loss of capacitance under bias aren't modeled.
+- **A package's size, and a resistor's ratings, are typical figures** unless you enter your own. A
+  typical rating is shown like a typed one. Temperature, aging, ripple and a ceramic's loss of
+  capacitance under bias aren't modeled.
 
 ## The code
 
@@ -152,4 +160,6 @@ All of it is in site/src, with each file's tests beside it.
 
 It uses Stet's look, data_table, undo, uploads, icons, dialog, tabs, toasts and tooltips. It leaves out
 combobox, since a value's other meanings should stay in sight and not in a list that closes, and
-zoomable, since a drawing has three parts at most.
+zoomable, since a drawing has three parts at most. An import's question is a dialog of its own, since
+`dialog.confirm` has no room for a list. That list is plain sentences and not a data_table, which
+would show only a page or a screenful of them to a screen reader or the browser's Find.

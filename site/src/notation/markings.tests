@@ -155,7 +155,7 @@ test "nonsense, zero and values out of range are refused" {
 
 test "the kind only changes for a text that needs it" {
   expect kind_of(each("100nF", "1mF", ".1MF", "22J"), :resistor) == :capacitor
-  expect kind_of(each("4k7", "10k", "1M"), :capacitor) == :resistor
+  expect kind_of(each("4k7", "10k", "1M", "22K", ".047K"), :capacitor) == :resistor
   expect kind_of(each("104", "", "what"), :capacitor) == :capacitor
 }
 
