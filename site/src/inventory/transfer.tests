@@ -65,6 +65,9 @@ test "a file that was turned down can be chosen again, agreed to and undone" {
   before = exported(tab)
   import_rows(tab, four_rows)
   tab.click("Cancel")
+
+  // A browser says nothing if the file that's chosen is the one that the field still holds.
+  expect tab.value(css("input[type=file]")) == ""
   tab.type(css("input[type=file]"), "parts.csv")
   tab.click("Replace my drawers")
   expect labels(tab) == ["A1", "A2", "A3", "A4"]
