@@ -109,6 +109,10 @@ Run `stet prove --thorough` and `stet test --thorough --scripts` to check it all
 
 ## Its other rules
 
+- **The allowed error may be lopsided,** as in `+80/-20` or `-20/+80`. Either side may be 0. Below
+  stays under 100%, and above may reach 900%. If nothing passes, the advice raises the smaller side,
+  and both once they're level. It raises no side past 50%, and never lowers one.
+- **No number is parted from its unit** at the end of a line.
 - **An import asks first.** It says how many drawers go and how many come, and names any column that
   it didn't read, by its place if it's filled in but has no heading. It lists each row whose value has
   another meaning on its kind of part, with the line, what was written, the meaning taken and the
@@ -140,11 +144,31 @@ Run `stet prove --thorough` and `stet test --thorough --scripts` to check it all
   it by their leakage, which no marking gives.
 - **Space is a gap's length, width and height.** Parts stand as they're usually mounted, square to its
   sides, and are never stacked. Leave your own room for leads and solder.
-- **The order** is fewest parts, then smallest worst-case error to a millionth, then smallest area,
-  with up to ten of each size. An arrangement is left out if it would still pass with parts taken away.
+- **The order** is fewest parts, then smallest worst-case distance from the wanted value to a
+  millionth, however lopsided the error, then smallest area, with up to ten of each size. An
+  arrangement is left out if it would still pass with parts taken away.
 - **A package's size, and a resistor's ratings, are typical figures** unless you enter your own. A
   typical rating is shown like a typed one. Temperature, aging, ripple and a ceramic's loss of
   capacitance under bias aren't modeled.
+
+## The repair list's rules
+
+- **The list holds 40 places,** taken ones included. A line keeps the request that it was added with,
+  and has at least one place, and no fewer than have been taken. It's saved with the drawers, and Undo
+  covers it. An import, or emptying the sample, leaves it alone. It sets nothing aside, so the search
+  still sees the whole stock.
+- **The plan** gives each place one arrangement that passes, or none, and never uses more of a part
+  than you own. It fills as many places as it can, then uses the fewest parts, and then gives the
+  first place the earliest arrangement in the search's order, then the second, and so on. Being empty
+  counts as last. The same drawers and list always give the same plan.
+- **Its limit.** If settling that would take more than a few seconds, the page says that a better
+  plan may exist. The one that it shows fills at least as many places as taking each one's first card
+  in turn would, and leaves no place empty that the leftover parts could fill.
+- **An empty place** says that nothing passes if a search for it would find nothing now, and otherwise
+  that other places use its parts.
+- **"Take all"** removes exactly the parts shown, once, or nothing, as one Undo step. Those places
+  stay on the list, and show what was taken and from where, whatever happens to the drawers. They count
+  as filled, and are never planned again. Removing a line or clearing the list puts nothing back.
 
 ## The code
 
