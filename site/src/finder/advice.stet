@@ -3,18 +3,18 @@ import ../rules/cabinet { Cabinet }
 import ../rules/judge { Request }
 import ../rules/search { search }
 import ../rules/space { Space }
-import ../rules/units { BasisPoints }
+import ../rules/units { Allowance, BasisPoints }
 import ./figures
 
 // `error` holds the least error that lets something pass.
-pub type Obstacle = error(BasisPoints) | parts | space | voltage
+pub type Obstacle = error(Allowance) | parts | space | voltage
 
 // Past this, a part isn't a substitute at all.
 const widest_error = 5000
 
 pub fn obstacles(request: Request, cabinet: Cabinet) -> List<Obstacle> {
   var found = List<Obstacle>()
-  if least_error(request, cabinet) is some(points) { found.push(:error(points)) }
+  if least_error(request, cabinet) is some(error) { found.push(:error(error)) }
 
   eased: List<(Obstacle, Request)> = [
     (:parts, Request { ..request, max_parts: 3 }),
@@ -28,21 +28,27 @@ pub fn obstacles(request: Request, cabinet: Cabinet) -> List<Obstacle> {
   found
 }
 
+// The smaller side is raised first, and both once they're level.
+fn raised(error: Allowance, level: BasisPoints) -> Allowance {
+  Allowance { below: max(error.below, level), above: max(error.above, level) }
+}
+
 // A loose search hides the arrangements that only a tighter one needs. So this searches again, just
-// inside the best so far, until nothing is left.
-fn least_error(request: Request, cabinet: Cabinet) -> BasisPoints? {
-  var least: BasisPoints? = none
-  var error = widest_error
-  while error > request.error {
-    needed = search(Request { ..request, error }, cabinet, 1).map(found => {
+// inside the best so far, until nothing is left. The order favors neither side, so with a lopsided
+// error that may gain only a point at a time. Every other search therefore halves what's in doubt.
+fn least_error(request: Request, cabinet: Cabinet) -> Allowance? {
+  error = request.error
+  var too_low: Int = min(error.below, error.above), enough = widest_error + 1, halves = false
+  while too_low + 1 < enough {
+    level = if halves { (too_low + enough) / 2 } else { enough - 1 }
+    needed = search(Request { ..request, error: raised(error, level) }, cabinet, 1).map(found => {
       (low, high) = figures.offsets(found.range, request.amount)
-      max(-low, high)
+      max(if -low > error.below { -low } else { 0 }, if high > error.above { high } else { 0 })
     })
 
-    best = needed.min() else break
-    least = best
-    error = best - 1
+    halves = not halves and enough <= widest_error
+    if needed.min() is some(best) { enough = best } else { too_low = level }
   }
 
-  least
+  if enough <= widest_error { raised(error, enough) } else { none }
 }

@@ -43,7 +43,7 @@ pub view MatchCard(found: Match, request: Request, ...article) {
 // The track is the range that was asked for, and the band on it is the arrangement's.
 view WorstCase(found: Match, request: Request) {
   (low, high) = figures.offsets(found.range, request.amount)
-  span = F64(max(2 * request.error, 1))
+  span = F64(max(2 * request.error.below, 1))
 
   <div class="worst-case">
     <p>
@@ -59,9 +59,9 @@ view WorstCase(found: Match, request: Request) {
       ></div>
     </div>
     <div class="scale" aria-hidden="true">
-      <span>{offset_text(-request.error)}</span>
+      <span>{offset_text(-request.error.below)}</span>
       <span>{amount_text(request.kind, request.amount)}</span>
-      <span>{offset_text(request.error)}</span>
+      <span>{offset_text(request.error.above)}</span>
     </div>
   </div>
 }

@@ -4,7 +4,7 @@ import ../rules/model { Exact, exact }
 import ../rules/part { Part }
 import ../rules/range { around, worst_case }
 import ../rules/shape { Shape }
-import ../rules/units { BasisPoints }
+import ../rules/units { Allowance, BasisPoints }
 
 test "a range is rounded outward" {
   third = worst_case(:resistor, :parallel_2, [resistor("1k", 0), resistor("2k", 0)])
@@ -13,14 +13,15 @@ test "a range is rounded outward" {
 }
 
 test "each end of a range has its own prefix" {
-  expect range_text(:resistor, around(amount("1k"), 500)) == "950 Ω to 1.05 kΩ"
-  expect range_text(:resistor, around(1, 100)) == "0.00099 Ω to 0.00101 Ω"
-  expect range_text(:capacitor, around(amount("1F", :capacitor), 9999)) == "100 µF to 1.9999 F"
+  expect range_text(:resistor, around(amount("1k"), Allowance.even(500))) == "950 Ω to 1.05 kΩ"
+  expect range_text(:resistor, around(1, Allowance.even(100))) == "0.00099 Ω to 0.00101 Ω"
+  expect range_text(:capacitor, around(amount("1F", :capacitor), Allowance.even(9999)))
+    == "100 µF to 1.9999 F"
 }
 
-test "any request's range can be written" (kind: Kind, wanted: Amount, error: BasisPoints) {
+test "any request's range can be written" (kind: Kind, wanted: Amount, error: Allowance) {
   _ = range_text(kind, around(wanted, error))
-  expect offsets(around(wanted, error), wanted) == (-Int(error), Int(error))
+  expect offsets(around(wanted, error), wanted) == (-Int(error.below), Int(error.above))
 }
 
 test "a drawer that gives two parts shows the heavier load" {
@@ -51,13 +52,13 @@ fn read_back(text: Str, kind: Kind) -> Exact {
 test "a range's text takes in the whole range, and is within a ten-thousandth of it" (
   kind: Kind,
   wanted: Amount,
-  error: BasisPoints,
+  error: Allowance,
 ) {
   (low_text, high_text) = range_text(kind, around(wanted, error)).cut_text(" to ")
   (low, high) = (read_back(low_text, kind), read_back(high_text else "", kind))
   (real_low, real_high) = (
-    exact(wanted).times(exact(whole - error, whole)),
-    exact(wanted).times(exact(whole + error, whole)),
+    exact(wanted).times(exact(whole - error.below, whole)),
+    exact(wanted).times(exact(whole + error.above, whole)),
   )
   expect not low.exceeds(real_low) and low.times(exact(10_001, 10_000)).exceeds(real_low)
   expect not real_high.exceeds(high) and real_high.times(exact(10_001, 10_000)).exceeds(high)

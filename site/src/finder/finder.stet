@@ -49,7 +49,7 @@ pub view Finder(
 
   fn ease(obstacle: Obstacle) {
     match obstacle {
-      :error(points) => @error = decimals.write(points, 2)
+      :error(error) => @error = decimals.write(error.below, 2)
       :parts => @parts = 3
       :space => (@length, @width, @height) = ("", "", "")
       :voltage => {}

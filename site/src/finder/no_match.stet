@@ -1,7 +1,7 @@
 // What's shown in place of an empty shortlist.
 import icons { Icon }
 import ../inventory/store
-import ../notation/quantities { percent_text, voltage_text }
+import ../notation/quantities { error_text, voltage_text }
 import ../rules/judge { Request }
 import ./advice { Obstacle }
 
@@ -31,9 +31,9 @@ pub view NoMatch(request: Request, on.ease: Obstacle) {
 // The voltage is a fact about the circuit, so there's no button that wishes it away.
 fn words_for(obstacle: Obstacle, request: Request) -> (Text, Text?) {
   match obstacle {
-    :error(points) => (
-      "The closest that you can get is within {percent_text(points)}.",
-      "Allow ±{percent_text(points)}",
+    :error(error) => (
+      "The closest that you can get is within {error_text(error).replace("±", "")}.",
+      "Allow {error_text(error)}",
     )
     :parts => ("It can be done with more parts.", "Allow three parts")
     :space => ("It can be done, but not in that space.", "Lift the space limit")

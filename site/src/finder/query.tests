@@ -59,7 +59,13 @@ type Zeros = Int where -3 <= it <= 8
 
 // This goes past what's proved, to words, commas and ratings after the value.
 test "every ending makes the same request" (kind: Kind, figures: Figures, zeros: Zeros) {
-  wanted = Request { kind, amount: figures * Int(10).pow(zeros + 3), error: 200, voltage: 5000 }
+  wanted = Request {
+    kind,
+    amount: figures * Int(10).pow(zeros + 3),
+    error: Allowance.even(200),
+    voltage: 5000,
+  }
+
   for (ending, power) in endings(kind) {
     number = shifted(figures, zeros - power)
     expect request_for(kind, "{number}{ending}") == wanted
@@ -107,7 +113,7 @@ test "each limit goes to its own place in the request" {
   expect query.request() == Request {
     kind: :resistor,
     amount: 1_000_000,
-    error: 50,
+    error: Allowance.even(50),
     voltage: 3300,
     space: Space { length: 7000, height: 2000 },
     max_parts: 2,

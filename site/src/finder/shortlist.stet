@@ -24,7 +24,7 @@ pub view Shortlist(
   on.ease: Obstacle,
 ) {
   <header>
-    <h2>"{amount_text(request.kind, request.amount)} ±{percent_text(request.error)}"</h2>
+    <h2>"{amount_text(request.kind, request.amount)} ±{percent_text(request.error.below)}"</h2>
     <p id="allowed" class="muted">
       "Has to stay within {figures.range_text(request.kind, request.allowed())}"
     </p>

@@ -1,7 +1,7 @@
 // Reads and writes the quantities that go with a value: tolerances, voltages, powers and lengths.
 import unicode
 import ../rules/part { Dimensions }
-import ../rules/units { Amount, BasisPoints, Kind, Microns, Microwatts, Millivolts, Tolerance }
+import ../rules/units { Allowance, Amount, BasisPoints, Kind, Microns, Microwatts, Millivolts, Tolerance }
 import ./decimals
 
 // Writes a value with the prefix that suits it, as in "4.7 kΩ" or "100 nF".
@@ -28,8 +28,12 @@ pub table prefix_for(kind: Kind, amount: Int) -> (Str, Int) {
 pub fn percent_text(points: Int) -> Text { "{decimals.write(points, 2)}%" }
 
 pub fn tolerance_text(tolerance: Tolerance) -> Text {
-  if tolerance.below == tolerance.above { return "±{percent_text(tolerance.above)}" }
-  "+{decimals.write(tolerance.above, 2)}/−{percent_text(tolerance.below)}"
+  error_text(Allowance { below: tolerance.below, above: tolerance.above })
+}
+
+pub fn error_text(error: Allowance) -> Text {
+  if error.below == error.above { return "±{percent_text(error.above)}" }
+  "+{decimals.write(error.above, 2)}/−{percent_text(error.below)}"
 }
 
 pub fn voltage_text(voltage: Int) -> Text { "{decimals.write(voltage, 3)} V" }

@@ -6,6 +6,9 @@ import ./judge { Arrangement, Request, judge }
 import ./shape { Shape, Wiring }
 import ./space { lay_out }
 
+// No request allows as much as this, which is 1000%.
+const any_error = 10.0
+
 pub fn propose(request: Request, cabinet: Cabinet, limit: Size) -> List<Arrangement> {
   var hunt = Hunt { request, cabinet, limit, pool: usable_stock(request, cabinet) }
   hunt.try_singles()
@@ -111,24 +114,32 @@ fn pair(wiring: Wiring, one: Size, other: Size) -> Candidate {
 
 // The run of the pool whose parts, wired to `rest`, come near enough to be worth a look.
 fn Hunt.reach(self, wiring: Wiring, rest: F64) -> (Size, Size) {
-  (kind, target, error) = (@request.kind, F64(@request.amount), @cutoff())
+  (kind, (least, most)) = (@request.kind, @window(@cutoff()))
   (
-    @pool.partition_point(it => join(kind, wiring, it.value, rest) < target * (1.0 - error)),
-    @pool.partition_point(it => join(kind, wiring, it.value, rest) <= target * (1.0 + error)),
+    @pool.partition_point(it => join(kind, wiring, it.value, rest) < least),
+    @pool.partition_point(it => join(kind, wiring, it.value, rest) <= most),
+  )
+}
+
+// The least and the most that the request allows, with neither more than `cutoff` from its value.
+fn Hunt.window(self, cutoff: F64) -> (F64, F64) {
+  target = F64(@request.amount)
+  (
+    target * (1.0 - min(share_of(@request.error.below) + slack, cutoff)),
+    target * (1.0 + min(share_of(@request.error.above) + slack, cutoff)),
   )
 }
 
 // The largest error that could still get on the list, which shrinks as the list fills.
 fn Hunt.cutoff(self) -> F64 {
-  allowed = share_of(@request.error) + slack
-  if @best.size < @limit { return allowed }
+  if @best.size < @limit { return any_error }
   last = @best.last() else return 0.0
-  min(allowed, F64(last.rank.0 + 1) / 1e6)
+  F64(last.rank.0 + 1) / 1e6
 }
 
 // The checks go from the cheapest to the dearest.
 fn Hunt.consider(edit self, candidate: Candidate) {
-  error = @error_of(candidate)
+  error = @error_of(candidate) else return
   if error > @cutoff() or @overloads(candidate) { return }
 
   rank = @rank_of(candidate, error)
@@ -138,11 +149,15 @@ fn Hunt.consider(edit self, candidate: Candidate) {
   @best.truncate(@limit)
 }
 
-fn Hunt.error_of(self, candidate: Candidate) -> F64 {
+// Its worst-case distance from the wanted value, or none if it's outside the request on either
+// side.
+fn Hunt.error_of(self, candidate: Candidate) -> F64? {
   (a, b, c) = (@pool[candidate.a], @pool[candidate.b], @pool[candidate.c])
   target = F64(@request.amount)
   low = combine(@request.kind, candidate.shape, a.low, b.low, c.low)
   high = combine(@request.kind, candidate.shape, a.high, b.high, c.high)
+  (least, most) = @window(any_error)
+  if low < least or high > most { return none }
   max(target - low, high - target) / target
 }
 
@@ -150,7 +165,7 @@ fn Hunt.rank_of(self, candidate: Candidate, error: F64) -> Rank {
   Candidate { shape, a, b, c } = candidate
   area = candidate.positions().sum(at => @pool[at].pick.part.area())
   drawers = if a == b and b == c { 1 } else if a == b or b == c or a == c { 2 } else { 3 }
-  ((error * 1e6).round().to_int_clamped(0, 1_000_000), area, drawers, Int(shape), a, b, c)
+  ((error * 1e6).round().to_int_clamped(0, 10_000_000), area, drawers, Int(shape), a, b, c)
 }
 
 fn Candidate.positions(self) -> List<Size> { [@a, @b, @c][..@shape.count] }
@@ -165,8 +180,7 @@ fn Hunt.has_spare_part(edit self, candidate: Candidate) -> Bool {
 }
 
 fn Hunt.passes(edit self, candidate: Candidate) -> Bool {
-  if @error_of(candidate) > share_of(@request.error) + slack { return false }
-  if @overloads(candidate) { return false }
+  if @error_of(candidate) is none or @overloads(candidate) { return false }
   if candidate.shape.count == 3 { return @is_approved(candidate) }
 
   // Each pair is asked about again for every triple that holds it.

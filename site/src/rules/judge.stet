@@ -10,7 +10,7 @@ import ./physics {
 import ./range { Range }
 import ./shape { Shape }
 import ./space { Space, Spot, can_fit, is_layout, lay_out }
-import ./units { Amount, BasisPoints, Kind, Millivolts, whole }
+import ./units { Allowance, Amount, Kind, Millivolts, whole }
 
 pub type PartCount = Int where 1 <= it <= 3
 
@@ -18,7 +18,7 @@ pub type PartCount = Int where 1 <= it <= 3
 pub data Request {
   kind: Kind,
   amount: Amount,
-  error: BasisPoints,
+  error: Allowance,
   voltage: Millivolts,
   space: Space = Space {},
   max_parts: PartCount = 3,
@@ -59,9 +59,9 @@ spec fn works(shape: Shape, parts: [Part], values: [Ratio], request: Request) ->
 
   real = measured(request.kind, shape, values)
   is_between(
-    request.amount * (whole - request.error),
+    request.amount * (whole - request.error.below),
     real,
-    request.amount * (whole + request.error),
+    request.amount * (whole + request.error.above),
   ) and every at in 0..parts.size { survives(shape, parts, values, at, request.voltage) }
 }
 
@@ -111,8 +111,8 @@ pub fn judge(arrangement: Arrangement, request: Request, cabinet: Cabinet) -> Ma
 spec fn worst_cases_pass(shape: Shape, parts: [Part], request: Request) -> Bool {
   require parts.size == shape.count
 
-  least = ratio(request.amount * (whole - request.error))
-  most = ratio(request.amount * (whole + request.error))
+  least = ratio(request.amount * (whole - request.error.below))
+  most = ratio(request.amount * (whole + request.error.above))
   at_most(least, measured(request.kind, shape, all_lowest(parts)))
     and at_most(measured(request.kind, shape, all_highest(parts)), most)
     and every at in 0..parts.size { load.peak_is_rated(shape, parts, at, request.voltage) }

@@ -10,7 +10,7 @@ const drawers = Cabinet.of([
 const tight = Request {
   kind: :resistor,
   amount: 50_000,
-  error: 500,
+  error: Allowance.even(500),
   voltage: 4873,
   space: Space { length: 2500, width: 2000, height: 600 },
   max_parts: 2,
@@ -24,7 +24,9 @@ fn passes(request: Request, shape: Shape = :parallel_2, id: Int = 1) -> Bool {
 
 test "an arrangement passes right at every limit, and fails just past any one" {
   expect passes(tight)
-  expect not passes(Request { ..tight, error: 499 })
+  expect not passes(Request { ..tight, error: Allowance.even(499) })
+  expect not passes(Request { ..tight, error: Allowance { below: 499, above: 90_000 } })
+  expect not passes(Request { ..tight, error: Allowance { below: 9999, above: 499 } })
   expect not passes(Request { ..tight, voltage: 4874 })
   expect not passes(Request { ..tight, space: Space { ..tight.space, length: 2499 } })
   expect not passes(Request { ..tight, space: Space { ..tight.space, height: 599 } })
@@ -32,12 +34,18 @@ test "an arrangement passes right at every limit, and fails just past any one" {
 }
 
 test "a third part isn't used when there are only two" {
-  loose = Request { kind: :resistor, amount: amount("250R"), error: 5000, voltage: 0 }
+  loose = Request {
+    kind: :resistor,
+    amount: amount("250R"),
+    error: Allowance.even(5000),
+    voltage: 0,
+  }
+
   expect passes(loose, shape: :series_2) and not passes(loose, shape: :series_3)
 }
 
 test "a capacitor doesn't stand in for a resistor" {
-  request = Request { kind: :capacitor, amount: 100_000, error: 500, voltage: 0 }
+  request = Request { kind: :capacitor, amount: 100_000, error: Allowance.even(500), voltage: 0 }
   expect passes(request, shape: :single, id: 2)
   expect not passes(Request { ..request, kind: :resistor }, shape: :single, id: 2)
 }

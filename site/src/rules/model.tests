@@ -75,16 +75,24 @@ fn corners(parts: [Part]) -> List<List<Exact>> {
   })
 }
 
-// The furthest that the value can be from the wanted one, as a share of it.
-pub fn worst_error(arrangement: Arrangement, request: Request) -> Exact {
+// How far the value can fall short of the wanted one, and how far it can overshoot, as shares of
+// it.
+pub fn worst_each_way(arrangement: Arrangement, request: Request) -> (Exact, Exact) {
   wanted = exact(request.amount)
-  var worst = exact(0)
+  var below = exact(0), above = exact(0)
   for values in corners(arrangement.parts()) {
     value = value_of(request.kind, arrangement.shape, values)
-    worst = larger(worst, larger(value.minus(wanted), wanted.minus(value)).over(wanted))
+    below = larger(below, wanted.minus(value).over(wanted))
+    above = larger(above, value.minus(wanted).over(wanted))
   }
 
-  worst
+  (below, above)
+}
+
+// The furthest that it can be from the wanted one.
+pub fn worst_error(arrangement: Arrangement, request: Request) -> Exact {
+  (below, above) = worst_each_way(arrangement, request)
+  larger(below, above)
 }
 
 // The voltage across one resistor, by Ohm's law.
@@ -180,7 +188,9 @@ pub fn passes(arrangement: Arrangement, request: Request, cabinet: Cabinet) -> B
     if arrangement.picks.count(pick => pick.id == id) > drawer.count { return false }
   }
 
-  if worst_error(arrangement, request).exceeds(exact(request.error, 10_000)) { return false }
+  (below, above) = worst_each_way(arrangement, request)
+  if below.exceeds(exact(request.error.below, 10_000)) { return false }
+  if above.exceeds(exact(request.error.above, 10_000)) { return false }
   for at, part in parts {
     (millivolts, microwatts) = peak_load(arrangement, at, request.voltage)
     if millivolts.exceeds(exact(part.max_voltage)) { return false }

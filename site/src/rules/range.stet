@@ -4,7 +4,7 @@ import ./fraction { Fraction }
 import ./part { Part }
 import ./physics { all_highest, all_lowest, highest, joined, lowest, measured, ratio }
 import ./shape { Shape, Wiring }
-import ./units { Amount, BasisPoints, Kind, whole }
+import ./units { Allowance, Amount, Kind, whole }
 
 // Both ends are in ten-thousandths of an Amount's unit.
 pub data Range { low: Fraction, high: Fraction }
@@ -22,13 +22,13 @@ pub fn high_end(part: Part) -> Integer {
 }
 
 // The values that are within `error` of an amount.
-pub fn around(amount: Amount, error: BasisPoints) -> Range {
-  claim result.low.value() == ratio(amount * (whole - error))
-  claim result.high.value() == ratio(amount * (whole + error))
+pub fn around(amount: Amount, error: Allowance) -> Range {
+  claim result.low.value() == ratio(amount * (whole - error.below))
+  claim result.high.value() == ratio(amount * (whole + error.above))
 
   Range {
-    low: Fraction.whole(Integer.from_int(amount).mul_int(whole - error)),
-    high: Fraction.whole(Integer.from_int(amount).mul_int(whole + error)),
+    low: Fraction.whole(Integer.from_int(amount).mul_int(whole - error.below)),
+    high: Fraction.whole(Integer.from_int(amount).mul_int(whole + error.above)),
   }
 }
 

@@ -33,7 +33,7 @@ test "a lopsided tolerance" {
 
 test "a range that ends right on the limit is within it" {
   range = worst_case(:resistor, :parallel_3, [resistor("10k"), resistor("20k"), resistor("10k")])
-  expect range.is_within(around(amount("4k"), 500))
-  expect not range.is_within(around(amount("4k"), 499))
-  expect not range.is_within(around(amount("4k") + each(-1, 1), 500))
+  expect range.is_within(around(amount("4k"), Allowance.even(500)))
+  expect not range.is_within(around(amount("4k"), Allowance.even(499)))
+  expect not range.is_within(around(amount("4k") + each(-1, 1), Allowance.even(500)))
 }

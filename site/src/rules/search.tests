@@ -7,14 +7,14 @@ import ./part { Dimensions, Part }
 import ./shape { Shape }
 import ./sketches { Sketch, drawer_for, request_for }
 import ./space { Space }
-import ./units { Amount, BasisPoints, Kind, Microns }
+import ./units { Allowance, Amount, BasisPoints, Kind, Microns }
 
 fn stocked(parts: [(Part, Int)]) -> Cabinet {
   Cabinet.of(parts.map(((part, count)) => Drawer { label: "", part, count }))
 }
 
 fn ohms(text: Str, error: BasisPoints = 500, voltage: Int = 1000) -> Request {
-  Request { kind: :resistor, amount: amount(text), error, voltage }
+  Request { kind: :resistor, amount: amount(text), error: Allowance.even(error), voltage }
 }
 
 fn listed(request: Request, cabinet: Cabinet) -> List<Text> {
@@ -52,13 +52,26 @@ test "only as many as are owned are used" {
   request = Request {
     kind: :capacitor,
     amount: amount("300n", :capacitor),
-    error: 1000,
+    error: Allowance.even(1000),
     voltage: 5000,
   }
 
   expect listed(request, stocked([(capacitor("100n"), 2)])).is_empty()
   expect listed(request, stocked([(capacitor("100n"), 2), (capacitor("100n"), 1)])).size == 1
   expect listed(request, stocked([])).is_empty()
+}
+
+test "a lopsided error holds on each side, and the order goes by distance even past 100%" {
+  // The furthest is the smallest, so that it would come first if the distances were taken as equal.
+  tiny = Dimensions { length: 1000, width: 500, height: 500 }
+  cabinet = stocked(
+    ["990R", "1k", "3k", "10k1"].map(value => (resistor(value, 0), 1))
+      + [(Part { ..resistor("10k", 0), size: tiny }, 1)]
+  )
+  request = Request { ..ohms("1k"), error: Allowance { below: 0, above: 90_000 }, max_parts: 1 }
+  expect listed(request, cabinet) == ["single: 1 kΩ", "single: 3 kΩ", "single: 10 kΩ"]
+  expect listed(Request { ..request, error: Allowance { below: 100, above: 0 } }, cabinet)
+    == ["single: 1 kΩ", "single: 990 Ω"]
 }
 
 fn passes(shape: Shape, picks: [Pick], request: Request, cabinet: Cabinet) -> Bool {
@@ -84,7 +97,7 @@ test "it finds just what trying everything finds" (kind: Kind, owned: [Sketch; 4
 
 // How far each limit is from the tightest that an arrangement can meet.
 type Margin = exact | just_short | roomy
-data Margins { error: Margin, voltage: Margin, length: Margin, height: Margin }
+data Margins { below: Margin, above: Margin, voltage: Margin, length: Margin, height: Margin }
 
 fn eased(limit: Int, margin: Margin, step: Int = 1) -> Int {
   limit
@@ -103,18 +116,21 @@ fn tailored(planted: Arrangement, margins: Margins, cabinet: Cabinet) -> Request
   loose = Request {
     kind,
     amount: try Amount.of(nominal.rounded(:half_up)),
-    error: 9999,
+    error: Allowance.even(9999),
     voltage: 0,
   }
 
-  points = model.worst_error(planted, loose).times(exact(10_000)).rounded(:ceiling)
+  (below, above) = model.worst_each_way(planted, loose)
   too_high = Int(100_000_001).partition_point(
     voltage => passes(planted.shape, planted.picks, Request { ..loose, voltage }, cabinet)
   )
 
   Request {
     ..loose,
-    error: eased(points, margins.error).clamp(0, 9999),
+    error: Allowance {
+      below: eased(below.times(exact(10_000)).rounded(:ceiling), margins.below).clamp(0, 9999),
+      above: eased(above.times(exact(10_000)).rounded(:ceiling), margins.above).clamp(0, 90_000),
+    },
     voltage: eased(too_high - 1, margins.voltage, step: -1).clamp(0, 100_000_000),
     space: Space {
       length: Microns.of(eased(parts.sum(part => Int(part.size.width)), margins.length)),

@@ -3,7 +3,7 @@ import ./cabinet { Drawer }
 import ./judge { Request }
 import ./part { Dimensions, Part }
 import ./space { Space }
-import ./units { Kind }
+import ./units { Allowance, Kind }
 
 // Few enough choices that values tie, add up exactly and land right on the limits.
 pub type Choice = Int where 0 <= it <= 11
@@ -32,11 +32,18 @@ pub fn drawer_for(kind: Kind, sketch: Sketch) -> Drawer {
   Drawer { label: "", part, count: [3, 2, 1, 0][sketch.count % 4] }
 }
 
+// Each is above and then below, as it's written.
+const errors = [
+  (2000, 2000), (1000, 1000), (500, 500), (5000, 5000), (100, 100), (0, 0), (8000, 2000), (1000, 0),
+  (0, 1000), (90_000, 0), (100, 6000), (3000, 500),
+]
+
 pub fn request_for(kind: Kind, sketch: Sketch) -> Request {
+  (above, below) = errors[sketch.tolerance]
   Request {
     kind,
     amount: tens_of_units[sketch.value] * 10_000,
-    error: [2000, 1000, 500, 5000, 100, 0][sketch.tolerance % 6],
+    error: Allowance { below, above },
     voltage: [0, 3000, 5000, 8000][sketch.rating % 4],
     space: [
       Space {},

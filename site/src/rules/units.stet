@@ -32,3 +32,12 @@ pub Tolerance is Json
 pub fn Tolerance.even(points: BasisPoints) -> Tolerance {
   Tolerance { below: points, above: points }
 }
+
+// How far a request lets a value be from the wanted one, each way, in hundredths of a percent.
+pub data Allowance { below: BasisPoints, above: Excess }
+
+pub type Excess = Int where 0 <= it <= 9 * whole
+
+pub fn Allowance.even(points: BasisPoints) -> Allowance {
+  Allowance { below: points, above: points }
+}
