@@ -35,8 +35,10 @@ hgroup p { margin: 0; font-size: 0.85rem }
 }
 
 .band { position: absolute; top: 3px; bottom: 3px; min-width: 3px; border-radius: 2px; background: var(--success-mark) }
-.track::after { content: ""; position: absolute; inset: -2px auto -2px 50%; border-left: 1px solid var(--foreground) }
-.scale { display: flex; justify-content: space-between; font-size: 0.72rem; color: var(--muted-foreground) }
+.mark { position: absolute; inset-block: -2px; border-left: 1px solid var(--foreground) }
+.scale { display: flex; gap: 0.5rem; font-size: 0.72rem; white-space: nowrap; color: var(--muted-foreground) }
+.scale span:nth-child(odd) { flex-basis: 0 }
+.scale span:last-child { text-align: right }
 
 .needs { display: grid; gap: 0.45rem; margin: 0; padding: 0; list-style: none }
 .needs li { display: grid; grid-template-columns: auto 1fr auto; gap: 0.65rem; align-items: start; margin: 0 }

@@ -43,7 +43,9 @@ pub view MatchCard(found: Match, request: Request, ...article) {
 // The track is the range that was asked for, and the band on it is the arrangement's.
 view WorstCase(found: Match, request: Request) {
   (low, high) = figures.offsets(found.range, request.amount)
-  span = F64(max(2 * request.error.below, 1))
+  (below, above) = (request.error.below, request.error.above)
+  span = F64(max(below + above, 1))
+  wanted_at = if below == above { 50.0 } else { 100.0 * F64(below) / span }
 
   <div class="worst-case">
     <p>
@@ -54,14 +56,15 @@ view WorstCase(found: Match, request: Request) {
     <div class="track" aria-hidden="true">
       <div
         class="band"
-        style.left="{50.0 + 100.0 * F64(low) / span}%"
+        style.left="{wanted_at + 100.0 * F64(low) / span}%"
         style.width="{100.0 * F64(high - low) / span}%"
       ></div>
+      <div class="mark" style.left="{wanted_at}%"></div>
     </div>
     <div class="scale" aria-hidden="true">
-      <span>{offset_text(-request.error.below)}</span>
+      <span style.flex-grow="{wanted_at}">{offset_text(-below)}</span>
       <span>{amount_text(request.kind, request.amount)}</span>
-      <span>{offset_text(request.error.above)}</span>
+      <span style.flex-grow="{100.0 - wanted_at}">{offset_text(above)}</span>
     </div>
   </div>
 }

@@ -1,6 +1,6 @@
 // The search screen: a request, and what the drawers can make of it.
 import ../inventory/store
-import ../notation/decimals
+import ../notation/quantities
 import ../rules/judge { Arrangement, PartCount }
 import ../rules/search { search }
 import ../rules/units { Kind }
@@ -49,7 +49,7 @@ pub view Finder(
 
   fn ease(obstacle: Obstacle) {
     match obstacle {
-      :error(error) => @error = decimals.write(error.below, 2)
+      :error(error) => @error = quantities.typed_error(error)
       :parts => @parts = 3
       :space => (@length, @width, @height) = ("", "", "")
       :voltage => {}
@@ -64,6 +64,7 @@ pub view Finder(
       <limits.PartsField most={edit @parts}/>
       <limits.GapField length={edit @length} width={edit @width} height={edit @height}/>
       <p class="muted">
+        "The error can differ each way, as in " <span class="example">"+80/-20"</span> ". "
         match @kind {
           :resistor => "Give the most that the voltage can be. It decides how hot each resistor gets."
           :capacitor => "Give the most that the voltage can be. Each capacitor has to stand all of it, even in a row."

@@ -3,13 +3,23 @@ import ../notation/quantities
 import ../rules/judge { PartCount }
 import ./query { is_side }
 
+// A phone's keypad for decimals has no plus, minus or slash, so this asks for the whole keyboard.
 pub view ErrorField(edit text: Text) {
+  has_sides = @text.has('/') and quantities.read_percent(@text) is none
+
   <LimitField
     label="Allowed error"
-    unit="± %"
+    unit={if has_sides { "%" } else { "± %" }}
+    inputmode="text"
     text={edit @text}
-    is_valid={quantities.read_percent(@text) is not none}
-    problem="Give a percentage below 100."
+    is_valid={quantities.read_error(@text) is not none}
+    problem={
+      if has_sides {
+        "Give it as +80/-20, with up to 900 above and under 100 below."
+      } else {
+        "Give a percentage below 100."
+      }
+    }
   />
 }
 
@@ -17,22 +27,23 @@ pub view VoltageField(edit text: Text) {
   <LimitField
     label="Voltage across it"
     unit="V"
+    inputmode="decimal"
     text={edit @text}
     is_valid={quantities.read_voltage(@text) is not none}
     problem="Give volts, such as 3.3."
   />
 }
 
-view LimitField(label: Str, unit: Str, edit text: Text, is_valid: Bool, problem: Str) {
+view LimitField(label: Str, unit: Str, edit text: Text, is_valid: Bool, problem: Str, ...input) {
   <label class="limit">
     {label}
     <span class="input">
       <input
         aria-label={label}
-        inputmode="decimal"
         autocomplete="off"
         value={edit @text}
         aria-invalid={not is_valid}
+        ...
       />
       <span class="muted">{unit}</span>
     </span>

@@ -5,7 +5,7 @@ import ../notation/reading { Reading }
 import ../notation/spellings { spells }
 import ../rules/judge { PartCount, Request }
 import ../rules/space { Space }
-import ../rules/units { Allowance, Amount, Kind, Microns }
+import ../rules/units { Amount, Kind, Microns }
 
 pub data Query {
   kind: Kind,
@@ -31,7 +31,7 @@ pub fn Query.request(self) -> Request? {
   Request {
     kind: @kind,
     amount: (try markings.read(@value, @kind)).amount,
-    error: Allowance.even(try quantities.read_percent(@error)),
+    error: try quantities.read_error(@error),
     voltage: try quantities.read_voltage(@volts),
     space: Space {
       length: quantities.read_length(@length),

@@ -1,3 +1,5 @@
+import ../rules/units { Allowance }
+
 const blank = Query {
   kind: :resistor,
   value: "",

@@ -1,5 +1,5 @@
 // The arrangements that pass, grouped by how many parts they take.
-import ../notation/quantities { amount_text, percent_text }
+import ../notation/quantities { amount_text, error_text }
 import ../rules/judge { Arrangement, Match, Request }
 import ./advice { Obstacle }
 import ./card { MatchCard }
@@ -24,7 +24,7 @@ pub view Shortlist(
   on.ease: Obstacle,
 ) {
   <header>
-    <h2>"{amount_text(request.kind, request.amount)} ±{percent_text(request.error.below)}"</h2>
+    <h2>"{amount_text(request.kind, request.amount)} {error_text(request.error)}"</h2>
     <p id="allowed" class="muted">
       "Has to stay within {figures.range_text(request.kind, request.allowed())}"
     </p>

@@ -5,7 +5,7 @@ import ../notation/markings
 import ../notation/quantities { amount_text, percent_text }
 import ../notation/reading { Reading }
 import ../notation/typing { Typing }
-import ../rules/units { Kind }
+import ../rules/units { Allowance, Kind }
 import ./band_picker { BandPicker }
 import ./query { other_readings }
 
@@ -101,7 +101,7 @@ view MarkedTolerance(reading: Reading, edit error: Text) {
   tolerance = reading.tolerance else return
   points = min(tolerance.below, tolerance.above)
 
-  if quantities.read_percent(@error) != points {
+  if quantities.read_error(@error) != Allowance.even(points) {
     <button type="button" class="link" on.click={@error = decimals.write(points, 2)}>
       "Allow its marked ±{percent_text(points)}"
     </button>

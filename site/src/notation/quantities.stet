@@ -1,7 +1,9 @@
 // Reads and writes the quantities that go with a value: tolerances, voltages, powers and lengths.
 import unicode
 import ../rules/part { Dimensions }
-import ../rules/units { Allowance, Amount, BasisPoints, Kind, Microns, Microwatts, Millivolts, Tolerance }
+import ../rules/units {
+  Allowance, Amount, BasisPoints, Excess, Kind, Microns, Microwatts, Millivolts, Tolerance,
+}
 import ./decimals
 
 // Writes a value with the prefix that suits it, as in "4.7 kΩ" or "100 nF".
@@ -36,6 +38,12 @@ pub fn error_text(error: Allowance) -> Text {
   "+{decimals.write(error.above, 2)}/−{percent_text(error.below)}"
 }
 
+// An error as it's typed into its field.
+pub fn typed_error(error: Allowance) -> Text {
+  (above, below) = (decimals.write(error.above, 2), decimals.write(error.below, 2))
+  if error.below == error.above { above } else { "+{above}/-{below}" }
+}
+
 pub fn voltage_text(voltage: Int) -> Text { "{decimals.write(voltage, 3)} V" }
 
 pub fn power_text(power: Int) -> Text {
@@ -55,8 +63,31 @@ pub fn read_percent(text: Str) -> BasisPoints? {
     else typed.strip_prefix("+/-")
     else typed.strip_prefix("+-")
     else typed[..]
-  (number, "" | "%") = decimals.split_number(unsigned) else return none
-  BasisPoints.of(try read_small(number, 2))
+  BasisPoints.of(try read_points(unsigned))
+}
+
+fn read_points(text: Str) -> Int? {
+  (number, "" | "%") = decimals.split_number(text) else return none
+  read_small(number, 2)
+}
+
+// Reads a percentage, or a lopsided error such as "+80/-20" or "-20/+80". A side of 0 needs no
+// sign.
+pub fn read_error(text: Str) -> Allowance? {
+  if read_percent(text) is some(points) { return Allowance.even(points) }
+
+  typed = tidy(text)
+  (first, some(second)) = typed.cut('/') else return none
+  is_turned = first.starts_with("-") or second.starts_with("+")
+  (above, below) = if is_turned { (second, first) } else { (first, second) }
+  Allowance {
+    below: try BasisPoints.of(try read_side(below, "-")),
+    above: try Excess.of(try read_side(above, "+")),
+  }
+}
+
+fn read_side(text: Str, sign: Str) -> Int? {
+  if read_points(text) == 0 { 0 } else { read_points(try text.strip_prefix(sign)) }
 }
 
 // Reads a percentage, or a lopsided tolerance such as "+80/-20%".

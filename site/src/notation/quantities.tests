@@ -15,6 +15,30 @@ test "tolerances" {
   expect read_tolerance(each("+80/-20%", "+80% -20%")) == Tolerance { below: 2000, above: 8000 }
 }
 
+test "an error may be lopsided, in either order" {
+  expect read_error(each("+80/-20", "+80/−20%", " +80% / -20% ", "-20/+80"))
+    == Allowance { below: 2000, above: 8000 }
+  expect read_error(each("+900/-99.99", "+900,0/-99,99"))
+    == Allowance { below: 9999, above: 90_000 }
+  expect read_error(each("+5/-0", "+5/0", "0/+5")) == Allowance { below: 0, above: 500 }
+  expect read_error(each("+0/-5", "0/-5", "-5/0")) == Allowance { below: 500, above: 0 }
+}
+
+test "an even error reads as it always has" {
+  expect read_error(each("5", "±5 %", "+/-5", "+5/-5")) == Allowance.even(500)
+  expect read_error(each("", "100", "200", "-5", "+5")) is none
+}
+
+test "an error is refused if a side is too wide, or it's unclear which side is which" {
+  expect read_error(each("+901/-20", "+900.01/-20", "+80/-100", "+100/-100")) is none
+  expect read_error(each("80/20", "+80/20", "+80/+20", "-80/-20", "+80/", "+8/0-20", "+1/-2/-3"))
+    is none
+}
+
+test "an error reads back, as it's shown and as it's typed" (error: Allowance) {
+  expect read_error(error_text(error)) == error and read_error(typed_error(error)) == error
+}
+
 test "voltages" {
   expect read_voltage(each("3.3", "3,3 V", "3V3", "3300mV", "0.0033 kV")) == 3300
   expect read_voltage("0") == 0
