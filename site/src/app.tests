@@ -1,5 +1,5 @@
 import test_tabs { BrowserTab, css, open_tab, wait }
-import ./helpers { open_with_drawers, open_with_few_parts }
+import ./helpers { expect_tied_units, open_with_drawers, open_with_few_parts }
 
 with test_tabs
 
@@ -32,7 +32,7 @@ test "each match shows its range, its drawers and its loads" {
 test "a match says which parts to look for, and warns of a can's polarity" {
   tab = open_with_few_parts("/?kind=capacitor&wanted=47u&error=25&volts=9")
   expect tab.texts(css(".scale span")) == ["−25%", "47 µF", "+25%"]
-  expect tab.has_text(css(".needs"), "1 × 47 µF ±20%, small can")
+  expect tab.texts(css(".needs"))[0].contains("1 × 47 µF ±20%, small can")
   expect tab.texts(css(".needs small"))
     == ["Bears up to 9 V of its 10 V", "Mind its polarity: the stripe marks the minus side."]
   tab.type("Value or marking", "100n")
@@ -194,6 +194,19 @@ test "both screens fit a phone" {
   expect listed(tab).size > 0 and not tab.overflows_horizontally(css("html"))
   tab.click("Your drawers")
   expect tab.is_visible("Add a drawer") and not tab.overflows_horizontally(css("html"))
+}
+
+test "no line can end between a number and its unit, on a card or in an import's question" {
+  tab = open_with_few_parts("/?wanted=2k5&error=1.2&length=30")
+  for part in ["header", ".picture figure", ".range", ".needs"] {
+    expect_tied_units(tab, ".match:first-of-type {part}")
+  }
+
+  tab.click("Your drawers")
+  file = "drawer,value,tolerance,count,package\nZ1,104 K,1%,5,axial 1 W\nZ2,470,1%,5,axial 1 W"
+  tab.add_file("parts.csv", "text/csv", file.bytes)
+  tab.type(css("input[type=file]"), "parts.csv")
+  expect_tied_units(tab, ".findings ul")
 }
 
 // The body carries the background, and the window behind it has another color.

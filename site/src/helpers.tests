@@ -1,5 +1,5 @@
 import json
-import test_tabs { BrowserTab, open_blank_tab }
+import test_tabs { BrowserTab, css, open_blank_tab }
 import ./inventory/sheet
 import ./inventory/store { Saved }
 import ./rules/cabinet { Cabinet }
@@ -25,4 +25,21 @@ pub fn open_with_drawers(csv: Str, address: Str) -> BrowserTab {
   tab.store(:local, "drawers", json.encode(Saved { cabinet: Cabinet.of(drawers) }))
   tab.visit(address)
   tab
+}
+
+const unit_words = ["Ω", "kΩ", "K", "nF", "µF", "mW", "W", "V", "mm"]
+
+// `texts` turns a no-break space into a plain one, and `has_text` tells the two apart.
+pub fn expect_tied_units(tab: BrowserTab, selector: Str) {
+  words = tab.texts(css(selector)).join(" ").words().list().map(word => Text(word))
+  var seen = 0
+  for at in 1..words.size {
+    unit = words[at].replace(",", "").replace(".", "").replace(")", "").replace("”", "")
+    if not unit_words.has(unit) { continue }
+    expect not tab.has_text(css(selector), "{words[at - 1]} {words[at]}")
+    expect tab.has_text(css(selector), "{words[at - 1]}\u{a0}{words[at]}")
+    seen += 1
+  }
+
+  expect seen > 0
 }

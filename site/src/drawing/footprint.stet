@@ -1,5 +1,5 @@
 // The gap from above, to scale, with the parts laid in it.
-import ../notation/quantities { millimeters_text }
+import ../notation/quantities { millimeters_text, unbroken }
 import ../rules/space { Space, Spot }
 
 pub view Footprint(spots: List<Spot>, space: Space) {
@@ -14,6 +14,8 @@ pub view Footprint(spots: List<Spot>, space: Space) {
         <rect class="spot" x={spot.x} y={spot.y} width={spot.length} height={spot.width}/>
       }
     </svg>
-    <figcaption>"Covers {millimeters_text(length)} × {millimeters_text(width)} mm"</figcaption>
+    <figcaption>
+      {unbroken("Covers {millimeters_text(length)} × {millimeters_text(width)} mm")}
+    </figcaption>
   </figure>
 }

@@ -3,7 +3,7 @@ import icons { Icon }
 import ../drawing/board { Board }
 import ../drawing/footprint { Footprint }
 import ../inventory/store
-import ../notation/quantities { amount_text, tolerance_text }
+import ../notation/quantities { amount_text, tolerance_text, unbroken }
 import ../rules/judge { Match, Request }
 import ./figures { Need, formula, offset_text }
 
@@ -19,7 +19,7 @@ pub view MatchCard(found: Match, request: Request, ...article) {
     </div>
     <div class="details">
       <header>
-        <hgroup><h3>{name}</h3><p>{found.arrangement.shape.title}</p></hgroup>
+        <hgroup><h3>{unbroken(name)}</h3><p>{found.arrangement.shape.title}</p></hgroup>
         <button
           type="button"
           class="small"
@@ -50,7 +50,7 @@ view WorstCase(found: Match, request: Request) {
   <div class="worst-case">
     <p>
       <span class="muted">"Worst case "</span>
-      <strong class="range">{figures.range_text(request.kind, found.range)}</strong>
+      <strong class="range">{unbroken(figures.range_text(request.kind, found.range))}</strong>
       <span class="offsets muted">"{offset_text(low)} to {offset_text(high)}"</span>
     </p>
     <div class="track" aria-hidden="true">
@@ -76,9 +76,9 @@ view NeedRow(need: Need) {
   <li>
     <span class="drawer-tag">{drawer.label}</span>
     <div>
-      <strong>"{need.count} × {amount_text(part.kind, part.amount)}"</strong>
-      " {tolerance_text(part.tolerance)}, {part.package.label}"
-      <small class="load">{need.load_text()}</small>
+      <strong>{unbroken("{need.count} × {amount_text(part.kind, part.amount)}")}</strong>
+      " {tolerance_text(part.tolerance)}, {unbroken(part.package.label)}"
+      <small class="load">{unbroken(need.load_text())}</small>
       if part.package.body == :can {
         <small class="polarity">"Mind its polarity: the stripe marks the minus side."</small>
       }

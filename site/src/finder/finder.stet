@@ -1,6 +1,6 @@
 // The search screen: a request, and what the drawers can make of it.
 import ../inventory/store
-import ../notation/quantities
+import ../notation/quantities { unbroken }
 import ../rules/judge { Arrangement, PartCount }
 import ../rules/search { search }
 import ../rules/units { Kind }
@@ -90,7 +90,7 @@ pub view Finder(
       <aside>
         <h2>"Drawers to open"</h2>
         <p class="muted">
-          if @featured is some(featured) { "For {formula(featured)}" } else { "None yet" }
+          if @featured is some(featured) { "For {unbroken(formula(featured))}" } else { "None yet" }
         </p>
         <Wall cabinet={store.owned} picks={@featured?.picks else []}/>
       </aside>

@@ -1,7 +1,7 @@
 // What's shown in place of an empty shortlist.
 import icons { Icon }
 import ../inventory/store
-import ../notation/quantities { error_text, voltage_text }
+import ../notation/quantities { error_text, unbroken, voltage_text }
 import ../rules/judge { Request }
 import ./advice { Obstacle }
 
@@ -19,7 +19,7 @@ pub view NoMatch(request: Request, on.ease: Obstacle) {
     for at, obstacle in @obstacles key at {
       (reason, remedy) = words_for(obstacle, request)
       <p>
-        <span>{reason}</span>
+        <span>{unbroken(reason)}</span>
         if remedy is some(label) {
           <button type="button" on.click={on.ease(obstacle)}>{label}</button>
         }

@@ -1,5 +1,5 @@
 // The arrangements that pass, grouped by how many parts they take.
-import ../notation/quantities { amount_text, error_text }
+import ../notation/quantities { amount_text, error_text, unbroken }
 import ../rules/judge { Arrangement, Match, Request }
 import ./advice { Obstacle }
 import ./card { MatchCard }
@@ -24,9 +24,9 @@ pub view Shortlist(
   on.ease: Obstacle,
 ) {
   <header>
-    <h2>"{amount_text(request.kind, request.amount)} {error_text(request.error)}"</h2>
+    <h2>"{unbroken(amount_text(request.kind, request.amount))} {error_text(request.error)}"</h2>
     <p id="allowed" class="muted">
-      "Has to stay within {figures.range_text(request.kind, request.allowed())}"
+      "Has to stay within {unbroken(figures.range_text(request.kind, request.allowed()))}"
     </p>
   </header>
   if matches.is_empty() {

@@ -2,7 +2,7 @@
 import ../notation/bands
 import ../notation/decimals
 import ../notation/markings
-import ../notation/quantities { amount_text, percent_text }
+import ../notation/quantities { amount_text, percent_text, unbroken }
 import ../notation/reading { Reading }
 import ../notation/typing { Typing }
 import ../rules/units { Allowance, Kind }
@@ -64,7 +64,7 @@ pub view ValueField(edit kind: Kind, edit text: Text, edit error: Text) {
     <p id="reading" aria-live="polite">
       if @reading is some(reading) {
         "Read as "
-        <strong>{amount_text(@kind, reading.amount)}</strong>
+        <strong>{unbroken(amount_text(@kind, reading.amount))}</strong>
         ", from {reading.notation.label}. "
         <MarkedTolerance reading={reading} error={edit @error}/>
       } else if @text.is_blank() {

@@ -1,7 +1,7 @@
 // The cabinet from the front, with the drawers that an arrangement needs pulled open.
 import locale
 import ../notation/prefixed { letter_code }
-import ../notation/quantities { amount_text }
+import ../notation/quantities { amount_text, unbroken }
 import ../rules/cabinet { Cabinet, Drawer, Pick, uses }
 
 // wall.css lays the drawers out in this many columns.
@@ -42,7 +42,7 @@ view Front(drawer: Drawer, wanted: Int) {
   <li class="slot" class.open={wanted > 0} class.bare={drawer.count == 0}>
     <div
       class="front {part.kind.name}"
-      data-tip="{drawer.label}: {drawer.count} × {amount_text(part.kind, part.amount)}"
+      data-tip="{drawer.label}: {drawer.count} × {unbroken(amount_text(part.kind, part.amount))}"
     >
       <span class="label">{drawer.label}</span>
       <span class="holds">{letter_code(part.kind, part.amount)}</span>

@@ -16,7 +16,7 @@ test "the open drawers follow the match that's pointed at, and then the new shor
   tab = open_with_few_parts("/?wanted=3k")
   expect open_drawers(tab) == ["A1", "×1", "A2", "×1"]
   tab.hover(css(".match[aria-label='6 kΩ ∥ 6 kΩ']"))
-  expect open_drawers(tab) == ["A10", "×2"] and tab.is_visible("For 6 kΩ ∥ 6 kΩ")
+  expect open_drawers(tab) == ["A10", "×2"] and tab.texts(css("aside > p")) == ["For 6 kΩ ∥ 6 kΩ"]
   tab.type("Value or marking", "1k")
   expect open_drawers(tab) == ["A1", "×1"]
   tab.type("Value or marking", "")

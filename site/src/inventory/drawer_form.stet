@@ -1,7 +1,9 @@
 // The dialog in which a drawer is added or changed.
 import widgets/dialog
 import ../drawing/part_art { PartArt }
-import ../notation/quantities { amount_text, power_text, size_text, tolerance_text, voltage_text }
+import ../notation/quantities {
+  amount_text, power_text, size_text, tolerance_text, unbroken, voltage_text,
+}
 import ../notation/typing { Typing }
 import ../rules/cabinet { Opened }
 import ../rules/part { Package }
@@ -153,7 +155,9 @@ view Field(label: Str, edit text: Text, about: Problem, problems: List<Problem>,
       aria-invalid={problems.has(about)}
       ...
     />
-    if problems.has(about) { <small class="danger" role="alert">{about.message}</small> }
+    if problems.has(about) {
+      <small class="danger" role="alert">{unbroken(about.message)}</small>
+    }
   </label>
 }
 

@@ -6,7 +6,7 @@ import ../drawing/part_art { PartArt }
 import ../notation/codes
 import ../notation/markings
 import ../notation/prefixed { letter_code }
-import ../notation/quantities { amount_text, power_text, tolerance_text, voltage_text }
+import ../notation/quantities { amount_text, power_text, tolerance_text, unbroken, voltage_text }
 import ../rules/cabinet { Drawer, Opened }
 import ./drawer_form { Draft, DrawerForm }
 import ./entry { Entry }
@@ -95,7 +95,7 @@ pub view Drawers() {
               entry: Entry.to_edit(drawer),
             }}
           />
-          else => "{@table.cell_text(row, field)}"
+          else => "{unbroken(@table.cell_text(row, field))}"
         }
       }
       view buttons() {
@@ -111,7 +111,7 @@ pub view Drawers() {
 
 view Contents(drawer: Drawer) {
   <span class="contents">
-    <strong>{amount_text(drawer.part.kind, drawer.part.amount)}</strong>
+    <strong>{unbroken(amount_text(drawer.part.kind, drawer.part.amount))}</strong>
     <svg viewBox="-40 -22 80 44" aria-hidden="true"><PartArt part={drawer.part}/></svg>
   </span>
 }

@@ -1,6 +1,6 @@
 // The question that an import asks before it replaces the drawers.
 import widgets/dialog
-import ../notation/quantities { amount_text }
+import ../notation/quantities { amount_text, unbroken }
 import ./sheet { Guess, Sheet }
 import ./store
 
@@ -54,10 +54,10 @@ view Guesses(guesses: List<Guess>) {
   <ul>
     for guess in guesses key guess.row.line {
       part = guess.row.drawer.part
-      others = guess.others.map(amount => amount_text(part.kind, amount))
+      others = guess.others.map(amount => unbroken(amount_text(part.kind, amount)))
       <li>
-        "Line {guess.row.line}: “{guess.row.value}” is taken as "
-        <strong>{amount_text(part.kind, part.amount)}</strong>
+        "Line {guess.row.line}: “{unbroken(guess.row.value)}” is taken as "
+        <strong>{unbroken(amount_text(part.kind, part.amount))}</strong>
         ", but could be {others.join(" or ")}."
       </li>
     }

@@ -3,6 +3,7 @@ import browser
 import icons { Icon }
 import uploads
 import widgets/toasts
+import ../notation/quantities { unbroken }
 import ./question
 import ./sheet
 import ./store
@@ -53,5 +54,5 @@ action import_file(file: File) {
 }
 
 fn refuse(reason: Str) {
-  toasts.show("Nothing was imported. {reason}", kind: :error, duration: 15s)
+  toasts.show("Nothing was imported. {unbroken(reason)}", kind: :error, duration: 15s)
 }

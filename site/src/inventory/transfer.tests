@@ -210,7 +210,7 @@ test "a bad file changes nothing" {
     (List.filled(3, u8(0xb5)), "Save the file as CSV in UTF-8."),
   )
   import_bytes(tab, bytes)
-  expect tab.is_visible("Nothing was imported. {reason}") and labels(tab).size == 6
+  expect tab.is_visible("Nothing was imported. {unbroken(reason)}") and labels(tab).size == 6
   expect question(tab) == []
 }
 

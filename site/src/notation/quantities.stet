@@ -56,6 +56,18 @@ pub fn size_text(size: Dimensions) -> Text {
   "{[size.length, size.width, size.height].map(side => millimeters_text(side)).join(" × ")} mm"
 }
 
+// Ties each number to the word after it by a no-break space, so that no line ends before its unit.
+// It's only for showing a text, since fields and files keep plain spaces.
+pub fn unbroken(text: Str) -> Text {
+  var tied = "", is_after_digit = false
+  for char in text.chars {
+    tied.push_char(if char == ' ' and is_after_digit { '\u{a0}' } else { char })
+    if char != ' ' { is_after_digit = char.is_digit() }
+  }
+
+  tied
+}
+
 // Reads "5", "5%" or "±0.5 %".
 pub fn read_percent(text: Str) -> BasisPoints? {
   typed = tidy(text)

@@ -109,3 +109,9 @@ test "what's written reads back" (
   expect read_power(power_text(power)) == power
   expect read_length(millimeters_text(length)) == length
 }
+
+test "a number is tied to its unit, and a line can still end between other words" {
+  expect unbroken("up to 6.13 mW of its 125 mW, axial 1/4 W").replace("\u{a0}", "~")
+    == "up to 6.13~mW of its 125~mW, axial 1/4~W"
+  expect unbroken("1 kΩ ∥ 104  K").replace("\u{a0}", "~") == "1~kΩ ∥ 104~~K"
+}
