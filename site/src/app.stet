@@ -7,6 +7,7 @@ import ./inventory/drawers { Drawers }
 import ./inventory/notices { SampleNotice }
 import ./inventory/question { ImportQuestion }
 import ./inventory/store
+import ./repair/list { RepairList }
 import ./rules/judge { PartCount }
 import ./rules/units { Kind }
 
@@ -18,6 +19,7 @@ claim before store.replace_all(drawers, _) {
 table Screen | title: Str {
   find       | "Find a value"
   drawers    | "Your drawers"
+  repair     | "Repair list"
 }
 
 // The request is in the address, so it outlasts a reload and can be bookmarked.
@@ -72,6 +74,7 @@ view Page(
           parts={edit @parts}
         />
         :drawers => <Drawers/>
+        :repair => <RepairList/>
       }
     </tabs.Panel>
   </main>

@@ -43,3 +43,15 @@ pub fn expect_tied_units(tab: BrowserTab, selector: Str) {
 
   expect seen > 0
 }
+
+// Searches for a value, and puts that search on the repair list.
+pub fn add_line(tab: BrowserTab, value: Str, error: Str, places: Int = 1, name: Str = "") {
+  tab.click("Find a value")
+  tab.type("Value or marking", "")
+  tab.type("Allowed error", error)
+  tab.paste("Value or marking", value)
+  tab.click("Add to repair list")
+  tab.type("Name", name)
+  tab.type("Places on the board", "{places}")
+  tab.click("Add")
+}

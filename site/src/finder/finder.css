@@ -10,6 +10,7 @@
 
 .limits { display: grid; grid-template-columns: minmax(8.5rem, 1fr) minmax(7rem, 1fr) auto; gap: 0.9rem 0.75rem; align-items: start; align-content: start }
 .limits > p { grid-column: 1 / -1; margin: 0; font-size: 0.85rem }
+.add-line { grid-column: 1 / -1; justify-self: end }
 .example { white-space: nowrap }
 .bench { display: grid; grid-template-columns: minmax(0, 1fr) 20.5rem; gap: 1.75rem; align-items: start; margin-top: 1.5rem }
 .results { display: grid; gap: 1rem; min-width: 0 }

@@ -1,7 +1,9 @@
 // The search screen: a request, and what the drawers can make of it.
+import icons { Icon }
 import ../inventory/store
 import ../notation/quantities { unbroken }
-import ../rules/judge { Arrangement, PartCount }
+import ../repair/line_form { LineForm }
+import ../rules/judge { Arrangement, PartCount, Request }
 import ../rules/search { search }
 import ../rules/units { Kind }
 import ./advice { Obstacle }
@@ -47,6 +49,8 @@ pub view Finder(
     @matches.first()?.arrangement
   }
 
+  var adding: Request? = none
+
   fn ease(obstacle: Obstacle) {
     match obstacle {
       :error(error) => @error = quantities.typed_error(error)
@@ -70,8 +74,12 @@ pub view Finder(
           :capacitor => "Give the most that the voltage can be. Each capacitor has to stand all of it, even in a row."
         }
       </p>
+      <button type="button" class="add-line" disabled={@request is none} on.click={@adding = @request}>
+        <Icon name={icons.list_plus}/>"Add to repair list"
+      </button>
     </div>
   </section>
+  if @adding is some(adding) { <LineForm request={adding} on.close={@adding = none}/> }
   <div class="bench">
     <section class="results" aria-label="Shortlist">
       if @request is some(request) {

@@ -1,13 +1,16 @@
-// The person's drawers, which are kept in their browser. Every change can be undone.
+// The person's drawers and repair list, which are kept in their browser. Every change can be undone.
 import json { Json }
 import storage
 import extra/undo
 import widgets/toasts
 import ../rules/cabinet { Cabinet, Drawer, Opened, Pick, uses }
+import ../rules/judge { Request }
+import ../rules/repair { Refusal, Repair }
 import ./sample
 
-// `is_sample` stays true until the person says that the drawers are their own.
-pub data Saved { cabinet: Cabinet, is_sample: Bool = false }
+// `is_sample` stays true until the person says that the drawers are their own. The list is saved
+// in one value with the drawers, so that a change to both is kept or undone as a whole.
+pub data Saved { cabinet: Cabinet, is_sample: Bool = false, repair: Repair = Repair() }
 
 pub Saved is Json
 
@@ -20,6 +23,7 @@ live saved = storage.slot(
 var history = undo.History<Saved>.new(max_steps: 100)
 
 pub live owned = @saved.value.cabinet
+pub live repair_list = @saved.value.repair
 pub live is_sample = @saved.value.is_sample
 pub live is_unreadable = @saved.is_unreadable
 pub live can_undo = @history.can_undo()
@@ -70,13 +74,13 @@ pub fn remove(id: Int) {
 
 pub fn replace_all(drawers: [Drawer], message: Str) {
   before = copy @saved.value
-  @saved.set(Saved { cabinet: Cabinet.of(drawers) })
+  @saved.change(it => it = Saved { ..it, cabinet: Cabinet.of(drawers), is_sample: false })
   finish_step(before, message)
 }
 
 pub fn remove_sample() {
   before = copy @saved.value
-  @saved.change(it => it = Saved { cabinet: sample.without_sample(it.cabinet) })
+  @saved.change(it => it = Saved { ..it, cabinet: sample.without_sample(it.cabinet), is_sample: false })
   finish_step(before, "Removed the sample drawers.")
 }
 
@@ -84,6 +88,12 @@ pub fn adopt_sample() {
   before = copy @saved.value
   @saved.change(it => it.is_sample = false)
   finish_step(before, "These are your drawers now.")
+}
+
+pub fn add_line(name: Str, request: Request, places: Int) fails Refusal {
+  before = copy @saved.value
+  @saved.change(it => it.repair.add(name, request, places))
+  finish_step(before, "Added {places.with_noun("place")} to the repair list.")
 }
 
 pub fn undo_last() {

@@ -1,4 +1,5 @@
 // The one place that decides whether an arrangement passes. The search only proposes.
+import json { Json }
 import ./cabinet { Cabinet, Pick, owns }
 import ./load
 import ./load_proof
@@ -23,6 +24,8 @@ pub data Request {
   space: Space = Space {},
   max_parts: PartCount = 3,
 }
+
+pub Request is Json
 
 pub fn Request.allowed(self) -> Range { range.around(@amount, @error) }
 

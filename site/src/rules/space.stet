@@ -1,9 +1,12 @@
 // Whether some parts fit in a gap on the board, and where each one goes.
+import json { Json }
 import ./part { Dimensions }
 import ./units { Microns }
 
 // A side that's none has no limit.
 pub data Space { length: Microns? = none, width: Microns? = none, height: Microns? = none }
+
+pub Space is Json
 
 // The rectangle that one part covers. `x` runs along the gap's length, and `y` along its width.
 pub data Spot { x: Int, y: Int, length: Microns, width: Microns }

@@ -38,6 +38,8 @@ pub data Allowance { below: BasisPoints, above: Excess }
 
 pub type Excess = Int where 0 <= it <= 9 * whole
 
+pub Allowance is Json
+
 pub fn Allowance.even(points: BasisPoints) -> Allowance {
   Allowance { below: points, above: points }
 }

@@ -1,0 +1,55 @@
+// The dialog in which a line of the repair list gets its name and its number of places.
+import widgets/dialog
+import ../inventory/store
+import ../rules/judge { Request }
+import ../rules/repair { Refusal, most_places }
+import ./words
+
+pub view LineForm(request: Request, on.close) {
+  var name = ""
+  var places = "1"
+  var refusal: Refusal? = none
+  title = "Add a line to the repair list"
+
+  fn save() {
+    store.add_line(@name.trim(), request, @places.trim().to_int() else 0) catch why {
+      @refusal = why
+      return
+    }
+
+    on.close()
+  }
+
+  <dialog.AlertDialog class="line-form" aria-label={title} on.close={on.close()}>
+    <form on.submit={save()}>
+      <hgroup>
+        <h2>{title}</h2>
+        <p>"{words.value_of(request)}, {words.limits_of(request)}"</p>
+      </hgroup>
+      <label>
+        "Name, if you like"
+        <input aria-label="Name" autofocus autocomplete="off" placeholder="C31, C35" value={edit @name}/>
+      </label>
+      <label>
+        "Places on the board"
+        <input aria-label="Places on the board" inputmode="numeric" autocomplete="off" value={edit @places}/>
+      </label>
+      if @refusal is some(refusal) {
+        <p class="alert danger" role="alert">{reason_for(refusal)}</p>
+      }
+      <footer>
+        <button type="button" on.click={on.close()}>"Cancel"</button>
+        <button class="primary">"Add"</button>
+      </footer>
+    </form>
+  </dialog.AlertDialog>
+}
+
+fn reason_for(refusal: Refusal) -> Text {
+  match refusal {
+    :no_places => "Give a whole number of places, from 1 to {most_places}."
+    :full(0) => "The list is full: it holds {most_places} places."
+    :full(room) => "The list holds {most_places} places, so this line can have at most {room}."
+    :changed => "This line has changed since you opened it, so nothing was saved. Cancel, and look at it again."
+  }
+}

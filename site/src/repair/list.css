@@ -1,0 +1,6 @@
+.lines { display: grid; grid-template-columns: minmax(0, 1fr); gap: 0.75rem }
+.line { overflow: hidden; background: var(--card); border: 1px solid var(--border); border-radius: 12px }
+.line > header { display: flex; align-items: center; gap: 0.1rem; padding: 0.5rem 0.4rem 0.5rem 0.75rem }
+hgroup { flex: 1; min-width: 0; gap: 0 }
+h3 { margin: 0; font-size: 1.05rem; overflow-wrap: anywhere }
+hgroup p { margin: 0; font-size: 0.85rem }
