@@ -3,6 +3,7 @@ import widgets/tabs
 import widgets/toasts
 import widgets/tooltips
 import ./finder/finder { Finder }
+import ./finder/query { Query }
 import ./inventory/drawers { Drawers }
 import ./inventory/notices { SampleNotice }
 import ./inventory/question { ImportQuestion }
@@ -34,6 +35,12 @@ view Page(
   edit height: Text = "",
   edit parts: PartCount = 3,
 ) at "/" {
+  fn open_in_search(query: Query) {
+    (@kind, @wanted, @error, @volts) = (query.kind, query.value, query.error, query.volts)
+    (@length, @width, @height, @parts) = (query.length, query.width, query.height, query.parts)
+    @show = :find
+  }
+
   <title>"Parts Drawer Search"</title>
   <header class="masthead">
     <hgroup>
@@ -74,7 +81,7 @@ view Page(
           parts={edit @parts}
         />
         :drawers => <Drawers/>
-        :repair => <RepairList/>
+        :repair => <RepairList on.open={open_in_search(Query.of(value))}/>
       }
     </tabs.Panel>
   </main>

@@ -55,3 +55,9 @@ pub fn add_line(tab: BrowserTab, value: Str, error: Str, places: Int = 1, name: 
   tab.type("Places on the board", "{places}")
   tab.click("Add")
 }
+
+pub fn set_places(tab: BrowserTab, line: Int, places: Int) {
+  tab.click("Edit line {line}")
+  tab.type("Places on the board", "{places}")
+  tab.click("Save")
+}

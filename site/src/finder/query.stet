@@ -1,4 +1,5 @@
 // A request as it's typed into the form.
+import ../notation/decimals
 import ../notation/markings
 import ../notation/quantities
 import ../notation/reading { Reading }
@@ -41,6 +42,22 @@ pub fn Query.request(self) -> Request? {
     max_parts: @parts,
   }
 }
+
+// The fields that ask for a request again.
+pub fn Query.of(request: Request) -> Query {
+  Query {
+    kind: request.kind,
+    value: quantities.amount_text(request.kind, request.amount),
+    error: quantities.typed_error(request.error),
+    volts: decimals.write(request.voltage, 3),
+    length: typed_side(request.space.length),
+    width: typed_side(request.space.width),
+    height: typed_side(request.space.height),
+    parts: request.max_parts,
+  }
+}
+
+fn typed_side(side: Microns?) -> Text { quantities.millimeters_text(side else return "") }
 
 // Two spellings of one value make the same request, which is all that a search is told.
 pub proof fn spelling_makes_no_difference(query: Query, other: Text, amount: Amount) {

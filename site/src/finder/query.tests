@@ -132,3 +132,7 @@ test "another meaning that's offered is read as just that when it's picked" (
   spelled = quantities.amount_text(kind, amount)
   expect markings.kind_of(spelled, current) == kind and request_for(kind, spelled)?.amount == amount
 }
+
+test "any request can be put back in the fields" (request: Request) {
+  expect Query.of(request).request() == request
+}

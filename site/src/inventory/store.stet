@@ -5,7 +5,7 @@ import extra/undo
 import widgets/toasts
 import ../rules/cabinet { Cabinet, Drawer, Opened, Pick, uses }
 import ../rules/judge { Request }
-import ../rules/repair { Refusal, Repair }
+import ../rules/repair { Line, Refusal, Repair }
 import ./sample
 
 // `is_sample` stays true until the person says that the drawers are their own. The list is saved
@@ -94,6 +94,24 @@ pub fn add_line(name: Str, request: Request, places: Int) fails Refusal {
   before = copy @saved.value
   @saved.change(it => it.repair.add(name, request, places))
   finish_step(before, "Added {places.with_noun("place")} to the repair list.")
+}
+
+pub fn change_line(seen: Line, name: Str, places: Int) fails Refusal {
+  before = copy @saved.value
+  @saved.change(it => it.repair.change(seen, name, places))
+  finish_step(before, "Saved the line.")
+}
+
+pub fn remove_line(id: Int) {
+  before = copy @saved.value
+  @saved.change(it => it.repair.remove(id))
+  finish_step(before, "Removed the line.")
+}
+
+pub fn clear_list() {
+  before = copy @saved.value
+  @saved.change(it => it.repair.clear())
+  finish_step(before, "Cleared the repair list.")
 }
 
 pub fn undo_last() {

@@ -2,17 +2,29 @@
 import widgets/dialog
 import ../inventory/store
 import ../rules/judge { Request }
-import ../rules/repair { Refusal, most_places }
+import ../rules/repair { Line, Refusal, most_places }
 import ./words
 
-pub view LineForm(request: Request, on.close) {
-  var name = ""
-  var places = "1"
+// `opened` is none for a new line.
+pub view LineForm(request: Request, opened: Line? = none, on.close) {
+  var name: Text = opened?.name else ""
+  var places = "{opened?.places else 1}"
   var refusal: Refusal? = none
-  title = "Add a line to the repair list"
+  title = if opened is none { "Add a line to the repair list" } else { "Change this line" }
 
   fn save() {
-    store.add_line(@name.trim(), request, @places.trim().to_int() else 0) catch why {
+    count = @places.trim().to_int() else {
+      @refusal = :no_places
+      return
+    }
+
+    {
+      if opened is some(seen) {
+        store.change_line(seen, @name.trim(), count)
+      } else {
+        store.add_line(@name.trim(), request, count)
+      }
+    } catch why {
       @refusal = why
       return
     }
@@ -39,7 +51,7 @@ pub view LineForm(request: Request, on.close) {
       }
       <footer>
         <button type="button" on.click={on.close()}>"Cancel"</button>
-        <button class="primary">"Add"</button>
+        <button class="primary">if opened is none { "Add" } else { "Save" }</button>
       </footer>
     </form>
   </dialog.AlertDialog>

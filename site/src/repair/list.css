@@ -4,3 +4,4 @@
 hgroup { flex: 1; min-width: 0; gap: 0 }
 h3 { margin: 0; font-size: 1.05rem; overflow-wrap: anywhere }
 hgroup p { margin: 0; font-size: 0.85rem }
+.lines > button { justify-self: end }

@@ -1,27 +1,70 @@
 // The screen that shows the repair list.
+import icons { Icon }
 import ../inventory/store
+import ../rules/judge { Request }
 import ../rules/repair { Line }
+import ./line_form { LineForm }
 import ./words
 
-pub view RepairList() {
+pub view RepairList(on.open: Request) {
+  var opened: Line? = none
+
   if store.repair_list.lines.is_empty() {
     <p class="empty">
       "Your repair list is empty. Search for each value that the board needs, and press “Add to repair list”."
     </p>
   } else {
     <div class="lines">
-      for line in store.repair_list.lines { <LineCard line={line}/> }
+      for at, line in store.repair_list.lines {
+        <LineCard
+          line={line}
+          number={at + 1}
+          on.edit={@opened = line}
+          on.open={on.open(line.request)}
+        />
+      }
+      <button type="button" class="ghost" on.click={store.clear_list()}>
+        <Icon name={icons.list_x}/>"Clear the list"
+      </button>
     </div>
+  }
+  if @opened is some(line) {
+    <LineForm key={line.id} request={line.request} opened={line} on.close={@opened = none}/>
   }
 }
 
-view LineCard(line: Line) {
+view LineCard(line: Line, number: Int, on.edit, on.open) {
   <section class="line" aria-label={words.title_of(line)}>
     <header>
       <hgroup>
         <h3>{words.title_of(line)}</h3>
         <p>"{line.places.with_noun("place")}, {words.limits_of(line.request)}"</p>
       </hgroup>
+      <LineButton
+        aria-label="Edit line {number}"
+        data-tip="Change its name or places"
+        on.click={on.edit()}
+      >
+        <Icon name={icons.pencil}/>
+      </LineButton>
+      <LineButton
+        aria-label="Open line {number} in the search"
+        data-tip="Open in the search"
+        on.click={on.open()}
+      >
+        <Icon name={icons.search}/>
+      </LineButton>
+      <LineButton
+        aria-label="Remove line {number}"
+        data-tip="Remove"
+        on.click={store.remove_line(line.id)}
+      >
+        <Icon name={icons.trash_2}/>
+      </LineButton>
     </header>
   </section>
+}
+
+view LineButton(children: view(), ...button) {
+  <button type="button" class="ghost icon small" ...>children()</button>
 }
