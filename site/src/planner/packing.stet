@@ -7,8 +7,8 @@ import ./simplex { Basic, Item, Relaxed, Use, relax }
 const margin = 1e-3
 
 // How many times cuts are added before the first branch, and how many at a time.
-const cutting_rounds = 6
-const cuts_a_round = 6
+const cutting_rounds = 15
+const cuts_a_round = 2
 
 // Returns the tags of the items that were packed.
 pub fn pack(items: [Item], room: [Int], target: Int, edit effort: Effort) -> List<Int>?

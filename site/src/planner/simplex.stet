@@ -9,7 +9,8 @@ pub data Use { row: Int, amount: Int }
 // left over. Adding up the rows by their `weights` gives `amount`.
 pub data Basic { item: Int?, amount: F64, weights: List<F64> }
 
-// `prices` is what a unit of each row's room is worth. No item is worth more than its cost at those.
+// `prices` is what a unit of each row's room is worth. No item is worth more than its cost at
+// those.
 pub data Relaxed { basis: List<Basic>, prices: List<F64> }
 
 // Anything less than this is rounding.

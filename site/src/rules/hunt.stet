@@ -9,8 +9,20 @@ import ./space { lay_out }
 // No request allows as much as this, which is 1000%.
 const any_error = 10.0
 
+// What each part of the work costs, in the planner's steps.
+const steps_to_stock = 1000
+const steps_to_reach = 80
+const steps_to_consider = 30
+const steps_to_judge = 6000
+
 pub fn propose(request: Request, cabinet: Cabinet, limit: Size) -> List<Arrangement> {
-  var hunt = Hunt { request, cabinet, limit, pool: usable_stock(request, cabinet) }
+  propose_within(request, cabinet, limit, none).0
+}
+
+// Also returns a rough count of its work. If that's over `max_steps`, it may have stopped short.
+pub fn propose_within(request: Request, cabinet: Cabinet, limit: Size, max_steps: Int?) -> (List<Arrangement>, Int) {
+  var hunt = Hunt { request, cabinet, limit, max_steps, pool: usable_stock(request, cabinet) }
+  hunt.steps += steps_to_stock * cabinet.drawers.size
   hunt.try_singles()
   var found = hunt.take_best()
 
@@ -25,7 +37,7 @@ pub fn propose(request: Request, cabinet: Cabinet, limit: Size) -> List<Arrangem
     found.append(hunt.take_best())
   }
 
-  found
+  (found, hunt.steps)
 }
 
 // The drawers that could play a part, in order of value.
@@ -56,10 +68,14 @@ type Hunt {
   request: read Request,
   cabinet: read Cabinet,
   limit: Size,
+  max_steps: Int?,
   pool: List<Stock>,
+  steps: Int = 0,
   best: List<Ranked> = [],
   verdicts: Map<Candidate, Bool> = Map(),
 }
+
+fn Hunt.is_spent(self) -> Bool { @max_steps is some(most) and @steps > most }
 
 fn Hunt.try_singles(edit self) {
   for a in 0..@pool.size { @consider(single(a)) }
@@ -78,6 +94,8 @@ fn Hunt.drop_those_that_pass_alone(edit self) {
 fn Hunt.try_pairs(edit self) {
   for wiring in Wiring.all {
     for b in 0..@pool.size {
+      if @is_spent() { return }
+      @steps += steps_to_reach
       (from, to) = @reach(wiring, @pool[b].value)
       for a in from..min(to, b + 1) { @consider(pair(wiring, a, b)) }
     }
@@ -88,7 +106,11 @@ fn Hunt.try_triples(edit self) {
   for shape in Shape.all {
     if shape.count < 3 { continue }
     for c in 0..@pool.size {
-      for b in 0..=c { @try_completing(shape, b, c) }
+      for b in 0..=c {
+        if @is_spent() { return }
+        @steps += steps_to_reach
+        @try_completing(shape, b, c)
+      }
     }
   }
 }
@@ -139,6 +161,7 @@ fn Hunt.cutoff(self) -> F64 {
 
 // The checks go from the cheapest to the dearest.
 fn Hunt.consider(edit self, candidate: Candidate) {
+  @steps += steps_to_consider
   error = @error_of(candidate) else return
   if error > @cutoff() or @overloads(candidate) { return }
 
@@ -195,7 +218,8 @@ fn Hunt.overloads(self, candidate: Candidate) -> Bool {
   is_overloaded(shape, @pool[a], @pool[b], @pool[c], @request.voltage)
 }
 
-fn Hunt.is_approved(self, candidate: Candidate) -> Bool {
+fn Hunt.is_approved(edit self, candidate: Candidate) -> Bool {
+  @steps += steps_to_judge * candidate.shape.count
   judge(@arrangement_of(candidate), @request, @cabinet) is not none
 }
 

@@ -1,0 +1,75 @@
+// Proposes an arrangement for each place. plan.stet has the last word on whether they'll do.
+import ../rules/cabinet { Cabinet }
+import ../rules/judge { Arrangement, Request }
+import ../rules/units { Kind }
+import ./allot { Choice, Puzzle, allot }
+import ./effort { Effort, Exhausted }
+import ./supply { Supply }
+
+// `chosen` has what each request's places get, in their order, and any further ones are empty.
+// Nothing in the drawers passes those that are `hopeless`.
+pub data Draft {
+  chosen: Map<Request, List<Arrangement>> = Map(),
+  hopeless: Set<Request> = Set(),
+  is_settled: Bool = true,
+}
+
+// The best draft, if that takes no more than so many steps for each kind of part. If not, it's the
+// best that was come across, which may be poor.
+pub fn attempt(places: [Request], cabinet: Cabinet, steps: Int) -> Draft {
+  var draft = Draft {}
+
+  // Resistors and capacitors never compete, and two small puzzles are easier than one large one.
+  for kind in Kind.all {
+    var effort = Effort { left: steps }
+    draft.settle(places.filter(place => place.kind == kind), cabinet, edit effort) catch _ {
+      draft.is_settled = false
+    }
+  }
+
+  draft
+}
+
+// Solves the puzzle with the arrangements that are known, and again with more of them for as long
+// as the answer calls on some that aren't.
+fn Draft.settle(edit self, places: [Request], cabinet: Cabinet, edit effort: Effort)
+    fails Exhausted {
+  var supplies = List<Supply>(), groups = Map<Request, Int>()
+  for request in places {
+    if groups.has(request) { continue }
+    groups[request] = supplies.size
+    supplies.push(Supply(request))
+  }
+
+  stock = Map.of(cabinet.drawers.map((id, drawer) => (id, Int(drawer.count))), entry => entry)
+  var lacking = Set.of(groups.values())
+  while not lacking.is_empty() {
+    for group in lacking { supplies[group].fetch_more(cabinet, edit effort) }
+    puzzle = Puzzle {
+      options: supplies.map(it => it.options()),
+      places: places.filter_map(request => groups.get(request)),
+      stock: copy stock,
+    }
+
+    var so_far = List<Choice>()
+    choices = allot(puzzle, edit so_far, edit effort) catch exhausted {
+      if not so_far.is_empty() { @adopt(so_far.sorted_by(it => it.option), supplies) }
+      fail exhausted
+    }
+
+    @adopt(choices, supplies)
+    lacking =
+      Set.of(choices.filter(it => it.option == supplies[it.group].known.size).map(it => it.group))
+  }
+
+  for it in supplies {
+    if it.options().is_empty() { @hopeless.add(it.request) }
+  }
+}
+
+fn Draft.adopt(edit self, choices: [Choice], supplies: [Supply]) {
+  for group, source in supplies {
+    @chosen[source.request] =
+      choices.filter(it => it.group == group).filter_map(it => source.known.get(it.option))
+  }
+}
