@@ -1,5 +1,6 @@
 // Proposes an arrangement for each place. plan.stet has the last word on whether they'll do.
 import ../rules/cabinet { Cabinet }
+import ../rules/hunt
 import ../rules/judge { Arrangement, Request }
 import ../rules/units { Kind }
 import ./allot { Choice, Puzzle, allot }
@@ -28,6 +29,65 @@ pub fn attempt(places: [Request], cabinet: Cabinet, steps: Int) -> Draft {
   }
 
   draft
+}
+
+// Like `attempt`, but one that isn't settled still fills as many places as taking first cards
+// would, and leaves none empty that the leftover parts could fill. That takes a search for each
+// place.
+pub fn complete(places: [Request], cabinet: Cabinet, steps: Int) -> Draft {
+  var draft = attempt(places, cabinet, steps)
+  if draft.is_settled { return draft }
+
+  has_begun = draft.filled() > 0
+  draft.fill_up(places, cabinet)
+  if not has_begun or draft.filled() == places.size { return draft }
+
+  var in_turn = Draft { hopeless: draft.hopeless, is_settled: false }
+  in_turn.fill_up(places, cabinet)
+  if in_turn.filled() > draft.filled() { in_turn } else { draft }
+}
+
+fn Draft.filled(self) -> Int { @chosen.values().sum(chosen => chosen.size) }
+
+// Gives each empty place in turn its first card, from the parts that are left.
+fn Draft.fill_up(edit self, places: [Request], cabinet: Cabinet) {
+  var left = copy cabinet
+  for _, chosen in @chosen {
+    for arrangement in chosen { _ = left.take_out(arrangement.picks) }
+  }
+
+  // The stock only shrinks, so a request's first card stays first until its parts run out.
+  var cards = Map<Request, Arrangement>()
+  for at, request in places {
+    // With more than this, the place is filled. With fewer, an earlier one has found nothing.
+    edit chosen = @chosen.get_or_insert(request, [])
+    if chosen.size != places[..at].count(it => it == request) or @hopeless.has(request) { continue }
+
+    card = if cards.get(request) is some(last) and left.has(last.picks) {
+      some(last)
+    } else {
+      first_card(request, left)
+    }
+
+    if card is some(found) {
+      _ = left.take_out(found.picks)
+      chosen.push(found)
+      cards[request] = found
+    } else if chosen.is_empty() and first_card(request, cabinet) is none {
+      @hopeless.add(request)
+    }
+  }
+}
+
+// Triples take far the longest, so they're only looked for if nothing smaller passes.
+fn first_card(request: Request, cabinet: Cabinet) -> Arrangement? {
+  for max_parts in 1..=request.max_parts {
+    if hunt.propose(Request { ..request, max_parts }, cabinet, 1).first() is some(card) {
+      return card
+    }
+  }
+
+  none
 }
 
 // Solves the puzzle with the arrangements that are known, and again with more of them for as long
