@@ -8,6 +8,9 @@ pub type Places = Int where 1 <= it <= most_places
 
 pub data Line { key id: Int, name: Text, request: Request, places: Places }
 
+// The places of one line that are still to be planned.
+pub data Want { line: Int, request: Request, count: Size }
+
 // `full` holds the most places that the line could have.
 pub type Refusal = no_places | full(Int) | changed
 
@@ -21,6 +24,10 @@ pub Repair is Json
 pub fn Repair.new() -> Repair { Repair {} }
 
 pub fn Repair.places(self) -> Int { @lines.sum(line => Int(line.places)) }
+
+pub fn Repair.wants(self) -> List<Want> {
+  @lines.map(line => Want { line: line.id, request: line.request, count: line.places })
+}
 
 pub fn Repair.add(edit self, name: Str, request: Request, places: Int) fails Refusal {
   claim succeeds == (places >= 1 and old @places() + places <= 40)
