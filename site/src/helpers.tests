@@ -1,5 +1,5 @@
 import json
-import test_tabs { BrowserTab, css, open_blank_tab }
+import test_tabs { BrowserTab, css, open_blank_tab, open_tab }
 import ./inventory/sheet
 import ./inventory/store { Saved }
 import ./rules/cabinet { Cabinet }
@@ -61,3 +61,29 @@ pub fn set_places(tab: BrowserTab, line: Int, places: Int) {
   tab.type("Places on the board", "{places}")
   tab.click("Save")
 }
+
+pub fn set_count(tab: BrowserTab, drawer: Str, count: Int) {
+  tab.click("Your drawers")
+  tab.type(css("input[type=search]"), drawer.cut(',').0)
+  tab.click("Edit {drawer}")
+  tab.type("How many", "{count}")
+  tab.click("Save")
+  tab.click("Repair list")
+}
+
+// Opens the repair list, once these values, errors and numbers of places have been added to it.
+pub fn open_list(lines: [(Str, Str, Int)]) -> BrowserTab {
+  tab = open_tab("/")
+  for (value, error, places) in lines { add_line(tab, value, error, places: places) }
+  tab.click("Repair list")
+  tab
+}
+
+pub fn filled(tab: BrowserTab) -> Text { tab.texts(css(".summary h2")).join("") }
+
+pub fn to_open(tab: BrowserTab) -> List<Text> { tab.texts(css(".to-open li")) }
+
+pub fn to_buy(tab: BrowserTab) -> List<Text> { tab.texts(css(".to-buy li")) }
+
+// Each place's arrangement, or the reason that it's empty.
+pub fn places_in(tab: BrowserTab) -> List<Text> { tab.texts(css(".place h4, .place .reason")) }

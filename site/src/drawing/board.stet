@@ -1,6 +1,5 @@
 // An arrangement drawn as parts on a circuit board, each with its drawer's label.
 import ../notation/quantities { amount_text }
-import ../rules/cabinet { Cabinet }
 import ../rules/judge { Arrangement }
 import ../rules/part { Part }
 import ../rules/shape { Shape }
@@ -40,7 +39,8 @@ fn plan_for(shape: Shape) -> Plan {
   }
 }
 
-pub view Board(arrangement: Arrangement, cabinet: Cabinet) {
+// `labels` has one for each of the arrangement's picks.
+pub view Board(arrangement: Arrangement, labels: List<Text>) {
   plan = plan_for(arrangement.shape)
 
   <svg
@@ -55,7 +55,7 @@ pub view Board(arrangement: Arrangement, cabinet: Cabinet) {
       (x, y) = plan.places[at]
       <g class="placed" transform="translate({x} {y})">
         <PartArt part={pick.part}/>
-        <Caption label={cabinet.drawers.get(pick.id)?.label else ""} part={pick.part}/>
+        <Caption label={labels[at]} part={pick.part}/>
       </g>
     }
   </svg>
@@ -67,6 +67,6 @@ view Caption(label: Str, part: Part) {
 
   <text y="34">
     <tspan class="label">{label}</tspan>
-    if label.char_count() + amount.char_count() <= 12 { " {amount}" }
+    if label.char_count() + amount.char_count() <= 12 { <tspan class="amount">" {amount}"</tspan> }
   </text>
 }

@@ -12,7 +12,7 @@ pub view MatchCard(found: Match, request: Request, ...article) {
 
   <article class="match" aria-label={name} ...>
     <div class="picture">
-      <Board arrangement={found.arrangement} cabinet={store.owned}/>
+      <Board arrangement={found.arrangement} labels={store.owned.labels(found.arrangement.picks)}/>
       if request.space.length is not none or request.space.width is not none {
         <Footprint spots={found.spots} space={request.space}/>
       }
@@ -71,18 +71,10 @@ view WorstCase(found: Match, request: Request) {
 
 view NeedRow(need: Need) {
   drawer = store.owned.drawers.get(need.pick.id) else return
-  part = drawer.part
 
   <li>
     <span class="drawer-tag">{drawer.label}</span>
-    <div>
-      <strong>{unbroken("{need.count} × {amount_text(part.kind, part.amount)}")}</strong>
-      " {tolerance_text(part.tolerance)}, {unbroken(part.package.label)}"
-      <small class="load">{unbroken(need.load_text())}</small>
-      if part.package.body == :can {
-        <small class="polarity">"Mind its polarity: the stripe marks the minus side."</small>
-      }
-    </div>
+    <NeededParts need={need}/>
     <span class="stock" class.warning={need.count == drawer.count}>
       if need.count < drawer.count {
         "{drawer.count} in stock"
@@ -93,4 +85,17 @@ view NeedRow(need: Need) {
       }
     </span>
   </li>
+}
+
+pub view NeededParts(need: Need) {
+  part = need.pick.part
+
+  <div>
+    <strong>{unbroken("{need.count} × {amount_text(part.kind, part.amount)}")}</strong>
+    " {tolerance_text(part.tolerance)}, {unbroken(part.package.label)}"
+    <small class="load">{unbroken(need.load_text())}</small>
+    if part.package.body == :can {
+      <small class="polarity">"Mind its polarity: the stripe marks the minus side."</small>
+    }
+  </div>
 }

@@ -74,7 +74,12 @@ pub view Finder(
           :capacitor => "Give the most that the voltage can be. Each capacitor has to stand all of it, even in a row."
         }
       </p>
-      <button type="button" class="add-line" disabled={@request is none} on.click={@adding = @request}>
+      <button
+        type="button"
+        class="add-line"
+        disabled={@request is none}
+        on.click={@adding = @request}
+      >
         <Icon name={icons.list_plus}/>"Add to repair list"
       </button>
     </div>

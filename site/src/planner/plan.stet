@@ -34,6 +34,8 @@ fn picks_of(shares: [Share]) -> List<Pick> {
 
 pub fn Plan.picks(self) -> List<Pick> { picks_of(@shares) }
 
+pub fn Plan.share_for(self, line: Int) -> Share? { @shares.first_where(share => share.want.line == line) }
+
 pub fn Plan.is_for(self, wants: [Want], cabinet: Cabinet) -> Bool {
   @shares.map(share => share.want) == wants and @cabinet == cabinet
 }

@@ -40,18 +40,31 @@ pub view LineForm(request: Request, opened: Line? = none, on.close) {
       </hgroup>
       <label>
         "Name, if you like"
-        <input aria-label="Name" autofocus autocomplete="off" placeholder="C31, C35" value={edit @name}/>
+        <input
+          aria-label="Name"
+          autofocus
+          autocomplete="off"
+          placeholder="C31, C35"
+          value={edit @name}
+        />
       </label>
       <label>
         "Places on the board"
-        <input aria-label="Places on the board" inputmode="numeric" autocomplete="off" value={edit @places}/>
+        <input
+          aria-label="Places on the board"
+          inputmode="numeric"
+          autocomplete="off"
+          value={edit @places}
+        />
       </label>
       if @refusal is some(refusal) {
         <p class="alert danger" role="alert">{reason_for(refusal)}</p>
       }
       <footer>
         <button type="button" on.click={on.close()}>"Cancel"</button>
-        <button class="primary">if opened is none { "Add" } else { "Save" }</button>
+        <button class="primary">
+          if opened is none { "Add" } else { "Save" }
+        </button>
       </footer>
     </form>
   </dialog.AlertDialog>

@@ -21,5 +21,9 @@ pub fn limits_of(request: Request) -> Text {
 }
 
 pub fn title_of(line: Line) -> Text {
-  if line.name.is_empty() { value_of(line.request) } else { "{line.name}: {value_of(line.request)}" }
+  if line.name.is_empty() {
+    value_of(line.request)
+  } else {
+    "{line.name}: {value_of(line.request)}"
+  }
 }

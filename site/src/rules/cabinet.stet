@@ -66,6 +66,11 @@ pub fn Cabinet.remove(edit self, id: Int) {
   @drawers.retain((other, _) => other != id)
 }
 
+// The label of each pick's drawer.
+pub fn Cabinet.labels(self, picks: [Pick]) -> List<Text> {
+  picks.map(pick => @drawers.get(pick.id)?.label else "")
+}
+
 // How many of the picks come from one drawer.
 pub fn uses(picks: [Pick], id: Int) -> Int { picks.count(pick => pick.id == id) }
 
