@@ -3,6 +3,7 @@ import json { Json }
 import storage
 import extra/undo
 import widgets/toasts
+import ../planner/plan { Plan }
 import ../rules/cabinet { Cabinet, Drawer, Opened, Pick, uses }
 import ../rules/judge { Request }
 import ../rules/repair { Line, Refusal, Repair }
@@ -100,6 +101,15 @@ pub fn change_line(seen: Line, name: Str, places: Int) fails Refusal {
   before = copy @saved.value
   @saved.change(it => it.repair.change(seen, name, places))
   finish_step(before, "Saved the line.")
+}
+
+pub fn take_all(shown: Plan) {
+  before = copy @saved.value
+  if @saved.change(it => shown.take_all(edit it.cabinet, edit it.repair)) {
+    finish_step(before, "Took {shown.picks().size.with_noun("part")} for the repair.")
+  } else {
+    toasts.show("Nothing was taken, since your drawers or the list have just changed.", kind: :warning)
+  }
 }
 
 pub fn remove_line(id: Int) {

@@ -1,7 +1,7 @@
 // A plan for the repair list. Drafts only propose, and this file alone can make a Plan.
 import ../rules/cabinet { Cabinet, Pick, owns }
 import ../rules/judge { Match, Request, is_sound, judge }
-import ../rules/repair { Want }
+import ../rules/repair { Line, Repair, Taken, Want }
 import ./draft { Draft }
 
 // Each kind of part gets this many steps. On a desktop they take about 50 ms, and about 2 s.
@@ -13,6 +13,13 @@ const most_steps = 600_000_000
 pub data Share { want: Want, filled: List<Match>, is_hopeless: Bool }
 
 pub fn Share.empty(self) -> Int { @want.count - @filled.size }
+
+// The filled places, as they're shown before they're taken and kept afterward.
+pub fn Share.as_taken(self, cabinet: Cabinet) -> List<Taken> {
+  @filled.map(found => {
+    Taken { arrangement: found.arrangement, labels: cabinet.labels(found.arrangement.picks) }
+  })
+}
 
 // `cabinet` is the drawers that it was made for. If it isn't settled, a better plan may exist.
 pub type Plan {
@@ -38,6 +45,40 @@ pub fn Plan.share_for(self, line: Int) -> Share? { @shares.first_where(share => 
 
 pub fn Plan.is_for(self, wants: [Want], cabinet: Cabinet) -> Bool {
   @shares.map(share => share.want) == wants and @cabinet == cabinet
+}
+
+// Takes the plan's parts off the stock, and marks its places as taken. If the drawers or the list
+// aren't what it was made for any more, it does nothing and returns false.
+pub fn Plan.take_all(self, edit stock: Cabinet, edit list: Repair) -> Bool {
+  claim result == @is_for((old list).wants(), old stock)
+  claim if not result { identical(stock, old stock) and identical(list, old list) }
+
+  // It removes exactly the plan's parts.
+  claim stock.drawers.size == old stock.drawers.size
+  claim if result {
+    every id, before in old stock.drawers {
+      stock.drawers.get(id) is some(after)
+        and after.count == before.count - @picks().count(pick => pick.id == id)
+        and (after.part, after.label) == (before.part, before.label)
+    }
+  }
+
+  // Each line keeps what it had, and adds what was planned for it, with the drawers that held it.
+  claim list.lines.size == old list.lines.size
+  claim if result {
+    every at, line in old list.lines {
+      list.lines[at] == Line { ..line, taken: line.taken + @shares[at].as_taken(old stock) }
+    }
+  }
+
+  // It can't be taken twice, even if the drawers are filled up again.
+  claim if result and @shares.any(share => share.filled.size > 0) {
+    not @is_for(list.wants(), old stock)
+  }
+
+  if not @is_for(list.wants(), stock) { return false }
+  list.mark_taken(@shares.map(share => share.as_taken(stock)))
+  stock.take_out(@picks())
 }
 
 // The best plan, if it can be settled too quickly for anyone to notice the wait.

@@ -75,6 +75,7 @@ fn reason_for(refusal: Refusal) -> Text {
     :no_places => "Give a whole number of places, from 1 to {most_places}."
     :full(0) => "The list is full: it holds {most_places} places."
     :full(room) => "The list holds {most_places} places, so this line can have at most {room}."
+    :below_taken => "It can't have fewer places than you've already taken parts for."
     :changed => "This line has changed since you opened it, so nothing was saved. Cancel, and look at it again."
   }
 }

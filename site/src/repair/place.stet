@@ -4,16 +4,18 @@ import ../drawing/footprint { Footprint }
 import ../finder/card { NeededParts }
 import ../finder/figures { formula, offset_text, range_text }
 import ../notation/quantities { unbroken }
-import ../rules/judge { Arrangement, Request }
+import ../rules/judge { Request }
 import ../rules/range
+import ../rules/repair { Taken }
 import ../rules/space { lay_out }
 
-pub view FilledPlace(number: Int, arrangement: Arrangement, labels: List<Text>, request: Request) {
+pub view FilledPlace(number: Int, contents: Taken, request: Request, is_taken: Bool = false) {
+  (arrangement, labels) = (contents.arrangement, contents.labels)
   (parts, gap) = (arrangement.parts(), request.space)
   worst = range.worst_case(request.kind, arrangement.shape, parts)
   (low, high) = figures.offsets(worst, request.amount)
 
-  <li class="place">
+  <li class="place" class.taken={is_taken}>
     <div class="picture">
       <Board arrangement={arrangement} labels={labels}/>
       if gap.length is not none or gap.width is not none {
@@ -23,6 +25,7 @@ pub view FilledPlace(number: Int, arrangement: Arrangement, labels: List<Text>, 
     <div class="details">
       <header>
         <h4>{unbroken(formula(arrangement))}</h4>
+        if is_taken { <span class="badge success">"Taken"</span> }
         <span class="muted">"Place {number}"</span>
       </header>
       <p>

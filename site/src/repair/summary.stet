@@ -1,5 +1,7 @@
 // The top of the repair list: how much of it is filled, the drawers to open and what to buy.
+import icons { Icon }
 import locale
+import ../inventory/store
 import ../notation/quantities { amount_text, unbroken, voltage_text }
 import ../planner/plan { Plan }
 import ../rules/cabinet { Drawer, uses }
@@ -12,6 +14,14 @@ pub view Summary(list: Repair, planned: Plan?) {
       filled = list.places() - it.shares.sum(share => share.empty())
       <header>
         <h2 role="status">"{filled} of {list.places().with_noun("place")} filled"</h2>
+        <button
+          type="button"
+          class="primary"
+          disabled={it.picks().is_empty()}
+          on.click={store.take_all(it)}
+        >
+          <Icon name={icons.hand}/>"Take all"
+        </button>
       </header>
       if not it.is_settled {
         <p class="alert warning">

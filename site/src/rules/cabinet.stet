@@ -18,6 +18,7 @@ pub type Cabinet { pub readonly drawers: Map<Int, Drawer> = Map(), next_id: Int 
   claim every id, _ in @drawers { id < @next_id }
 
 pub Drawer is Json
+pub Pick is Json
 pub Cabinet is Json
 
 pub fn Cabinet.of(drawers: [Drawer]) -> Cabinet {

@@ -31,6 +31,8 @@ pub fn Request.allowed(self) -> Range { range.around(@amount, @error) }
 
 pub data Arrangement { shape: Shape, picks: List<Pick> } where picks.size == shape.count
 
+pub Arrangement is Json
+
 pub fn Arrangement.parts(self) -> List<Part> { @picks.map(pick => pick.part) }
 
 // An arrangement that has passed, with its worst-case range and its parts' places in the gap.

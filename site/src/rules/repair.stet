@@ -1,23 +1,31 @@
 // The repair list: what a board needs, and in how many places.
 import json { Json }
-import ./judge { Request }
+import ./judge { Arrangement, Request }
 
 pub const most_places = 40
 
 pub type Places = Int where 1 <= it <= most_places
 
-pub data Line { key id: Int, name: Text, request: Request, places: Places }
+// What was taken for one place, with each part's drawer as it was labeled then. The ids in its
+// picks only tell those drawers apart, since an import may have given them to others.
+pub data Taken { arrangement: Arrangement, labels: List<Text> }
+  where labels.size == arrangement.picks.size
+
+// Its first places are the `taken` ones.
+pub data Line { key id: Int, name: Text, request: Request, places: Places, taken: List<Taken> = [] }
+  where taken.size <= places
 
 // The places of one line that are still to be planned.
 pub data Want { line: Int, request: Request, count: Size }
 
 // `full` holds the most places that the line could have.
-pub type Refusal = no_places | full(Int) | changed
+pub type Refusal = no_places | full(Int) | below_taken | changed
 
 pub type Repair { pub readonly lines: List<Line> = [], next_id: Int = 1 }
   claim @lines.sum(line => Int(line.places)) <= most_places
   claim every line in @lines { line.id < @next_id }
 
+pub Taken is Json
 pub Line is Json
 pub Repair is Json
 
@@ -26,7 +34,7 @@ pub fn Repair.new() -> Repair { Repair {} }
 pub fn Repair.places(self) -> Int { @lines.sum(line => Int(line.places)) }
 
 pub fn Repair.wants(self) -> List<Want> {
-  @lines.map(line => Want { line: line.id, request: line.request, count: line.places })
+  @lines.map(line => Want { line: line.id, request: line.request, count: line.places - line.taken.size })
 }
 
 pub fn Repair.add(edit self, name: Str, request: Request, places: Int) fails Refusal {
@@ -43,7 +51,7 @@ pub fn Repair.add(edit self, name: Str, request: Request, places: Int) fails Ref
 // `seen` is the line as the person saw it. If another tab has changed it since, this is refused.
 pub fn Repair.change(edit self, seen: Line, name: Str, places: Int) fails Refusal {
   claim succeeds
-    == (old @lines.has(seen) and places >= 1 and old @places() - seen.places + places <= 40)
+    == (old @lines.has(seen) and places >= 1 and places >= seen.taken.size and old @places() - seen.places + places <= 40)
   claim if fails { identical(self, old self) } else {
     any at in 0..old @lines.size {
       (old @lines)[at] == seen
@@ -52,6 +60,7 @@ pub fn Repair.change(edit self, seen: Line, name: Str, places: Int) fails Refusa
   }
 
   at = @lines.find(seen) else fail Refusal.changed
+  if places < seen.taken.size { fail Refusal.below_taken }
   check_room(places, most_places - @places() + seen.places)
   @lines[at] = Line { ..seen, name, places }
 }
@@ -59,6 +68,16 @@ pub fn Repair.change(edit self, seen: Line, name: Str, places: Int) fails Refusa
 fn check_room(places: Int, room: Int) fails Refusal {
   if places < 1 { fail Refusal.no_places }
   if places > room { fail Refusal.full(room) }
+}
+
+// Marks the next places of each line as taken. `taken` has a list for each line.
+pub fn Repair.mark_taken(edit self, taken: [List<Taken>]) {
+  require taken.size == @lines.size
+  require every at, line in @lines { line.taken.size + taken[at].size <= line.places }
+  claim @lines.size == old @lines.size
+  claim every at, line in old @lines { @lines[at] == Line { ..line, taken: line.taken + taken[at] } }
+
+  for at, edit line in @lines { line.taken.extend(taken[at]) }
 }
 
 pub fn Repair.remove(edit self, id: Int) {

@@ -1,4 +1,5 @@
 // The ways to wire up to three parts.
+import json { Json }
 import ./units { Kind }
 
 pub type Wiring = series | parallel
@@ -14,6 +15,8 @@ pub table Shape | count: Int | outer: Wiring | inner: Wiring | title: Str {
   before_a_pair | 3          | :series       | :parallel     | "One, then two side by side"
   beside_a_row  | 3          | :parallel     | :series       | "One beside two in a row"
 }
+
+pub Shape is Json
 
 // Whether values add up in this wiring. Otherwise their reciprocals do.
 pub fn Wiring.adds(self, kind: Kind) -> Bool { (self == :series) == (kind == :resistor) }
