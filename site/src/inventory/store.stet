@@ -1,4 +1,5 @@
-// The person's drawers and repair list, which are kept in their browser. Every change can be undone.
+// The person's drawers and repair list, which are kept in their browser. Every change can be
+// undone.
 import json { Json }
 import storage
 import extra/undo
@@ -81,7 +82,12 @@ pub fn replace_all(drawers: [Drawer], message: Str) {
 
 pub fn remove_sample() {
   before = copy @saved.value
-  @saved.change(it => it = Saved { ..it, cabinet: sample.without_sample(it.cabinet), is_sample: false })
+  @saved.change(it => it = Saved {
+    ..it,
+    cabinet: sample.without_sample(it.cabinet),
+    is_sample: false,
+  })
+
   finish_step(before, "Removed the sample drawers.")
 }
 
@@ -108,7 +114,10 @@ pub fn take_all(shown: Plan) {
   if @saved.change(it => shown.take_all(edit it.cabinet, edit it.repair)) {
     finish_step(before, "Took {shown.picks().size.with_noun("part")} for the repair.")
   } else {
-    toasts.show("Nothing was taken, since your drawers or the list have just changed.", kind: :warning)
+    toasts.show(
+      "Nothing was taken, since your drawers or the list have just changed.",
+      kind: :warning,
+    )
   }
 }
 

@@ -16,6 +16,13 @@ pub fn Share.empty(self) -> Int { @want.count - @filled.size }
 
 // The filled places, as they're shown before they're taken and kept afterward.
 pub fn Share.as_taken(self, cabinet: Cabinet) -> List<Taken> {
+  claim result.map(it => it.arrangement) == @filled.map(found => found.arrangement)
+  claim every place in result {
+    every at, pick in place.arrangement.picks {
+      if cabinet.drawers.get(pick.id) is some(drawer) { place.labels[at] == drawer.label }
+    }
+  }
+
   @filled.map(found => {
     Taken { arrangement: found.arrangement, labels: cabinet.labels(found.arrangement.picks) }
   })
@@ -41,7 +48,9 @@ fn picks_of(shares: [Share]) -> List<Pick> {
 
 pub fn Plan.picks(self) -> List<Pick> { picks_of(@shares) }
 
-pub fn Plan.share_for(self, line: Int) -> Share? { @shares.first_where(share => share.want.line == line) }
+pub fn Plan.share_for(self, line: Int) -> Share? {
+  @shares.first_where(share => share.want.line == line)
+}
 
 pub fn Plan.is_for(self, wants: [Want], cabinet: Cabinet) -> Bool {
   @shares.map(share => share.want) == wants and @cabinet == cabinet

@@ -78,7 +78,11 @@ view LineCard(line: Line, number: Int, share: Share?, on.edit, on.open) {
       }
       if share is some(planned) {
         for at, contents in planned.as_taken(store.owned) key at {
-          <FilledPlace number={line.taken.size + at + 1} contents={contents} request={line.request}/>
+          <FilledPlace
+            number={line.taken.size + at + 1}
+            contents={contents}
+            request={line.request}
+          />
         }
         for at in line.places - planned.empty()..line.places {
           <EmptyPlace number={at + 1} is_hopeless={planned.is_hopeless}/>

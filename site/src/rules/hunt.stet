@@ -20,7 +20,12 @@ pub fn propose(request: Request, cabinet: Cabinet, limit: Size) -> List<Arrangem
 }
 
 // Also returns a rough count of its work. If that's over `max_steps`, it may have stopped short.
-pub fn propose_within(request: Request, cabinet: Cabinet, limit: Size, max_steps: Int?) -> (List<Arrangement>, Int) {
+pub fn propose_within(
+  request: Request,
+  cabinet: Cabinet,
+  limit: Size,
+  max_steps: Int?,
+) -> (List<Arrangement>, Int) {
   var hunt = Hunt { request, cabinet, limit, max_steps, pool: usable_stock(request, cabinet) }
   hunt.steps += steps_to_stock * cabinet.drawers.size
   hunt.try_singles()

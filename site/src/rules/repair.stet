@@ -34,12 +34,25 @@ pub fn Repair.new() -> Repair { Repair {} }
 pub fn Repair.places(self) -> Int { @lines.sum(line => Int(line.places)) }
 
 pub fn Repair.wants(self) -> List<Want> {
-  @lines.map(line => Want { line: line.id, request: line.request, count: line.places - line.taken.size })
+  // Each place is either taken or to be planned, by its own line's request, and never both.
+  claim result.size == @lines.size
+  claim every at, line in @lines {
+    (result[at].line, result[at].request) == (line.id, line.request)
+      and result[at].count + line.taken.size == line.places
+  }
+
+  @lines.map(line => Want {
+    line: line.id,
+    request: line.request,
+    count: line.places - line.taken.size,
+  })
 }
 
 pub fn Repair.add(edit self, name: Str, request: Request, places: Int) fails Refusal {
   claim succeeds == (places >= 1 and old @places() + places <= 40)
-  claim if fails { identical(self, old self) } else {
+  claim if fails {
+    identical(self, old self)
+  } else {
     @lines == old @lines + [Line { id: old @next_id, name, request, places }]
   }
 
@@ -51,8 +64,13 @@ pub fn Repair.add(edit self, name: Str, request: Request, places: Int) fails Ref
 // `seen` is the line as the person saw it. If another tab has changed it since, this is refused.
 pub fn Repair.change(edit self, seen: Line, name: Str, places: Int) fails Refusal {
   claim succeeds
-    == (old @lines.has(seen) and places >= 1 and places >= seen.taken.size and old @places() - seen.places + places <= 40)
-  claim if fails { identical(self, old self) } else {
+    == (old @lines.has(seen)
+      and places >= 1
+      and places >= seen.taken.size
+      and old @places() - seen.places + places <= 40)
+  claim if fails {
+    identical(self, old self)
+  } else {
     any at in 0..old @lines.size {
       (old @lines)[at] == seen
         and @lines == (old @lines)[..at] + [Line { ..seen, name, places }] + (old @lines)[at + 1..]
@@ -75,7 +93,9 @@ pub fn Repair.mark_taken(edit self, taken: [List<Taken>]) {
   require taken.size == @lines.size
   require every at, line in @lines { line.taken.size + taken[at].size <= line.places }
   claim @lines.size == old @lines.size
-  claim every at, line in old @lines { @lines[at] == Line { ..line, taken: line.taken + taken[at] } }
+  claim every at, line in old @lines {
+    @lines[at] == Line { ..line, taken: line.taken + taken[at] }
+  }
 
   for at, edit line in @lines { line.taken.extend(taken[at]) }
 }
