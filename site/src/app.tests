@@ -1,5 +1,5 @@
 import test_tabs { BrowserTab, css, open_tab, wait }
-import ./helpers { expect_tied_units, open_with_drawers, open_with_few_parts }
+import ./helpers { expect_tied_units, open_list, open_with_drawers, open_with_few_parts }
 
 with test_tabs
 
@@ -221,9 +221,9 @@ test "the background fills the window when there are only a few drawers" {
   expect_background_to_fill(open_with_few_parts("/?show=drawers"), 1280, 800)
 }
 
-test "the background fills any window, on either screen, with or without drawers" {
+test "the background fills any window, on any screen, with or without drawers" {
   set_time_limit(120s)
-  address = each("/?show=drawers", "/?wanted=")
+  address = each("/?show=drawers", "/?wanted=", "/?show=repair")
   tab = if each(true, false) {
     open_with_few_parts(address)
   } else {
@@ -238,4 +238,9 @@ test "the background fills any window, on either screen, with or without drawers
 test "random use never breaks the page" {
   set_time_limit(120s)
   open_with_few_parts(each("/?wanted=3k", "/?show=drawers")).run_random_steps(60)
+}
+
+test "random use never breaks the repair list" {
+  set_time_limit(120s)
+  open_list([("68u", "+80/-20", 1), ("100u", "20", 3)]).run_random_steps(40)
 }

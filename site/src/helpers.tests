@@ -3,6 +3,8 @@ import test_tabs { BrowserTab, css, open_blank_tab, open_tab }
 import ./inventory/sheet
 import ./inventory/store { Saved }
 import ./rules/cabinet { Cabinet }
+import ./rules/judge { Request }
+import ./rules/repair { Repair }
 
 // Few enough parts that the answers can be worked out by hand.
 const few_parts = """
@@ -77,6 +79,13 @@ pub fn open_list(lines: [(Str, Str, Int)]) -> BrowserTab {
   for (value, error, places) in lines { add_line(tab, value, error, places: places) }
   tab.click("Repair list")
   tab
+}
+
+// What would be saved for these drawers, and a list with a line for each of these places.
+pub fn saved_text(cabinet: Cabinet, places: [Request]) -> Text {
+  var repair = Repair()
+  for request in places { repair.add("", request, 1) catch _ { panic("the test's list should fit") } }
+  json.encode(Saved { cabinet, repair })
 }
 
 pub fn filled(tab: BrowserTab) -> Text { tab.texts(css(".summary h2")).join("") }

@@ -1,7 +1,8 @@
-import test_tabs { BrowserTab, css, open_tab }
+import test_tabs { BrowserTab, becomes_true, css, open_blank_tab, open_tab, wait }
 import ../helpers {
-  add_line, expect_tied_units, filled, open_list, places_in, set_count, to_buy, to_open,
+  add_line, expect_tied_units, filled, open_list, places_in, saved_text, set_count, to_buy, to_open,
 }
+import ../planner/draft { crowded_list, thinned }
 
 with test_tabs
 
@@ -88,4 +89,45 @@ test "forty places are filled from one drawer, until a part is taken from the se
   expect filled(tab) == "40 of 40 places filled" and tab.count(css(".summary .alert")) == 0
   expect to_open(tab) == ["B6 1 × 2.2 kΩ", "C6 39 × 10 kΩ", "E3 2 × 3.9 kΩ"]
   expect places_in(tab)[38..] == ["10 kΩ", "2.2 kΩ + 3.9 kΩ + 3.9 kΩ"]
+}
+
+const waiting = "Working out the plan…"
+const doubt = "A better plan may exist."
+
+// Forty places that between them could use up nearly every resistor.
+fn open_crowded(seed: Int) -> BrowserTab {
+  tab = open_blank_tab()
+  tab.store(:local, "drawers", saved_text(thinned(3), crowded_list(seed, :resistor, 40)))
+  tab.visit("/?show=repair")
+  tab
+}
+
+test "a hard list is planned in the background, and no old plan is offered meanwhile" {
+  set_time_limit(120s)
+  tab = open_crowded(3)
+  expect becomes_true(10s, () => filled(tab) != waiting)
+  first = places_in(tab)
+  expect first.size == 40 and not tab.has_text(css(".summary"), doubt)
+
+  tab.store(:local, "drawers", saved_text(thinned(3), crowded_list(8, :resistor, 40)))
+  expect filled(tab) == waiting and places_in(tab) == [] and not tab.is_visible("Take all")
+  expect tab.count(css(".line")) == 40
+
+  // It's changed back before that one is done.
+  tab.store(:local, "drawers", saved_text(thinned(3), crowded_list(3, :resistor, 40)))
+  wait(1s)
+  expect places_in(tab) == first and tab.is_enabled("Take all")
+}
+
+test "a list that's too hard to settle says so, and gets the same plan each time" {
+  set_time_limit(120s)
+  tab = open_crowded(0)
+  expect becomes_true(10s, () => tab.has_text(css(".summary"), doubt))
+  (count, first) = (filled(tab), places_in(tab))
+  tab.reload()
+  expect becomes_true(10s, () => filled(tab) == count) and places_in(tab) == first
+
+  // The leftovers can't fill any more, so there's nothing to take a second time.
+  tab.click("Take all")
+  expect becomes_true(10s, () => filled(tab) == count) and tab.is_disabled("Take all")
 }
