@@ -10,10 +10,10 @@ import ./space { lay_out }
 const any_error = 10.0
 
 // What each part of the work costs, in the planner's steps.
-const steps_to_stock = 1000
-const steps_to_reach = 80
-const steps_to_consider = 30
-const steps_to_judge = 6000
+const steps_to_stock = 200
+const steps_to_reach = 40
+const steps_to_consider = 12
+const steps_to_judge = 1500
 
 pub fn propose(request: Request, cabinet: Cabinet, limit: Size) -> List<Arrangement> {
   propose_within(request, cabinet, limit, none).0
@@ -28,6 +28,8 @@ pub fn propose_within(
 ) -> (List<Arrangement>, Int) {
   var hunt = Hunt { request, cabinet, limit, max_steps, pool: usable_stock(request, cabinet) }
   hunt.steps += steps_to_stock * cabinet.drawers.size
+  if not hunt.has_tight_part() { return ([], hunt.steps) }
+
   hunt.try_singles()
   var found = hunt.take_best()
 
@@ -81,6 +83,12 @@ type Hunt {
 }
 
 fn Hunt.is_spent(self) -> Bool { @max_steps is some(most) and @steps > most }
+
+// However parts are wired, the whole spreads at least as widely as the tightest of them does.
+fn Hunt.has_tight_part(self) -> Bool {
+  (least, most) = @window(any_error)
+  @pool.any(it => it.high * least <= it.low * most)
+}
 
 fn Hunt.try_singles(edit self) {
   for a in 0..@pool.size { @consider(single(a)) }

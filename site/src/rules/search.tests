@@ -223,6 +223,14 @@ test "five hundred drawers, at a voltage that overloads nearly everything" {
   expect listed(ohms("1k", 100, voltage: 28_000), cabinet).is_empty()
 }
 
+test "no pair is tried when every part's tolerance is wider than the request" {
+  cabinet =
+    stocked(List.filled_by(500, at => (Part { ..resistor("1R", 100), amount: 1000 * (at + 1) }, 3)))
+  (found, steps) = hunt.propose_within(ohms("300R", 99), cabinet, 10, none)
+  expect found == [] and steps < 200_000
+  expect listed(ohms("300R", 100), cabinet)[0] == "single: 300 Ω"
+}
+
 // The estimates are likeliest to lose a match when one of its parts is right at its rating.
 test "a match is still found at the highest voltage that it can bear" (
   owned: [Sketch; 5],
