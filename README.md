@@ -2,7 +2,8 @@
 
 A page that finds the resistor or capacitor you need among the parts you own. If the exact value is
 missing, it looks for two or three parts that make it, in a row or side by side. It draws each
-arrangement with its worst-case range, and pulls open the drawers that it needs.
+arrangement with its worst-case range, and pulls open the drawers that it needs. It can also plan a
+whole repair, so that an early choice doesn't use up what a later one needs.
 
 It's written in Stet, and runs in the browser with no server. Stet's pages are experimental, and this
 one has only been tried in Chromium.
@@ -15,13 +16,16 @@ one has only been tried in Chromium.
 1. **Type the value** however you have it: `4k7`, `4.7 kΩ`, `472`, `4701`, `01C`, `0.1 µF`, `104K`,
    `2A104J`, `100nK63` or `yellow violet red gold`. The page says how it read that, and offers any
    other meaning.
-2. **Give the limits:** the allowed error, the most voltage across it, and the gap that it has to fit.
-   If nothing passes, the page says which limit is in the way.
+2. **Give the limits:** the allowed error, such as `5` or `+80/-20`, the most voltage across it, and
+   the gap that it has to fit. If nothing passes, the page says which limit is in the way.
 3. **Take the parts,** and they come off your stock. Undo puts them back.
+4. **Or add the search to the repair list,** with a name and a number of places. The list shares your
+   parts out among all of its places, and says which drawers to open and what to buy. **Take all**
+   takes the parts, and keeps the places on the list to solder from.
 
 The page starts with sample drawers. Under **Your drawers**, enter your own or import a CSV file.
 Export one to see its columns. An import replaces all of the drawers, so it asks first. They're kept
-in your browser alone, so export them for a backup.
+in your browser alone, so export them for a backup. The repair list isn't in that file.
 
 ## The rules that it keeps
 
@@ -31,7 +35,7 @@ in your browser alone, so export them for a backup.
 [judge.stet](site/src/rules/judge.stet)). The first two points hold wherever each part falls in its
 tolerance, at any fraction of an ohm or a picofarad.
 
-- **Its value is within the request.** Its range is worked out in exact fractions.
+- **Its value is within the request,** on each side of its error. Its range is worked out in exact fractions.
 - **No part exceeds its rating:** power and voltage for a resistor, and voltage for a capacitor. That
   includes a resistor that's hottest in the middle of its tolerance, and not at either end.
 - **It uses no more of a part than its drawer holds,** no more parts than you allowed, and only the
@@ -41,6 +45,24 @@ tolerance, at any fraction of an ohm or a picofarad.
 **The judge refuses nothing without cause** (`should_pass`). It accepts every arrangement that meets
 those four points, in any packing that keeps its parts square to the gap. That the search offers it
 the right ones is only tested.
+
+**Every plan is sound,** settled or not (`Plan`, in [plan.stet](site/src/planner/plan.stet)). Each of
+its arrangements meets those four points for its own line's request, no line gets more than its
+untaken places, and the whole plan uses no more of a part than its drawer holds. These are checked on
+every call: the planner only proposes, and it's proved that no plan gets made without passing that
+check. A proposal that failed it would panic. An empty plan would pass, so that it's the best one is
+only tested.
+
+**"Take all" removes exactly the plan's parts, once, or nothing** (`Plan.take_all`). It goes ahead
+just if the drawers, and the places still to be planned, are those that the plan was made for. It then
+records each arrangement on its own line, with its drawers' labels, and that plan no longer fits the
+list. Taken places are never asked of the planner. That the button hands over the plan on the screen
+is only tested.
+
+**The list never holds more than 40 places,** or a line fewer than it has taken
+([repair.stet](site/src/rules/repair.stet)). Adding or changing a line is refused just if it would
+break that or leave it no places, or the line has changed since it was opened. The other lines stay
+as they were.
 
 **The common ways of writing a value make the same request,** which is all that the search is told
 (`spelling_makes_no_difference`, in [query.stet](site/src/finder/query.stet)). With the kind of part
@@ -99,8 +121,13 @@ and drawing that list, are only tested.
 - **The search misses nothing, and lists the best first.** The proofs would allow an empty shortlist.
   So on small cabinets it's compared with [a model](site/src/rules/model.tests) that tries every
   arrangement with its own sums, also right at each limit. The advice is compared with it too.
-- **What's shown is what was found:** the figures' text, the drawings, the drawers to open and
-  each can's polarity warning.
+- **A settled plan is the best one, by all three rules.** On small cabinets it's compared with trying
+  every plan, and on crowded lists with planning from every arrangement. An unsettled one is cut short
+  at several points, and compared with taking first cards and with searching its leftovers. The
+  reason that a place is empty is compared with the search.
+- **What's shown is what was found:** the figures' text, the drawings, the drawers to open, what to
+  buy and each can's polarity warning.
+- **The plan follows every change,** from another tab too, and an import leaves the list alone.
 - **Reading the limits and a drawer's fields, saving, Undo and CSV files.** That includes which
   letters count as a tolerance, refusing a voltage such as `6,300 V`, and handing a form's drawer to
   the proved edit.
@@ -163,7 +190,14 @@ Run `stet prove --thorough` and `stet test --thorough --scripts` to check it all
   counts as last. The same drawers and list always give the same plan.
 - **Its limit.** If settling that would take more than a few seconds, the page says that a better
   plan may exist. The one that it shows fills at least as many places as taking each one's first card
-  in turn would, and leaves no place empty that the leftover parts could fill.
+  in turn would, and leaves no place empty that the leftover parts could fill. The limit is 600
+  million steps for resistors, and as many for capacitors, each of which is about 2 seconds on a
+  desktop. It isn't a time, so a slower device takes longer and gets the same plan. Lists that reach
+  it tend to have dozens of places that would use up nearly all of the stock.
+- **A plan that takes a while is worked out in the background.** Until it's done, only the taken
+  places show, and there's no "Take all". Past the limit it still makes a search or two for each empty
+  place. If nothing passes any of 40 lines, that takes about 3 s with 500 drawers, and 35 s with 2,000.
+- **A line opens in the search with its value written out,** so one added as `472` opens as `4.7 kΩ`.
 - **An empty place** says that nothing passes if a search for it would find nothing now, and otherwise
   that other places use its parts.
 - **"Take all"** removes exactly the parts shown, once, or nothing, as one Undo step. Those places
@@ -179,11 +213,14 @@ All of it is in site/src, with each file's tests beside it.
 | rules/ | The physics, the judge, the search and their proofs. `hunt` proposes in floats, and `judge` decides exactly. |
 | notation/ | Reading and writing values, markings and other quantities, and what each spelling means |
 | finder/ | The search screen |
-| inventory/ | The saved drawers, their screen and their CSV files |
+| planner/ | The plan. `draft` proposes one, by an exact search in `allot` and `packing`, and `plan` decides. |
+| repair/ | The repair list's screen |
+| inventory/ | What's saved, the drawers' screen and their CSV files |
 | drawing/ | Pictures of parts, boards and gaps |
 
 It uses Stet's look, data_table, undo, uploads, icons, dialog, tabs, toasts and tooltips. It leaves out
 combobox, since a value's other meanings should stay in sight and not in a list that closes, and
 zoomable, since a drawing has three parts at most. An import's question is a dialog of its own, since
 `dialog.confirm` has no room for a list. That list is plain sentences and not a data_table, which
-would show only a page or a screenful of them to a screen reader or the browser's Find.
+would show only a page or a screenful of them to a screen reader or the browser's Find. The repair
+list isn't a data_table either, since its places are drawn cards in an order that the plan depends on.
