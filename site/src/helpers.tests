@@ -84,7 +84,10 @@ pub fn open_list(lines: [(Str, Str, Int)]) -> BrowserTab {
 // What would be saved for these drawers, and a list with a line for each of these places.
 pub fn saved_text(cabinet: Cabinet, places: [Request]) -> Text {
   var repair = Repair()
-  for request in places { repair.add("", request, 1) catch _ { panic("the test's list should fit") } }
+  for request in places {
+    repair.add("", request, 1) catch _ { panic("the test's list should fit") }
+  }
+
   json.encode(Saved { cabinet, repair })
 }
 
