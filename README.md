@@ -160,8 +160,9 @@ Run `stet prove --thorough` and `stet test --thorough --scripts` to check it all
   since `6,300 V` may be 6.3 V or 6300 V. In a value such a comma groups thousands, as in `4,700`. In
   millimeters, watts and percents, a comma is always the decimal mark.
 - **A marking's tolerance or voltage doesn't change a request,** so `104K` finds what `100 nF` does.
-  In the drawer form they do count, and a field that contradicts them is refused. If the value
-  contradicts itself, as `1E104K 50V` does, the lower voltage and the wider tolerance count.
+  The search only offers the tolerance as the allowed error, with both of its sides, so `104Z` offers
+  +80/−20%. In the drawer form they do count, and a field that contradicts them is refused. If the
+  value contradicts itself, as `1E104K 50V` does, the lower voltage and the wider tolerance count.
 - **Up to and including 10 pF, the tolerance letters B to G count in picofarads,** so `100D` is
   10 pF ±0.5 pF. Makers differ at exactly 10 pF, and this is the wider meaning.
 - **A letter that may be a tantalum's voltage isn't taken for a tolerance,** so you type that in. It
@@ -180,10 +181,14 @@ Run `stet prove --thorough` and `stet test --thorough --scripts` to check it all
 
 ## The repair list's rules
 
-- **The list holds 40 places,** taken ones included. A line keeps the request that it was added with,
-  and has at least one place, and no fewer than have been taken. It's saved with the drawers, and Undo
-  covers it. An import, or emptying the sample, leaves it alone. It sets nothing aside, so the search
-  still sees the whole stock.
+- **The list holds 40 places,** taken ones included. A line keeps the value and kind that it was added
+  with, and has at least one place, and no fewer than have been taken. It's saved with the drawers,
+  and Undo covers it. An import, or emptying the sample, leaves it alone. It sets nothing aside, so
+  the search still sees the whole stock.
+- **"Change this line"** changes its name, places, allowed error, voltage, most parts and space. The
+  limits are read just as the search's are. It's all saved as one Undo step, or else nothing is, and
+  the form stays open and says why. The line keeps its position, and the stock, the other lines and
+  the search's fields stay as they were. Other lines may get different parts from the new plan.
 - **The plan** gives each place one arrangement that passes, or none, and never uses more of a part
   than you own. It fills as many places as it can, then uses the fewest parts, and then gives the
   first place the earliest arrangement in the search's order, then the second, and so on. Being empty
@@ -203,6 +208,10 @@ Run `stet prove --thorough` and `stet test --thorough --scripts` to check it all
 - **"Take all"** removes exactly the parts shown, once, or nothing, as one Undo step. Those places
   stay on the list, and show what was taken and from where, whatever happens to the drawers. They count
   as filled, and are never planned again. Removing a line or clearing the list puts nothing back.
+- **New limits don't undo what's been taken.** A taken place that doesn't meet them stays taken, and
+  still counts as filled, so it isn't under "To buy". Its card says which limits it breaks and which
+  parts would be overloaded, and the top of the list warns of it. To plan other parts for it, give the
+  line another place.
 
 ## The code
 
