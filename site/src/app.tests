@@ -177,8 +177,15 @@ test "a marking's tolerance is offered, but doesn't change the request by itself
   expect not tab.is_visible("Allow its marked ±10%")
 }
 
-test "a lopsided marking offers its narrower side, so that nothing falls outside it" {
-  expect open_with_few_parts("/?kind=capacitor&wanted=104Z").is_visible("Allow its marked ±20%")
+test "a lopsided marking offers both of its sides, and until then finds what its value does" {
+  tab = open_tab("/?kind=capacitor&wanted=100n&error=20")
+  plain = tab.texts(css(".results"))
+  tab.type("Value or marking", "104Z")
+  expect tab.value("Allowed error") == "20" and tab.texts(css(".results")) == plain
+  tab.click("Allow its marked +80/−20%")
+  expect tab.value("Allowed error") == "+80/-20"
+  expect tab.texts(css("#allowed")) == ["Has to stay within 80 nF to 180 nF"]
+  expect not tab.is_visible("Allow its marked +80/−20%")
 }
 
 test "each example finds something" {

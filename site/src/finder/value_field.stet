@@ -1,8 +1,7 @@
 // The field for the wanted value, which says how it read what was typed.
 import ../notation/bands
-import ../notation/decimals
 import ../notation/markings
-import ../notation/quantities { amount_text, percent_text, unbroken }
+import ../notation/quantities { amount_text, error_text, unbroken }
 import ../notation/reading { Reading }
 import ../notation/typing { Typing }
 import ../rules/units { Allowance, Kind }
@@ -99,11 +98,11 @@ pub view ValueField(edit kind: Kind, edit text: Text, edit error: Text) {
 // A marking's tolerance is only offered, since "104K" has to find just what "100 nF" does.
 view MarkedTolerance(reading: Reading, edit error: Text) {
   tolerance = reading.tolerance else return
-  points = min(tolerance.below, tolerance.above)
+  marked = Allowance { below: tolerance.below, above: tolerance.above }
 
-  if quantities.read_error(@error) != Allowance.even(points) {
-    <button type="button" class="link" on.click={@error = decimals.write(points, 2)}>
-      "Allow its marked ±{percent_text(points)}"
+  if quantities.read_error(@error) != marked {
+    <button type="button" class="link" on.click={@error = quantities.typed_error(marked)}>
+      "Allow its marked {error_text(marked)}"
     </button>
   }
 }
