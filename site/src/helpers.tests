@@ -99,3 +99,15 @@ pub fn to_buy(tab: BrowserTab) -> List<Text> { tab.texts(css(".to-buy li")) }
 
 // Each place's arrangement, or the reason that it's empty.
 pub fn places_in(tab: BrowserTab) -> List<Text> { tab.texts(css(".place h4, .place .reason")) }
+
+// What the search's cabinet says that these drawers hold.
+pub fn stock_of(tab: BrowserTab, labels: [Str]) -> List<Text> {
+  tab.click("Find a value")
+  counts = labels.map(label => {
+    tip = tab.attribute(css(".front[data-tip^='{label}:']"), "data-tip") else ""
+    Text(tip.words().list()[1])
+  })
+
+  tab.click("Repair list")
+  counts
+}

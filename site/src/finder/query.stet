@@ -4,7 +4,7 @@ import ../notation/markings
 import ../notation/quantities
 import ../notation/reading { Reading }
 import ../notation/spellings { spells }
-import ../rules/judge { PartCount, Request }
+import ../rules/judge { Limits, PartCount, Request }
 import ../rules/space { Space }
 import ../rules/units { Amount, Kind, Microns }
 
@@ -27,11 +27,20 @@ pub fn Query.request(self) -> Request? {
       and (request.space.height is not none or @height.is_blank())
   }
 
+  Request(@kind, (try markings.read(@value, @kind)).amount, try @limits())
+}
+
+// The search and a line's form both read their limits by this.
+pub fn Query.limits(self) -> Limits? {
+  claim if result is some(limits) {
+    (limits.space.length is not none or @length.is_blank())
+      and (limits.space.width is not none or @width.is_blank())
+      and (limits.space.height is not none or @height.is_blank())
+  }
+
   if not [@length, @width, @height].all(side => is_side(side)) { return none }
 
-  Request {
-    kind: @kind,
-    amount: (try markings.read(@value, @kind)).amount,
+  Limits {
     error: try quantities.read_error(@error),
     voltage: try quantities.read_voltage(@volts),
     space: Space {

@@ -6,7 +6,7 @@ import extra/undo
 import widgets/toasts
 import ../planner/plan { Plan }
 import ../rules/cabinet { Cabinet, Drawer, Opened, Pick, uses }
-import ../rules/judge { Request }
+import ../rules/judge { Limits, Request }
 import ../rules/repair { Line, Refusal, Repair }
 import ./sample
 
@@ -103,9 +103,9 @@ pub fn add_line(name: Str, request: Request, places: Int) fails Refusal {
   finish_step(before, "Added {places.with_noun("place")} to the repair list.")
 }
 
-pub fn change_line(seen: Line, name: Str, places: Int) fails Refusal {
+pub fn change_line(seen: Line, name: Str, places: Int, limits: Limits) fails Refusal {
   before = copy @saved.value
-  @saved.change(it => it.repair.change(seen, name, places))
+  @saved.change(it => it.repair.change(seen, name, places, limits))
   finish_step(before, "Saved the line.")
 }
 

@@ -1,5 +1,8 @@
-// The dialog in which a line of the repair list gets its name and its number of places.
+// The dialog in which a line of the repair list gets its name and its number of places, and in
+// which its limits are changed.
 import widgets/dialog
+import ../finder/limits { ErrorField, GapField, PartsField, VoltageField }
+import ../finder/query { Query }
 import ../inventory/store
 import ../rules/judge { Request }
 import ../rules/repair { Line, Refusal, most_places }
@@ -9,23 +12,29 @@ import ./words
 pub view LineForm(request: Request, opened: Line? = none, on.close) {
   var name: Text = opened?.name else ""
   var places = "{opened?.places else 1}"
-  var refusal: Refusal? = none
+  var typed = Query.of(request)
+  var refusal: Text? = none
   title = if opened is none { "Add a line to the repair list" } else { "Change this line" }
 
   fn save() {
     count = @places.trim().to_int() else {
-      @refusal = :no_places
+      @refusal = reason_for(:no_places)
+      return
+    }
+
+    new_limits = @typed.limits() else {
+      @refusal = "Nothing was saved, since a limit above couldn't be read."
       return
     }
 
     {
       if opened is some(seen) {
-        store.change_line(seen, @name.trim(), count)
+        store.change_line(seen, @name.trim(), count, new_limits)
       } else {
         store.add_line(@name.trim(), request, count)
       }
     } catch why {
-      @refusal = why
+      @refusal = reason_for(why)
       return
     }
 
@@ -57,8 +66,20 @@ pub view LineForm(request: Request, opened: Line? = none, on.close) {
           value={edit @places}
         />
       </label>
+      if opened is not none {
+        <div class="limits">
+          <ErrorField text={edit @typed.error}/>
+          <VoltageField text={edit @typed.volts}/>
+          <PartsField most={edit @typed.parts}/>
+          <GapField
+            length={edit @typed.length}
+            width={edit @typed.width}
+            height={edit @typed.height}
+          />
+        </div>
+      }
       if @refusal is some(refusal) {
-        <p class="alert danger" role="alert">{reason_for(refusal)}</p>
+        <p class="alert danger" role="alert">{refusal}</p>
       }
       <footer>
         <button type="button" on.click={on.close()}>"Cancel"</button>

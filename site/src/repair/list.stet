@@ -52,7 +52,7 @@ view LineCard(line: Line, number: Int, share: Share?, on.edit, on.open) {
       </hgroup>
       <LineButton
         aria-label="Edit line {number}"
-        data-tip="Change its name or places"
+        data-tip="Change its name, places or limits"
         on.click={on.edit()}
       >
         <Icon name={icons.pencil}/>

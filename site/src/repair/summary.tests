@@ -1,21 +1,9 @@
 import test_tabs { BrowserTab, css, open_tab, wait }
-import ../helpers { filled, open_list, places_in, set_count, set_places, to_buy, to_open }
+import ../helpers { filled, open_list, places_in, set_count, set_places, stock_of, to_buy, to_open }
 
 with test_tabs
 
 const two_lines: List<(Str, Str, Int)> = [("68u", "+80/-20", 1), ("100u", "20", 2)]
-
-// What the search's cabinet says that these drawers hold.
-fn stock_of(tab: BrowserTab, labels: [Str]) -> List<Text> {
-  tab.click("Find a value")
-  counts = labels.map(label => {
-    tip = tab.attribute(css(".front[data-tip^='{label}:']"), "data-tip") else ""
-    Text(tip.words().list()[1])
-  })
-
-  tab.click("Repair list")
-  counts
-}
 
 fn taken_from(tab: BrowserTab) -> List<Text> { tab.texts(css(".place.taken .drawer-tag")) }
 

@@ -27,6 +27,20 @@ pub data Request {
 
 pub Request is Json
 
+// All of a request but its kind and its value.
+pub data Limits { error: Allowance, voltage: Millivolts, space: Space, max_parts: PartCount }
+
+pub fn Request.new(kind: Kind, amount: Amount, limits: Limits) -> Request {
+  claim (result.kind, result.amount) == (kind, amount) and result.limits() == limits
+
+  Limits { error, voltage, space, max_parts } = limits
+  Request { kind, amount, error, voltage, space, max_parts }
+}
+
+pub fn Request.limits(self) -> Limits {
+  Limits { error: @error, voltage: @voltage, space: @space, max_parts: @max_parts }
+}
+
 pub fn Request.allowed(self) -> Range { range.around(@amount, @error) }
 
 pub data Arrangement { shape: Shape, picks: List<Pick> } where picks.size == shape.count

@@ -1,6 +1,6 @@
 // The repair list: what a board needs, and in how many places.
 import json { Json }
-import ./judge { Arrangement, Request }
+import ./judge { Arrangement, Limits, Request }
 
 pub const most_places = 40
 
@@ -62,7 +62,8 @@ pub fn Repair.add(edit self, name: Str, request: Request, places: Int) fails Ref
 }
 
 // `seen` is the line as the person saw it. If another tab has changed it since, this is refused.
-pub fn Repair.change(edit self, seen: Line, name: Str, places: Int) fails Refusal {
+pub fn Repair.change(edit self, seen: Line, name: Str, places: Int, limits: Limits) fails Refusal {
+  spec request = Request(seen.request.kind, seen.request.amount, limits)
   claim succeeds
     == (old @lines.has(seen)
       and places >= 1
@@ -73,14 +74,31 @@ pub fn Repair.change(edit self, seen: Line, name: Str, places: Int) fails Refusa
   } else {
     any at in 0..old @lines.size {
       (old @lines)[at] == seen
-        and @lines == (old @lines)[..at] + [Line { ..seen, name, places }] + (old @lines)[at + 1..]
+        and @lines
+          == (old @lines)[..at] + [Line { ..seen, name, places, request }] + (old @lines)[at + 1..]
     }
+  }
+
+  // No line is lost or moved, becomes another value, or forgets what was taken for it. No other
+  // line changes at all.
+  claim @lines.size == old @lines.size
+  claim every at, before in old @lines {
+    after = @lines[at]
+    (after.id, after.taken) == (before.id, before.taken)
+      and (after.request.kind, after.request.amount) == (before.request.kind, before.request.amount)
+      and (before.id == seen.id or after == before)
+  }
+
+  // Saving a line just as it was changes nothing.
+  claim if (seen.name, seen.places, seen.request.limits()) == (name, places, limits) {
+    self == old self
   }
 
   at = @lines.find(seen) else fail Refusal.changed
   if places < seen.taken.size { fail Refusal.below_taken }
   check_room(places, most_places - @places() + seen.places)
-  @lines[at] = Line { ..seen, name, places }
+  limited = Request(seen.request.kind, seen.request.amount, limits)
+  @lines[at] = Line { ..seen, name, places, request: limited }
 }
 
 fn check_room(places: Int, room: Int) fails Refusal {
