@@ -42,7 +42,8 @@ hgroup p { margin: 0; font-size: 0.85rem }
 
 .needs { display: grid; gap: 0.45rem; margin: 0; padding: 0; list-style: none }
 .needs li { display: grid; grid-template-columns: auto 1fr auto; gap: 0.65rem; align-items: start; margin: 0 }
-.load, .polarity { display: block; color: var(--muted-foreground) }
+.load, .polarity { display: block }
+.load:not(.danger), .polarity { color: var(--muted-foreground) }
 .stock { font-size: 0.85rem; white-space: nowrap }
 .stock:not(.warning) { color: var(--muted-foreground) }
 

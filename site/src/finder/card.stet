@@ -93,7 +93,7 @@ pub view NeededParts(need: Need) {
   <div>
     <strong>{unbroken("{need.count} × {amount_text(part.kind, part.amount)}")}</strong>
     " {tolerance_text(part.tolerance)}, {unbroken(part.package.label)}"
-    <small class="load">{unbroken(need.load_text())}</small>
+    <small class="load" class.danger={need.is_overloaded}>{unbroken(need.load_text())}</small>
     if part.package.body == :can {
       <small class="polarity">"Mind its polarity: the stripe marks the minus side."</small>
     }

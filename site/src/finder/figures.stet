@@ -65,14 +65,38 @@ pub fn offset_text(points: Int) -> Text {
 }
 
 // What an arrangement needs from one drawer, and the most that any of those parts has to bear.
-pub data Need { pick: Pick, count: Int, millivolts: Int, microwatts: Int }
+// Only parts that were taken for a lower voltage can be overloaded, and their figures aren't shown.
+pub data Need {
+  pick: Pick,
+  count: Int,
+  millivolts: Int,
+  microwatts: Int,
+  is_overloaded: Bool = false,
+}
 
 pub fn needs(arrangement: Arrangement, voltage: Millivolts) -> List<Need> {
+  // No part that's past its rating is shown as if it were within it.
+  claim every at, pick in arrangement.picks {
+    load.peak_is_rated(arrangement.shape, arrangement.parts(), at, voltage)
+      or any need in result { need.pick.id == pick.id and need.is_overloaded }
+  }
+
   var found = Map<Int, Need>()
   for at, pick in arrangement.picks {
-    peak = load.peak(arrangement.shape, arrangement.parts(), at, voltage)
+    invariant every id, need in found { need.pick.id == id }
+    invariant every done in 0..at {
+      load.peak_is_rated(arrangement.shape, arrangement.parts(), done, voltage)
+        or found.get(arrangement.picks[done].id)?.is_overloaded == true
+    }
+
     count = uses(arrangement.picks, pick.id)
     edit need = found.get_or_insert(pick.id, Need { pick, count, millivolts: 0, microwatts: 0 })
+    if not load.is_rated(arrangement.shape, arrangement.parts(), at, voltage) {
+      need.is_overloaded = true
+      continue
+    }
+
+    peak = load.peak(arrangement.shape, arrangement.parts(), at, voltage)
     need.millivolts = max(need.millivolts, rounded_up(peak.millivolts, pick.part.max_voltage))
     need.microwatts = max(need.microwatts, rounded_up(peak.microwatts, pick.part.max_power else 0))
   }
@@ -92,6 +116,11 @@ fn rounded_up(peak: Fraction, rating: Int) -> Int {
 }
 
 pub fn Need.load_text(self) -> Text {
+  if @is_overloaded {
+    power = if @pick.part.max_power is some(most) { "{power_text(most)} and " } else { "" }
+    return "Overloaded: it's only rated for {power}{voltage_text(@pick.part.max_voltage)}"
+  }
+
   volts = "{voltage_text(@millivolts)} of its {voltage_text(@pick.part.max_voltage)}"
   max_power = @pick.part.max_power else return "Bears up to {volts}"
   "Bears up to {power_text(@microwatts)} of its {power_text(max_power)}, and {volts}"

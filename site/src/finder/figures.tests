@@ -84,3 +84,9 @@ test "the loads that are shown are the model's, rounded up by less than a hundre
     }
   }
 }
+
+test "a load that's too large to count is just an overload" {
+  picks: List<Pick> = [Pick { id: 1, part: resistor("1 mΩ") }]
+  expect needs(Arrangement { shape: :single, picks }, 100_000_000).map(need => need.load_text())
+    == ["Overloaded: it's only rated for 250 mW and 200 V"]
+}

@@ -20,6 +20,10 @@ fn details(tab: BrowserTab) -> List<Text> { tab.texts(css(".line > header p")) }
 
 fn drawers_in(tab: BrowserTab) -> List<Text> { tab.texts(css(".place .drawer-tag")) }
 
+fn loads(tab: BrowserTab) -> List<Text> { tab.texts(css(".place .load")) }
+
+fn warnings(tab: BrowserTab) -> List<Text> { tab.texts(css(".summary .alert, .place .broken")) }
+
 fn limits_in(tab: BrowserTab) -> List<Text> { limit_fields.map(field => tab.value(field)) }
 
 fn stored(tab: BrowserTab) -> Text? { tab.stored(:local, "drawers") }
@@ -86,7 +90,46 @@ test "taken places stay taken, and the rest are planned by the new limits" {
   expect tab.texts(css(".place .badge")) == ["Taken", "Taken"]
   expect places_in(tab) == ["100 µF", "100 µF", "10 µF ∥ 47 µF ∥ 47 µF"]
   expect to_open(tab) == ["H2 1 × 10 µF", "H4 2 × 47 µF"]
-  expect stock_of(tab, ["H2", "H4", "H5"]) == ["7", "3", "0"]
+  expect warnings(tab) == [] and stock_of(tab, ["H2", "H4", "H5"]) == ["7", "3", "0"]
+}
+
+test "a taken place that the new voltage would overload stays taken, and says so" {
+  tab = open_list([("47u", "20", 2)])
+  tab.click("Take all")
+  change(tab, 1, [("Voltage across it", "10")])
+  expect warnings(tab) == [] and loads(tab)[0] == "Bears up to 10 V of its 10 V"
+  change(tab, 1, [("Voltage across it", "10.001"), ("Places on the board", "3")])
+  tab.reload()
+  expect warnings(tab) == [
+    "2 taken places don't meet their lines' limits now. Check them before you solder.",
+    "Doesn't meet this line's limits now: voltage.",
+    "Doesn't meet this line's limits now: voltage.",
+  ]
+  expect loads(tab) == List.filled(2, Text("Overloaded: it's only rated for 10 V"))
+  expect filled(tab) == "2 of 3 places filled" and places_in(tab) == ["47 µF", "47 µF", hopeless]
+  expect drawers_in(tab) == ["H4", "H4"] and stock_of(tab, ["H4"]) == ["1"]
+  change(tab, 1, [("Voltage across it", "9")])
+  expect warnings(tab) == [] and loads(tab)[0] == "Bears up to 9 V of its 10 V"
+}
+
+test "a taken place names each limit that it breaks, and just the parts that are overloaded" {
+  tab = open_list([("4k7", "2", 1), ("1k", "1", 1)])
+  tab.click("Take all")
+  tab.click("Edit line 1")
+  tab.click("At most 1 part")
+  for (field, text) in [("Allowed error", "1"), ("Voltage across it", "50"), ("Length", "2")] {
+    tab.type(field, text)
+  }
+
+  tab.click("Save")
+  expect warnings(tab) == [
+    "1 taken place doesn't meet its line's limits now. Check it before you solder.",
+    "Doesn't meet this line's limits now: allowed error, voltage, most parts, space.",
+  ]
+  expect loads(tab)[..2] == [
+    "Overloaded: it's only rated for 250 mW and 250 V",
+    "Bears up to 169 mW of its 250 mW, and 50 V of its 250 V",
+  ]
 }
 
 test "a limit that the search refuses is refused in its words, and nothing is saved" {

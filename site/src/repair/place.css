@@ -12,7 +12,8 @@
 }
 
 .details { display: grid; gap: 0.2rem; align-content: start; padding: 0.5rem 0.75rem; font-size: 0.9rem }
-.taken { background: color-mix(in srgb, var(--success-mark) 8%, transparent) }
+.taken:not(.unfit) { background: color-mix(in srgb, var(--success-mark) 8%, transparent) }
+.broken { font-weight: 600 }
 header { display: flex; flex-wrap: wrap; align-items: baseline; gap: 0 0.5rem }
 h4 { flex: 1 1 auto; margin: 0; font-size: 1rem }
 p { margin: 0 }

@@ -4,7 +4,7 @@ import ../drawing/footprint { Footprint }
 import ../finder/card { NeededParts }
 import ../finder/figures { formula, offset_text, range_text }
 import ../notation/quantities { unbroken }
-import ../rules/judge { Request }
+import ../rules/judge { Request, broken_limits }
 import ../rules/range
 import ../rules/repair { Taken }
 import ../rules/space { lay_out }
@@ -15,7 +15,10 @@ pub view FilledPlace(number: Int, contents: Taken, request: Request, is_taken: B
   worst = range.worst_case(request.kind, arrangement.shape, parts)
   (low, high) = figures.offsets(worst, request.amount)
 
-  <li class="place" class.taken={is_taken}>
+  // A line's limits may have changed since its parts were taken.
+  broken = if is_taken { broken_limits(arrangement, request) } else { [] }
+
+  <li class="place" class.taken={is_taken} class.unfit={not broken.is_empty()}>
     <div class="picture">
       <Board arrangement={arrangement} labels={labels}/>
       if gap.length is not none or gap.width is not none {
@@ -25,9 +28,16 @@ pub view FilledPlace(number: Int, contents: Taken, request: Request, is_taken: B
     <div class="details">
       <header>
         <h4>{unbroken(formula(arrangement))}</h4>
-        if is_taken { <span class="badge success">"Taken"</span> }
+        if is_taken {
+          <span class="badge" class.success={broken.is_empty()}>"Taken"</span>
+        }
         <span class="muted">"Place {number}"</span>
       </header>
+      if not broken.is_empty() {
+        <p class="broken danger">
+          "Doesn't meet this line's limits now: {broken.map(limit => limit.label).join(", ")}."
+        </p>
+      }
       <p>
         <span class="muted">"Worst case "</span>
         <span class="range">{unbroken(range_text(request.kind, worst))}</span>

@@ -5,6 +5,7 @@ import ../inventory/store
 import ../notation/quantities { amount_text, unbroken, voltage_text }
 import ../planner/plan { Plan }
 import ../rules/cabinet { Drawer, uses }
+import ../rules/judge { broken_limits }
 import ../rules/repair { Repair }
 import ./words
 
@@ -28,12 +29,31 @@ pub view Summary(list: Repair, planned: Plan?) {
           "A better plan may exist. There were too many ways to share out these parts to try them all in a few seconds."
         </p>
       }
+      <UnfitPlaces list={list}/>
       <DrawersToOpen planned={it}/>
       <ToBuy list={list} planned={it}/>
     } else {
       <header><h2 role="status">"Working out the plan…"</h2><span class="spinner"></span></header>
     }
   </section>
+}
+
+// Taken places count as filled even if they break their lines' new limits, so this says how many
+// do.
+view UnfitPlaces(list: Repair) {
+  live count = list.lines.sum(line => {
+    line.taken.count(place => not broken_limits(place.arrangement, line.request).is_empty())
+  })
+
+  if @count > 0 {
+    <p class="alert danger" role="alert">
+      if @count == 1 {
+        "1 taken place doesn't meet its line's limits now. Check it before you solder."
+      } else {
+        "{@count} taken places don't meet their lines' limits now. Check them before you solder."
+      }
+    </p>
+  }
 }
 
 // Each drawer that the plan takes from, and how many, in the order of their labels.

@@ -126,6 +126,46 @@ pub fn judge(arrangement: Arrangement, request: Request, cabinet: Cabinet) -> Ma
   Match { arrangement, range: worst, spots }
 }
 
+pub table Limit | label: Str {
+  error         | "allowed error"
+  voltage       | "voltage"
+  parts         | "most parts"
+  space         | "space"
+}
+
+// The limits that keep an arrangement from passing. It's for parts that have left their drawers,
+// which the judge would refuse whatever the request.
+pub fn broken_limits(arrangement: Arrangement, request: Request) -> List<Limit> {
+  // If it finds none, the judge would pass those parts from any drawers that held them.
+  claim every cabinet: Cabinet {
+    if owns(cabinet, arrangement.picks)
+        and arrangement.parts().all(part => part.kind == request.kind) {
+      result.is_empty() == should_pass(arrangement, request, cabinet)
+    }
+  }
+
+  (shape, parts) = (arrangement.shape, arrangement.parts())
+  prove if always_works(shape, parts, request) { worst_cases_pass(shape, parts, request) } by {
+    worst_cases_are_real(shape, parts, request)
+  }
+
+  prove if worst_cases_pass(shape, parts, request) { always_works(shape, parts, request) } by {
+    prove every values: List<Ratio> {
+      if could_be(values, parts) { works(shape, parts, values, request) }
+    } by {
+      if could_be(values, parts) { worst_cases_suffice(shape, parts, values, request) }
+    }
+  }
+
+  var broken = List<Limit>()
+  worst = range.worst_case(request.kind, shape, parts)
+  if not worst.is_within(request.allowed()) { broken.push(:error) }
+  if not load.are_rated(shape, parts, request.voltage) { broken.push(:voltage) }
+  if parts.size > request.max_parts { broken.push(:parts) }
+  if lay_out(parts.map(part => part.size), request.space) is none { broken.push(:space) }
+  broken
+}
+
 // What the judge works out: the two ends of the range, and each part's peak load.
 spec fn worst_cases_pass(shape: Shape, parts: [Part], request: Request) -> Bool {
   require parts.size == shape.count

@@ -33,6 +33,21 @@ test "an arrangement passes right at every limit, and fails just past any one" {
   expect not passes(Request { ..tight, max_parts: 1 })
 }
 
+test "each limit that's broken is named, and no other" {
+  picks = List.filled(2, Pick { id: 1, part: resistor("100R") })
+  pair = Arrangement { shape: :parallel_2, picks }
+  (request, broken): (Request, List<Limit>) = each(
+    (tight, []),
+    (Request { ..tight, error: Allowance { below: 499, above: 90_000 } }, [:error]),
+    (Request { ..tight, error: Allowance { below: 9999, above: 499 } }, [:error]),
+    (Request { ..tight, voltage: 4874 }, [:voltage]),
+    (Request { ..tight, max_parts: 1 }, [:parts]),
+    (Request { ..tight, space: Space { height: 599 } }, [:space]),
+    (Request { ..tight, space: Space { length: 2499, width: 2000 } }, [:space]),
+  )
+  expect broken_limits(pair, request) == broken
+}
+
 test "a third part isn't used when there are only two" {
   loose = Request {
     kind: :resistor,

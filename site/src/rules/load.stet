@@ -19,6 +19,17 @@ pub fn is_rated(shape: Shape, parts: [Part], at: Size, voltage: Millivolts) -> B
     and load.microwatts.is_at_most(Fraction.from_int(part.max_power else 0))
 }
 
+pub fn are_rated(shape: Shape, parts: [Part], voltage: Millivolts) -> Bool {
+  require parts.size == shape.count
+  claim result == every at in 0..parts.size { peak_is_rated(shape, parts, at, voltage) }
+
+  for at in 0..parts.size {
+    if not is_rated(shape, parts, at, voltage) { return false }
+  }
+
+  true
+}
+
 pub fn peak(shape: Shape, parts: [Part], at: Size, voltage: Millivolts) -> Load {
   require parts.size == shape.count and at < shape.count
   claim (result.millivolts.value(), result.microwatts.value()) == peak_of(shape, parts, at, voltage)
