@@ -104,6 +104,8 @@ pub fn add_line(name: Str, request: Request, places: Int) fails Refusal {
 }
 
 pub fn change_line(seen: Line, name: Str, places: Int, limits: Limits) fails Refusal {
+  // Otherwise Undo would also take back another tab's change that this one hasn't yet heard of.
+  @saved.read_again()
   before = copy @saved.value
   @saved.change(it => it.repair.change(seen, name, places, limits))
   finish_step(before, "Saved the line.")

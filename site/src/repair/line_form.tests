@@ -220,6 +220,20 @@ test "saving a line keeps what another tab has done to the stock and to other li
   expect details(other) == ["1 place, 9 V", "1 place, 12 V"] and stock_of(other, ["H4"]) == ["8"]
 }
 
+test "neither a save nor its Undo erases a change that this tab hadn't heard of" {
+  tab = open_list([("47u", "20", 1)])
+  tab.click("Edit line 1")
+  tab.type("Voltage across it", "9")
+  other = open_tab("/?show=repair", browser: "other")
+  other.store(:local, "drawers", stored(tab))
+  set_count(other, "H4, 47 µF", 8)
+  tab.store(:local, "drawers", stored(other), is_heard: false)
+  tab.click("Save")
+  expect details(tab) == ["1 place, 9 V"] and stock_of(tab, ["H4"]) == ["8"]
+  tab.click("Undo the last change")
+  expect details(tab) == ["1 place, 5 V"] and stock_of(tab, ["H4"]) == ["8"]
+}
+
 test "the form fits a phone, and the last step's notice doesn't cover Save" {
   set_time_limit(120s)
   tab = open_list([("68u", "+80/-21.18", 1)])
