@@ -234,6 +234,24 @@ test "neither a save nor its Undo erases a change that this tab hadn't heard of"
   expect details(tab) == ["1 place, 5 V"] and stock_of(tab, ["H4"]) == ["8"]
 }
 
+test "a change that the browser has no room for says so, and none of it is stored" {
+  tab = open_list([("47u", "20", 1)])
+  before = stored(tab)
+  tab.set_storage_full(true)
+  change(tab, 1, [("Name", "C7"), ("Voltage across it", "12")])
+  expect tab.is_visible("Your changes couldn't be saved on this device.") and stored(tab) == before
+}
+
+test "forty taken places can be given the harshest limits" {
+  set_time_limit(120s)
+  tab = open_list([("10k", "1", 40)])
+  tab.click("Take all")
+  change(tab, 1, [("Allowed error", "0"), ("Voltage across it", "100 kV"), ("Width", "0.001")])
+  expect warnings(tab)[1..]
+    == List.filled(40, Text("Doesn't meet this line's limits now: allowed error, voltage, space."))
+  expect filled(tab) == "40 of 40 places filled" and drawers_in(tab).size == 40
+}
+
 test "the form fits a phone, and the last step's notice doesn't cover Save" {
   set_time_limit(120s)
   tab = open_list([("68u", "+80/-21.18", 1)])

@@ -119,6 +119,16 @@ test "a hard list is planned in the background, and no old plan is offered meanw
   expect places_in(tab) == first and tab.is_enabled("Take all")
 }
 
+test "a hard list is planned again when a line's limits change" {
+  set_time_limit(120s)
+  tab = open_crowded(3)
+  expect becomes_true(10s, () => filled(tab) != waiting) and places_in(tab)[0] != hopeless
+  tab.click("Edit line 1")
+  tab.type("Height", "0.1")
+  tab.click("Save")
+  expect becomes_true(10s, () => filled(tab) != waiting) and places_in(tab)[0] == hopeless
+}
+
 test "a list that's too hard to settle says so, and gets the same plan each time" {
   set_time_limit(120s)
   tab = open_crowded(0)
