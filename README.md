@@ -22,6 +22,7 @@ one has only been tried in Chromium.
 4. **Or add the search to the repair list,** with a name and a number of places. The list shares your
    parts out among all of its places, and says which drawers to open and what to buy. **Take all**
    takes the parts, and keeps the places on the list to solder from.
+5. **If a place is empty,** the pencil on its line changes that line's limits, and the plan follows.
 
 The page starts with sample drawers. Under **Your drawers**, enter your own or import a CSV file.
 Export one to see its columns. An import replaces all of the drawers, so it asks first. They're kept
@@ -64,6 +65,16 @@ is only tested.
 break that or leave it no places, or the line has changed since it was opened. The other lines stay
 as they were.
 
+**A line's change is made whole, or not at all** (`Repair.change`). The line gets just the name,
+places and limits that were given, and keeps its position, value, kind and taken places. No other line
+changes, and the change is handed only the list, so it can't reach the stock. That the form hands over
+what was typed, and that it's stored as one Undo step, are only tested.
+
+**A taken place is found to break a limit just if the judge would refuse it** for its line's request,
+were its parts still in stock (`broken_limits`). Each part that could exceed its rating is marked as
+overloaded (`needs`, in [figures.stet](site/src/finder/figures.stet)). Which limits are named, and
+drawing those warnings, are only tested.
+
 **The common ways of writing a value make the same request,** which is all that the search is told
 (`spelling_makes_no_difference`, in [query.stet](site/src/finder/query.stet)). With the kind of part
 chosen, each of these is read as exactly the value that it stands for, at any size in range:
@@ -90,7 +101,7 @@ and drawing that list, are only tested.
 
 - If five or six colors with spaces between make a resistor backward, that's among their meanings.
 - Neither the form nor a file can make a can below 0.1 µF.
-- A side of the gap that can't be read is never taken as no limit.
+- A side of the gap that can't be read is never taken as no limit, in a search or on a line.
 - A drawer's part has the value, tolerance and voltage that were read from its marking, and the
   figures that were read from its other fields. A capacitor's voltage is never guessed.
 - Taking parts removes just those from the stock, or nothing if any is missing. Adding, changing or
@@ -128,6 +139,8 @@ and drawing that list, are only tested.
 - **What's shown is what was found:** the figures' text, the drawings, the drawers to open, what to
   buy and each can's polarity warning.
 - **The plan follows every change,** from another tab too, and an import leaves the list alone.
+- **A line's form** starts with its own limits, refuses what the search does, leaves the search's
+  fields alone and fits a phone.
 - **Reading the limits and a drawer's fields, saving, Undo and CSV files.** That includes which
   letters count as a tolerance, refusing a voltage such as `6,300 V`, and handing a form's drawer to
   the proved edit.
