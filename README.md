@@ -32,93 +32,98 @@ in your browser alone, so export them for a backup. The repair list isn't in tha
 
 ### Proved
 
-**Everything that the search returns is sound,** for any drawers and any request (`is_sound`, in
-[judge.stet](site/src/rules/judge.stet)). The first two points hold wherever each part falls in its
-tolerance, at any fraction of an ohm or a picofarad.
+The proofs are about the rules, and not about the screens or the storage. That a form or a button
+hands a rule the right thing, and that its answer is shown and saved, is only tested. That goes for
+every rule below.
 
-- **Its value is within the request,** on each side of its error. Its range is worked out in exact fractions.
+**Everything that the search returns is sound,** for any drawers and any request (`is_sound`, in
+[judge.stet](site/src/rules/judge.stet)). Sound means these four things. The first two hold wherever
+each part falls in its tolerance.
+
+- **Its value is within the allowed error,** on each side.
 - **No part exceeds its rating:** power and voltage for a resistor, and voltage for a capacitor. That
   includes a resistor that's hottest in the middle of its tolerance, and not at either end.
 - **It uses no more of a part than its drawer holds,** no more parts than you allowed, and only the
   kind that you asked for.
-- **Its parts' bodies fit in the gap** without overlapping.
+- **Its parts' bodies fit in the gap,** square to its sides and without overlapping.
 
-**The judge refuses nothing without cause** (`should_pass`). It accepts every arrangement that meets
-those four points, in any packing that keeps its parts square to the gap. That the search offers it
-the right ones is only tested.
+**A sound arrangement is never turned down** by the search's final check (`should_pass`). That the
+search comes up with every such arrangement, and lists the best first, is only tested.
 
-**Every plan is sound,** settled or not (`Plan`, in [plan.stet](site/src/planner/plan.stet)). Each of
-its arrangements meets those four points for its own line's request, no line gets more than its
-untaken places, and the whole plan uses no more of a part than its drawer holds. These are checked on
-every call: the planner only proposes, and it's proved that no plan gets made without passing that
-check. A proposal that failed it would panic. An empty plan would pass, so that it's the best one is
+**Every plan is sound** (`Plan`, in [plan.stet](site/src/planner/plan.stet)). Each arrangement is
+sound for its own line, only places that aren't yet taken get one, and the whole plan uses no more of
+a part than its drawer holds. This is checked on every call, and it's proved that no plan skips the
+check. One that failed it would panic. An empty plan would pass, so that a plan is the best one is
 only tested.
 
 **"Take all" removes exactly the plan's parts, once, or nothing** (`Plan.take_all`). It goes ahead
-just if the drawers, and the places still to be planned, are those that the plan was made for. It then
-records each arrangement on its own line, with its drawers' labels, and that plan no longer fits the
-list. Taken places are never asked of the planner. That the button hands over the plan on the screen
-is only tested.
+exactly when the drawers and the untaken places are still those that the plan was made for. Each
+arrangement is then recorded on its own line, with its drawers' labels.
 
-**The list never holds more than 40 places,** or a line fewer than it has taken
-([repair.stet](site/src/rules/repair.stet)). Adding or changing a line is refused just if it would
-break that or leave it no places, or the line has changed since it was opened. The other lines stay
-as they were.
+**The list never holds more than 40 places,** and a line never has fewer than have been taken
+([repair.stet](site/src/rules/repair.stet)). Adding or changing a line is refused exactly when it
+would break that, when the line would have no places, or when the line has changed since it was
+opened. The other lines stay as they were.
 
 **A line's change is made whole, or not at all** (`Repair.change`). The line gets just the name,
-places and limits that were given, and keeps its position, value, kind and taken places. No other line
-changes, and the change is handed only the list, so it can't reach the stock. That the form hands over
-what was typed, and that it's stored as one Undo step, are only tested.
+places and limits that were given, and keeps its position, value, kind and taken places. The change
+is handed only the list, so it can't reach the stock.
 
-**A taken place is found to break a limit just if the judge would refuse it** for its line's request,
-were its parts still in stock (`broken_limits`). Each part that could exceed its rating is marked as
-overloaded (`needs`, in [figures.stet](site/src/finder/figures.stet)). Which limits are named, and
-drawing those warnings, are only tested.
+**A taken place is flagged exactly when it breaks its line's limits** (`broken_limits`). Each part
+that could exceed its rating is marked as overloaded (`needs`, in
+[figures.stet](site/src/finder/figures.stet)). Which limits are named is only tested.
 
-**The common ways of writing a value make the same request,** which is all that the search is told
-(`spelling_makes_no_difference`, in [query.stet](site/src/finder/query.stet)). With the kind of part
-chosen, each of these is read as exactly the value that it stands for, at any size in range:
+**The common ways of writing a value make the same search** (`spelling_makes_no_difference`, in
+[query.stet](site/src/finder/query.stet)). Once the kind of part is chosen, each of these is read as
+exactly the value that it stands for:
 
-- a number with R, k, M or G, or with p, n or µ, with or without its unit: `4.7k`, `4.7 kΩ`, `0.1 µF`.
-  Three digits before a bare G count only if they end in 0.
+- a number with R, k, M or G, or with p, n or µ, with or without its unit: `4.7k`, `4.7 kΩ`, `0.1 µF`
 - the same with the letter in place of the point: `4k7`, `R47`, `u1`
-- plain ohms: `4700`, `4700 ohms`. Three or four bare digits count only if they end in 0.
-- digit codes for values below a billion ohms or picofarads: `472`, `4701`, `104`. Bare digits count
-  only if they don't end in 0, as do a resistor's three digits before an F, G or J. A capacitor's may
-  have a J, K, M or Z after them.
+- plain ohms: `4700`, `4700 ohms`
+- digit codes for values below a billion ohms or picofarads: `472`, `4701`, `104`. Three digits may
+  be followed by F, G or J on a resistor, or by J, K, M or Z on a capacitor.
 - three to six colors, in their order and with spaces between: `yellow violet red gold`
 
-**An import changes nothing until you agree, and then stores just the drawers that it asked about**
-(the claim in [app.stet](site/src/app.stet)). That the question shows that file, and that only
-"Replace my drawers" counts as a yes, is only tested.
+Some texts could be either a number or a code. On a resistor, `470` and `100G` are numbers, since
+their digits end in 0, while `472` and `103G` are codes. A code that ends in 0 is covered only on a
+capacitor and with its letter, as in `100J`.
 
-**An import never picks one of a value's meanings without listing the others** (`Sheet.guesses`, in
-[sheet.stet](site/src/inventory/sheet.stet)). Each meaning that the search has for a row's value, on
-its kind of part, is either the drawer's or on the question's list. Taking the rows from the file,
-and drawing that list, are only tested.
+That covers values up to 1 TΩ or 1 F, in whole thousandths of an ohm or a picofarad. It doesn't say
+that any other text is read rightly or else refused, and `0.5 mΩ` is misread as 500 kΩ
+([REVIEWS.md](REVIEWS.md)).
+
+**An import changes nothing until its question gets a yes,** and then passes on just the drawers that
+it asked about (the claim in [app.stet](site/src/app.stet)).
+
+**An import lists every other meaning that the search has for a row's value,** on its kind of part
+(`Sheet.guesses`, in [sheet.stet](site/src/inventory/sheet.stet)). A meaning that the search doesn't
+know isn't listed, so a row that's not on the list may still have been misread.
 
 **Also proved:**
 
 - If five or six colors with spaces between make a resistor backward, that's among their meanings.
 - Neither the form nor a file can make a can below 0.1 µF.
 - A side of the gap that can't be read is never taken as no limit, in a search or on a line.
-- A drawer's part has the value, tolerance and voltage that were read from its marking, and the
-  figures that were read from its other fields. A capacitor's voltage is never guessed.
-- Taking parts removes just those from the stock, or nothing if any is missing. Adding, changing or
-  removing a drawer leaves the others as they were. An edit is refused just if the drawer has changed
-  since it was opened, as from another tab. One that has been removed is added again.
+- A drawer keeps the value, tolerance, ratings and size that were read from its marking and its
+  fields, and never swaps one for a typical figure. A capacitor's voltage is never guessed. Reading
+  its tolerance, ratings, size and count rightly is only tested.
+- Taking parts removes just those from the stock, or nothing if any is missing.
+- Adding, changing or removing a drawer leaves the others as they were. An edit is refused exactly
+  when the drawer has changed since it was opened, as from another tab. Saving an edit to a drawer
+  that has been removed adds it again.
 - Emptying the sample keeps every drawer that you added or changed, unless all that you did was to
   lower its count.
-- Rounding only widens a range's percentages, and only raises a load. Which load is shown, the
-  range's ends and all of their text are only tested.
+- Rounding only widens a range's percentages, and only raises a load. Which load is shown, and the
+  range's ends in ohms or farads, are only tested.
 
 ### Where the proofs stop
 
 - They take the circuit laws in [physics.stet](site/src/rules/physics.stet) and the meanings in
   [spellings.stet](site/src/notation/spellings.stet) as given. Tests check both against examples.
 - They trust a drawer's figures. If a part isn't what its drawer says, nothing here can tell.
-- They cover calls that return. An overflow or a bad index is caught at run time, and panics.
-- They don't cover the views or the storage. Saved drawers are checked each time they're loaded.
+- They cover calls that return, and say nothing of how long those take. An overflow or a bad index is
+  caught at run time, and panics.
+- They don't cover Undo. Saved drawers are checked each time they're loaded.
 
 ### Only tested
 
@@ -132,10 +137,11 @@ and drawing that list, are only tested.
 - **The search misses nothing, and lists the best first.** The proofs would allow an empty shortlist.
   So on small cabinets it's compared with [a model](site/src/rules/model.tests) that tries every
   arrangement with its own sums, also right at each limit. The advice is compared with it too.
-- **A settled plan is the best one, by all three rules.** On small cabinets it's compared with trying
-  every plan, and on crowded lists with planning from every arrangement. An unsettled one is cut short
-  at several points, and compared with taking first cards and with searching its leftovers. The
-  reason that a place is empty is compared with the search.
+- **A plan is the best one,** by the repair list's rules below, unless the page says that a better one
+  may exist. On small cabinets it's compared with trying every plan, and on crowded lists with
+  planning from every arrangement. Planning is also cut short at several points, and compared with
+  taking each place's first card and with searching the leftovers. The reason that a place is empty is
+  compared with the search.
 - **What's shown is what was found:** the figures' text, the drawings, the drawers to open, what to
   buy and each can's polarity warning.
 - **The plan follows every change,** from another tab too, and an import leaves the list alone.
