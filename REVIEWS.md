@@ -73,3 +73,65 @@ I tried each of these. None breaks a rule, and most look deliberate, but each co
 - Double clicks on Remove and "Take all", changing a line after taking its parts, emptying the
   sample, odd addresses, long names, and a screen 340 px wide.
 - Files with a repeated column, a repeated header or a ragged row, which were all refused.
+
+## 2027-01-09, again, at 0a5e77e
+
+I looked where the review above didn't, found one more bug, and changed no code. It was all tried in
+the page from `stet build`, in Chromium. I didn't try that review's two bugs again.
+
+### Bug
+
+**3. With large kits, typing a value freezes the page for up to a minute, with no gap given,** if its
+first digits make a value that the voltage would overload. Bug 2 needs a tight gap, so check this one
+separately.
+
+- *Input.* Import three kits of 1% resistors, in 0402, 0603 and 0805, each with the E96 values from
+  1 Ω to 9.76 MΩ and 25 of each. That's 2,016 drawers. Allow 20% at 9 V, with any space and three
+  parts. Then type `150k`, a key at a time.
+- *Right answer.* The shortlist headed by 150 kΩ, in a second or two. She owns that very value.
+  Pasting `150k` takes 0.5 s, and typing it at 0 V takes 1.6 s.
+- *What it did.* It gave that list, but the four keys held the page for 54 s, with nothing to say that
+  it was working. `220k` at 5% and 12 V took 36 s. A search for `150` itself, where nothing passes,
+  takes 34 s, and a reload then freezes for as long again. Without the 0402 kit (1,344 drawers),
+  typing `150k` takes 17 s, and with the 0603 kit alone it takes 2 s.
+
+### For the owner to decide
+
+I tried each of these. None breaks a rule, but each could hurt a user.
+
+- **Undo doesn't say what it took back, and there's no Redo.** Add a drawer, go to the search, take a
+  part, and double-click Undo. The part is back, but the new drawer is gone too, with no message and
+  on a screen that isn't showing. It has to be noticed, and typed in again.
+- **Allowing more error can fill fewer places,** on a list that says "A better plan may exist". Own one
+  of each E24 value from 1 kΩ to 910 kΩ, in 1% 0603. Add lines of four places, at 2% and 5 V, for
+  85.5k, 90.5k, 84.5k, 33.5k, 35.5k, 35.5k, 53.5k, 83.5k, 40.5k and 77.5k. 26 places are filled.
+  Change the first line to 3% or 5%, and only 24 are, so "To buy" grows, though the old plan still
+  passes.
+- **An import takes a bare tolerance or power as it stands, however unlikely.** A tolerance of `0.05`,
+  which is how a spreadsheet holds 5%, is stored as ±0.05%. A power of `100`, meant as milliwatts,
+  makes a 100 W 0603. The question mentions neither, and the search trusts both.
+- **More values are imported with one meaning, and aren't listed in the question.** On an axial 1 W
+  resistor, `470J` is 47 Ω and `100 J` is 10 Ω, though a bare `470` is 470 Ω. A disc's `103P` (10 nF,
+  +100/−0%) is 103 pF. With a point for thousands, `4.700` is 4.7 Ω, and a large can's `2.200 uF` is
+  2.2 µF.
+- **The kind stays at Capacitor for a resistor's value of three digits.** In the drawer form, with
+  Capacitor left over from the last drawer, `4k7` switches to a resistor, but `220k` is 22 pF. The
+  other way, the capacitor markings `4R7` and `1K104J` (80 V) become resistors. The form does show
+  what it took.
+- **Ditto marks in a file swallow rows.** If a notes column has a lone `"` on two rows, the later of
+  them and all between are dropped. That's valid CSV, and the only sign is the question's count.
+
+### What else I tried
+
+- 870 random searches of the sample. Each of their 2,000 cards matched my own sums for its range, its
+  loads and its place in the order. Each of 320 clicks on the advice led to a match.
+- 1,300 random lists of up to 40 places, on cabinets of up to 228 drawers. Each was settled within a
+  second. "Take all" removed just what "Drawers to open" listed, and a reload showed the same places.
+- Changing a line, Undo, leaving the screen and a change from another tab, all while a hard plan was
+  being worked out. It gave the same plan as a fresh load, and so did a browser with no workers.
+- Double clicks on the forms' Save and Add, and double taps where Save covers a Remove button. Each
+  acted once.
+- Exporting and importing labels that look like formulas, or hold quotes, separators or emoji. All
+  came back the same. Files in UTF-16 or Windows-1252, or with an unclosed quote, were refused.
+- Several changes in a row with storage full or denied, half an emoji in a label, odd text in the
+  address, and searching the drawers' table by each kind of spelling.
