@@ -29,6 +29,9 @@ pub fn open_with_drawers(csv: Str, address: Str) -> BrowserTab {
   tab
 }
 
+pub const whole_milliohms =
+  "A small m is milli, and values go in whole milliohms. Megohms take a capital M."
+
 const unit_words = ["Ω", "kΩ", "K", "nF", "µF", "mW", "W", "V", "mm"]
 
 // `texts` turns a no-break space into a plain one, and `has_text` tells the two apart.

@@ -1,5 +1,5 @@
 import test_tabs { BrowserTab, css }
-import ../helpers { open_with_few_parts }
+import ../helpers { open_with_drawers, open_with_few_parts, whole_milliohms }
 
 with test_tabs
 
@@ -163,6 +163,34 @@ test "the form refuses a voltage with a comma before three digits, in either fie
   fill(tab, [(field, text)])
   tab.click("Save")
   expect tab.has_text(css("dialog .danger"), problem) and column(tab, 5)[5] == "10 V"
+}
+
+test "the form refuses a fraction of a milliohm, and keeps its kind" {
+  tab = open_with_few_parts("/?show=drawers")
+  tab.click("Edit A2, 2 kΩ")
+  fill(tab, [("Value", each("0.5 mΩ", "1m5", "4.7 mohms"))])
+  tab.click("Save")
+  expect tab.texts(css("dialog .danger")) == [whole_milliohms]
+  expect tab.value(css("dialog label:nth-of-type(4) select")) == "resistor"
+  expect tab.texts(css(".contents strong"))[1] == "2 kΩ"
+}
+
+test "the table doesn't find megohms by a small m" {
+  tab = open_with_drawers(
+    "drawer,value,count,package\nA1,1M5 1%,1,1206\nA2,2M 1%,1,1206\nA3,R002 1%,1,1206",
+    "/?show=drawers",
+  )
+  searches: List<(Str, List<Text>)> = [
+    ("1m5", []),
+    ("1.5 mΩ", []),
+    ("2 mΩ", ["A3"]),
+    ("1M5", ["A1"]),
+    ("1.5 meg", ["A1"]),
+  ]
+  for (text, found) in searches {
+    tab.type("Search", text)
+    expect (text, labels(tab)) == (text, found)
+  }
 }
 
 test "a change to a drawer is saved, and can be undone" {

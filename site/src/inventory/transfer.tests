@@ -1,5 +1,5 @@
 import test_tabs { BoundingBox, BrowserTab, becomes_true, css, open_blank_tab, open_tab }
-import ../helpers { open_with_few_parts }
+import ../helpers { open_with_few_parts, whole_milliohms }
 import ../notation/markings
 import ../notation/quantities { amount_text }
 import ../rules/units { Kind }
@@ -212,6 +212,22 @@ test "a bad file changes nothing" {
   import_bytes(tab, bytes)
   expect tab.is_visible("Nothing was imported. {unbroken(reason)}") and labels(tab).size == 6
   expect question(tab) == []
+}
+
+test "a file with a fraction of a milliohm is refused by its line" {
+  tab = open_with_few_parts("/?show=drawers")
+  before = exported(tab)
+  import_rows(tab, "S1,resistor,{each("0.5 mΩ", "1m5", "4.7 mohms")},1%,4,1206,")
+  expect tab.is_visible("Nothing was imported. Line 2: {whole_milliohms}")
+  expect question(tab) == [] and exported(tab) == before
+}
+
+test "whole milliohms are imported and listed, and so are megohms that are written as such" {
+  tab = open_with_few_parts("/?show=drawers")
+  import_rows(tab, ["2 mΩ", "1M5", "1.5 meg"].map(it => "S1,resistor,{it},1%,4,1206,").join("\n"))
+  expect guesses(tab) == ["Line 2: “2 mΩ” is taken as 0.002 Ω, but could be 2 MΩ."]
+  tab.click("Replace my drawers")
+  expect tab.texts(css(".contents strong")) == ["0.002 Ω", "1.5 MΩ", "1.5 MΩ"]
 }
 
 test "an import says so if it passes over a column" {
