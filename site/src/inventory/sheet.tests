@@ -1,3 +1,5 @@
+import ../notation/markings
+import ../notation/typing { Typing, by_keys }
 import ../rules/cabinet { Count }
 import ../rules/part { Part }
 import ./sample
@@ -60,4 +62,41 @@ test "a mistake is reported with its line" {
     "drawer,kind,value,tolerance,count,package,voltage\nH1,capacitor,100 16V,20%,5,small can,"
   ) == "Line 2: No can is below 0.1 µF. Write its unit, as in 47 µF."
   expect complaint("{header}A1,1k") == "Line 2 isn't valid CSV."
+}
+
+// The ways to write a number with a small m, from the digits on each side of its point.
+fn with_a_small_m(before: Str, after: Str) -> List<Text> {
+  var texts = List<Text>()
+  for start in ["{before}.{after}m", "{before}.{after} m", "{before}m{after}"] {
+    for ending in ["", "Ω", " ohms", "OHM", "R", "J", "Ω F", " 5%", "Ω 50 V"] {
+      texts.push("{start}{ending}")
+    }
+  }
+
+  texts
+}
+
+test "a small m is that many milliohms or is refused, however it comes in" (
+  milliohms: u16,
+  thousandths: u16,
+  is_whole: Bool,
+) {
+  fraction = if is_whole { 0 } else { thousandths % 1000 }
+  if milliohms == 0 and fraction == 0 { return }
+  expected = if fraction == 0 { Amount.of(milliohms) } else { none }
+  for text in with_a_small_m("{milliohms}", fraction.zero_pad(3)) {
+    var typing = Typing()
+    expect (text, markings.read(text, :resistor)?.amount) == (text, expected)
+    expect by_keys(edit typing, text, :resistor) == :resistor
+    expect markings.kind_of(text, :resistor) == :resistor
+
+    // With no kind given, it mustn't pass for a capacitor either.
+    for kind in ["resistor", ""] {
+      rating = if markings.read(text, :resistor)?.tolerance is none { "5%" } else { "" }
+      file =
+        "drawer,kind,value,tolerance,count,package,voltage\nA1,{kind},{text},{rating},1,1206,50"
+      parts = (read(file) catch _ { [] }).map(it => (it.part.kind, some(it.part.amount)))
+      expect parts == [(:resistor, expected)] or (parts == [] and (expected is none or kind == ""))
+    }
+  }
 }

@@ -4,7 +4,7 @@ import ./codes
 import ./decimals
 import ./quantities
 import ./reading { Reading, lettered_tolerance, leads_with }
-import ./spellings { is_in_ohms, is_prefixed, is_scaled_by, is_written_out, letter_places }
+import ./spellings { has_a_small_m, is_in_ohms, is_prefixed, is_scaled_by, is_written_out, letter_places }
 
 // A prefix multiplies a number by 10^places to make an Amount.
 data Prefix { word: Str, places: Int }
@@ -44,6 +44,15 @@ const capacitor_prefixes = [
 pub fn read(text: Str, kind: Kind) -> List<Reading> {
   claim every amount: Amount {
     if is_written_out(text, kind, amount) { leads_with(result, amount) }
+  }
+
+  // A small "m" is milli. If a resistor's value has one and is read at all, it's as just that many
+  // milliohms.
+  claim if kind == :resistor and result.first() is some(first) {
+    (figures, ending) = decimals.split_number(text)
+    if has_a_small_m(figures, ending) {
+      is_scaled_by(figures, 0, ending.bytes[1..].lower_ascii(), kind, first.amount)
+    }
   }
 
   (number, rest) = decimals.split_number(text)

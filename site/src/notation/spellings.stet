@@ -85,6 +85,14 @@ pub spec fn is_scaled_by(number: [u8], places: Int, tail: [u8], kind: Kind, amou
   are_digits(number) and are_digits(tail) and stands_for(number + "." + tail, places, amount)
 }
 
+// A number and a small "m", with nothing after that but more digits or the unit.
+pub spec fn has_a_small_m(number: [u8], ending: [u8]) -> Bool {
+  not number.has(',')
+    and ending.size > 0
+    and ending[0] == 'm'
+    and (are_digits(ending[1..].lower_ascii()) or is_unit(ending[1..].lower_ascii(), :resistor))
+}
+
 // Ohms with no prefix, as in "4700" or "4700 ohms".
 pub spec fn is_in_ohms(number: [u8], ending: [u8], kind: Kind, amount: Int) -> Bool {
   kind == :resistor

@@ -1,6 +1,10 @@
-fn by_keys(edit typing: Typing, text: Str, chosen: Kind) -> Kind {
-  var kind = chosen
-  for end in 1..=text.size { kind = typing.kind_after(text[..end], kind) }
+pub fn by_keys(edit typing: Typing, text: Str, chosen: Kind) -> Kind {
+  var kind = chosen, typed = ""
+  for char in text.chars {
+    typed.push_char(char)
+    kind = typing.kind_after(typed, kind)
+  }
+
   kind
 }
 
