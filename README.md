@@ -89,8 +89,7 @@ their digits end in 0, while `472` and `103G` are codes. A code that ends in 0 i
 capacitor and with its letter, as in `100J`.
 
 That covers values up to 1 TΩ or 1 F, in whole thousandths of an ohm or a picofarad. It doesn't say
-that any other text is read rightly or else refused, and `0.5 mΩ` is misread as 500 kΩ
-([REVIEWS.md](REVIEWS.md)).
+that any other text is read rightly or else refused.
 
 **An import changes nothing until its question gets a yes,** and then passes on just the drawers that
 it asked about (the claim in [app.stet](site/src/app.stet)).
@@ -102,6 +101,9 @@ know isn't listed, so a row that's not on the list may still have been misread.
 **Also proved:**
 
 - If five or six colors with spaces between make a resistor backward, that's among their meanings.
+- A resistor's number with a small `m`, and then nothing, more digits or `ohms`, is first read as just
+  that many milliohms, or not at all (`read`, in [prefixed.stet](site/src/notation/prefixed.stet)).
+  That this holds for the whole field, with an Ω, a comma or ratings, is only tested.
 - Neither the form nor a file can make a can below 0.1 µF.
 - A side of the gap that can't be read is never taken as no limit, in a search or on a line.
 - A drawer keeps the value, tolerance, ratings and size that were read from its marking and its
@@ -168,9 +170,13 @@ Run `stet prove --thorough` and `stet test --thorough --scripts` to check it all
   that's already saved still opens and is searched, but its value has to be put right before it's
   saved from the form, or imported from an export.
 - **A bare `470` is 470, but `472` is a code.** Digits that end in 0 are read as a plain value, though
-  a chip marked 470 is 47 Ω. A capacitor's plain number is in µF below 1, and otherwise in pF. A small
-  `m` is milli. On a resistor `104K` is 104 kΩ, but `103G` is a code. In the search, the other meaning
-  is one click away. The drawer form shows the one that it took, and an import lists them all.
+  a chip marked 470 is 47 Ω. A capacitor's plain number is in µF below 1, and otherwise in pF. On a
+  resistor `104K` is 104 kΩ, but `103G` is a code. In the search, the other meaning is one click away.
+  The drawer form shows the one that it took, and an import lists them all.
+- **A small `m` is milli,** and a resistor's value goes in whole milliohms. So `2 mΩ` is 0.002 Ω, with
+  2 MΩ as another meaning. `0.5 mΩ` and `4m7` are refused everywhere, the kind stays as chosen, and the
+  search offers the megohms. A shunt of a fraction of a milliohm can't be kept. For megohms, write `M`
+  or `meg`, also to search the drawers' table. On a capacitor, `4m7` is 4700 µF.
 - **`22K` and `.047K` are resistors.** For capacitors, write `22p` and `.047uK`.
 - **Five or six colors are read in the order typed.** If they make a different value backward, that's
   offered as another meaning, and if they make one only backward, they're read so. Three or four are

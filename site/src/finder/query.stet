@@ -87,6 +87,10 @@ pub fn is_side(text: Str) -> Bool { text.is_blank() or quantities.read_length(te
 pub fn other_readings(value: Str, kind: Kind) -> List<Reading> {
   var others = markings.readings(value, kind)
   if not others.is_empty() { _ = others.remove(0) }
+  if markings.splits_a_milliohm(value) and markings.as_megohms(value) is some(megohms) {
+    others.push(megohms)
+  }
+
   if markings.read(value, kind.other()) is some(other) { others.push(other) }
   others
 }

@@ -70,6 +70,8 @@ pub view ValueField(edit kind: Kind, edit text: Text, edit error: Text) {
         "Type what's on the part, or on the schematic."
       } else if @is_short_of_bands {
         "Keep going: a resistor has at least three bands."
+      } else if markings.splits_a_milliohm(@text) {
+        <span class="danger">{markings.milliohm_rule}</span>
       } else {
         <span class="danger">"That doesn't read as a {@kind.name}'s value."</span>
       }

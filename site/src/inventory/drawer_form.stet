@@ -62,21 +62,21 @@ pub view DrawerForm(draft: Draft, on.close) {
           autofocus
           placeholder="B4"
           text={edit @typed.label}
-          about={:label}
+          about={[:label]}
           problems={@problems}
         />
         <Field
           label="How many"
           inputmode="numeric"
           text={edit @typed.count}
-          about={:count}
+          about={[:count]}
           problems={@problems}
         />
         <Field
           label="Value"
           placeholder="4k7, 104K…"
           text={edit @typed.value}
-          about={if @problems.has(:tiny_can) { :tiny_can } else { :value }}
+          about={[:value, :milliohms, :tiny_can]}
           problems={@problems}
           on.input={set_kind(@typing.kind_after(@typed.value, @typed.kind))}
         />
@@ -90,7 +90,7 @@ pub view DrawerForm(draft: Draft, on.close) {
           label="Tolerance"
           placeholder={@typed.read_tolerance().map(tolerance_text) else ""}
           text={edit @typed.tolerance}
-          about={:tolerance}
+          about={[:tolerance]}
           problems={@problems}
         />
         <label>
@@ -105,7 +105,7 @@ pub view DrawerForm(draft: Draft, on.close) {
           label="Rated voltage"
           placeholder={@typed.read_voltage().map(it => voltage_text(it)) else ""}
           text={edit @typed.voltage}
-          about={:voltage}
+          about={[:voltage]}
           problems={@problems}
         />
         if @typed.kind == :resistor {
@@ -113,7 +113,7 @@ pub view DrawerForm(draft: Draft, on.close) {
             label="Rated power"
             placeholder={@typed.package.power.map(it => power_text(it)) else ""}
             text={edit @typed.power}
-            about={:power}
+            about={[:power]}
             problems={@problems}
           />
         }
@@ -121,7 +121,7 @@ pub view DrawerForm(draft: Draft, on.close) {
           label="Size, L × W × H"
           placeholder={size_text(@typed.package.size())}
           text={edit @typed.size}
-          about={:size}
+          about={[:size]}
           problems={@problems}
         />
       </div>
@@ -144,7 +144,9 @@ pub view DrawerForm(draft: Draft, on.close) {
   </dialog.AlertDialog>
 }
 
-view Field(label: Str, edit text: Text, about: Problem, problems: List<Problem>, ...input) {
+view Field(label: Str, edit text: Text, about: List<Problem>, problems: List<Problem>, ...input) {
+  problem = problems.first_where(it => about.has(it))
+
   <label>
     {label}
     <input
@@ -152,11 +154,11 @@ view Field(label: Str, edit text: Text, about: Problem, problems: List<Problem>,
       autocomplete="off"
       spellcheck="false"
       value={edit @text}
-      aria-invalid={problems.has(about)}
+      aria-invalid={problem is not none}
       ...
     />
-    if problems.has(about) {
-      <small class="danger" role="alert">{unbroken(about.message)}</small>
+    if problem is some(own) {
+      <small class="danger" role="alert">{unbroken(own.message)}</small>
     }
   </label>
 }

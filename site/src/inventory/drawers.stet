@@ -35,15 +35,18 @@ const kind_step = 2_000_000_000_000_000
 fn row_of(id: Int, drawer: Drawer, search: Str) -> Row {
   part = drawer.part
   (kind, amount, volts) = (part.kind, part.amount, voltage_text(part.max_voltage))
+
+  // It also ignores case, so it would find "1M5" by "1m5".
+  is_milli = kind == :resistor and markings.as_megohms(search) is not none
+  letters = letter_code(kind, amount)
+  written = "{amount_text(kind, amount)} {letters} {letters.replace("µ", "u")}"
   Row {
     id,
     label: drawer.label,
     kind: kind.title,
     order: Int(kind) * kind_step + amount,
     spellings: [
-      amount_text(kind, amount),
-      letter_code(kind, amount),
-      letter_code(kind, amount).replace("µ", "u"),
+      if is_milli { "" } else { written },
       codes.digit_code(kind, amount) else "",
       if markings.read(search, kind)?.amount == amount { search } else { "" },
     ].join(" "),

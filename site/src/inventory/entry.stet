@@ -25,6 +25,7 @@ pub data Entry {
 pub table Problem | message: Str {
   label           | "Give the drawer a label of up to 12 characters, such as B4."
   value           | "Give a value such as 4k7, 100 nF or 104."
+  milliohms       | markings.milliohm_rule
   tiny_can        | "No can is below 0.1 µF. Write its unit, as in 47 µF."
   tolerance       | "Give a tolerance, such as 5% or +80/-20%, that agrees with any marking."
   voltage         | "Give a rated voltage, such as 50 V, that agrees with any marking."
@@ -88,7 +89,8 @@ pub fn Entry.problems(self) -> List<Problem> {
 
   Problem.all.filter(problem => match problem {
     :label => @read_label() is none
-    :value => @reading() is none
+    :value => @reading() is none and not markings.splits_a_milliohm(@value)
+    :milliohms => @reading() is none and markings.splits_a_milliohm(@value)
     :tiny_can => @is_tiny_can()
     :tolerance => @read_tolerance() is none
     :voltage => @read_voltage() is none

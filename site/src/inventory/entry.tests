@@ -57,7 +57,7 @@ test "an entry is refused just when it has a problem to show" (
     kind,
     package,
     label: ["A1", "A1", " "][choices[0] % 3],
-    value: ["104", "1H104J", "104 5% 50V", "47", "?"][choices[1] % 5],
+    value: ["104", "1H104J", "104 5% 50V", "47", "1m5", "?"][choices[1] % 6],
     tolerance: ["5", "", "1", "?"][choices[2] % 4],
     voltage: ["50", "", "16", "?"][choices[3] % 4],
     power: ["", "1/4", "?"][choices[4] % 3],

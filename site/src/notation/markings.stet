@@ -56,9 +56,25 @@ pub fn read(text: Str, kind: Kind) -> Reading? {
   readings(text, kind).first()
 }
 
+// What a resistor's value would be if its small "m" were a capital.
+pub fn as_megohms(text: Str) -> Reading? { prefixed.as_megohms(split_ratings(respell(text)).0) }
+
+// Whether it's a resistor's value such as "1.5 mΩ", which is refused for the reason below.
+pub fn splits_a_milliohm(text: Str) -> Bool {
+  as_megohms(text) is not none and read(text, :resistor) is none
+}
+
+pub const milliohm_rule =
+  "A small m is milli, and values go in whole milliohms. Megohms take a capital M."
+
+// Whether the text is written as a value of this kind of part, even if it's too fine to be taken.
+pub fn is_written_for(text: Str, kind: Kind) -> Bool {
+  read(text, kind) is not none or (kind == :resistor and splits_a_milliohm(text))
+}
+
 // The kind of part that the text names. It stays as it was unless only the other kind makes sense.
 pub fn kind_of(text: Str, current: Kind) -> Kind {
-  is_other = read(text, current) is none and read(text, current.other()) is not none
+  is_other = not is_written_for(text, current) and read(text, current.other()) is not none
   if is_other { current.other() } else { current }
 }
 

@@ -4,13 +4,14 @@ import ./codes
 import ./decimals
 import ./quantities
 import ./reading { Reading, lettered_tolerance, leads_with }
-import ./spellings { has_a_small_m, is_in_ohms, is_prefixed, is_scaled_by, is_written_out, letter_places }
+import ./spellings {
+  has_a_small_m, is_in_ohms, is_prefixed, is_scaled_by, is_written_out, letter_places,
+}
 
 // A prefix multiplies a number by 10^places to make an Amount.
 data Prefix { word: Str, places: Int }
 
-// The likelier meaning comes first. Only "M" and "m" differ by their case, and since people don't
-// always keep to that, "m" can have the other meaning too.
+// Only "M" and "m" differ by their case.
 const resistor_prefixes = [
   Prefix { word: "r", places: 3 },
   Prefix { word: "k", places: 6 },
@@ -22,10 +23,9 @@ const resistor_prefixes = [
   Prefix { word: "g", places: 12 },
   Prefix { word: "milli", places: 0 },
   Prefix { word: "m", places: 0 },
-  Prefix { word: "m", places: 9 },
 ]
 
-// Older capacitors say "MF" or "mfd" for microfarads.
+// The likelier meaning comes first. Older capacitors say "MF" or "mfd" for microfarads.
 const capacitor_prefixes = [
   Prefix { word: "p", places: 3 },
   Prefix { word: "pico", places: 3 },
@@ -57,9 +57,7 @@ pub fn read(text: Str, kind: Kind) -> List<Reading> {
 
   (number, rest) = decimals.split_number(text)
   if rest.is_empty() { return read_bare(number, kind) }
-
-  // "1mF" is a capacitor, though it could be spelled out as a milliohm with the tolerance F.
-  if kind == :resistor and rest.lower_ascii() == "mf" { return [] }
+  if kind == :resistor and is_in_farads(rest) { return [] }
 
   // A capacitor may have only its tolerance after the number, as in "22J". A K, an M or an F there
   // is likelier to be a prefix or a unit.
@@ -98,8 +96,24 @@ pub fn read(text: Str, kind: Kind) -> List<Reading> {
     found.push(read_prefixed(number, prefix.places, tail, kind) else continue)
   }
 
+  // People don't always keep to the case, so megohms may follow milliohms, but never stand in for
+  // them.
+  if kind == :resistor and not found.is_empty() and as_megohms(text) is some(other) {
+    found.push(other)
+  }
+
   found
 }
+
+// What a resistor's value would be if its small "m" were a capital.
+pub fn as_megohms(text: Str) -> Reading? {
+  (number, rest) = decimals.split_number(text)
+  if is_in_farads(rest) { return none }
+  read_prefixed(number, 9, try after_prefix(rest, "m"), :resistor)
+}
+
+// "1mF" is a capacitor, though it could be spelled out as a milliohm with the tolerance F.
+fn is_in_farads(ending: Str) -> Bool { ending.lower_ascii() == "mf" }
 
 spec fn is_untried(letter: u8, tried: [Prefix]) -> Bool {
   every prefix in tried {
