@@ -158,6 +158,12 @@ test "a search's voltage can't have a comma before three digits" {
   expect listed(tab).size > 0
 }
 
+test "a search's allowed error may be a bare number below 1" {
+  tab = open_with_few_parts("/?wanted=1k")
+  tab.type("Allowed error", "0.5")
+  expect tab.texts(css(".results h2")) == ["1 kΩ ±0.5%"]
+}
+
 test "a request outlasts a reload, even when it's half filled" {
   tab = open_tab("/")
   tab.type("Value or marking", "10 nF")

@@ -32,6 +32,12 @@ pub fn open_with_drawers(csv: Str, address: Str) -> BrowserTab {
 pub const whole_milliohms =
   "A small m is milli, and values go in whole milliohms. Megohms take a capital M."
 
+pub const write_percent =
+  "Write its unit, as in 5% or 0.5%. A bare number below 1 could mean either."
+
+pub const write_watts =
+  "Write its unit, as in 100 mW or 25 W. A bare number above 10 could be in either."
+
 const unit_words = ["Ω", "kΩ", "K", "nF", "µF", "mW", "W", "V", "mm"]
 
 // `texts` turns a no-break space into a plain one, and `has_text` tells the two apart.

@@ -1,5 +1,7 @@
 import test_tabs { BrowserTab, css }
-import ../helpers { open_with_drawers, open_with_few_parts, whole_milliohms }
+import ../helpers {
+  open_with_drawers, open_with_few_parts, whole_milliohms, write_percent, write_watts,
+}
 
 with test_tabs
 
@@ -173,6 +175,43 @@ test "the form refuses a fraction of a milliohm, and keeps its kind" {
   expect tab.texts(css("dialog .danger")) == [whole_milliohms]
   expect tab.value(css("dialog label:nth-of-type(4) select")) == "resistor"
   expect tab.texts(css(".contents strong"))[1] == "2 kΩ"
+}
+
+test "the form asks for the unit of a bare tolerance below 1, or a bare power above 10" {
+  (field, text, problem) = each(
+    ("Tolerance", "0.05", write_percent),
+    ("Tolerance", "0.5", write_percent),
+    ("Rated power", "100", write_watts),
+    ("Rated power", "62.5", write_watts),
+  )
+  tab = open_with_few_parts("/?show=drawers")
+  before = tab.stored(:local, "drawers")
+  tab.click("Edit A2, 2 kΩ")
+  fill(tab, [(field, text)])
+  tab.click("Save")
+  expect tab.texts(css("dialog .danger")) == [problem] and tab.stored(:local, "drawers") == before
+  expect tab.attribute(css("dialog input[aria-label='{field}']"), "aria-invalid") == "true"
+}
+
+test "the form takes a likely bare figure, and any figure with its unit" {
+  tab = open_with_few_parts("/?show=drawers")
+  for (tolerance, power, shown) in [
+    ("1", "0.25", "±1%, 250 mW"),
+    ("+80/-20", "10", "+80/−20%, 10 W"),
+    ("1", "1/4", "±1%, 250 mW"),
+    ("1", "100 mW", "±1%, 100 mW"),
+    ("0.05%", "25 W", "±0.05%, 25 W"),
+  ] {
+    tab.click("Edit A2, 2 kΩ")
+    fill(tab, [("Tolerance", tolerance), ("Rated power", power)])
+    tab.click("Save")
+    expect "{column(tab, 4)[1]}, {column(tab, 5)[1]}" == "{shown}, 50 V"
+  }
+
+  before = tab.stored(:local, "drawers")
+  tab.click("Edit A2, 2 kΩ")
+  tab.click("Save")
+  expect tab.count(css("dialog")) == 0 and tab.stored(:local, "drawers") == before
 }
 
 test "the table doesn't find megohms by a small m" {

@@ -1,3 +1,4 @@
+import ../helpers { write_percent, write_watts }
 import ../notation/markings
 import ../notation/typing { Typing, by_keys }
 import ../rules/cabinet { Count }
@@ -99,4 +100,23 @@ test "a small m is that many milliohms or is refused, however it comes in" (
       expect parts == [(:resistor, expected)] or (parts == [] and (expected is none or kind == ""))
     }
   }
+}
+
+fn rated(tolerance: Str, power: Str) -> Text {
+  "drawer;value;tolerance;count;package;power\nA1;100R;{tolerance};1;0603;{power}"
+}
+
+test "a bare tolerance below 1, or a bare power above 10, has to have its unit" {
+  expect complaint(rated(each("0.05", "0.5", "0", "0,005"), "")) == "Line 2: {write_percent}"
+  expect complaint(rated("1", each("100", "62.5", "10.001", "250000"))) == "Line 2: {write_watts}"
+}
+
+test "a likely bare figure is taken, and so is any with its unit, also from an export" {
+  (tolerance, below, above) = each(("0.05%", 5, 5), ("1", 100, 100), ("+80/-20", 2000, 8000))
+  (power, milliwatts) =
+    each(("0.25", 250), ("1/4", 250), ("10", 10_000), ("100 mW", 100), ("25 W", 25_000))
+  drawers = read(rated(tolerance, power))
+  part = drawers[0].part
+  expect part.tolerance.below == below and part.tolerance.above == above
+  expect part.max_power == milliwatts * 1000 and read(write(drawers)) == drawers
 }
