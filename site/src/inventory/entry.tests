@@ -92,6 +92,35 @@ test "a capacitor is refused as too small just if it's a can below 0.1 µF" {
   }
 }
 
+// The ways to write count / 10^places with no unit.
+fn bare_numbers(count: Int, places: Int) -> List<Text> {
+  number = decimals.write(count, places)
+  padded = if number.has('.') { "{number}00" } else { "{number}.0" }
+  short = number.strip_prefix("0.").map(fraction => ".{fraction}") else number
+  [number, " {number} ", "0{number}", padded, short, number.replace(".", ",")]
+}
+
+test "a tolerance is kept as it's written, but one below 1% only with its unit" {
+  for points in 0..2000 {
+    for number in bare_numbers(points, 2) {
+      expect Entry { ..resistor, tolerance: number }.part()?.tolerance
+        == if points >= 100 { some(Tolerance.even(points)) } else { none }
+      expect Entry { ..resistor, tolerance: "{number}%" }.part()?.tolerance
+        == Tolerance.even(points)
+    }
+  }
+}
+
+test "a power is kept as it's written, but one above 10 W only with its unit" (drawn: Microwatts) {
+  for power in [drawn, 10_000_000, 10_000_001] {
+    for number in bare_numbers(power, 6) {
+      expect Entry { ..resistor, power: number }.part()?.max_power
+        == if power <= 10_000_000 { some(power) } else { none }
+      expect Entry { ..resistor, power: "{number} W" }.part()?.max_power == power
+    }
+  }
+}
+
 test "each mistake is named" {
   expect Entry {}.problems() == [:label, :value, :tolerance, :count]
   expect Entry { ..resistor, count: each("-1", "1.5", "1000001") }.problems() == [:count]
