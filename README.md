@@ -150,8 +150,8 @@ know isn't listed, so a row that's not on the list may still have been misread.
 - **A line's form** starts with its own limits, refuses what the search does, leaves the search's
   fields alone and fits a phone.
 - **Reading the limits and a drawer's fields, saving, Undo and CSV files.** That includes which
-  letters count as a tolerance, refusing a voltage such as `6,300 V`, and handing a form's drawer to
-  the proved edit.
+  letters count as a tolerance, refusing a voltage such as `6,300 V` or a bare figure that needs its
+  unit, and handing a form's drawer to the proved edit.
 
 Run `stet prove --thorough` and `stet test --thorough --scripts` to check it all.
 
@@ -169,6 +169,10 @@ Run `stet prove --thorough` and `stet test --thorough --scripts` to check it all
 - **A can below 0.1 µF is refused,** in the form and in a file, so write `47 µF` and not `47`. One
   that's already saved still opens and is searched, but its value has to be put right before it's
   saved from the form, or imported from an export.
+- **A drawer's tolerance that's just a number below 1 is refused,** and so is a power that's just a
+  number above 10, in the form and in a file. Write `0.5%`, `100 mW` or `25 W`. That's the whole rule:
+  `±0.05` is still ±0.05%, and `10` is 10 W on any package. Drawers that are already saved stay as
+  they are, and a search's allowed error may be `0.5`.
 - **A bare `470` is 470, but `472` is a code.** Digits that end in 0 are read as a plain value, though
   a chip marked 470 is 47 Ω. A capacitor's plain number is in µF below 1, and otherwise in pF. On a
   resistor `104K` is 104 kΩ, but `103G` is a code. In the search, the other meaning is one click away.

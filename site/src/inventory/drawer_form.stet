@@ -90,7 +90,7 @@ pub view DrawerForm(draft: Draft, on.close) {
           label="Tolerance"
           placeholder={@typed.read_tolerance().map(tolerance_text) else ""}
           text={edit @typed.tolerance}
-          about={[:tolerance]}
+          about={[:tolerance, :bare_tolerance]}
           problems={@problems}
         />
         <label>
@@ -113,7 +113,7 @@ pub view DrawerForm(draft: Draft, on.close) {
             label="Rated power"
             placeholder={@typed.package.power.map(it => power_text(it)) else ""}
             text={edit @typed.power}
-            about={[:power]}
+            about={[:power, :bare_power]}
             problems={@problems}
           />
         }

@@ -28,8 +28,10 @@ pub table Problem | message: Str {
   milliohms       | markings.milliohm_rule
   tiny_can        | "No can is below 0.1 µF. Write its unit, as in 47 µF."
   tolerance       | "Give a tolerance, such as 5% or +80/-20%, that agrees with any marking."
+  bare_tolerance  | "Write its unit, as in 5% or 0.5%. A bare number below 1 could mean either."
   voltage         | "Give a rated voltage, such as 50 V, that agrees with any marking."
   power           | "Give the rated power, such as 1/4 W or 100 mW."
+  bare_power      | "Write its unit, as in 100 mW or 25 W. A bare number above 10 could be in either."
   package         | "That package doesn't suit this kind of part."
   size            | "Give three lengths in millimeters, such as 6.5 × 2.5 × 2.5."
   count           | "Give a whole number, from 0 to a million."
@@ -37,6 +39,10 @@ pub table Problem | message: Str {
 
 const max_label_length = 12
 const least_can: Amount = 100_000_000  // 0.1 µF
+
+// In millionths of a percent, and of a watt.
+const least_bare_tolerance = 1_000_000
+const most_bare_power = 10_000_000
 
 // The drawer that's described, or none if there are any `problems`.
 pub fn Entry.drawer(self) -> Drawer? {
@@ -92,9 +98,11 @@ pub fn Entry.problems(self) -> List<Problem> {
     :value => @reading() is none and not markings.splits_a_milliohm(@value)
     :milliohms => @reading() is none and markings.splits_a_milliohm(@value)
     :tiny_can => @is_tiny_can()
-    :tolerance => @read_tolerance() is none
+    :tolerance => @read_tolerance() is none and not @tolerance_needs_unit()
+    :bare_tolerance => @tolerance_needs_unit()
     :voltage => @read_voltage() is none
-    :power => @kind == :resistor and @read_power() is none
+    :power => @kind == :resistor and @read_power() is none and not @power_needs_unit()
+    :bare_power => @kind == :resistor and @power_needs_unit()
     :package => false
     :size => @read_size() is none
     :count => @read_count() is none
@@ -109,6 +117,16 @@ fn Entry.is_tiny_can(self) -> Bool {
   @package.body == :can and @reading() is some(marked) and marked.amount < least_can
 }
 
+// A spreadsheet holds 5% as 0.05.
+fn Entry.tolerance_needs_unit(self) -> Bool {
+  quantities.read_bare(@tolerance) is some(number) and number < least_bare_tolerance
+}
+
+// A power of 100 is likelier to be in milliwatts.
+fn Entry.power_needs_unit(self) -> Bool {
+  quantities.read_bare(@power) is some(number) and number > most_bare_power
+}
+
 fn Entry.read_label(self) -> Text? {
   label = unicode.trim(@label)
   if 1 <= label.char_count() <= max_label_length { copy label } else { none }
@@ -116,6 +134,8 @@ fn Entry.read_label(self) -> Text? {
 
 // A field may be left over from the drawer before, so it's refused if the marking contradicts it.
 pub fn Entry.read_tolerance(self) -> Tolerance? {
+  if @tolerance_needs_unit() { return none }
+
   marked = @reading()?.tolerance
   if @tolerance.is_blank() { marked } else { agreed(quantities.read_tolerance(@tolerance), marked) }
 }
@@ -131,6 +151,7 @@ fn agreed<T: Equal + Copy + Owned>(typed: T?, marked: T?) -> T? {
 }
 
 fn Entry.read_power(self) -> Microwatts? {
+  if @power_needs_unit() { return none }
   if @power.is_blank() { @package.power } else { quantities.read_power(@power) }
 }
 

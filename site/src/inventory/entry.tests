@@ -58,9 +58,9 @@ test "an entry is refused just when it has a problem to show" (
     package,
     label: ["A1", "A1", " "][choices[0] % 3],
     value: ["104", "1H104J", "104 5% 50V", "47", "1m5", "?"][choices[1] % 6],
-    tolerance: ["5", "", "1", "?"][choices[2] % 4],
+    tolerance: ["5", "", "1", "0.5", "?"][choices[2] % 5],
     voltage: ["50", "", "16", "?"][choices[3] % 4],
-    power: ["", "1/4", "?"][choices[4] % 3],
+    power: ["", "1/4", "100", "?"][choices[4] % 4],
     size: ["", "1x2x3", "?"][choices[5] % 3],
     count: ["1", "0", ""][choices[6] % 3],
   }

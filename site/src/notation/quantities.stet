@@ -162,6 +162,9 @@ pub fn read_size(text: Str) -> Dimensions? {
   Dimensions { length, width, height }
 }
 
+// A tolerance or a power that's just a number, with no sign or unit, in millionths.
+pub fn read_bare(text: Str) -> Int? { read_small(tidy(text), 6) }
+
 // Nobody means thousands of millimeters, watts or percent here, so "1,250" is one and a quarter.
 fn read_small(number: Str, places: Int) -> Int? { decimals.read(number.replace(",", "."), places) }
 
