@@ -120,6 +120,16 @@ fn save_capacitor(tab: BrowserTab, value: Str, package: Str) {
   tab.click("Save")
 }
 
+test "the form takes a capacitor's tolerance and voltage from 104K100" {
+  tab = open_with_few_parts("/?show=drawers")
+  tab.click("Add a drawer")
+  tab.type(css("dialog label:nth-of-type(4) select"), "Capacitor")
+  fill(tab, [("Drawer label", "C1"), ("How many", "5"), ("Value", "104K100")])
+  tab.click("Save")
+  expect tab.texts(css(".contents strong"))[6..] == ["100 nF"]
+  expect [4, 5, 6].map(at => column(tab, at)[6]) == ["±10%", "100 V", "ceramic disc"]
+}
+
 const write_its_unit = "No can is below 0.1 µF. Write its unit, as in 47 µF."
 
 test "the form refuses a can below 0.1 µF, and says to write its unit" {

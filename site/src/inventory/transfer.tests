@@ -92,6 +92,19 @@ test "the question lists five colors that could be held backward" {
     == ["Line 2: “brown brown black black brown” is taken as 110 Ω, but could be 1 kΩ."]
 }
 
+test "the question lists the codes that may be plain ohms, and a can that may have its voltage on" {
+  tab = open_with_few_parts("/?show=drawers")
+  resistors = ["47E", "4700J", "470J", "472J", "01C"].map(it => "A1,resistor,{it},,5,0805,")
+  cans = ["10u16", "4u7", "0u47"].map(it => "B1,capacitor,{it},20%,5,small can,16")
+  import_rows(tab, (resistors + cans).join("\n"))
+  expect guesses(tab) == [
+    "Line 2: “47E” is taken as 3.01 MΩ, but could be 47 Ω.",
+    "Line 3: “4700J” is taken as 470 Ω, but could be 4.7 kΩ.",
+    "Line 4: “470J” is taken as 47 Ω, but could be 470 Ω.",
+    "Line 7: “10u16” is taken as 10.16 µF, but could be 10 µF.",
+  ]
+}
+
 const numbers = ["1", "47", "0.1", "100", "108", "475", "4700", "4701"]
 const endings = ["", "R", "k", "K", "m", "M", "G", "J", "n", " mF", " 5%", " 50V"]
 
