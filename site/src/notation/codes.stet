@@ -2,12 +2,16 @@
 import ../rules/units { Amount, Kind, Millivolts }
 import ./decimals
 import ./reading { Reading, leads_with, lettered_tolerance }
-import ./spellings { is_digit_code }
+import ./spellings { is_code_with_volts, is_digit_code }
 
 // Every way to read a lower-case text as a code, the likeliest first.
 pub fn read(text: Str, kind: Kind) -> List<Reading> {
   claim every amount: Amount {
     if is_digit_code(text, kind, amount) { leads_with(result, amount) }
+  }
+
+  claim every amount: Amount {
+    if kind == :capacitor and is_code_with_volts(text, amount) { leads_with(result, amount) }
   }
 
   // A value that's written out, such as "47" or "100n", isn't mistaken for a code.

@@ -89,6 +89,74 @@ test "a text with two meanings gives both, the likelier first" {
   expect meanings("108", :capacitor) == ["0.1 pF", "1000 µF", "108 pF", "108 µF"]
 }
 
+fn amounts(text: Str, kind: Kind) -> List<Int> { readings(text, kind).map(it => Int(it.amount)) }
+
+test "a resistor's code of two digits and E may be that many ohms, and no other letter's may" {
+  for number in 0..100 {
+    for letter in "ZYXABCDEFe".chars {
+      text = "{number.zero_pad(2)}{letter}"
+      coded = codes.read(text.lower_ascii(), :resistor).map(it => Int(it.amount))
+      is_unclear = letter is 'E' | 'e' and 1 <= number <= 96
+      expect (text, amounts(text, :resistor))
+        == (text, if is_unclear { coded + [number * 1000] } else { coded })
+    }
+  }
+}
+
+test "a resistor's code with a J may be that many ohms, just if it ends in 0" {
+  for number in 1..10_100 {
+    coded = codes.read("{number}j", :resistor).map(it => Int(it.amount))
+    is_unclear = number % 10 == 0 and 100 <= number <= 9999
+    for text in ["{number}J", "{number} j 50V"] {
+      expect (text, amounts(text, :resistor))
+        == (text, if is_unclear { coded + [number * 1000] } else { coded })
+    }
+  }
+}
+
+test "two or more digits after a u may not be part of the value, unless there's none before it" (
+  microfarads: u16,
+) {
+  for whole in [0, Int(microfarads)] {
+    for (after, billionths) in [("7", 700_000_000), ("16", 160_000_000), ("100", 100_000_000)] {
+      exact = whole * 1_000_000_000 + billionths
+      expected: List<Int> = if whole > 0 and after.size > 1 {
+        [exact, whole * 1_000_000_000]
+      } else {
+        [exact]
+      }
+
+      for ending in ["", "F", "M", " 20%"] {
+        for letter in ["u", "U", "µ", "\u{3bc}"] {
+          expect amounts("{whole}{letter}{after}{ending}", :capacitor) == expected
+        }
+
+        for text in ["{whole}.{after}u", "{whole}n{after}", "{whole}p{after}"] {
+          expect amounts("{text}{ending}", :capacitor).size == 1
+        }
+      }
+    }
+  }
+}
+
+test "a capacitor's code, a J, K or M and two or more digits are its value, tolerance and voltage" {
+  for code in 100..=999 {
+    values = codes.read("{code}", :capacitor).map(it => it.amount)
+    for (letter, points) in [("J", 500), ("K", 1000), ("M", 2000), ("k", 1000)] {
+      for volts in [16, 100, 2000] {
+        found = readings("{code}{letter}{volts}", :capacitor)
+        expect found.map(it => it.amount) == values
+        expect found.all(
+          it => it.tolerance == Tolerance.even(points) and it.voltage == volts * 1000
+        )
+      }
+    }
+  }
+
+  text = each("104K1", "104Z50", "104F50", "10K50", "1004K50", "047K50", "104K6.3", "2A104K50")
+  expect readings(text, :capacitor).is_empty()
+}
+
 test "five or six colors are read as typed, and then backward if that's another value" {
   expect meanings("brown brown black black brown", :resistor) == ["110 Ω", "1 kΩ"]
   expect meanings("brown black black black brown", :resistor) == ["100 Ω"]

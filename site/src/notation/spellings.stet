@@ -25,6 +25,7 @@ spec fn is_in_figures(text: Str, kind: Kind, amount: Int) -> Bool {
       or (kind == :capacitor
         and not are_digits(value)
         and is_digit_code(value.lower_ascii(), kind, amount))
+      or (kind == :capacitor and is_code_with_volts(value.lower_ascii(), amount))
   }
 }
 
@@ -118,6 +119,14 @@ pub spec fn is_digit_code(text: [u8], kind: Kind, amount: Int) -> Bool {
     and digits[0] != '0'
     and figures.size + zeros <= 9
     and stands_for(figures, zeros + 3, amount)
+}
+
+// A capacitor's code, its tolerance and then up to 99,999 volts, as in "104k100".
+pub spec fn is_code_with_volts(text: [u8], amount: Int) -> Bool {
+  6 <= text.size <= 9
+    and text[3] is 'j' | 'k' | 'm'
+    and are_digits(text[4..])
+    and is_digit_code(text[..3], :capacitor, amount)
 }
 
 pub spec fn color_figure(color: [u8]) -> Int? {

@@ -44,6 +44,7 @@ test "the common ways to write 100 nF count as spellings of it, and of no other 
     "104",
     "104K",
     "104z",
+    "104K100",
   )
   claim spells(text, :capacitor, 100_000_000)
   claim not spells(text, :capacitor, 100_000_001) and not spells(text, :capacitor, 104_000)
