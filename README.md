@@ -81,7 +81,8 @@ exactly the value that it stands for:
 - the same with the letter in place of the point: `4k7`, `R47`, `u1`
 - plain ohms: `4700`, `4700 ohms`
 - digit codes for values below a billion ohms or picofarads: `472`, `4701`, `104`. Three digits may
-  be followed by F, G or J on a resistor, or by J, K, M or Z on a capacitor.
+  be followed by F, G or J on a resistor, or by J, K, M or Z on a capacitor. There a J, K or M may
+  be followed by a voltage of two to five digits, as in `104K100`.
 - three to six colors, in their order and with spaces between: `yellow violet red gold`
 
 Some texts could be either a number or a code. On a resistor, `470` and `100G` are numbers, since
@@ -131,8 +132,8 @@ know isn't listed, so a row that's not on the list may still have been misread.
 
 - **The other spellings:** EIA-96 codes, voltage codes, commas, a capacitor's bare number, milli,
   prefixes as words, other tolerance letters, ratings after a value, and three or four bands held
-  backward. So is the switch from one kind of part to the other, and that colors have no meanings but
-  the right ones. On the page, whole shortlists are compared across spellings, for resistors and for
+  backward. So is the switch from one kind of part to the other, and which other meanings a marking
+  has. On the page, whole shortlists are compared across spellings, for resistors and for
   capacitors.
 - **The figures that a marking or a package gives.** Every tolerance letter and band, voltage code,
   EIA-96 value and package is pinned by a test, as is each band's paint.
@@ -181,6 +182,15 @@ Run `stet prove --thorough` and `stet test --thorough --scripts` to check it all
   2 MΩ as another meaning. `0.5 mΩ` and `4m7` are refused everywhere, the kind stays as chosen, and the
   search offers the megohms. A shunt of a fraction of a milliohm can't be kept. For megohms, write `M`
   or `meg`, also to search the drawers' table. On a capacitor, `4m7` is 4700 µF.
+- **Three more sorts of marking have a second meaning,** which the search offers and an import lists.
+  A resistor's code of two digits and E may be that many ohms, so `47E` is 3.01 MΩ or else 47 Ω. So may
+  one that ends in 0 and J, so `4700J` is 470 Ω or else 4.7 kΩ. Where `u` or `µ` is a capacitor's point,
+  with two or more digits after it, the value may be just the microfarads before it, unless that's
+  none. So `10u16` is 10.16 µF or else 10 µF. No others are guessed at: `472J` and `10u6` have one
+  meaning each, and `470E` has none.
+- **On a capacitor, `104K100` is 100 nF ±10%, 100 V.** That's a three-digit code, then J, K or M in
+  either case, then two or more digits, and no voltage code in front. On a resistor it's 104.1 kΩ, so
+  a file has to give the kind of a chip that's marked so.
 - **`22K` and `.047K` are resistors.** For capacitors, write `22p` and `.047uK`.
 - **Five or six colors are read in the order typed.** If they make a different value backward, that's
   offered as another meaning, and if they make one only backward, they're read so. Three or four are

@@ -1,7 +1,7 @@
-// The codes that are printed on small parts, such as "472", "4701", "01C" and "2A104J".
+// The codes that are printed on small parts, such as "472", "4701", "01C", "2A104J" and "104K100".
 import ../rules/units { Amount, Kind, Millivolts }
 import ./decimals
-import ./reading { Reading, leads_with, lettered_tolerance }
+import ./reading { Reading, leads_with, lettered_tolerance, with_rating }
 import ./spellings { is_code_with_volts, is_digit_code }
 
 // Every way to read a lower-case text as a code, the likeliest first.
@@ -24,8 +24,11 @@ pub fn read(text: Str, kind: Kind) -> List<Reading> {
 
   voltage = if kind == :capacitor { coded_voltage(text.first_bytes(2)) } else { none }
   (digits, letter) = decimals.split_number(if voltage is none { text } else { text[2..] })
+  has_volts = kind == :capacitor and voltage is none and letter.bytes is ['j' | 'k' | 'm', _, _, ..]
   coded_amounts(digits, kind).filter_map(amount => {
     var reading = Reading { kind, amount, notation: :digit_code, voltage }
+    if has_volts { return with_rating(reading, letter) }
+
     is_unclear = kind == :capacitor and voltage is none and may_be_a_voltage(letter, amount)
     if not letter.is_empty() and not is_unclear {
       reading.tolerance = try lettered_tolerance(kind, amount, letter)
@@ -33,6 +36,18 @@ pub fn read(text: Str, kind: Kind) -> List<Reading> {
 
     reading
   })
+}
+
+// The ohms that a resistor's lower-case code may be instead. "47e" is an old way to write 47 Ω, and
+// "4700j" may be 4700 Ω ±5%.
+pub fn as_ohms(text: Str) -> Reading? {
+  (digits, letter) = decimals.split_number(text)
+  is_unclear = letter == "e" or (letter == "j" and digits.ends_with("0"))
+  if not is_unclear or read(text, :resistor).is_empty() { return none }
+
+  amount = try Amount.of(try decimals.read(digits, 3))
+  tolerance = lettered_tolerance(:resistor, amount, letter)
+  Reading { kind: :resistor, amount, notation: :plain, tolerance }
 }
 
 // Whether a resistor's lower-case marking is like "103g", and not like "100g" or "103k".

@@ -31,7 +31,8 @@ pub fn readings(text: Str, kind: Kind) -> List<Reading> {
   written = prefixed.read(value, kind)
   coded = codes.read(value.lower_ascii(), kind)
 
-  in_order = if looks_coded(value, kind) { coded + written } else { written + coded }
+  var in_order = if looks_coded(value, kind) { coded + written } else { written + coded }
+  if less_likely(value, kind) is some(other) { in_order.push(other) }
   prove every amount: Amount {
     if spells(text, kind, amount) { leads_with(in_order, amount) }
   }
@@ -83,6 +84,14 @@ pub fn kind_of(text: Str, current: Kind) -> Kind {
 fn looks_coded(value: Str, kind: Kind) -> Bool {
   if decimals.is_digits(value) { return not value.ends_with("0") }
   kind == :capacitor or codes.ends_in_a_tolerance(value.lower_ascii())
+}
+
+// A meaning that's only ever offered after the usual one.
+fn less_likely(value: Str, kind: Kind) -> Reading? {
+  match kind {
+    :resistor => codes.as_ohms(value.lower_ascii())
+    :capacitor => prefixed.as_whole_microfarads(value)
+  }
 }
 
 // Unicode has two omegas and two mus, and each is typed as whichever the keyboard has.

@@ -1,9 +1,9 @@
 // Values that are written out, such as "4700", "4.7 kΩ", "4k7", "0.1 µF" and "100nK63".
-import ../rules/units { Amount, Kind, Millivolts }
+import ../rules/units { Amount, Kind }
 import ./codes
 import ./decimals
 import ./quantities
-import ./reading { Reading, lettered_tolerance, leads_with }
+import ./reading { Reading, leads_with, with_rating }
 import ./spellings {
   has_a_small_m, is_in_ohms, is_prefixed, is_scaled_by, is_written_out, letter_places,
 }
@@ -112,6 +112,17 @@ pub fn as_megohms(text: Str) -> Reading? {
   read_prefixed(number, 9, try after_prefix(rest, "m"), :resistor)
 }
 
+// The microfarads that a capacitor's value may be instead, since the 16 of "10u16" may be its
+// voltage.
+pub fn as_whole_microfarads(text: Str) -> Reading? {
+  (number, rest) = decimals.split_number(text)
+  tail = try after_prefix(rest, "u")
+  if decimals.split_number(tail).0.size < 2 { return none }
+
+  reading = try read_prefixed(number, 9, tail, :capacitor)
+  Reading { ..reading, amount: try Amount.of(try decimals.read(number, 9)), notation: :plain }
+}
+
 // "1mF" is a capacitor, though it could be spelled out as a milliohm with the tolerance F.
 fn is_in_farads(ending: Str) -> Bool { ending.lower_ascii() == "mf" }
 
@@ -190,21 +201,6 @@ fn read_prefixed(number: Str, places: Int, tail: Str, kind: Kind) -> Reading? {
   amount = try Amount.of(try decimals.read(joined, places))
   reading = Reading { kind, amount, notation: if has_fraction { :letter_code } else { :plain } }
   with_rating(reading, without_unit(rest, kind) else rest)
-}
-
-// Reads an ending such as "j", or the "k63" that stands for ±10% and 63 V on a film capacitor.
-fn with_rating(take reading: Reading, ending: Str) -> Reading? {
-  if ending.is_empty() { return reading }
-
-  letter = ending.first_bytes(1)
-  volts = ending[letter.size..]
-  reading.tolerance = try lettered_tolerance(reading.kind, reading.amount, letter)
-  if not volts.is_empty() {
-    if reading.kind != :capacitor or not decimals.is_digits(volts) { return none }
-    reading.voltage = try Millivolts.of(try decimals.read(volts, 3))
-  }
-
-  reading
 }
 
 fn without_unit(text: Str, kind: Kind) -> Str? {

@@ -1,4 +1,6 @@
 import ../rules/units { Amount, BasisPoints, Kind, Millivolts, Tolerance, whole }
+import ./decimals
+import ./spellings { is_tolerance_and_volts }
 
 pub table Notation | label: Str {
   plain            | "a plain value"
@@ -50,6 +52,32 @@ spec fn Reading.promises_no_more_than(self, tolerance: Tolerance?, voltage: Mill
     and (if tolerance is some(least) {
       @tolerance is some(own) and own.below >= least.below and own.above >= least.above
     })
+}
+
+// Reads an ending such as "j", or the "k63" that stands for ±10% and 63 V on a film capacitor.
+pub fn with_rating(take reading: Reading, ending: Str) -> Reading? {
+  claim if result is some(rated) { rated.amount == old reading.amount }
+  claim if ending.is_empty()
+      or (old reading.kind == :capacitor and is_tolerance_and_volts(ending)) {
+    result is not none
+  }
+
+  if ending.is_empty() { return reading }
+
+  letter = ending.first_bytes(1)
+  volts = ending[letter.size..]
+  reading.tolerance = try lettered_tolerance(reading.kind, reading.amount, letter)
+  if not volts.is_empty() {
+    if reading.kind != :capacitor or not decimals.is_digits(volts) { return none }
+    prove if is_tolerance_and_volts(ending) {
+      value_of_digits(volts, 10) < 100_000
+        and decimals.stands_for(volts, 3, value_of_digits(volts, 10) * 1000)
+    }
+
+    reading.voltage = try Millivolts.of(try decimals.read(volts, 3))
+  }
+
+  reading
 }
 
 // The tolerance that the letter after a value stands for, as the J does in "104J".

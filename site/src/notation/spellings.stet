@@ -123,10 +123,13 @@ pub spec fn is_digit_code(text: [u8], kind: Kind, amount: Int) -> Bool {
 
 // A capacitor's code, its tolerance and then up to 99,999 volts, as in "104k100".
 pub spec fn is_code_with_volts(text: [u8], amount: Int) -> Bool {
-  6 <= text.size <= 9
-    and text[3] is 'j' | 'k' | 'm'
-    and are_digits(text[4..])
+  text.size > 3
     and is_digit_code(text[..3], :capacitor, amount)
+    and is_tolerance_and_volts(text[3..])
+}
+
+pub spec fn is_tolerance_and_volts(ending: [u8]) -> Bool {
+  3 <= ending.size <= 6 and ending[0] is 'j' | 'k' | 'm' and are_digits(ending[1..])
 }
 
 pub spec fn color_figure(color: [u8]) -> Int? {
