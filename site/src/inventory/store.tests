@@ -1,5 +1,5 @@
 import test_tabs { BrowserTab, css, open_tab, wait }
-import ../helpers { open_with_few_parts }
+import ../helpers { open_list, open_with_few_parts, set_count, stock_of }
 
 with test_tabs
 
@@ -70,4 +70,32 @@ test "a form that's left open doesn't save over a drawer that was imported meanw
   other.click("Replace my drawers")
   editing.click("Save")
   expect other.texts(css("tbody .drawer-tag")) == ["Z1"]
+}
+
+const not_undone = "Nothing was undone, since another tab has made a change after yours."
+
+fn stored(tab: BrowserTab) -> Text? { tab.stored(:local, "drawers") }
+
+// Another tab sets H4's count.
+fn change_elsewhere(tab: BrowserTab, count: Int, is_heard: Bool = false) {
+  other = open_tab("/?show=drawers", browser: "other")
+  other.store(:local, "drawers", stored(tab))
+  set_count(other, "H4, 47 µF", count)
+  tab.store(:local, "drawers", stored(other), is_heard: is_heard)
+}
+
+test "Undo brings a line back, and keeps what another tab had done unheard" {
+  tab = open_list([("1k", "1", 1)])
+  change_elsewhere(tab, 8)
+  tab.click("Remove line 1")
+  tab.click("Undo the last change")
+  expect tab.count(css(".line")) == 1 and stock_of(tab, ["H4"]) == ["8"]
+}
+
+test "Undo does nothing after another tab's change, and says why" {
+  tab = open_list([("1k", "1", 1)])
+  change_elsewhere(tab, 8)
+  tab.click(each("Undo the last change", css(".toast button", text: "Undo")))
+  expect tab.is_visible(not_undone)
+  expect tab.count(css(".line")) == 1 and stock_of(tab, ["H4"]) == ["8"]
 }
