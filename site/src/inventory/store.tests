@@ -1,5 +1,5 @@
 import test_tabs { BrowserTab, css, open_tab, wait }
-import ../helpers { open_list, open_with_few_parts, set_count, stock_of }
+import ../helpers { open_list, open_with_few_parts, set_count, set_places, stock_of }
 
 with test_tabs
 
@@ -77,11 +77,11 @@ const not_undone = "Nothing was undone, since another tab has made a change afte
 fn stored(tab: BrowserTab) -> Text? { tab.stored(:local, "drawers") }
 
 // Another tab sets H4's count.
-fn change_elsewhere(tab: BrowserTab, count: Int, is_heard: Bool = false) {
+fn change_elsewhere(tab: BrowserTab, count: Int) {
   other = open_tab("/?show=drawers", browser: "other")
   other.store(:local, "drawers", stored(tab))
   set_count(other, "H4, 47 µF", count)
-  tab.store(:local, "drawers", stored(other), is_heard: is_heard)
+  tab.store(:local, "drawers", stored(other), is_heard: false)
 }
 
 test "Undo brings a line back, and keeps what another tab had done unheard" {
@@ -98,4 +98,99 @@ test "Undo does nothing after another tab's change, and says why" {
   tab.click(each("Undo the last change", css(".toast button", text: "Undo")))
   expect tab.is_visible(not_undone)
   expect tab.count(css(".line")) == 1 and stock_of(tab, ["H4"]) == ["8"]
+}
+
+// Every kind of change that a tab can make.
+type Change =
+  | take_part
+  | add_drawer
+  | edit_drawer
+  | remove_drawer
+  | import_file
+  | empty_sample
+  | keep_sample
+  | new_line
+  | edit_line
+  | take_plan
+  | drop_line
+  | clear_lines
+
+fn make(tab: BrowserTab, change: Change) {
+  tab.click(match change {
+    :take_part => "Find a value"
+    :add_drawer | :remove_drawer | :import_file => "Your drawers"
+    else => "Repair list"
+  })
+
+  match change {
+    :take_part => tab.click("Take 1 kΩ")
+    :add_drawer => {
+      tab.click("Add a drawer")
+      for (field, text) in [("Drawer label", "Z1"), ("Value", "9k1 1%"), ("How many", "5")] {
+        tab.type(css("dialog input[aria-label='{field}']"), text)
+      }
+
+      tab.click("Save")
+    }
+    :edit_drawer => set_count(tab, "A1, 1 Ω", 9)
+    :remove_drawer => tab.click("Remove A1, 1 Ω")
+    :import_file => {
+      tab.add_file("parts.csv", "text/csv", "drawer,value,count,package\nZ1,9k 1%,5,0603".bytes)
+      tab.type(css("input[type=file]"), "parts.csv")
+      tab.click("Replace my drawers")
+    }
+    :empty_sample => tab.click("Empty them and enter my own")
+    :keep_sample => tab.click("Keep them")
+    :new_line => helpers.add_line(tab, "10k", "1")
+    :edit_line => set_places(tab, 1, 2)
+    :take_plan => tab.click("Take all")
+    :drop_line => tab.click("Remove line 1")
+    :clear_lines => tab.click("Clear the list")
+  }
+}
+
+// Another tab adds a drawer to whatever is saved. Returns what's saved then.
+fn add_elsewhere(tab: BrowserTab, is_heard: Bool) -> Text? {
+  var theirs = json.decode<Saved>(try stored(tab)) catch _ { panic("what's saved should read") }
+  theirs.cabinet.add(Drawer { ..sample.stocked.drawers.values()[0], label: "Theirs" })
+  tab.store(:local, "drawers", json.encode(theirs), is_heard: is_heard)
+  stored(tab)
+}
+
+test "Undo takes back a change of any kind, and nothing that another tab did before it" {
+  set_time_limit(120s)
+  change = each(Change.all)
+  tab = open_list([("1k", "1", 1)])
+
+  // A plan for drawers that have changed isn't taken at all.
+  theirs = add_elsewhere(tab, is_heard: change == :take_plan)
+  make(tab, change)
+  expect stored(tab) != theirs
+  tab.click("Undo the last change")
+  expect stored(tab) == theirs and not tab.is_visible(not_undone)
+
+  // The line was added before the other tab's change.
+  tab.click("Undo the last change")
+  expect stored(tab) == theirs and tab.is_visible(not_undone)
+}
+
+test "Undo of a change of any kind does nothing once another tab has made one, and says why" {
+  set_time_limit(120s)
+  tab = open_list([("1k", "1", 1)])
+  make(tab, each(Change.all))
+  theirs = add_elsewhere(tab, is_heard: each(false, true))
+  tab.click("Undo the last change")
+  expect stored(tab) == theirs and tab.is_visible(not_undone)
+  expect tab.is_disabled("Undo the last change")
+}
+
+test "changes that the browser had no room for can still be undone" {
+  tab = open_list([("1k", "1", 1)])
+  tab.set_storage_full(true)
+  set_places(tab, 1, 2)
+  set_places(tab, 1, 3)
+  for places in [2, 1] {
+    tab.click("Undo the last change")
+    expect tab.count(css(".place")) == places and not tab.is_visible(not_undone)
+  }
 }
