@@ -126,7 +126,9 @@ know isn't listed, so a row that's not on the list may still have been misread.
 - They trust a drawer's figures. If a part isn't what its drawer says, nothing here can tell.
 - They cover calls that return, and say nothing of how long those take. An overflow or a bad index is
   caught at run time, and panics.
-- They don't cover Undo. Saved drawers are checked each time they're loaded.
+- Of Undo they cover only its last check, that what's saved is still what this tab last saw
+  (`take_back`, in [store.stet](site/src/inventory/store.stet)). The rest is tested, for every kind of
+  change, with another tab's before and after it. Saved drawers are checked each time they're loaded.
 
 ### Only tested
 
@@ -167,6 +169,10 @@ Run `stet prove --thorough` and `stet test --thorough --scripts` to check it all
   another meaning on its kind of part, with the line, what was written, the meaning taken and the
   others. Cancel or Escape changes nothing. Undo takes an import back, until a reload or a change in
   another tab. A file with a bad row is refused, with no question.
+- **Undo takes back only this tab's own changes,** newest first. If another tab has changed anything
+  since one of them, Undo does nothing and says why, whether or not this tab had heard of that. Once it
+  has heard, the button is grayed, but still says why if it's pressed. A browser has no lock on its
+  storage, so of two saves within a few milliseconds, one may be lost.
 - **A can below 0.1 µF is refused,** in the form and in a file, so write `47 µF` and not `47`. One
   that's already saved still opens and is searched, but its value has to be put right before it's
   saved from the form, or imported from an export.

@@ -56,11 +56,13 @@ view Page(
     >
       view label(screen) { {screen.title} }
     </tabs.Tabs>
+    // After another tab's change it can still be pressed, to say why it does nothing.
     <button
       type="button"
       class="ghost"
       aria-label="Undo the last change"
-      disabled={not store.can_undo}
+      disabled={not store.can_undo and not store.is_overtaken}
+      aria-disabled={not store.can_undo}
       on.click={store.undo_last()}
     >
       <Icon name={icons.undo_2}/><span class="wide-only">"Undo"</span>

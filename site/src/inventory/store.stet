@@ -24,6 +24,9 @@ live saved = storage.slot(
 
 var history = undo.History<Saved>.new(max_steps: 100)
 
+// Whether another tab's change has put any of this one's steps out of Undo's reach.
+pub var is_overtaken = false
+
 pub live owned = @saved.value.cabinet
 pub live repair_list = @saved.value.repair
 pub live is_sample = @saved.value.is_sample
@@ -33,10 +36,7 @@ pub live can_undo = @history.can_undo()
 pub action take_out(picks: List<Pick>) {
   skip if running
 
-  before = copy @saved.value
-  if @saved.change(it => it.cabinet.take_out(picks)) {
-    finish_step(before, "Took {taken_text(picks)}.")
-  } else {
+  if not make_step("Took {taken_text(picks)}.", it => it.cabinet.take_out(picks)) {
     toasts.show("Those parts aren't in your drawers any more.", kind: :warning)
   }
 
@@ -55,67 +55,46 @@ fn taken_text(picks: [Pick]) -> Text {
 
 // Changes a drawer, or adds one if none was opened. Returns false if it has changed since then.
 pub fn put(opened: Opened?, drawer: Drawer) -> Bool {
-  before = copy @saved.value
-  is_saved = @saved.change(it => {
+  make_step("Saved drawer {drawer.label}.", it => {
     if opened is some(known) { return it.cabinet.replace(known, drawer) }
     it.cabinet.add(drawer)
     true
   })
-
-  if is_saved { finish_step(before, "Saved drawer {drawer.label}.") }
-  is_saved
 }
 
 pub fn remove(id: Int) {
-  before = copy @saved.value
-  label = before.cabinet.drawers.get(id)?.label else return
-  message = "Removed drawer {label}."
-  @saved.change(it => it.cabinet.remove(id))
-  finish_step(before, message)
+  label = @owned.drawers.get(id)?.label else return
+  make_step("Removed drawer {label}.", it => it.cabinet.remove(id))
 }
 
 pub fn replace_all(drawers: [Drawer], message: Str) {
-  before = copy @saved.value
-  @saved.change(it => it = Saved { ..it, cabinet: Cabinet.of(drawers), is_sample: false })
-  finish_step(before, message)
+  make_step(message, it => it = Saved { ..it, cabinet: Cabinet.of(drawers), is_sample: false })
 }
 
 pub fn remove_sample() {
-  before = copy @saved.value
-  @saved.change(it => it = Saved {
+  make_step("Removed the sample drawers.", it => it = Saved {
     ..it,
     cabinet: sample.without_sample(it.cabinet),
     is_sample: false,
   })
-
-  finish_step(before, "Removed the sample drawers.")
 }
 
 pub fn adopt_sample() {
-  before = copy @saved.value
-  @saved.change(it => it.is_sample = false)
-  finish_step(before, "These are your drawers now.")
+  make_step("These are your drawers now.", it => it.is_sample = false)
 }
 
 pub fn add_line(name: Str, request: Request, places: Int) fails Refusal {
-  before = copy @saved.value
-  @saved.change(it => it.repair.add(name, request, places))
-  finish_step(before, "Added {places.with_noun("place")} to the repair list.")
+  message = "Added {places.with_noun("place")} to the repair list."
+  make_step(message, it => it.repair.add(name, request, places))
 }
 
 pub fn change_line(seen: Line, name: Str, places: Int, limits: Limits) fails Refusal {
-  // Otherwise Undo would also take back another tab's change that this one hasn't yet heard of.
-  @saved.read_again()
-  before = copy @saved.value
-  @saved.change(it => it.repair.change(seen, name, places, limits))
-  finish_step(before, "Saved the line.")
+  make_step("Saved the line.", it => it.repair.change(seen, name, places, limits))
 }
 
 pub fn take_all(shown: Plan) {
-  before = copy @saved.value
-  if @saved.change(it => shown.take_all(edit it.cabinet, edit it.repair)) {
-    finish_step(before, "Took {shown.picks().size.with_noun("part")} for the repair.")
-  } else {
+  message = "Took {shown.picks().size.with_noun("part")} for the repair."
+  if not make_step(message, it => shown.take_all(edit it.cabinet, edit it.repair)) {
     toasts.show(
       "Nothing was taken, since your drawers or the list have just changed.",
       kind: :warning,
@@ -123,28 +102,51 @@ pub fn take_all(shown: Plan) {
   }
 }
 
-pub fn remove_line(id: Int) {
-  before = copy @saved.value
-  @saved.change(it => it.repair.remove(id))
-  finish_step(before, "Removed the line.")
-}
+pub fn remove_line(id: Int) { make_step("Removed the line.", it => it.repair.remove(id)) }
 
 pub fn clear_list() {
-  before = copy @saved.value
-  @saved.change(it => it.repair.clear())
-  finish_step(before, "Cleared the repair list.")
+  make_step("Cleared the repair list.", it => it.repair.clear())
+}
+
+// Every change goes through this. Its step holds the very value that was changed, which may be
+// newer than any that this tab had heard of.
+fn make_step<R: Owned, E>(message: Str, make_change: pure fn(edit Saved) -> R fails E) -> R
+    fails E {
+  (before, answer) = @saved.change(it => {
+    found = copy it
+    (found, make_change(edit it))
+  })
+
+  if before != @saved.value {
+    @history.record(before)
+    offer_undo(message)
+  }
+
+  answer
 }
 
 pub fn undo_last() {
   offer_undo.stop()
-  var earlier = copy @saved.value
-  if @history.undo(edit earlier) { @saved.set(earlier) }
+  left = copy @saved.value
+  var earlier = copy left
+  if @history.undo(edit earlier) and @saved.change(it => take_back(edit it, left, earlier)) {
+    return
+  }
+
+  toasts.show(
+    "Nothing was undone, since another tab has made a change after yours.",
+    kind: :warning,
+  )
 }
 
-fn finish_step(take before: Saved, message: Str) {
-  if before == @saved.value { return }
-  @history.record(before)
-  offer_undo(message)
+// Goes back from what this tab's step `left`, unless that's no longer the newest value.
+fn take_back(edit newest: Saved, left: Saved, earlier: Saved) -> Bool {
+  claim result == (old newest == left)
+  claim newest == if result { earlier } else { old newest }
+
+  if newest != left { return false }
+  newest = earlier
+  true
 }
 
 // Only the newest notice stays, since Undo takes back the newest step.
@@ -157,5 +159,6 @@ action offer_undo(message: Text) {
 // Once another tab has changed the drawers, an undo here would erase its work.
 fn forget_steps() {
   offer_undo.stop()
+  if @history.can_undo() { @is_overtaken = true }
   @history.clear()
 }

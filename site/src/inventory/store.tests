@@ -1,5 +1,6 @@
-import test_tabs { BrowserTab, css, open_tab, wait }
-import ../helpers { open_list, open_with_few_parts, set_count, set_places, stock_of }
+import test_tabs { BrowserTab, css, open_blank_tab, open_tab, wait }
+import ../helpers { open_list, open_with_few_parts, saved_text, set_count, set_places, stock_of }
+import ../rules/units { Allowance }
 
 with test_tabs
 
@@ -149,6 +150,25 @@ fn make(tab: BrowserTab, change: Change) {
   }
 }
 
+// A few drawers that count as the sample, and a list of one line. This tab has made one change.
+fn open_with_a_step() -> BrowserTab {
+  drawers = sample.stocked.drawers.values().filter(it => it.label is "A1" | "B4")
+  request = Request {
+    kind: :resistor,
+    amount: 1_000_000,
+    error: Allowance.even(100),
+    voltage: 5000,
+  }
+
+  text = saved_text(Cabinet.of(drawers), [request, request])
+  tab = open_blank_tab()
+  tab.store(:local, "drawers", text.replace("\"is_sample\":false", "\"is_sample\":true"))
+  tab.visit("/?show=repair&wanted=1k")
+  tab.click("Remove line 2")
+  wait(1s)
+  tab
+}
+
 // Another tab adds a drawer to whatever is saved. Returns what's saved then.
 fn add_elsewhere(tab: BrowserTab, is_heard: Bool) -> Text? {
   var theirs = json.decode<Saved>(try stored(tab)) catch _ { panic("what's saved should read") }
@@ -160,7 +180,7 @@ fn add_elsewhere(tab: BrowserTab, is_heard: Bool) -> Text? {
 test "Undo takes back a change of any kind, and nothing that another tab did before it" {
   set_time_limit(120s)
   change = each(Change.all)
-  tab = open_list([("1k", "1", 1)])
+  tab = open_with_a_step()
 
   // A plan for drawers that have changed isn't taken at all.
   theirs = add_elsewhere(tab, is_heard: change == :take_plan)
@@ -169,14 +189,14 @@ test "Undo takes back a change of any kind, and nothing that another tab did bef
   tab.click("Undo the last change")
   expect stored(tab) == theirs and not tab.is_visible(not_undone)
 
-  // The line was added before the other tab's change.
+  // The step before that came before the other tab's change.
   tab.click("Undo the last change")
   expect stored(tab) == theirs and tab.is_visible(not_undone)
 }
 
 test "Undo of a change of any kind does nothing once another tab has made one, and says why" {
   set_time_limit(120s)
-  tab = open_list([("1k", "1", 1)])
+  tab = open_with_a_step()
   make(tab, each(Change.all))
   theirs = add_elsewhere(tab, is_heard: each(false, true))
   tab.click("Undo the last change")
@@ -185,7 +205,7 @@ test "Undo of a change of any kind does nothing once another tab has made one, a
 }
 
 test "changes that the browser had no room for can still be undone" {
-  tab = open_list([("1k", "1", 1)])
+  tab = open_with_a_step()
   tab.set_storage_full(true)
   set_places(tab, 1, 2)
   set_places(tab, 1, 3)
