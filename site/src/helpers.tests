@@ -3,7 +3,9 @@ import test_tabs { BrowserTab, css, open_blank_tab, open_tab }
 import ./inventory/sheet
 import ./inventory/store { Saved }
 import ./rules/cabinet { Cabinet }
+import ./rules/examples { kits }
 import ./rules/judge { Request }
+import ./rules/part { Package }
 import ./rules/repair { Repair }
 
 // Few enough parts that the answers can be worked out by hand.
@@ -25,6 +27,13 @@ pub fn open_with_drawers(csv: Str, address: Str) -> BrowserTab {
   drawers = sheet.read(csv) catch error { panic("the test's drawers should read") }
   tab = open_blank_tab()
   tab.store(:local, "drawers", json.encode(Saved { cabinet: Cabinet.of(drawers) }))
+  tab.visit(address)
+  tab
+}
+
+pub fn open_with_kits(packages: [Package], address: Str) -> BrowserTab {
+  tab = open_blank_tab()
+  tab.store(:local, "drawers", json.encode(Saved { cabinet: kits(packages) }))
   tab.visit(address)
   tab
 }

@@ -1,0 +1,53 @@
+import test_tabs { BrowserTab, becomes_true, css }
+import ../helpers { filled, open_with_kits, places_in }
+
+with test_tabs
+
+const working = "Searching your drawers…"
+const one_chip = "length=2&width=1.25"
+
+fn listed(tab: BrowserTab) -> List<Text> { tab.texts(css(".match h3")) }
+
+fn reasons(tab: BrowserTab) -> List<Text> { tab.texts(css(".no-match p > span")) }
+
+fn finishes(tab: BrowserTab) -> Bool { becomes_true(3s, () => not tab.is_visible(working)) }
+
+test "two kits, and a gap that holds one part" {
+  set_time_limit(120s)
+  tab = open_with_kits([:chip_0603, :chip_0805], "/?wanted=&error=20&{one_chip}")
+  tab.type("Value or marking", "4k7")
+  expect finishes(tab) and tab.texts(css(".group-title")) == ["Single parts"]
+  expect tab.texts(css(".needs li"))[0].contains("1 × 4.75 kΩ ±1%, 0603")
+  tab.type("Allowed error", "1")
+  expect finishes(tab) and listed(tab) == []
+  expect reasons(tab)
+    == ["The closest that you can get is within 2.08%.", "It can be done, but not in that space."]
+}
+
+test "one place that nothing passes, in a gap that holds one part, has no better plan" {
+  set_time_limit(120s)
+  tab = open_with_kits([:chip_0603], "/?wanted=150R&error=10&{one_chip}")
+  tab.click("Add to repair list")
+  tab.click("Add")
+  tab.click("Repair list")
+  expect becomes_true(3s, () => filled(tab) == "0 of 1 place filled")
+  expect places_in(tab) == ["Nothing in your drawers passes."]
+  expect tab.count(css(".summary .alert")) == 0
+}
+
+test "three kits, and a value whose first digits the voltage would overload" {
+  set_time_limit(120s)
+  tab = open_with_kits([:chip_0402, :chip_0603, :chip_0805], "/?wanted=&error=20&volts=9")
+  tab.type("Value or marking", "150k")
+  expect tab.is_visible(working) and finishes(tab)
+  expect tab.texts(css(".needs li"))[0].contains("1 × 150 kΩ ±1%, 0402")
+
+  tab.press_in("Value or marking", "backspace")
+  expect tab.is_visible(working) and listed(tab) == []
+  tab.reload()
+  expect tab.value("Value or marking") == "150" and finishes(tab) and listed(tab) == []
+  expect reasons(tab) == [
+    "The closest that you can get is within 48.27%.",
+    "You have the value, but 9 V across it would overload a part.",
+  ]
+}
