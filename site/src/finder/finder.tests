@@ -1,5 +1,10 @@
-import test_tabs { BrowserTab, becomes_true, css }
+import json
+import test_tabs { BrowserTab, becomes_true, css, wait }
 import ../helpers { filled, open_with_kits, places_in }
+import ../inventory/store { Saved }
+import ../rules/cabinet { Cabinet }
+import ../rules/examples { kits }
+import ../rules/search as searches
 
 with test_tabs
 
@@ -50,4 +55,58 @@ test "three kits, and a value whose first digits the voltage would overload" {
     "The closest that you can get is within 48.27%.",
     "You have the value, but 9 V across it would overload a part.",
   ]
+}
+
+// The first three cards of each size, by a search of the test's own.
+fn first_cards(tab: BrowserTab, cabinet: Cabinet) -> List<Text> {
+  query = Query {
+    kind: :resistor,
+    value: tab.value("Value or marking"),
+    error: tab.value("Allowed error"),
+    volts: tab.value("Voltage across it"),
+    length: "",
+    width: "",
+    height: "",
+    parts: 3,
+  }
+
+  searches.search(query.request() else return [], cabinet, 3).map(it => formula(it.arrangement))
+}
+
+type Event = value | error | voltage | stock
+
+fn cause(tab: BrowserTab, event: Event, edit cabinet: Cabinet) {
+  match event {
+    :value => tab.press_in("Value or marking", "0")
+    :error => tab.press_in("Allowed error", "0")
+    :voltage => tab.press_in("Voltage across it", "0")
+    :stock => {
+      cabinet = Cabinet.of(cabinet.drawers.values().filter(it => it.part.amount % 3 != 0))
+      tab.store(:local, "drawers", json.encode(Saved { cabinet }))
+    }
+  }
+}
+
+test "a long search says that it's working, and shows only the cards for what's on show" {
+  set_time_limit(120s)
+  (first, second) = each(
+    (Event.value, Event.stock),
+    (Event.error, Event.value),
+    (Event.voltage, Event.error),
+    (Event.stock, Event.voltage),
+  )
+  var cabinet = kits([:chip_0603, :chip_1206])
+  tab = open_with_kits([:chip_0603, :chip_1206], "/?wanted=4700&error=2&volts=2")
+  expect finishes(tab) and listed(tab) == first_cards(tab, cabinet)
+
+  // The second change comes before the first one's search is done.
+  for event in [first, second] {
+    cause(tab, event, edit cabinet)
+    expect tab.is_visible(working) and tab.count(css(".match, .no-match, .wall .open")) == 0
+  }
+
+  expected = first_cards(tab, cabinet)
+  expect becomes_true(3s, () => listed(tab) != []) and listed(tab) == expected
+  wait(1s)
+  expect listed(tab) == expected and not tab.is_visible(working)
 }

@@ -178,6 +178,19 @@ test "wherever it's cut short, it does as well as first cards and wastes no left
   }
 }
 
+test "a place with no rival gets its first card and a settled plan, wherever it's cut short" (
+  owned: [Sketch; 5],
+  wanted: [Sketch; 3],
+  steps: u16,
+) {
+  cabinet = Cabinet.of(owned.map(it => drawer_for(:resistor, it)))
+  requests = wanted.map(it => request_for(:resistor, it))
+  places = requests[..1] + requests[1..].filter(it => search(it, cabinet, 1).is_empty())
+  draft = complete(places, cabinet, steps)
+  expect draft.is_settled
+  expect chosen_for(places, draft) == places.map(it => search(it, cabinet, 1).first()?.arrangement)
+}
+
 pub fn recapping() -> List<Request> {
   lines = [
     ("33u", 1), ("100u", 3), ("10u", 4), ("4u7", 1), ("68u", 1), ("470n", 2), ("22u", 1),

@@ -231,6 +231,30 @@ test "no pair is tried when every part's tolerance is wider than the request" {
   expect listed(ohms("300R", 100), cabinet)[0] == "single: 300 Ω"
 }
 
+type Width = Int where 800 <= it <= 1599
+type Figures = Int where 100 <= it <= 999
+
+// The limit is a tenth of what it takes just to go through every two of the drawers once.
+fn expect_few_steps(request: Request, cabinet: Cabinet) {
+  most = 2 * cabinet.drawers.size * cabinet.drawers.size
+  expect hunt.propose_within(request, cabinet, 10, most).1 < most
+}
+
+test "no time goes on more parts than the gap holds" (figures: Figures, width: Width) {
+  gap = Space { length: 2000, width }
+  expect_few_steps(Request { ..ohms("{figures}0R", 2000), space: gap }, examples.kits([
+    :chip_0603, :chip_0805,
+  ]))
+}
+
+test "no time goes on a value that would overload any three of the parts" (figures: Figures) {
+  // Even 1.2 kΩ takes 480 mW at 24 V, and three 0805s bear 375 mW.
+  expect_few_steps(
+    ohms("{figures}R", 2000, voltage: 24_000),
+    examples.kits([:chip_0402, :chip_0805]),
+  )
+}
+
 // The estimates are likeliest to lose a match when one of its parts is right at its rating.
 test "a match is still found at the highest voltage that it can bear" (
   owned: [Sketch; 5],
