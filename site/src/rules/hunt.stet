@@ -1,8 +1,9 @@
 // Finds the best arrangements without trying them all. Once all but one of the parts are chosen,
 // the value rises with the last part's, so a binary search finds the few that are worth a look.
 import ./cabinet { Cabinet }
-import ./estimate { Stock, combine, is_overloaded, is_rest_overloaded, join, share_of, slack }
+import ./estimate { Stock, combine, is_overloaded, is_rest_overloaded, join, least_bearable, share_of, slack }
 import ./judge { Arrangement, Request, judge }
+import ./part { Dimensions }
 import ./shape { Shape, Wiring }
 import ./space { lay_out }
 
@@ -26,7 +27,9 @@ pub fn propose_within(
   limit: Size,
   max_steps: Int?,
 ) -> (List<Arrangement>, Int) {
-  var hunt = Hunt { request, cabinet, limit, max_steps, pool: usable_stock(request, cabinet) }
+  pool = usable_stock(request, cabinet)
+  floor = least_bearable(pool, request.max_parts, request.voltage)
+  var hunt = Hunt { request, cabinet, limit, max_steps, floor, pool }
   hunt.steps += steps_to_stock * cabinet.drawers.size
   if not hunt.has_tight_part() { return ([], hunt.steps) }
 
@@ -35,11 +38,13 @@ pub fn propose_within(
 
   if request.max_parts >= 2 {
     hunt.drop_those_that_pass_alone()
+    hunt.drop_those_with_no_room(2)
     hunt.try_pairs()
     found.append(hunt.take_best())
   }
 
   if request.max_parts == 3 {
+    hunt.drop_those_with_no_room(3)
     hunt.try_triples()
     found.append(hunt.take_best())
   }
@@ -71,11 +76,13 @@ type Rank = (Int, Int, Int, Int, Int, Int, Int)
 
 data Ranked { rank: Rank, candidate: Candidate }
 
+// An arrangement whose value can fall below `floor` would overload a part.
 type Hunt {
   request: read Request,
   cabinet: read Cabinet,
   limit: Size,
   max_steps: Int?,
+  floor: F64,
   pool: List<Stock>,
   steps: Int = 0,
   best: List<Ranked> = [],
@@ -102,6 +109,27 @@ fn Hunt.drop_those_that_pass_alone(edit self) {
 
   @pool = kept
   @verdicts.clear()
+}
+
+// A part that leaves no room for even the smallest companions isn't in any arrangement of so many.
+fn Hunt.drop_those_with_no_room(edit self, count: Size) {
+  space = copy @request.space
+  if space.length is none or space.width is none { return }
+
+  @steps += steps_to_stock * @pool.size
+  smallest = within_each(@pool.map(it => it.pick.part.size)) else return
+  companions = List.filled(count - 1, smallest)
+  @pool.retain(it => lay_out(companions + [it.pick.part.size], space) is not none)
+  @verdicts.clear()
+}
+
+// The largest body that's no larger than any of these, whichever way they're turned.
+fn within_each(sizes: [Dimensions]) -> Dimensions? {
+  Dimensions {
+    length: try sizes.map(it => max(it.length, it.width)).min(),
+    width: try sizes.map(it => min(it.length, it.width)).min(),
+    height: try sizes.map(it => it.height).min(),
+  }
 }
 
 fn Hunt.try_pairs(edit self) {
@@ -156,11 +184,11 @@ fn Hunt.reach(self, wiring: Wiring, rest: F64) -> (Size, Size) {
   )
 }
 
-// The least and the most that the request allows, with neither more than `cutoff` from its value.
+// The least and the most that can pass, with neither more than `cutoff` from its value.
 fn Hunt.window(self, cutoff: F64) -> (F64, F64) {
   target = F64(@request.amount)
   (
-    target * (1.0 - min(share_of(@request.error.below) + slack, cutoff)),
+    max(@floor, target * (1.0 - min(share_of(@request.error.below) + slack, cutoff))),
     target * (1.0 + min(share_of(@request.error.above) + slack, cutoff)),
   )
 }

@@ -231,6 +231,17 @@ test "no pair is tried when every part's tolerance is wider than the request" {
   expect listed(ohms("300R", 100), cabinet)[0] == "single: 300 Ω"
 }
 
+test "parts that fit together are found, though each is longer or wider than another" {
+  (thin, squat, large) = (
+    Dimensions { length: 500, width: 3000, height: 500 },
+    Dimensions { length: 1500, width: 1000, height: 500 },
+    Dimensions { length: 3000, width: 1400, height: 500 },
+  )
+  cabinet = stocked([thin, squat, large].map(size => (Part { ..resistor("1k", 100), size }, 3)))
+  gap = Space { length: each(1500, 3000, 3500), width: each(1000, 1500, 1900, 3000) }
+  expect_as_modeled(Request { ..ohms(each("2k", "3k")), space: gap }, cabinet)
+}
+
 type Width = Int where 800 <= it <= 1599
 type Figures = Int where 100 <= it <= 999
 
