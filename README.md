@@ -243,7 +243,8 @@ Run `stet prove --thorough` and `stet test --thorough --scripts` to check it all
   in turn would, and leaves no place empty that the leftover parts could fill. The limit is 600
   million steps for resistors, and as many for capacitors, each of which is about 2 seconds on a
   desktop. It isn't a time, so a slower device takes longer and gets the same plan. Lists that reach
-  it tend to have dozens of places that would use up nearly all of the stock.
+  it tend to have dozens of places that would use up nearly all of the stock. If at most one place
+  could be filled, there's nothing to share out, so the page never says it.
 - **A plan that takes a while is worked out in the background.** Until it's done, only the taken
   places show, and there's no "Take all". Past the limit it still makes a search or two for each empty
   place. If nothing passes any of 40 lines, that takes about 3 s with 500 drawers, and 35 s with 2,000.

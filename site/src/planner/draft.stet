@@ -40,11 +40,14 @@ pub fn complete(places: [Request], cabinet: Cabinet, steps: Int) -> Draft {
 
   has_begun = draft.filled() > 0
   draft.fill_up(places, cabinet)
-  if not has_begun or draft.filled() == places.size { return draft }
 
-  var in_turn = Draft { hopeless: draft.hopeless, is_settled: false }
+  // Unless two places could be filled, there's nothing to share out, and first cards are the best.
+  has_rivals = places.count(it => not draft.hopeless.has(it)) > 1
+  if has_rivals and (not has_begun or draft.filled() == places.size) { return draft }
+
+  var in_turn = Draft { hopeless: draft.hopeless, is_settled: not has_rivals }
   in_turn.fill_up(places, cabinet)
-  if in_turn.filled() > draft.filled() { in_turn } else { draft }
+  if in_turn.is_settled or in_turn.filled() > draft.filled() { in_turn } else { draft }
 }
 
 fn Draft.filled(self) -> Int { @chosen.values().sum(chosen => chosen.size) }
