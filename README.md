@@ -47,6 +47,10 @@ each part falls in its tolerance.
   kind that you asked for.
 - **Its parts' bodies fit in the gap,** square to its sides and without overlapping.
 
+**A shortlist is for the request and the drawers that it was asked for,** however long it takes, and is
+sound for those (`Outcome`, in [outcome.stet](site/src/finder/outcome.stet)). That the screen shows it
+only while they stay the same is only tested.
+
 **A sound arrangement is never turned down** by the search's final check (`should_pass`). That the
 search comes up with every such arrangement, and lists the best first, is only tested.
 
@@ -149,6 +153,8 @@ know isn't listed, so a row that's not on the list may still have been misread.
   compared with the search.
 - **What's shown is what was found:** the figures' text, the drawings, the drawers to open, what to
   buy and each can's polarity warning.
+- **A long search leaves the page free,** and its cards follow the request and the drawers, on kits of up
+  to 2,016 drawers. The times below were measured by hand.
 - **The plan follows every change,** from another tab too, and an import leaves the list alone.
 - **A line's form** starts with its own limits, refuses what the search does, leaves the search's
   fields alone and fits a phone.
@@ -163,6 +169,11 @@ Run `stet prove --thorough` and `stet test --thorough --scripts` to check it all
 - **The allowed error may be lopsided,** as in `+80/-20` or `-20/+80`. Either side may be 0. Below
   stays under 100%, and above may reach 900%. If nothing passes, the advice raises the smaller side,
   and both once they're level. It raises no side past 50%, and never lowers one.
+- **A search that takes a while is made in the background,** with its advice. Until it's done, the page
+  says that it's searching and shows no cards, and you can keep typing. That goes for a change to the
+  drawers too. On a desktop, with 2,016 drawers, a key or a reload holds the page for up to 0.4 s, and
+  most shortlists come within a second. If nothing passes, or the voltage overloads nearly everything,
+  it can take far longer. A browser that can't start a worker waits for the search.
 - **No number is parted from its unit** at the end of a line.
 - **An import asks first.** It says how many drawers go and how many come, and names any column that
   it didn't read, by its place if it's filled in but has no heading. It lists each row whose value has
@@ -267,7 +278,7 @@ All of it is in site/src, with each file's tests beside it.
 |-|-|
 | rules/ | The physics, the judge, the search and their proofs. `hunt` proposes in floats, and `judge` decides exactly. |
 | notation/ | Reading and writing values, markings and other quantities, and what each spelling means |
-| finder/ | The search screen |
+| finder/ | The search screen, and the search in the background |
 | planner/ | The plan. `draft` proposes one, by an exact search in `allot` and `packing`, and `plan` decides. |
 | repair/ | The repair list's screen |
 | inventory/ | What's saved, the drawers' screen and their CSV files |

@@ -39,5 +39,6 @@ test "the advice is what trying everything gives" (kind: Kind, owned: [Sketch; 3
     if all.any(it => model.passes(it, easier, cabinet)) { expected.push(obstacle) }
   }
 
-  expect obstacles(request, cabinet) == expected
+  var effort = Effort { left: Int.max_value() }
+  expect obstacles(request, cabinet, edit effort) == expected
 }

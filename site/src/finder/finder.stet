@@ -4,12 +4,12 @@ import ../inventory/store
 import ../notation/quantities { unbroken }
 import ../repair/line_form { LineForm }
 import ../rules/judge { Arrangement, PartCount, Request }
-import ../rules/search { search }
 import ../rules/units { Kind }
 import ./advice { Obstacle }
 import ./figures { formula }
 import ./limits
 import ./query { Query }
+import ./searching { searching }
 import ./shortlist { Shortlist }
 import ./value_field { ValueField }
 import ./wall { Wall }
@@ -35,11 +35,8 @@ pub view Finder(
     parts: @parts,
   }.request()
 
-  live matches = if @request is some(request) {
-    search(request, store.owned, shortlist.longest)
-  } else {
-    []
-  }
+  live search = searching(@request)
+  live matches = @search.current?.matches else []
 
   // The cabinet follows the match that was last pointed at, for as long as that's on the list.
   var pointed: Arrangement? = none
@@ -89,7 +86,8 @@ pub view Finder(
     <section class="results" aria-label="Shortlist">
       if @request is some(request) {
         <Shortlist
-          matches={@matches}
+          key={request}
+          found={@search.current}
           request={request}
           featured={@featured}
           on.point={@pointed = value}

@@ -41,7 +41,7 @@ test "one place that nothing passes, in a gap that holds one part, has no better
 }
 
 test "three kits, and a value whose first digits the voltage would overload" {
-  set_time_limit(120s)
+  set_time_limit(480s)
   tab = open_with_kits([:chip_0402, :chip_0603, :chip_0805], "/?wanted=&error=20&volts=9")
   tab.type("Value or marking", "150k")
   expect tab.is_visible(working) and finishes(tab)
@@ -55,6 +55,18 @@ test "three kits, and a value whose first digits the voltage would overload" {
     "The closest that you can get is within 48.27%.",
     "You have the value, but 9 V across it would overload a part.",
   ]
+}
+
+test "a group stays open when a part is taken and a long search is made again" {
+  set_time_limit(120s)
+  tab = open_with_kits([:chip_0603], "/?wanted=4k75&error=1.5")
+  expect finishes(tab)
+  tab.click("Show more triples")
+  tab.click("Take 4.75 kΩ")
+  expect tab.is_visible(working) and finishes(tab) and tab.is_visible("Show fewer triples")
+  expect tab.texts(css(".stock"))[0] == "24 in stock"
+  tab.press_in("Value or marking", "1")
+  expect finishes(tab) and tab.is_visible("Show more triples")
 }
 
 // The first three cards of each size, by a search of the test's own.

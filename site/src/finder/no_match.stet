@@ -5,18 +5,17 @@ import ../notation/quantities { error_text, unbroken, voltage_text }
 import ../rules/judge { Request }
 import ./advice { Obstacle }
 
-pub view NoMatch(request: Request, on.ease: Obstacle) {
-  live obstacles = advice.obstacles(request, store.owned)
+pub view NoMatch(request: Request, obstacles: List<Obstacle>, on.ease: Obstacle) {
   has_stock = store.owned.drawers.any((_, it) => it.part.kind == request.kind and it.count > 0)
 
   <div class="no-match">
     <h3><Icon name={icons.search_x}/>"Nothing in your drawers passes"</h3>
     if not has_stock {
       <p>"You have no {request.kind.name}s in stock. Add some under “Your drawers”."</p>
-    } else if @obstacles.is_empty() {
+    } else if obstacles.is_empty() {
       <p>"Easing any one limit wouldn't be enough, even with half the value allowed as error."</p>
     }
-    for at, obstacle in @obstacles key at {
+    for at, obstacle in obstacles key at {
       (reason, remedy) = words_for(obstacle, request)
       <p>
         <span>{unbroken(reason)}</span>

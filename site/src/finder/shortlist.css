@@ -1,6 +1,7 @@
 header { display: flex; flex-wrap: wrap; align-items: baseline; gap: 0 0.9rem }
 h2 { margin: 0; font-size: 1.4rem }
 header p { margin: 0 }
+.searching { display: flex; align-items: center; gap: 0.6rem; margin: 0; color: var(--muted-foreground) }
 section { display: grid; gap: 0.7rem }
 section > button { justify-self: center }
 

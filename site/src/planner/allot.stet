@@ -1,6 +1,6 @@
 // Gives each place one of its options, or none, by the plan's three rules: the most places, then
 // the fewest parts, then the earliest option for each place in turn.
-import ./effort { Effort, Exhausted }
+import ../rules/effort { Effort, Exhausted }
 import ./packing { pack }
 import ./simplex { Item, Use }
 

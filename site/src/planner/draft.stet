@@ -4,7 +4,7 @@ import ../rules/hunt
 import ../rules/judge { Arrangement, Request }
 import ../rules/units { Kind }
 import ./allot { Choice, Puzzle, allot }
-import ./effort { Effort, Exhausted }
+import ../rules/effort { Effort, Exhausted }
 import ./supply { Supply }
 
 // `chosen` has what each request's places get, in their order, and any further ones are empty.

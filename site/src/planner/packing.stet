@@ -1,6 +1,6 @@
 // Finds a packing of whole items that's worth enough, or shows that there's none. It packs an item
 // or else rules it out, and gives up on a branch once even split items would fall short there.
-import ./effort { Effort, Exhausted }
+import ../rules/effort { Effort, Exhausted }
 import ./simplex { Basic, Item, Relaxed, Use, relax }
 
 // Worths and amounts are whole numbers, and this is far more than rounding can move them.

@@ -1,5 +1,5 @@
 // The best packing if items could be split, by the simplex method. No real packing is worth more.
-import ./effort { Effort, Exhausted }
+import ../rules/effort { Effort, Exhausted }
 
 // An item takes up some of the room in a few rows, and can be packed any number of times.
 pub data Item { tag: Int, worth: Int, uses: List<Use> }

@@ -4,7 +4,7 @@ import ../rules/cabinet { Cabinet }
 import ../rules/hunt
 import ../rules/judge { Arrangement, Request }
 import ./allot { Option }
-import ./effort { Effort, Exhausted }
+import ../rules/effort { Effort, Exhausted }
 
 const first_limit = 24
 

@@ -36,8 +36,8 @@ pub fn combine(kind: Kind, shape: Shape, a: F64, b: F64, c: F64) -> F64 {
   }
 }
 
-// Below this value, the voltage makes more heat than any `count` of these resistors can bear between
-// them, however they're wired. It's 0 for capacitors.
+// Below this value, the voltage makes more heat than any `count` of these resistors can bear
+// between them, however they're wired. It's 0 for capacitors.
 pub fn least_bearable(pool: [Stock], count: Int, voltage: Millivolts) -> F64 {
   most = pool.filter_map(it => it.pick.part.max_power).max() else return 0.0
   1000.0 * F64(voltage) * F64(voltage) / (F64(count * most) * (1.0 + slack))

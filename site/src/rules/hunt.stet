@@ -1,7 +1,9 @@
 // Finds the best arrangements without trying them all. Once all but one of the parts are chosen,
 // the value rises with the last part's, so a binary search finds the few that are worth a look.
 import ./cabinet { Cabinet }
-import ./estimate { Stock, combine, is_overloaded, is_rest_overloaded, join, least_bearable, share_of, slack }
+import ./estimate {
+  Stock, combine, is_overloaded, is_rest_overloaded, join, least_bearable, share_of, slack,
+}
 import ./judge { Arrangement, Request, judge }
 import ./part { Dimensions }
 import ./shape { Shape, Wiring }
@@ -118,8 +120,7 @@ fn Hunt.drop_those_with_no_room(edit self, count: Size) {
 
   @steps += steps_to_stock * @pool.size
   smallest = within_each(@pool.map(it => it.pick.part.size)) else return
-  companions = List.filled(count - 1, smallest)
-  @pool.retain(it => lay_out(companions + [it.pick.part.size], space) is not none)
+  @pool.retain(it => lay_out([it.pick.part.size, smallest, smallest][..count], space) is not none)
   @verdicts.clear()
 }
 

@@ -1,13 +1,22 @@
 // Searches the drawers for single parts, then pairs, then triples.
 import ./cabinet { Cabinet }
+import ./effort { Effort, Exhausted }
 import ./hunt
 import ./judge { Match, Request, is_sound, judge }
 
 // The best `limit` matches of one part, then of two, then of three. An arrangement is left out if
 // it would still pass with a part taken away.
-pub fn search(request: Request, cabinet: Cabinet, limit: Size) -> List<Match> {
-  claim every found in result { is_sound(found, request, cabinet) }
+pub fn search_within(
+  request: Request,
+  cabinet: Cabinet,
+  limit: Size,
+  edit effort: Effort,
+) -> List<Match> fails Exhausted {
+  claim if succeeds {
+    every found in result { is_sound(found, request, cabinet) }
+  }
 
-  hunt.propose(request, cabinet, limit)
-    .filter_map(arrangement => judge(arrangement, request, cabinet))
+  (proposed, steps) = hunt.propose_within(request, cabinet, limit, effort.left)
+  effort.spend(steps)
+  proposed.filter_map(arrangement => judge(arrangement, request, cabinet))
 }

@@ -9,6 +9,11 @@ import ./sketches { Sketch, drawer_for, request_for }
 import ./space { Space }
 import ./units { Allowance, Amount, BasisPoints, Kind, Microns }
 
+pub fn search(request: Request, cabinet: Cabinet, limit: Size) -> List<Match> {
+  var effort = Effort { left: Int.max_value() }
+  search_within(request, cabinet, limit, edit effort) catch _ { panic("no search takes so long") }
+}
+
 fn stocked(parts: [(Part, Int)]) -> Cabinet {
   Cabinet.of(parts.map(((part, count)) => Drawer { label: "", part, count }))
 }
