@@ -42,10 +42,9 @@ pub const whole_milliohms =
   "A small m is milli, and values go in whole milliohms. Megohms take a capital M."
 
 pub const write_percent =
-  "Write its unit, as in 5% or 0.5%. A bare number below 1 could mean either."
+  "Write the unit of a tolerance below 1, as in 0.5%. A spreadsheet's 0.05 may mean 5%."
 
-pub const write_watts =
-  "Write its unit, as in 100 mW or 25 W. A bare number above 10 could be in either."
+pub const write_watts = "Write the unit of a power above 10, as in 100 mW or 25 W."
 
 const unit_words = ["Ω", "kΩ", "K", "nF", "µF", "mW", "W", "V", "mm"]
 

@@ -28,10 +28,10 @@ pub table Problem | message: Str {
   milliohms       | markings.milliohm_rule
   tiny_can        | "No can is below 0.1 µF. Write its unit, as in 47 µF."
   tolerance       | "Give a tolerance, such as 5% or +80/-20%, that agrees with any marking."
-  bare_tolerance  | "Write its unit, as in 5% or 0.5%. A bare number below 1 could mean either."
+  bare_tolerance  | "Write the unit of a tolerance below 1, as in 0.5%. A spreadsheet's 0.05 may mean 5%."
   voltage         | "Give a rated voltage, such as 50 V, that agrees with any marking."
   power           | "Give the rated power, such as 1/4 W or 100 mW."
-  bare_power      | "Write its unit, as in 100 mW or 25 W. A bare number above 10 could be in either."
+  bare_power      | "Write the unit of a power above 10, as in 100 mW or 25 W."
   package         | "That package doesn't suit this kind of part."
   size            | "Give three lengths in millimeters, such as 6.5 × 2.5 × 2.5."
   count           | "Give a whole number, from 0 to a million."
