@@ -86,7 +86,7 @@ exactly the value that it stands for:
 - plain ohms: `4700`, `4700 ohms`
 - digit codes for values below a billion ohms or picofarads: `472`, `4701`, `104`. Three digits may
   be followed by F, G or J on a resistor, or by J, K, M or Z on a capacitor. There a J, K or M may
-  be followed by a voltage of two to five digits, as in `104K100`.
+  be followed by two to five digits, as in `104K100`. That those are its voltage is only tested.
 - three to six colors, in their order and with spaces between: `yellow violet red gold`
 
 Some texts could be either a number or a code. On a resistor, `470` and `100G` are numbers, since
@@ -108,7 +108,8 @@ know isn't listed, so a row that's not on the list may still have been misread.
 - If five or six colors with spaces between make a resistor backward, that's among their meanings.
 - A resistor's number with a small `m`, and then nothing, more digits or `ohms`, is first read as just
   that many milliohms, or not at all (`read`, in [prefixed.stet](site/src/notation/prefixed.stet)).
-  That this holds for the whole field, with an Ω, a comma or ratings, is only tested.
+  That's of the step that reads prefixes. That it holds for the whole field, also with an Ω, a comma or
+  ratings, and that whole milliohms aren't refused, is only tested.
 - Neither the form nor a file can make a can below 0.1 µF.
 - A side of the gap that can't be read is never taken as no limit, in a search or on a line.
 - A drawer keeps the value, tolerance, ratings and size that were read from its marking and its
@@ -132,15 +133,15 @@ know isn't listed, so a row that's not on the list may still have been misread.
   caught at run time, and panics.
 - Of Undo they cover only its last check, that what's saved is still what this tab last saw
   (`take_back`, in [store.stet](site/src/inventory/store.stet)). The rest is tested, for every kind of
-  change, with another tab's before and after it. Saved drawers are checked each time they're loaded.
+  change, with another tab's before and after it.
+- Saved drawers are checked each time they're loaded.
 
 ### Only tested
 
 - **The other spellings:** EIA-96 codes, voltage codes, commas, a capacitor's bare number, milli,
   prefixes as words, other tolerance letters, ratings after a value, and three or four bands held
   backward. So is the switch from one kind of part to the other, and which other meanings a marking
-  has. On the page, whole shortlists are compared across spellings, for resistors and for
-  capacitors.
+  has. On the page, whole shortlists are compared across spellings, for resistors and for capacitors.
 - **The figures that a marking or a package gives.** Every tolerance letter and band, voltage code,
   EIA-96 value and package is pinned by a test, as is each band's paint.
 - **The search misses nothing, and lists the best first.** The proofs would allow an empty shortlist.

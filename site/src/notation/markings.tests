@@ -67,6 +67,11 @@ test "small and large values" {
   expect meaning(each("47u", "476"), :capacitor) == "47 µF"
 }
 
+test "a small m is milli with a comma too" {
+  expect meanings("1,500 mΩ", :resistor) == ["1.5 Ω", "1.5 GΩ"]
+  expect meanings("1,5 mΩ", :resistor) == [] and splits_a_milliohm("1,5 mΩ")
+}
+
 test "EIA-96 codes" {
   expect meaning("01C", :resistor) == "10 kΩ"
   expect meaning("68x", :resistor) == "49.9 Ω"
