@@ -1,9 +1,9 @@
 import test_tabs { BrowserTab, css, open_tab, wait }
-import ./helpers { expect_tied_units, open_list, open_with_drawers, open_with_few_parts }
+import ./helpers {
+  choose_file, expect_tied_units, listed, open_list, open_with_drawers, open_with_few_parts,
+}
 
 with test_tabs
-
-fn listed(tab: BrowserTab) -> List<Text> { tab.texts(css(".match h3")) }
 
 test "the first screen makes 4k7 out of the sample drawers, which have run out of it" {
   tab = open_tab("/")
@@ -217,8 +217,7 @@ test "no line can end between a number and its unit, on a card or in an import's
 
   tab.click("Your drawers")
   file = "drawer,value,tolerance,count,package\nZ1,104 K,1%,5,axial 1 W\nZ2,470,1%,5,axial 1 W"
-  tab.add_file("parts.csv", "text/csv", file.bytes)
-  tab.type(css("input[type=file]"), "parts.csv")
+  choose_file(tab, file)
   expect_tied_units(tab, ".findings ul")
 }
 

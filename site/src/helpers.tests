@@ -38,6 +38,9 @@ pub fn open_with_kits(packages: [Package], address: Str) -> BrowserTab {
   tab
 }
 
+// The tests' own copies of the page's messages.
+pub const hopeless = "Nothing in your drawers passes."
+
 pub const whole_milliohms =
   "A small m is milli, and values go in whole milliohms. Megohms take a capital M."
 
@@ -61,6 +64,28 @@ pub fn expect_tied_units(tab: BrowserTab, selector: Str) {
   }
 
   expect seen > 0
+}
+
+// Types these into the fields of the form that's open.
+pub fn fill(tab: BrowserTab, fields: [(Str, Str)]) {
+  for (field, text) in fields { tab.type(css("dialog input[aria-label='{field}']"), text) }
+}
+
+pub fn add_drawer(tab: BrowserTab, label: Str) {
+  tab.click("Add a drawer")
+  fill(tab, [("Drawer label", label), ("Value", "9k1 1%"), ("How many", "5")])
+  tab.click("Save")
+}
+
+// Chooses a file to import, and leaves any question unanswered.
+pub fn choose_file(tab: BrowserTab, contents: [u8]) {
+  tab.add_file("parts.csv", "text/csv", contents)
+  tab.type(css("input[type=file]"), "parts.csv")
+}
+
+pub fn import_drawers(tab: BrowserTab, csv: Str) {
+  choose_file(tab, csv)
+  tab.click("Replace my drawers")
 }
 
 // Searches for a value, and puts that search on the repair list.
@@ -108,6 +133,23 @@ pub fn saved_text(cabinet: Cabinet, places: [Request]) -> Text {
   json.encode(Saved { cabinet, repair })
 }
 
+pub fn stored(tab: BrowserTab) -> Text? { tab.stored(:local, "drawers") }
+
+// The arrangement on each of the search's cards.
+pub fn listed(tab: BrowserTab) -> List<Text> { tab.texts(css(".match h3")) }
+
+// What the search says is in the way, if nothing passes.
+pub fn reasons(tab: BrowserTab) -> List<Text> { tab.texts(css(".no-match p > span")) }
+
+// The drawers on the page of the table that's showing.
+pub fn labels(tab: BrowserTab) -> List<Text> { tab.texts(css("tbody .drawer-tag")) }
+
+// Each line's name and value.
+pub fn headings(tab: BrowserTab) -> List<Text> { tab.texts(css(".line > header h3")) }
+
+// Each line's number of places, and its limits.
+pub fn details(tab: BrowserTab) -> List<Text> { tab.texts(css(".line > header p")) }
+
 pub fn filled(tab: BrowserTab) -> Text { tab.texts(css(".summary h2")).join("") }
 
 pub fn to_open(tab: BrowserTab) -> List<Text> { tab.texts(css(".to-open li")) }
@@ -117,10 +159,13 @@ pub fn to_buy(tab: BrowserTab) -> List<Text> { tab.texts(css(".to-buy li")) }
 // Each place's arrangement, or the reason that it's empty.
 pub fn places_in(tab: BrowserTab) -> List<Text> { tab.texts(css(".place h4, .place .reason")) }
 
+// The drawers that the places' parts come from.
+pub fn drawers_in(tab: BrowserTab) -> List<Text> { tab.texts(css(".place .drawer-tag")) }
+
 // What the search's cabinet says that these drawers hold.
-pub fn stock_of(tab: BrowserTab, labels: [Str]) -> List<Text> {
+pub fn stock_of(tab: BrowserTab, drawers: [Str]) -> List<Text> {
   tab.click("Find a value")
-  counts = labels.map(label => {
+  counts = drawers.map(label => {
     tip = tab.attribute(css(".front[data-tip^='{label}:']"), "data-tip") else ""
     Text(tip.words().list()[1])
   })

@@ -1,6 +1,6 @@
 import json
 import test_tabs { BrowserTab, becomes_true, css, wait }
-import ../helpers { filled, open_with_kits, places_in }
+import ../helpers { filled, listed, open_with_kits, places_in, reasons }
 import ../inventory/store { Saved }
 import ../rules/cabinet { Cabinet }
 import ../rules/examples { kits }
@@ -10,10 +10,6 @@ with test_tabs
 
 const working = "Searching your drawers…"
 const one_chip = "length=2&width=1.25"
-
-fn listed(tab: BrowserTab) -> List<Text> { tab.texts(css(".match h3")) }
-
-fn reasons(tab: BrowserTab) -> List<Text> { tab.texts(css(".no-match p > span")) }
 
 fn finishes(tab: BrowserTab) -> Bool { becomes_true(3s, () => not tab.is_visible(working)) }
 

@@ -1,8 +1,7 @@
 import test_tabs { BrowserTab, css, open_tab }
+import ../helpers { listed }
 
 with test_tabs
-
-fn listed(tab: BrowserTab) -> List<Text> { tab.texts(css(".match h3")) }
 
 fn search_for(value: Str, error: Str) -> BrowserTab {
   tab = open_tab("/?wanted=")

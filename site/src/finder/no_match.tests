@@ -1,11 +1,7 @@
-import test_tabs { BrowserTab, css, open_tab }
-import ../helpers { open_with_drawers, open_with_few_parts }
+import test_tabs { css, open_tab }
+import ../helpers { listed, open_with_drawers, open_with_few_parts, reasons }
 
 with test_tabs
-
-fn reasons(tab: BrowserTab) -> List<Text> { tab.texts(css(".no-match p > span")) }
-
-fn listed(tab: BrowserTab) -> List<Text> { tab.texts(css(".match h3")) }
 
 test "it offers the least error that would do" {
   // The 3 kΩ ±5% alone would need 8.07%. Its 1% rivals reach down to 2.97 kΩ, which is 4.2% short.

@@ -1,5 +1,5 @@
 import test_tabs { BrowserTab, css }
-import ../helpers { open_with_drawers, open_with_few_parts, whole_milliohms }
+import ../helpers { listed, open_with_drawers, open_with_few_parts, whole_milliohms }
 
 with test_tabs
 
@@ -8,8 +8,6 @@ const megohms = """
   A1,1M5 1%,5,1206
   A2,4M7 1%,5,1206
   """
-
-fn listed(tab: BrowserTab) -> List<Text> { tab.texts(css(".match h3")) }
 
 fn offered(tab: BrowserTab) -> List<Text> { tab.texts(css(".suggestions button")) }
 

@@ -1,18 +1,13 @@
 import test_tabs { BrowserTab, css }
 import ../helpers {
-  open_with_drawers, open_with_few_parts, whole_milliohms, write_percent, write_watts,
+  fill, labels, listed, open_with_drawers, open_with_few_parts, stored, whole_milliohms,
+  write_percent, write_watts,
 }
 
 with test_tabs
 
 fn column(tab: BrowserTab, number: Int) -> List<Text> {
   tab.texts(css("tbody tr > :nth-child({number})"))
-}
-
-fn labels(tab: BrowserTab) -> List<Text> { column(tab, 1) }
-
-fn fill(tab: BrowserTab, entries: [(Str, Str)]) {
-  for (field, text) in entries { tab.type(css("dialog input[aria-label='{field}']"), text) }
 }
 
 test "the table lists each drawer, and finds a value however it's written" {
@@ -63,7 +58,7 @@ test "a new drawer is searched at once" {
   tab.click("Save")
   expect tab.count(css("dialog")) == 0
   tab.click("Find a value")
-  expect tab.texts(css(".match h3")) == ["22 nF ∥ 22 nF"]
+  expect listed(tab) == ["22 nF ∥ 22 nF"]
 }
 
 test "a half-filled form says what's missing, and saves nothing" {
@@ -153,7 +148,7 @@ test "the form saves a can from 0.1 µF up, and a disc of any value" {
 
 test "a can that's already saved below 0.1 µF still opens, and can be put right" {
   tab = open_with_few_parts("/?show=drawers")
-  saved = tab.stored(:local, "drawers") else panic("the drawers are saved")
+  saved = stored(tab) else panic("the drawers are saved")
   tab.store(:local, "drawers", saved.replace("47000000000", "47000"))
   tab.reload()
   tab.click("Edit B2, 47 pF")
@@ -195,11 +190,11 @@ test "the form asks for the unit of a bare tolerance below 1, or a bare power ab
     ("Rated power", "62.5", write_watts),
   )
   tab = open_with_few_parts("/?show=drawers")
-  before = tab.stored(:local, "drawers")
+  before = stored(tab)
   tab.click("Edit A2, 2 kΩ")
   fill(tab, [(field, text)])
   tab.click("Save")
-  expect tab.texts(css("dialog .danger")) == [problem] and tab.stored(:local, "drawers") == before
+  expect tab.texts(css("dialog .danger")) == [problem] and stored(tab) == before
   expect tab.attribute(css("dialog input[aria-label='{field}']"), "aria-invalid") == "true"
 }
 
@@ -218,10 +213,10 @@ test "the form takes a likely bare figure, and any figure with its unit" {
     expect "{column(tab, 4)[1]}, {column(tab, 5)[1]}" == "{shown}, 50 V"
   }
 
-  before = tab.stored(:local, "drawers")
+  before = stored(tab)
   tab.click("Edit A2, 2 kΩ")
   tab.click("Save")
-  expect tab.count(css("dialog")) == 0 and tab.stored(:local, "drawers") == before
+  expect tab.count(css("dialog")) == 0 and stored(tab) == before
 }
 
 test "the table doesn't find megohms by a small m" {

@@ -1,10 +1,11 @@
 import test_tabs { BrowserTab, css, open_blank_tab, open_tab, wait }
-import ../helpers { open_list, open_with_few_parts, saved_text, set_count, set_places, stock_of }
+import ../helpers {
+  add_drawer, import_drawers, labels, listed, open_list, open_with_few_parts, saved_text, set_count,
+  set_places, stock_of, stored,
+}
 import ../rules/units { Allowance }
 
 with test_tabs
-
-fn listed(tab: BrowserTab) -> List<Text> { tab.texts(css(".match h3")) }
 
 fn first_stock(tab: BrowserTab) -> Text { tab.texts(css(".stock"))[0] }
 
@@ -66,16 +67,12 @@ test "a form that's left open doesn't save over a drawer that was imported meanw
   editing = open_with_few_parts("/?show=drawers")
   editing.click("Edit A1, 1 kΩ")
   other = open_tab("/?show=drawers")
-  other.add_file("parts.csv", "text/csv", "drawer,value,count,package\nZ1,9k 1%,5,0603".bytes)
-  other.type(css("input[type=file]"), "parts.csv")
-  other.click("Replace my drawers")
+  import_drawers(other, "drawer,value,count,package\nZ1,9k 1%,5,0603")
   editing.click("Save")
-  expect other.texts(css("tbody .drawer-tag")) == ["Z1"]
+  expect labels(other) == ["Z1"]
 }
 
 const not_undone = "Nothing was undone, since another tab has made a change after yours."
-
-fn stored(tab: BrowserTab) -> Text? { tab.stored(:local, "drawers") }
 
 // Another tab sets H4's count.
 fn change_elsewhere(tab: BrowserTab, count: Int) {
@@ -125,21 +122,10 @@ fn make(tab: BrowserTab, change: Change) {
 
   match change {
     :take_part => tab.click("Take 1 kΩ")
-    :add_drawer => {
-      tab.click("Add a drawer")
-      for (field, text) in [("Drawer label", "Z1"), ("Value", "9k1 1%"), ("How many", "5")] {
-        tab.type(css("dialog input[aria-label='{field}']"), text)
-      }
-
-      tab.click("Save")
-    }
+    :add_drawer => add_drawer(tab, "Z1")
     :edit_drawer => set_count(tab, "A1, 1 Ω", 9)
     :remove_drawer => tab.click("Remove A1, 1 Ω")
-    :import_file => {
-      tab.add_file("parts.csv", "text/csv", "drawer,value,count,package\nZ1,9k 1%,5,0603".bytes)
-      tab.type(css("input[type=file]"), "parts.csv")
-      tab.click("Replace my drawers")
-    }
+    :import_file => import_drawers(tab, "drawer,value,count,package\nZ1,9k 1%,5,0603")
     :empty_sample => tab.click("Empty them and enter my own")
     :keep_sample => tab.click("Keep them")
     :new_line => helpers.add_line(tab, "10k", "1")

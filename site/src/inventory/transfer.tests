@@ -1,20 +1,15 @@
 import test_tabs { BoundingBox, BrowserTab, becomes_true, css, open_blank_tab, open_tab }
-import ../helpers { open_with_few_parts, whole_milliohms }
+import ../helpers {
+  add_drawer, choose_file, fill, labels, open_with_few_parts, stored, whole_milliohms,
+}
 import ../notation/markings
 import ../notation/quantities { amount_text }
 import ../rules/units { Kind }
 
 with test_tabs
 
-fn labels(tab: BrowserTab) -> List<Text> { tab.texts(css("tbody .drawer-tag")) }
-
-fn import_bytes(tab: BrowserTab, bytes: [u8]) {
-  tab.add_file("parts.csv", "text/csv", bytes)
-  tab.type(css("input[type=file]"), "parts.csv")
-}
-
 fn import_rows(tab: BrowserTab, rows: Str) {
-  import_bytes(tab, "drawer,kind,value,tolerance,count,package,voltage\n{rows}".bytes)
+  choose_file(tab, "drawer,kind,value,tolerance,count,package,voltage\n{rows}")
 }
 
 fn question(tab: BrowserTab) -> List<Text> { tab.texts(css("dialog p")) }
@@ -42,7 +37,7 @@ test "an exported file moves the drawers to another browser, however often it's 
   other = open_tab("/?show=drawers", browser: "laptop")
   expect other.is_visible(sample_notice)
   for _ in 0..2 {
-    import_bytes(other, tab.downloads()[0].body)
+    choose_file(other, tab.downloads()[0].body)
     other.click("Replace my drawers")
     expect other.texts(css("tbody tr")) == tab.texts(css("tbody tr"))
   }
@@ -174,9 +169,9 @@ test "an import stores nothing without a yes, and then just the file that it ask
   var owned = labels(tab)
   answers = [each(Answer.all), each(Answer.all)]
   for (answer, offered) in [(answers[0], ["X1", "X2", "X3"][..]), (answers[1], ["Y1", "Y2"][..])] {
-    before = tab.stored(:local, "drawers")
+    before = stored(tab)
     import_rows(tab, offered.map(label => "{label},resistor,1k,1%,1,0603,").join("\n"))
-    expect tab.stored(:local, "drawers") == before and labels(tab) == owned
+    expect stored(tab) == before and labels(tab) == owned
     expect question(tab)
       == ["{owned.size} drawers will go, and {offered.size} will come from the file."]
 
@@ -188,7 +183,7 @@ test "an import stores nothing without a yes, and then just the file that it ask
     }
 
     if answer == :replace { owned = offered.map(label => "{label}") }
-    expect (tab.stored(:local, "drawers") == before) == (answer != :replace)
+    expect (stored(tab) == before) == (answer != :replace)
     expect labels(tab) == owned and question(tab) == []
   }
 }
@@ -222,7 +217,7 @@ test "a bad file changes nothing" {
     (concat([header]), "The file has no drawers in it."),
     (List.filled(3, u8(0xb5)), "Save the file as CSV in UTF-8."),
   )
-  import_bytes(tab, bytes)
+  choose_file(tab, bytes)
   expect tab.is_visible("Nothing was imported. {unbroken(reason)}") and labels(tab).size == 6
   expect question(tab) == []
 }
@@ -245,7 +240,7 @@ test "whole milliohms are imported and listed, and so are megohms that are writt
 
 test "an import says so if it passes over a column" {
   tab = open_with_few_parts("/?show=drawers")
-  import_bytes(tab, "drawer,value,count,package,Power (W)\nZ1,1k 1%,1,axial 1/4 W,0.1".bytes)
+  choose_file(tab, "drawer,value,count,package,Power (W)\nZ1,1k 1%,1,axial 1/4 W,0.1")
   expect tab.has_text(css("dialog"), "“Power (W)” wasn't read") and labels(tab).size == 6
   tab.click("Replace my drawers")
   expect labels(tab) == ["Z1"]
@@ -254,11 +249,11 @@ test "an import says so if it passes over a column" {
 test "an exported file gets the bare question, until a column is added to it" {
   tab = open_tab("/?show=drawers")
   file = exported(tab)
-  import_bytes(tab, file.bytes)
+  choose_file(tab, file)
   expect question(tab) == ["48 drawers will go, and 48 will come from the file."]
   expect guesses(tab) == []
   tab.click("Cancel")
-  import_bytes(tab, file.replace("\r\n", ",notes\r\n").bytes)
+  choose_file(tab, file.replace("\r\n", ",notes\r\n"))
   expect question(tab) == [
     "48 drawers will go, and 48 will come from the file.",
     "What's under “notes” wasn't read. If that's a rating or a size, cancel, and name its column as an exported file does.",
@@ -274,17 +269,17 @@ test "whichever column is misnamed, the import is refused or names it" {
   heading = headings[each(0..9)]
   expect headings.size == 9
 
-  import_bytes(tab, file.bytes)
+  choose_file(tab, file)
   expect not tab.has_text(css("body"), "wasn't read")
   tab.click("Cancel")
-  import_bytes(tab, "{header.replace(heading, "my {heading}")}\n{rows else ""}".bytes)
+  choose_file(tab, "{header.replace(heading, "my {heading}")}\n{rows else ""}")
   expect tab.has_text(css("body"), "Nothing was imported.")
     or tab.has_text(css("dialog"), "“my {heading}” wasn't read")
 }
 
 test "a column with no heading is named by its place, unless it's empty" {
   tab = open_with_few_parts("/?show=drawers")
-  import_bytes(tab, "drawer,value,count,package,,\nZ1,1k 1%,1,0603,,\nZ2,1k 1%,1,0603, ,25 V".bytes)
+  choose_file(tab, "drawer,value,count,package,,\nZ1,1k 1%,1,0603,,\nZ2,1k 1%,1,0603, ,25 V")
   expect tab.has_text(css("dialog"), "What's under the blank heading of column 6 wasn't read.")
 }
 
@@ -301,14 +296,9 @@ test "the sample can be emptied, brought back and kept" {
 
 test "emptying the sample leaves the drawers that were added to it, or made over" {
   tab = open_tab("/?show=drawers")
-  tab.click("Add a drawer")
-  for (field, text) in [("Drawer label", "Z1"), ("Value", "9k1 1%"), ("How many", "5")] {
-    tab.type(css("dialog input[aria-label='{field}']"), text)
-  }
-
-  tab.click("Save")
+  add_drawer(tab, "Z1")
   tab.click("Edit A2, 10 Ω")
-  tab.type(css("dialog input[aria-label='Value']"), "12R")
+  fill(tab, [("Value", "12R")])
   tab.click("Save")
   tab.click("Empty them and enter my own")
   expect labels(tab) == ["A2", "Z1"] and not tab.is_visible(sample_notice)

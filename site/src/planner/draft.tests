@@ -1,5 +1,4 @@
 import random
-import random
 import ../inventory/sample
 import ../notation/quantities
 import ../rules/cabinet { Drawer }

@@ -1,32 +1,26 @@
 import test_tabs { BrowserTab, css, open_tab }
-import ../helpers { add_line, filled, open_list, places_in, set_count, stock_of, to_buy, to_open }
+import ../helpers {
+  add_line, details, drawers_in, fill, filled, headings, hopeless, open_list, places_in, set_count,
+  stock_of, stored, to_buy, to_open,
+}
 
 with test_tabs
 
-const hopeless = "Nothing in your drawers passes."
 const changed = "has changed since you opened it"
 const limit_fields: List<Text> = ["Allowed error", "Voltage across it", "Length", "Width", "Height"]
 
 // Opens a line, types these into its fields, and presses Save.
 fn change(tab: BrowserTab, line: Int, fields: [(Str, Str)]) {
   tab.click("Edit line {line}")
-  for (field, text) in fields { tab.type(field, text) }
+  fill(tab, fields)
   tab.click("Save")
 }
-
-fn headings(tab: BrowserTab) -> List<Text> { tab.texts(css(".line > header h3")) }
-
-fn details(tab: BrowserTab) -> List<Text> { tab.texts(css(".line > header p")) }
-
-fn drawers_in(tab: BrowserTab) -> List<Text> { tab.texts(css(".place .drawer-tag")) }
 
 fn loads(tab: BrowserTab) -> List<Text> { tab.texts(css(".place .load")) }
 
 fn warnings(tab: BrowserTab) -> List<Text> { tab.texts(css(".summary .alert, .place .broken")) }
 
 fn limits_in(tab: BrowserTab) -> List<Text> { limit_fields.map(field => tab.value(field)) }
-
-fn stored(tab: BrowserTab) -> Text? { tab.stored(:local, "drawers") }
 
 test "a line with a wider error keeps its name and position, after a reload and in another tab" {
   tab = open_tab("/")

@@ -1,14 +1,12 @@
-import test_tabs { BrowserTab, css, open_blank_tab, open_tab, wait }
-import ../helpers { add_line, set_places }
+import test_tabs { BrowserTab, css, open_blank_tab, open_tab }
+import ../helpers { add_line, details, headings, import_drawers, labels, set_places }
 
 with test_tabs
 
 fn lines(tab: BrowserTab) -> List<Text> {
   tab.click("Repair list")
-  tab.texts(css(".line > header h3"))
+  headings(tab)
 }
-
-fn details(tab: BrowserTab) -> List<Text> { tab.texts(css(".line > header p")) }
 
 test "each search goes on a new last line with all its limits, even if nothing passes" {
   tab = open_tab("/?show=repair")
@@ -64,10 +62,8 @@ test "an import leaves the list alone, and so does emptying the sample" {
   tab = open_tab("/")
   add_line(tab, "4k7", "2")
   tab.click("Empty them and enter my own")
-  tab.add_file("parts.csv", "text/csv", "drawer,value,count,package\nZ1,9k 1%,5,0603".bytes)
-  tab.type(css("input[type=file]"), "parts.csv")
-  tab.click("Replace my drawers")
-  expect tab.texts(css("tbody .drawer-tag")) == ["Z1"] and lines(tab) == ["4.7 kΩ ±2%"]
+  import_drawers(tab, "drawer,value,count,package\nZ1,9k 1%,5,0603")
+  expect labels(tab) == ["Z1"] and lines(tab) == ["4.7 kΩ ±2%"]
 }
 
 test "a line can be renamed, resized, removed or cleared away, and Undo covers each" {

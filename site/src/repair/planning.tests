@@ -1,15 +1,13 @@
 import test_tabs { BrowserTab, becomes_true, css, open_blank_tab, open_tab, wait }
 import ../helpers {
-  add_line, expect_tied_units, filled, open_list, places_in, saved_text, set_count, to_buy, to_open,
+  add_line, drawers_in, expect_tied_units, filled, hopeless, open_list, places_in, saved_text,
+  set_count, to_buy, to_open,
 }
 import ../planner/draft { crowded_list, thinned }
 
 with test_tabs
 
 const contested = "Other places use the parts it needs."
-const hopeless = "Nothing in your drawers passes."
-
-fn drawers_in(tab: BrowserTab) -> List<Text> { tab.texts(css(".place .drawer-tag")) }
 
 test "an early place leaves the parts that later ones need, and the plan follows the drawers" {
   tab = open_list([("68u", "+80/-20", 1), ("100u", "20", 2)])

@@ -1,5 +1,7 @@
-import test_tabs { BrowserTab, css, open_tab, wait }
-import ../helpers { filled, open_list, places_in, set_count, set_places, stock_of, to_buy, to_open }
+import test_tabs { BrowserTab, css, open_tab }
+import ../helpers {
+  filled, import_drawers, open_list, places_in, set_count, set_places, stock_of, to_buy, to_open,
+}
 
 with test_tabs
 
@@ -31,9 +33,7 @@ test "taken places show what was taken and from where, whatever happens to the d
   } else {
     // These get the ids that the sample's drawers had.
     file = "drawer,value,count,package\n" + "Z1,9k 1%,5,0603\n".repeat(50)
-    tab.add_file("parts.csv", "text/csv", file.bytes)
-    tab.type(css("input[type=file]"), "parts.csv")
-    tab.click("Replace my drawers")
+    import_drawers(tab, file)
   }
 
   tab.click("Repair list")
