@@ -3,9 +3,7 @@ import test_tabs { BrowserTab, css, open_blank_tab, open_tab }
 import ./inventory/sheet
 import ./inventory/store { Saved }
 import ./rules/cabinet { Cabinet }
-import ./rules/examples { kits }
 import ./rules/judge { Request }
-import ./rules/part { Package }
 import ./rules/repair { Repair }
 
 // Few enough parts that the answers can be worked out by hand.
@@ -25,17 +23,48 @@ pub fn open_with_few_parts(address: Str = "/") -> BrowserTab {
 
 pub fn open_with_drawers(csv: Str, address: Str) -> BrowserTab {
   drawers = sheet.read(csv) catch error { panic("the test's drawers should read") }
-  tab = open_blank_tab()
-  tab.store(:local, "drawers", json.encode(Saved { cabinet: Cabinet.of(drawers) }))
+  open_with(Saved { cabinet: Cabinet.of(drawers) }, address)
+}
+
+pub fn open_with(saved: Saved, address: Str) -> BrowserTab {
+  open_with_stored(json.encode(saved), address)
+}
+
+// The text may be damaged, or an older version's.
+pub fn open_with_stored(text: Text?, address: Str, browser: Str = "tab") -> BrowserTab {
+  tab = open_blank_tab(browser: browser)
+  tab.store(:local, "drawers", text)
   tab.visit(address)
   tab
 }
 
-pub fn open_with_kits(packages: [Package], address: Str) -> BrowserTab {
-  tab = open_blank_tab()
-  tab.store(:local, "drawers", json.encode(Saved { cabinet: kits(packages) }))
-  tab.visit(address)
-  tab
+// A list with a line for each of these places.
+pub fn list_of(places: [Request]) -> Repair {
+  var repair = Repair()
+  for request in places {
+    repair.add("", request, 1) catch _ { panic("the test's list should fit") }
+  }
+
+  repair
+}
+
+pub fn stored(tab: BrowserTab) -> Text? { tab.stored(:local, "drawers") }
+
+pub fn saved_in(tab: BrowserTab) -> Saved {
+  json.decode<Saved>(stored(tab) else "") catch _ { panic("what's saved should read") }
+}
+
+// As if another tab had saved this.
+pub fn save_elsewhere(tab: BrowserTab, saved: Saved, is_heard: Bool = true) {
+  tab.store(:local, "drawers", json.encode(saved), is_heard: is_heard)
+}
+
+// Another tab opens "Your drawers" and makes a change, which `tab` doesn't hear of. Tabs of one
+// browser always would, so that one is in a browser of its own.
+pub fn change_unheard(tab: BrowserTab, change: fn(BrowserTab)) {
+  other = open_with_stored(stored(tab), "/?show=drawers", browser: "other")
+  change(other)
+  save_elsewhere(tab, saved_in(other), is_heard: false)
 }
 
 // The tests' own copies of the page's messages.
@@ -122,18 +151,6 @@ pub fn open_list(lines: [(Str, Str, Int)]) -> BrowserTab {
   tab.click("Repair list")
   tab
 }
-
-// What would be saved for these drawers, and a list with a line for each of these places.
-pub fn saved_text(cabinet: Cabinet, places: [Request]) -> Text {
-  var repair = Repair()
-  for request in places {
-    repair.add("", request, 1) catch _ { panic("the test's list should fit") }
-  }
-
-  json.encode(Saved { cabinet, repair })
-}
-
-pub fn stored(tab: BrowserTab) -> Text? { tab.stored(:local, "drawers") }
 
 // The arrangement on each of the search's cards.
 pub fn listed(tab: BrowserTab) -> List<Text> { tab.texts(css(".match h3")) }

@@ -1,15 +1,19 @@
-import json
 import test_tabs { BrowserTab, becomes_true, css, wait }
-import ../helpers { filled, listed, open_with_kits, places_in, reasons }
+import ../helpers { filled, listed, open_with, places_in, reasons, save_elsewhere }
 import ../inventory/store { Saved }
 import ../rules/cabinet { Cabinet }
 import ../rules/examples { kits }
+import ../rules/part { Package }
 import ../rules/search as searches
 
 with test_tabs
 
 const working = "Searching your drawers…"
 const one_chip = "length=2&width=1.25"
+
+fn open_with_kits(packages: [Package], address: Str) -> BrowserTab {
+  open_with(Saved { cabinet: kits(packages) }, address)
+}
 
 fn finishes(tab: BrowserTab) -> Bool { becomes_true(3s, () => not tab.is_visible(working)) }
 
@@ -90,7 +94,7 @@ fn cause(tab: BrowserTab, event: Event, edit cabinet: Cabinet) {
     :voltage => tab.press_in("Voltage across it", "0")
     :stock => {
       cabinet = Cabinet.of(cabinet.drawers.values().filter(it => it.part.amount % 3 != 0))
-      tab.store(:local, "drawers", json.encode(Saved { cabinet }))
+      save_elsewhere(tab, Saved { cabinet })
     }
   }
 }

@@ -1,7 +1,7 @@
-import test_tabs { BrowserTab, css, open_blank_tab, open_tab, wait }
+import test_tabs { BrowserTab, css, open_tab, wait }
 import ../helpers {
-  add_drawer, import_drawers, labels, listed, open_list, open_with_few_parts, saved_text, set_count,
-  set_places, stock_of, stored,
+  add_drawer, change_unheard, import_drawers, labels, list_of, listed, open_list, open_with,
+  open_with_few_parts, save_elsewhere, saved_in, set_count, set_places, stock_of, stored,
 }
 import ../rules/units { Allowance }
 
@@ -74,17 +74,9 @@ test "a form that's left open doesn't save over a drawer that was imported meanw
 
 const not_undone = "Nothing was undone, since another tab has made a change after yours."
 
-// Another tab sets H4's count.
-fn change_elsewhere(tab: BrowserTab, count: Int) {
-  other = open_tab("/?show=drawers", browser: "other")
-  other.store(:local, "drawers", stored(tab))
-  set_count(other, "H4, 47 µF", count)
-  tab.store(:local, "drawers", stored(other), is_heard: false)
-}
-
 test "Undo brings a line back, and keeps what another tab had done unheard" {
   tab = open_list([("1k", "1", 1)])
-  change_elsewhere(tab, 8)
+  change_unheard(tab, other => set_count(other, "H4, 47 µF", 8))
   tab.click("Remove line 1")
   tab.click("Undo the last change")
   expect tab.count(css(".line")) == 1 and stock_of(tab, ["H4"]) == ["8"]
@@ -92,7 +84,7 @@ test "Undo brings a line back, and keeps what another tab had done unheard" {
 
 test "Undo does nothing after another tab's change, and says why" {
   tab = open_list([("1k", "1", 1)])
-  change_elsewhere(tab, 8)
+  change_unheard(tab, other => set_count(other, "H4, 47 µF", 8))
   tab.click(each("Undo the last change", css(".toast button", text: "Undo")))
   expect tab.is_visible(not_undone)
   expect tab.count(css(".line")) == 1 and stock_of(tab, ["H4"]) == ["8"]
@@ -146,10 +138,10 @@ fn open_with_a_step() -> BrowserTab {
     voltage: 5000,
   }
 
-  text = saved_text(Cabinet.of(drawers), [request, request])
-  tab = open_blank_tab()
-  tab.store(:local, "drawers", text.replace("\"is_sample\":false", "\"is_sample\":true"))
-  tab.visit("/?show=repair&wanted=1k")
+  tab = open_with(
+    Saved { cabinet: Cabinet.of(drawers), is_sample: true, repair: list_of([request, request]) },
+    "/?show=repair&wanted=1k",
+  )
   tab.click("Remove line 2")
   wait(1s)
   tab
@@ -157,9 +149,9 @@ fn open_with_a_step() -> BrowserTab {
 
 // Another tab adds a drawer to whatever is saved. Returns what's saved then.
 fn add_elsewhere(tab: BrowserTab, is_heard: Bool) -> Text? {
-  var theirs = json.decode<Saved>(try stored(tab)) catch _ { panic("what's saved should read") }
+  var theirs = saved_in(tab)
   theirs.cabinet.add(Drawer { ..sample.stocked.drawers.values()[0], label: "Theirs" })
-  tab.store(:local, "drawers", json.encode(theirs), is_heard: is_heard)
+  save_elsewhere(tab, theirs, is_heard: is_heard)
   stored(tab)
 }
 

@@ -1,6 +1,7 @@
-import test_tabs { BoundingBox, BrowserTab, becomes_true, css, open_blank_tab, open_tab }
+import test_tabs { BoundingBox, BrowserTab, becomes_true, css, open_tab }
 import ../helpers {
-  add_drawer, choose_file, fill, labels, open_with_few_parts, stored, whole_milliohms,
+  add_drawer, choose_file, fill, labels, open_with_few_parts, open_with_stored, stored,
+  whole_milliohms,
 }
 import ../notation/markings
 import ../notation/quantities { amount_text }
@@ -305,8 +306,6 @@ test "emptying the sample leaves the drawers that were added to it, or made over
 }
 
 test "damaged storage is owned up to" {
-  tab = open_blank_tab()
-  tab.store(:local, "drawers", "\{\"cabinet\": 7}")
-  tab.visit("/")
+  tab = open_with_stored("\{\"cabinet\": 7}", "/")
   expect tab.has_text(css(".alert"), "couldn't be read") and tab.is_visible(sample_notice)
 }

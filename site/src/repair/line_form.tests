@@ -1,7 +1,7 @@
 import test_tabs { BrowserTab, css, open_tab }
 import ../helpers {
-  add_line, details, drawers_in, fill, filled, headings, hopeless, open_list, places_in, set_count,
-  stock_of, stored, to_buy, to_open,
+  add_line, change_unheard, details, drawers_in, fill, filled, headings, hopeless, open_list,
+  places_in, set_count, stock_of, stored, to_buy, to_open,
 }
 
 with test_tabs
@@ -218,10 +218,7 @@ test "neither a save nor its Undo erases a change that this tab hadn't heard of"
   tab = open_list([("47u", "20", 1)])
   tab.click("Edit line 1")
   tab.type("Voltage across it", "9")
-  other = open_tab("/?show=repair", browser: "other")
-  other.store(:local, "drawers", stored(tab))
-  set_count(other, "H4, 47 µF", 8)
-  tab.store(:local, "drawers", stored(other), is_heard: false)
+  change_unheard(tab, other => set_count(other, "H4, 47 µF", 8))
   tab.click("Save")
   expect details(tab) == ["1 place, 9 V"] and stock_of(tab, ["H4"]) == ["8"]
   tab.click("Undo the last change")

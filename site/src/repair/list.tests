@@ -1,5 +1,7 @@
-import test_tabs { BrowserTab, css, open_blank_tab, open_tab }
-import ../helpers { add_line, details, headings, import_drawers, labels, set_places }
+import test_tabs { BrowserTab, css, open_tab }
+import ../helpers {
+  add_line, details, headings, import_drawers, labels, open_with_stored, set_places,
+}
 
 with test_tabs
 
@@ -130,8 +132,6 @@ test "a form that's left open doesn't undo another tab's change, or overfill the
 const saved_before_lists = `{"cabinet":{"drawers":[[1,{"label":"Q7","part":{"kind":"resistor","amount":4700000,"tolerance":{"below":100,"above":100},"max_voltage":50000,"max_power":100000,"package":"chip_0603","size":{"length":1600,"width":800,"height":900}},"count":3}]],"next_id":2},"is_sample":false}`
 
 test "drawers that were saved before there was a list still open" {
-  tab = open_blank_tab()
-  tab.store(:local, "drawers", saved_before_lists)
-  tab.visit("/")
+  tab = open_with_stored(saved_before_lists, "/")
   expect tab.texts(css(".needs .drawer-tag")) == ["Q7"] and lines(tab) == []
 }

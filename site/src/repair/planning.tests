@@ -1,8 +1,9 @@
-import test_tabs { BrowserTab, becomes_true, css, open_blank_tab, open_tab, wait }
+import test_tabs { becomes_true, css, open_tab, wait }
 import ../helpers {
-  add_line, drawers_in, expect_tied_units, filled, hopeless, open_list, places_in, saved_text,
-  set_count, to_buy, to_open,
+  add_line, drawers_in, expect_tied_units, filled, hopeless, list_of, open_list, open_with,
+  places_in, save_elsewhere, set_count, to_buy, to_open,
 }
+import ../inventory/store { Saved }
 import ../planner/draft { crowded_list, thinned }
 
 with test_tabs
@@ -93,33 +94,30 @@ const waiting = "Working out the plan…"
 const doubt = "A better plan may exist."
 
 // Forty places that between them could use up nearly every resistor.
-fn open_crowded(seed: Int) -> BrowserTab {
-  tab = open_blank_tab()
-  tab.store(:local, "drawers", saved_text(thinned(3), crowded_list(seed, :resistor, 40)))
-  tab.visit("/?show=repair")
-  tab
+fn crowded(seed: Int) -> Saved {
+  Saved { cabinet: thinned(3), repair: list_of(crowded_list(seed, :resistor, 40)) }
 }
 
 test "a hard list is planned in the background, and no old plan is offered meanwhile" {
   set_time_limit(120s)
-  tab = open_crowded(3)
+  tab = open_with(crowded(3), "/?show=repair")
   expect becomes_true(10s, () => filled(tab) != waiting)
   first = places_in(tab)
   expect first.size == 40 and not tab.has_text(css(".summary"), doubt)
 
-  tab.store(:local, "drawers", saved_text(thinned(3), crowded_list(8, :resistor, 40)))
+  save_elsewhere(tab, crowded(8))
   expect filled(tab) == waiting and places_in(tab) == [] and not tab.is_visible("Take all")
   expect tab.count(css(".line")) == 40
 
   // It's changed back before that one is done.
-  tab.store(:local, "drawers", saved_text(thinned(3), crowded_list(3, :resistor, 40)))
+  save_elsewhere(tab, crowded(3))
   wait(1s)
   expect places_in(tab) == first and tab.is_enabled("Take all")
 }
 
 test "a hard list is planned again when a line's limits change" {
   set_time_limit(120s)
-  tab = open_crowded(3)
+  tab = open_with(crowded(3), "/?show=repair")
   expect becomes_true(10s, () => filled(tab) != waiting) and places_in(tab)[0] != hopeless
   tab.click("Edit line 1")
   tab.type("Height", "0.1")
@@ -129,7 +127,7 @@ test "a hard list is planned again when a line's limits change" {
 
 test "a list that's too hard to settle says so, and gets the same plan each time" {
   set_time_limit(120s)
-  tab = open_crowded(0)
+  tab = open_with(crowded(0), "/?show=repair")
   expect becomes_true(10s, () => tab.has_text(css(".summary"), doubt))
   (count, first) = (filled(tab), places_in(tab))
   tab.reload()

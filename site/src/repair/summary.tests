@@ -1,6 +1,7 @@
-import test_tabs { BrowserTab, css, open_tab }
+import test_tabs { BrowserTab, css }
 import ../helpers {
-  filled, import_drawers, open_list, places_in, set_count, set_places, stock_of, to_buy, to_open,
+  change_unheard, filled, import_drawers, open_list, places_in, set_count, set_places, stock_of,
+  stored, to_buy, to_open,
 }
 
 with test_tabs
@@ -67,16 +68,17 @@ test "a line can grow after it's taken, and removing it puts nothing back" {
 }
 
 test "two tabs that take the same plan at once take it only once" {
-  first = open_list([("10u", "20", 2)])
-  second = open_tab("/?show=repair", browser: "other")
-  second.store(:local, "drawers", first.stored(:local, "drawers"))
-  first.click("Take all")
+  tab = open_list([("10u", "20", 2)])
+  change_unheard(tab, other => {
+    other.click("Repair list")
+    other.click("Take all")
+  })
 
-  // The second still shows the plan, since it hasn't heard of that yet.
-  second.store(:local, "drawers", first.stored(:local, "drawers"), is_heard: false)
-  expect to_open(second) == ["H2 2 × 10 µF"]
-  second.click("Take all")
-  expect second.is_visible("Nothing was taken, since your drawers or the list have just changed.")
-  expect second.stored(:local, "drawers") == first.stored(:local, "drawers")
-  expect stock_of(second, ["H2"]) == ["5"] and taken_from(second) == ["H2", "H2"]
+  // This one still shows the plan, since it hasn't heard of that yet.
+  theirs = stored(tab)
+  expect to_open(tab) == ["H2 2 × 10 µF"]
+  tab.click("Take all")
+  expect tab.is_visible("Nothing was taken, since your drawers or the list have just changed.")
+  expect stored(tab) == theirs
+  expect stock_of(tab, ["H2"]) == ["5"] and taken_from(tab) == ["H2", "H2"]
 }
