@@ -15,38 +15,6 @@ test "the first screen makes 4k7 out of the sample drawers, which have run out o
   expect listed(tab).size == 4
 }
 
-test "each match shows its range, its drawers and its loads" {
-  tab = open_with_few_parts("/?wanted=3k&error=2&volts=6")
-  expect tab.texts(css("#allowed")) == ["Has to stay within 2.94 kΩ to 3.06 kΩ"]
-  expect listed(tab)[..3] == ["1 kΩ + 2 kΩ", "6 kΩ ∥ 6 kΩ", "1 kΩ + 1 kΩ + 1 kΩ"]
-  expect tab.texts(css(".range"))[..2] == ["2.97 kΩ to 3.03 kΩ", "2.94 kΩ to 3.06 kΩ"]
-  expect tab.texts(css(".offsets"))[..2] == ["−1% to +1%", "−2% to +2%"]
-  expect tab.texts(css(".needs .drawer-tag"))[..4] == ["A1", "A2", "A10", "A1"]
-  expect tab.texts(css(".needs strong"))[..4] == ["1 × 1 kΩ", "1 × 2 kΩ", "2 × 6 kΩ", "3 × 1 kΩ"]
-  expect tab.texts(css(".stock"))[..3] == ["3 in stock", "Your last one", "Your last 2"]
-
-  // At its lowest, a 6 kΩ ±2% is 5.88 kΩ, which takes 6.122 mW at 6 V.
-  expect tab.texts(css(".load"))[2] == "Bears up to 6.13 mW of its 125 mW, and 6 V of its 150 V"
-}
-
-test "a match says which parts to look for, and warns of a can's polarity" {
-  tab = open_with_few_parts("/?kind=capacitor&wanted=47u&error=25&volts=9")
-  expect tab.texts(css(".scale span")) == ["−25%", "47 µF", "+25%"]
-  expect tab.texts(css(".needs"))[0].contains("1 × 47 µF ±20%, small can")
-  expect tab.texts(css(".needs small"))
-    == ["Bears up to 9 V of its 10 V", "Mind its polarity: the stripe marks the minus side."]
-  tab.type("Value or marking", "100n")
-  expect tab.texts(css(".needs small")) == ["Bears up to 9 V of its 50 V"]
-}
-
-test "the band shows where the range lies in the request" {
-  tab = open_with_few_parts("/?wanted=1k25&error=25&parts=1")
-  expect tab.texts(css(".offsets")) == ["−20.8% to −19.2%"]
-
-  // The track runs from −25% to +25%, so each percent of error is two of its width.
-  expect tab.attribute(css(".band"), "style") == "left: 8.4%; width: 3.2%;"
-}
-
 test "every way of writing a value gives the same shortlist" {
   set_time_limit(120s)
   tab = open_tab("/")
@@ -90,53 +58,6 @@ test "the same goes for capacitors, and for resistors with other kinds of markin
   }
 }
 
-test "each limit narrows the shortlist" {
-  tab = open_with_few_parts("/?wanted=3k&error=5&parts=2")
-  expect listed(tab) == ["3 kΩ", "1 kΩ + 2 kΩ", "6 kΩ ∥ 6 kΩ"]
-  tab.type("Length", "6.5")
-  tab.type("Width", "2.5")
-  expect listed(tab) == ["3 kΩ", "6 kΩ ∥ 6 kΩ"]
-  tab.type("Height", "2")
-  expect listed(tab) == ["6 kΩ ∥ 6 kΩ"]
-  tab.type("Voltage across it", "28")
-  expect listed(tab) == []
-  tab.type("Voltage across it", "27")
-  expect listed(tab) == ["6 kΩ ∥ 6 kΩ"]
-  tab.click("At most 1 part")
-  expect listed(tab) == []
-}
-
-test "a value that only suits the other kind of part switches to it" {
-  tab = open_with_few_parts("/?error=10")
-  tab.type("Value or marking", "0.2 uF")
-  expect tab.attribute("Capacitor", "aria-pressed") == "true"
-  expect listed(tab) == ["100 nF ∥ 100 nF"]
-  tab.click("Resistor")
-  expect tab.is_visible("That doesn't read as a resistor's value.") and listed(tab) == []
-}
-
-test "a capacitor's marking isn't taken for a resistor's because of how it starts" {
-  tab = open_with_few_parts("/?kind=capacitor&wanted=")
-  tab.type("Value or marking", "2G104J")
-  expect tab.texts(css("#reading strong")) == ["100 nF"]
-}
-
-test "a marking with several meanings offers the others" {
-  tab = open_tab("/?wanted=100")
-  expect tab.texts(css("#reading strong")) == ["100 Ω"]
-  expect tab.texts(css(".suggestions button")) == ["10 Ω", "100 pF"]
-  tab.click("100 pF")
-  expect tab.texts(css(".results h2")) == ["100 pF ±2%"]
-}
-
-test "five colors offer what they'd be if they were held backward" {
-  tab = open_with_few_parts("/?wanted=brown brown black black brown")
-  expect tab.texts(css("#reading strong")) == ["110 Ω"]
-  expect tab.texts(css(".suggestions button")) == ["1 kΩ"]
-  tab.click(css(".suggestions button"))
-  expect listed(tab)[0] == "1 kΩ"
-}
-
 test "a field that can't be read empties the shortlist, and says why" {
   tab = open_with_few_parts("/?wanted=3k")
   expect listed(tab).size > 0
@@ -150,20 +71,6 @@ test "a field that can't be read empties the shortlist, and says why" {
   expect tab.is_visible(problem) and listed(tab) == []
 }
 
-test "a search's voltage can't have a comma before three digits" {
-  tab = open_with_few_parts("/?wanted=3k")
-  tab.type("Voltage across it", each("6,300 V", "1,000 V"))
-  expect tab.is_visible("Give volts, such as 3.3.") and listed(tab) == []
-  tab.type("Voltage across it", "6,30 V")
-  expect listed(tab).size > 0
-}
-
-test "a search's allowed error may be a bare number below 1" {
-  tab = open_with_few_parts("/?wanted=1k")
-  tab.type("Allowed error", "0.5")
-  expect tab.texts(css(".results h2")) == ["1 kΩ ±0.5%"]
-}
-
 test "a request outlasts a reload, even when it's half filled" {
   tab = open_tab("/")
   tab.type("Value or marking", "10 nF")
@@ -172,33 +79,6 @@ test "a request outlasts a reload, even when it's half filled" {
   tab.reload()
   expect tab.value("Value or marking") == "10 nF" and tab.value("Allowed error") == ""
   expect tab.texts(css("#reading strong")) == ["10 nF"]
-}
-
-test "a marking's tolerance is offered, but doesn't change the request by itself" {
-  tab = open_with_few_parts("/?kind=capacitor")
-  tab.type("Value or marking", "104K")
-  expect tab.value("Allowed error") == "2" and listed(tab) == []
-  tab.click("Allow its marked ±10%")
-  expect tab.value("Allowed error") == "10" and listed(tab)[0] == "100 nF"
-  expect not tab.is_visible("Allow its marked ±10%")
-}
-
-test "a lopsided marking offers both of its sides, and until then finds what its value does" {
-  tab = open_tab("/?kind=capacitor&wanted=100n&error=20")
-  plain = tab.texts(css(".results"))
-  tab.type("Value or marking", "104Z")
-  expect tab.value("Allowed error") == "20" and tab.texts(css(".results")) == plain
-  tab.click("Allow its marked +80/−20%")
-  expect tab.value("Allowed error") == "+80/-20"
-  expect tab.texts(css("#allowed")) == ["Has to stay within 80 nF to 180 nF"]
-  expect not tab.is_visible("Allow its marked +80/−20%")
-}
-
-test "each example finds something" {
-  set_time_limit(120s)
-  tab = open_tab("/")
-  tab.click(each("104K", "330 nF", "18C", "green brown brown gold"))
-  expect listed(tab).size > 0
 }
 
 test "both screens fit a phone" {

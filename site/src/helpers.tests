@@ -70,6 +70,8 @@ pub fn change_unheard(tab: BrowserTab, change: fn(BrowserTab)) {
 // The tests' own copies of the page's messages.
 pub const hopeless = "Nothing in your drawers passes."
 
+pub const sample_notice = "These are sample drawers, so that there's something to search."
+
 pub const whole_milliohms =
   "A small m is milli, and values go in whole milliohms. Megohms take a capital M."
 

@@ -1,5 +1,5 @@
 import test_tabs { BrowserTab, css, open_tab }
-import ../helpers { listed }
+import ../helpers { listed, open_with_few_parts }
 
 with test_tabs
 
@@ -70,4 +70,34 @@ test "a phone has the keys and the room for a lopsided error" {
     expect not tab.overflows_horizontally("Allowed error")
     expect not tab.overflows_horizontally(css("html"))
   }
+}
+
+test "each limit narrows the shortlist" {
+  tab = open_with_few_parts("/?wanted=3k&error=5&parts=2")
+  expect listed(tab) == ["3 kΩ", "1 kΩ + 2 kΩ", "6 kΩ ∥ 6 kΩ"]
+  tab.type("Length", "6.5")
+  tab.type("Width", "2.5")
+  expect listed(tab) == ["3 kΩ", "6 kΩ ∥ 6 kΩ"]
+  tab.type("Height", "2")
+  expect listed(tab) == ["6 kΩ ∥ 6 kΩ"]
+  tab.type("Voltage across it", "28")
+  expect listed(tab) == []
+  tab.type("Voltage across it", "27")
+  expect listed(tab) == ["6 kΩ ∥ 6 kΩ"]
+  tab.click("At most 1 part")
+  expect listed(tab) == []
+}
+
+test "a search's voltage can't have a comma before three digits" {
+  tab = open_with_few_parts("/?wanted=3k")
+  tab.type("Voltage across it", each("6,300 V", "1,000 V"))
+  expect tab.is_visible("Give volts, such as 3.3.") and listed(tab) == []
+  tab.type("Voltage across it", "6,30 V")
+  expect listed(tab).size > 0
+}
+
+test "a search's allowed error may be a bare number below 1" {
+  tab = open_with_few_parts("/?wanted=1k")
+  tab.type("Allowed error", "0.5")
+  expect tab.texts(css(".results h2")) == ["1 kΩ ±0.5%"]
 }

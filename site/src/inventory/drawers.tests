@@ -1,8 +1,5 @@
 import test_tabs { BrowserTab, css }
-import ../helpers {
-  fill, labels, listed, open_with_drawers, open_with_few_parts, stored, whole_milliohms,
-  write_percent, write_watts,
-}
+import ../helpers { fill, labels, listed, open_with_drawers, open_with_few_parts, stored, whole_milliohms, write_percent, write_watts }
 
 with test_tabs
 

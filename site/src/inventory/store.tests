@@ -1,8 +1,5 @@
 import test_tabs { BrowserTab, css, open_tab, wait }
-import ../helpers {
-  add_drawer, change_unheard, import_drawers, labels, list_of, listed, open_list, open_with,
-  open_with_few_parts, save_elsewhere, saved_in, set_count, set_places, stock_of, stored,
-}
+import ../helpers { add_drawer, change_unheard, import_drawers, labels, list_of, listed, open_list, open_with, open_with_few_parts, save_elsewhere, saved_in, set_count, set_places, stock_of, stored }
 import ../rules/units { Allowance }
 
 with test_tabs

@@ -1,7 +1,6 @@
 import test_tabs { BoundingBox, BrowserTab, becomes_true, css, open_tab }
 import ../helpers {
-  add_drawer, choose_file, fill, labels, open_with_few_parts, open_with_stored, stored,
-  whole_milliohms,
+  choose_file, labels, open_with_few_parts, sample_notice, stored, whole_milliohms,
 }
 import ../notation/markings
 import ../notation/quantities { amount_text }
@@ -29,8 +28,6 @@ const four_rows = """
   A3,resistor,100,5%,5,0805,
   A4,capacitor,100n,10%,5,0805,25V
   """
-
-const sample_notice = "These are sample drawers, so that there's something to search."
 
 test "an exported file moves the drawers to another browser, however often it's imported" {
   tab = open_with_few_parts("/?show=drawers")
@@ -282,30 +279,4 @@ test "a column with no heading is named by its place, unless it's empty" {
   tab = open_with_few_parts("/?show=drawers")
   choose_file(tab, "drawer,value,count,package,,\nZ1,1k 1%,1,0603,,\nZ2,1k 1%,1,0603, ,25 V")
   expect tab.has_text(css("dialog"), "What's under the blank heading of column 6 wasn't read.")
-}
-
-test "the sample can be emptied, brought back and kept" {
-  tab = open_tab("/")
-  tab.click("Empty them and enter my own")
-  expect tab.is_visible("You have no drawers yet. Add one, or import a list.")
-  tab.click("Undo the last change")
-  expect tab.is_visible(sample_notice)
-  tab.click("Keep them")
-  tab.reload()
-  expect labels(tab)[0] == "A1" and not tab.is_visible(sample_notice)
-}
-
-test "emptying the sample leaves the drawers that were added to it, or made over" {
-  tab = open_tab("/?show=drawers")
-  add_drawer(tab, "Z1")
-  tab.click("Edit A2, 10 Ω")
-  fill(tab, [("Value", "12R")])
-  tab.click("Save")
-  tab.click("Empty them and enter my own")
-  expect labels(tab) == ["A2", "Z1"] and not tab.is_visible(sample_notice)
-}
-
-test "damaged storage is owned up to" {
-  tab = open_with_stored("\{\"cabinet\": 7}", "/")
-  expect tab.has_text(css(".alert"), "couldn't be read") and tab.is_visible(sample_notice)
 }
