@@ -163,6 +163,11 @@ pub fn reasons(tab: BrowserTab) -> List<Text> { tab.texts(css(".no-match p > spa
 // The drawers on the page of the table that's showing.
 pub fn labels(tab: BrowserTab) -> List<Text> { tab.texts(css("tbody .drawer-tag")) }
 
+// One column of that table, counting from 1.
+pub fn column(tab: BrowserTab, number: Int) -> List<Text> {
+  tab.texts(css("tbody tr > :nth-child({number})"))
+}
+
 // Each line's name and value.
 pub fn headings(tab: BrowserTab) -> List<Text> { tab.texts(css(".line > header h3")) }
 

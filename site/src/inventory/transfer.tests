@@ -1,7 +1,5 @@
 import test_tabs { BoundingBox, BrowserTab, becomes_true, css, open_tab }
-import ../helpers {
-  choose_file, labels, open_with_few_parts, sample_notice, stored, whole_milliohms,
-}
+import ../helpers { choose_file, labels, open_with_few_parts, sample_notice, stored, whole_milliohms }
 import ../notation/markings
 import ../notation/quantities { amount_text }
 import ../rules/units { Kind }
