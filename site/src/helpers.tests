@@ -80,6 +80,8 @@ pub const write_percent =
 
 pub const write_watts = "Write the unit of a power above 10, as in 100 mW or 25 W."
 
+pub const write_a_count = "Give a whole number, from 0 to a million."
+
 const unit_words = ["Ω", "kΩ", "K", "nF", "µF", "mW", "W", "V", "mm"]
 
 // `texts` turns a no-break space into a plain one, and `has_text` tells the two apart.

@@ -101,3 +101,12 @@ test "a search's allowed error may be a bare number below 1" {
   tab.type("Allowed error", "0.5")
   expect tab.texts(css(".results h2")) == ["1 kΩ ±0.5%"]
 }
+
+test "a lopsided error needs its slash, but may be turned round or go past 100%" {
+  tab = search_for("4k7", "+80-20")
+  expect tab.is_visible("Give a percentage below 100.") and listed(tab) == []
+  tab.type("Allowed error", "-20/+80")
+  expect tab.texts(css(".results h2")) == ["4.7 kΩ +80/−20%"]
+  tab.type("Allowed error", "+200/-20")
+  expect tab.texts(css(".results h2")) == ["4.7 kΩ +200/−20%"]
+}

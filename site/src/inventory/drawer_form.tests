@@ -1,6 +1,7 @@
-import test_tabs { BrowserTab, css }
+import test_tabs { BrowserTab, css, open_tab }
 import ../helpers {
-  column, fill, labels, open_with_few_parts, stored, whole_milliohms, write_percent, write_watts,
+  column, fill, labels, open_with_few_parts, stored, whole_milliohms, write_a_count, write_percent,
+  write_watts,
 }
 
 with test_tabs
@@ -161,4 +162,32 @@ test "the form takes a likely bare figure, and any figure with its unit" {
   tab.click("Edit A2, 2 kΩ")
   tab.click("Save")
   expect tab.count(css("dialog")) == 0 and stored(tab) == before
+}
+
+test "each of four wrong fields shows its own reason, and nothing is saved" {
+  tab = open_tab("/?show=drawers")
+  before = stored(tab)
+  tab.click("Edit A1, 1 Ω")
+  fill(tab, [("Value", "1m5"), ("Tolerance", "0.5"), ("Rated power", "100"), ("How many", "few")])
+  tab.click("Save")
+  expect tab.count(css("dialog .danger")) == 4 and stored(tab) == before
+  for (field, reason) in [
+    ("Value", whole_milliohms),
+    ("Tolerance", write_percent),
+    ("Rated power", write_watts),
+    ("How many", write_a_count),
+  ] {
+    expect tab.texts(css("dialog input[aria-label='{field}'] + .danger")) == [reason]
+  }
+}
+
+test "a drawer's tolerance may be lopsided with no slash, but not turned round or past 100%" {
+  tab = open_tab("/?show=drawers")
+  tab.click("Edit A1, 1 Ω")
+  fill(tab, [("Tolerance", each("-20/+80", "+200/-20"))])
+  tab.click("Save")
+  expect tab.has_text(css("dialog .danger"), "Give a tolerance") and column(tab, 4)[0] == "±5%"
+  fill(tab, [("Tolerance", "+80-20")])
+  tab.click("Save")
+  expect column(tab, 4)[0] == "+80/−20%"
 }

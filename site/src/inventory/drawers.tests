@@ -1,4 +1,4 @@
-import test_tabs { css }
+import test_tabs { css, open_tab }
 import ../helpers { column, fill, labels, listed, open_with_drawers, open_with_few_parts }
 
 with test_tabs
@@ -41,6 +41,16 @@ test "the table keeps its order while it's searched" {
   expect labels(tab) == ["A2", "A10", "B2", "A1", "B1", "A3"]
   tab.type("Search", "resistor")
   expect labels(tab) == ["A2", "A10", "A1", "A3"]
+}
+
+test "sorting by value keeps the two kinds apart" {
+  tab = open_tab("/?show=drawers")
+  tab.click(css("th button", text: "Value"))
+  expect tab.texts(css(".contents strong"))[..3] == ["1 Ω", "10 Ω", "22 Ω"]
+  tab.click(css("th button", text: "Value"))
+  values = tab.texts(css(".contents strong"))
+  expect values[0] == "470 µF" and values[17..19] == ["10 pF", "1 MΩ"]
+  expect values[..18].all(value => value.ends_with("F"))
 }
 
 test "a new drawer is searched at once" {

@@ -1,5 +1,5 @@
 import test_tabs { css, open_tab }
-import ../helpers { add_drawer, fill, labels, open_with_stored, sample_notice }
+import ../helpers { add_drawer, column, fill, labels, open_with_stored, sample_notice, set_count }
 
 with test_tabs
 
@@ -22,6 +22,14 @@ test "emptying the sample leaves the drawers that were added to it, or made over
   tab.click("Save")
   tab.click("Empty them and enter my own")
   expect labels(tab) == ["A2", "Z1"] and not tab.is_visible(sample_notice)
+}
+
+test "emptying the sample leaves a drawer whose count was raised, but not one that was lowered" {
+  tab = open_tab("/")
+  set_count(tab, "A1, 1 Ω", 3)
+  set_count(tab, "A2, 10 Ω", 7)
+  tab.click("Empty them and enter my own")
+  expect labels(tab) == ["A2"] and column(tab, 7) == ["7"]
 }
 
 test "damaged storage is owned up to" {

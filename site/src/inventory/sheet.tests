@@ -1,4 +1,4 @@
-import ../helpers { write_percent, write_watts }
+import ../helpers { whole_milliohms, write_a_count, write_percent, write_watts }
 import ../notation/markings
 import ../notation/typing { Typing, by_keys }
 import ../rules/cabinet { Count }
@@ -54,8 +54,7 @@ test "a comma before three digits is refused in a voltage, and groups thousands 
 test "a mistake is reported with its line" {
   header = "drawer,value,count,package\n"
   expect complaint("") == "There's no column called “drawer”."
-  expect complaint("{header}A1,1k 1%,1,0603\nA2,1k 1%,few,0603")
-    == "Line 3: Give a whole number, from 0 to a million."
+  expect complaint("{header}A1,1k 1%,1,0603\nA2,1k 1%,few,0603") == "Line 3: {write_a_count}"
   expect complaint("{header}A1,104J,1,0603") == "Line 2: The kind has to be resistor or capacitor."
   expect complaint("{header}A1,1k 1%,1,crate")
     .starts_with("Line 2: The package has to be one of: 0402,")
@@ -119,4 +118,33 @@ test "a likely bare figure is taken, and so is any with its unit, also from an e
   part = drawers[0].part
   expect part.tolerance.below == below and part.tolerance.above == above
   expect part.max_power == milliwatts * 1000 and read(write(drawers)) == drawers
+}
+
+fn file_with(row: Str) -> Text {
+  "drawer,kind,value,tolerance,count,package,voltage,power\n{row}"
+}
+
+test "a row with several mistakes is refused for just the first" {
+  (row, reason) = each(
+    ("S1,resistor,1m5,0.5,few,small can,,100", "That package doesn't suit this kind of part."),
+    ("S1,resistor,1m5,0.5,few,1206,,100", whole_milliohms),
+    ("S1,resistor,1M5,0.5,few,1206,,100", write_percent),
+    ("S1,resistor,1M5,1,few,1206,,100", write_watts),
+    ("S1,resistor,1M5,1,few,1206,,1", write_a_count),
+  )
+  expect complaint(file_with(row)) == "Line 2: {reason}"
+}
+
+test "a blank kind is refused if the value and the package suit both, even as a refused value" {
+  expect complaint(file_with("S1,,0.5 mΩ,1%,4,1206,,")) == "Line 2: {whole_milliohms}"
+  expect complaint(file_with(each("S1,,1m5,1%,4,1206,50,", "S1,,104K100,,4,1206,,")))
+    == "Line 2: The kind has to be resistor or capacitor."
+}
+
+test "a blank kind is a capacitor if only a capacitor has that package" {
+  can = read(file_with("S1,,1m5,20%,4,large can,16,"))[0].part
+  expect can.kind == :capacitor and can.amount == 1_500_000_000_000
+  film = read(file_with("S1,,104K100,,4,film box,,"))[0].part
+  expect film.kind == :capacitor and film.amount == 100_000_000
+  expect (film.tolerance.below, film.tolerance.above, film.max_voltage) == (1000, 1000, 100_000)
 }

@@ -1,5 +1,8 @@
 import test_tabs { BrowserTab, css, open_tab, wait }
-import ../helpers { add_drawer, change_unheard, import_drawers, labels, list_of, listed, open_list, open_with, open_with_few_parts, save_elsewhere, saved_in, set_count, set_places, stock_of, stored }
+import ../helpers {
+  add_drawer, change_unheard, import_drawers, labels, list_of, listed, open_list, open_with,
+  open_with_few_parts, save_elsewhere, saved_in, set_count, set_places, stock_of, stored,
+}
 import ../rules/units { Allowance }
 
 with test_tabs
@@ -67,6 +70,19 @@ test "a form that's left open doesn't save over a drawer that was imported meanw
   import_drawers(other, "drawer,value,count,package\nZ1,9k 1%,5,0603")
   editing.click("Save")
   expect labels(other) == ["Z1"]
+}
+
+test "a part that another tab has taken, unheard, isn't taken again" {
+  tab = open_tab("/?kind=capacitor&wanted=470u&error=20&volts=5")
+  change_unheard(tab, other => {
+    other.visit("/?kind=capacitor&wanted=470u&error=20&volts=5")
+    other.click("Take 470 µF")
+  })
+
+  tab.click(css(".match button", text: "Take it"))
+  expect tab.is_visible("Those parts aren't in your drawers any more.")
+  expect tab.is_visible("Nothing in your drawers passes") and listed(tab) == []
+  expect tab.is_disabled("Undo the last change")
 }
 
 const not_undone = "Nothing was undone, since another tab has made a change after yours."

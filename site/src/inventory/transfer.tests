@@ -1,5 +1,7 @@
 import test_tabs { BoundingBox, BrowserTab, becomes_true, css, open_tab }
-import ../helpers { choose_file, labels, open_with_few_parts, sample_notice, stored, whole_milliohms }
+import ../helpers {
+  choose_file, labels, open_with_few_parts, sample_notice, stored, whole_milliohms,
+}
 import ../notation/markings
 import ../notation/quantities { amount_text }
 import ../rules/units { Kind }
@@ -215,6 +217,13 @@ test "a bad file changes nothing" {
   )
   choose_file(tab, bytes)
   expect tab.is_visible("Nothing was imported. {unbroken(reason)}") and labels(tab).size == 6
+  expect question(tab) == []
+}
+
+test "a file of more than 2,000,000 bytes is refused, though its rows are good" {
+  tab = open_tab("/?show=drawers")
+  import_rows(tab, "A1,resistor,1k,1%,5,0805,\n".repeat(76_922))
+  expect tab.is_visible("Nothing was imported. That file is too large to be a list of drawers.")
   expect question(tab) == []
 }
 

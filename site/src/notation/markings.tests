@@ -88,6 +88,7 @@ test "a text with two meanings gives both, the likelier first" {
   expect meanings("100G", :resistor) == ["100 GΩ", "10 Ω"]
   expect meanings("103 GΩ", :resistor) == ["103 GΩ"]
   expect meanings("1m", :resistor) == ["0.001 Ω", "1 MΩ"]
+  expect meanings("106m", :resistor) == ["0.106 Ω", "106 MΩ", "10 MΩ"]
   expect meanings("1M", :resistor) == ["1 MΩ"]
   expect meanings("47", :capacitor) == ["47 pF", "47 µF"]
   expect meanings("1mF", :capacitor) == ["1000 µF", "1 µF"]
