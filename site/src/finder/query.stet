@@ -2,7 +2,6 @@
 import ../notation/decimals
 import ../notation/markings
 import ../notation/quantities
-import ../notation/reading { Reading }
 import ../notation/spellings { spells }
 import ../rules/judge { Limits, PartCount, Request }
 import ../rules/space { Space }
@@ -82,15 +81,3 @@ pub proof fn spelling_makes_no_difference(query: Query, other: Text, amount: Amo
 
 // A side of the gap can be left blank.
 pub fn is_side(text: Str) -> Bool { text.is_blank() or quantities.read_length(text) is not none }
-
-// What else a value might mean, on this kind of part or on the other.
-pub fn other_readings(value: Str, kind: Kind) -> List<Reading> {
-  var others = markings.readings(value, kind)
-  if not others.is_empty() { _ = others.remove(0) }
-  if markings.splits_a_milliohm(value) and markings.as_megohms(value) is some(megohms) {
-    others.push(megohms)
-  }
-
-  if markings.read(value, kind.other()) is some(other) { others.push(other) }
-  others
-}

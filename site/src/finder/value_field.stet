@@ -6,7 +6,6 @@ import ../notation/reading { Reading }
 import ../notation/typing { Typing }
 import ../rules/units { Allowance, Kind }
 import ./band_picker { BandPicker }
-import ./query { other_readings }
 
 table Example | text: Str                | kind: Kind | error: Str {
   letter_code | "4k7"                    | :resistor  | "2"
@@ -18,7 +17,7 @@ table Example | text: Str                | kind: Kind | error: Str {
 
 pub view ValueField(edit kind: Kind, edit text: Text, edit error: Text) {
   var typing = Typing()
-  live reading = markings.read(@text, @kind)
+  live verdict = markings.interpret(@text, @kind)
   live is_short_of_bands = (bands.parse(@text.lower_ascii())?.size else 3) < 3
 
   fn write(typed: Str) {
@@ -58,26 +57,24 @@ pub view ValueField(edit kind: Kind, edit text: Text, edit error: Text) {
       spellcheck="false"
       aria-describedby="reading"
       class.long={@text.size > 16}
-      aria-invalid={@reading is none and not @is_short_of_bands}
+      aria-invalid={@verdict is not :taken(_, _) and not @is_short_of_bands}
     />
     <p id="reading" aria-live="polite">
-      if @reading is some(reading) {
-        "Read as "
-        <strong>{unbroken(amount_text(@kind, reading.amount))}</strong>
-        ", from {reading.notation.label}. "
-        <MarkedTolerance reading={reading} error={edit @error}/>
-      } else if @text.is_blank() {
-        "Type what's on the part, or on the schematic."
-      } else if @is_short_of_bands {
-        "Keep going: a resistor has at least three bands."
-      } else if markings.splits_a_milliohm(@text) {
-        <span class="danger">{markings.milliohm_rule}</span>
-      } else {
-        <span class="danger">"That doesn't read as a {@kind.name}'s value."</span>
+      match @verdict {
+        :taken(reading, _) => {
+          "Read as "
+          <strong>{unbroken(amount_text(@kind, reading.amount))}</strong>
+          ", from {reading.notation.label}. "
+          <MarkedTolerance reading={reading} error={edit @error}/>
+        }
+        :split_milliohm(_) => <span class="danger">{markings.milliohm_rule}</span>
+        :unreadable if @text.is_blank() => "Type what's on the part, or on the schematic."
+        :unreadable if @is_short_of_bands => "Keep going: a resistor has at least three bands."
+        :unreadable => <span class="danger">"That doesn't read as a {@kind.name}'s value."</span>
       }
     </p>
     <div class="suggestions">
-      others = other_readings(@text, @kind)
+      others = markings.alternatives(@text, @kind)
       if others.is_empty() {
         "Try"
         for example in Example.all {

@@ -4,10 +4,11 @@ import icons { Icon }
 import extra/data_table { DataTable, Query }
 import ../drawing/part_art { PartArt }
 import ../notation/codes
-import ../notation/markings
+import ../notation/markings { Verdict }
 import ../notation/prefixed { letter_code }
 import ../notation/quantities { amount_text, power_text, tolerance_text, unbroken, voltage_text }
-import ../rules/cabinet { Drawer, Opened }
+import ../rules/cabinet { Cabinet, Drawer, Opened }
+import ../rules/units { Kind }
 import ./drawer_form { Draft, DrawerForm }
 import ./entry { Entry }
 import ./store
@@ -31,13 +32,18 @@ pub Row is fields.Fields
 // This is above any Amount, so that sorting by value keeps the two kinds apart.
 const kind_step = 2_000_000_000_000_000
 
+fn rows_of(cabinet: Cabinet, search: Str) -> List<Row> {
+  verdicts = Kind.all.map(kind => markings.interpret(search, kind))
+  cabinet.drawers.map((id, drawer) => row_of(id, drawer, search, verdicts[Int(drawer.part.kind)]))
+}
+
 // The table compares texts, so a row takes on the text that's searched for if that means its value.
-fn row_of(id: Int, drawer: Drawer, search: Str) -> Row {
+fn row_of(id: Int, drawer: Drawer, search: Str, verdict: Verdict) -> Row {
   part = drawer.part
   (kind, amount, volts) = (part.kind, part.amount, voltage_text(part.max_voltage))
 
-  // It also ignores case, so it would find "1M5" by "1m5".
-  is_milli = kind == :resistor and markings.as_megohms(search) is not none
+  // It also ignores case, so a row's own spellings are left out if the search's case matters.
+  is_cased = verdict.others().any(it => it.kind == kind and it.notation == :miscased)
   letters = letter_code(kind, amount)
   written = "{amount_text(kind, amount)} {letters} {letters.replace("µ", "u")}"
   Row {
@@ -46,9 +52,9 @@ fn row_of(id: Int, drawer: Drawer, search: Str) -> Row {
     kind: kind.title,
     order: Int(kind) * kind_step + amount,
     spellings: [
-      if is_milli { "" } else { written },
+      if is_cased { "" } else { written },
       codes.digit_code(kind, amount) else "",
-      if markings.read(search, kind)?.amount == amount { search } else { "" },
+      if verdict is :taken(reading, _) and reading.amount == amount { search } else { "" },
     ].join(" "),
     tolerance: tolerance_text(part.tolerance),
     rating: if part.max_power is some(power) { "{power_text(power)}, {volts}" } else { volts },
@@ -71,7 +77,7 @@ pub view Drawers() {
     data_table.actions_column("Change", width: 96),
   ]
   live table = data_table.table(
-    store.owned.drawers.map((id, drawer) => row_of(id, drawer, @query.search)),
+    rows_of(store.owned, @query.search),
     row => "{row.id}",
     @columns,
     @query,

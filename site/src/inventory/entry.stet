@@ -95,8 +95,8 @@ pub fn Entry.problems(self) -> List<Problem> {
 
   Problem.all.filter(problem => match problem {
     :label => @read_label() is none
-    :value => @reading() is none and not markings.splits_a_milliohm(@value)
-    :milliohms => @reading() is none and markings.splits_a_milliohm(@value)
+    :value => markings.interpret(@value, @kind) is :unreadable
+    :milliohms => markings.interpret(@value, @kind) is :split_milliohm(_)
     :tiny_can => @is_tiny_can()
     :tolerance => @read_tolerance() is none and not @tolerance_needs_unit()
     :bare_tolerance => @tolerance_needs_unit()

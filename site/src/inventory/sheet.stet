@@ -135,7 +135,7 @@ fn kind_in(row: csv.Reader, package: Package) -> Kind? {
 
   value = cell(row, "value")
   suited = Kind.all.filter(kind => package.suits(kind))
-  readable = suited.filter(kind => markings.is_written_for(value, kind))
+  readable = suited.filter(kind => markings.interpret(value, kind).kind() == kind)
   if readable.size > 1 { none } else { readable.first() else suited[0] }
 }
 

@@ -1,4 +1,5 @@
-// Works out what someone means by a value, however it's written.
+// The one place that says what a value may mean, however it's written, or why it's refused. bands,
+// prefixed and codes each read one notation, and this file puts their readings in order.
 import unicode
 import ../rules/units { Amount, Kind, Millivolts, Tolerance }
 import ./bands
@@ -8,6 +9,58 @@ import ./prefixed
 import ./quantities
 import ./reading { Reading, leads_with }
 import ./spellings { has_ratings_or_commas, in_ascii, is_backward_color_code, spells }
+
+// What a text comes to, on one kind of part.
+pub type Verdict =
+  | taken(reading: Reading, others: List<Reading>)
+  | split_milliohm(megohms: Reading)
+  | unreadable
+
+// Why a resistor's value such as "1.5 mΩ" is refused. With a capital, it would be its `megohms`.
+pub const milliohm_rule =
+  "A small m is milli, and values go in whole milliohms. Megohms take a capital M."
+
+pub fn interpret(text: Str, kind: Kind) -> Verdict {
+  found = readings(text, kind)
+  if not found.is_empty() { return :taken(found[0], found[1..]) }
+
+  megohms = prefixed.as_megohms(split_ratings(respell(text)).0) else return :unreadable
+
+  // Even with Capacitor chosen, "1.5 mΩ" is told about its m. But "2 mΩ" is just the wrong kind.
+  if kind == :capacitor and read(text, :resistor) is not none { return :unreadable }
+  :split_milliohm(megohms)
+}
+
+// The kind of part that the text is written for, even if it's refused.
+pub fn Verdict.kind(self) -> Kind? {
+  match self {
+    :taken(reading, _) | :split_milliohm(reading) => reading.kind
+    :unreadable => none
+  }
+}
+
+// The meanings that are only offered, and never taken.
+pub fn Verdict.others(self) -> List<Reading> {
+  match self {
+    :taken(_, others) => others
+    :split_milliohm(megohms) => [megohms]
+    :unreadable => []
+  }
+}
+
+// What else the text might mean: all of its others on this kind of part, and one on the other kind.
+pub fn alternatives(text: Str, kind: Kind) -> List<Reading> {
+  (here, there) = (interpret(text, kind), interpret(text, kind.other()))
+  match there {
+    :taken(reading, _) | :split_milliohm(reading) if there != here => here.others() + [reading]
+    else => here.others()
+  }
+}
+
+// The chosen kind if the text is written for it, or else the other if the text is taken on that.
+pub fn kind_of(text: Str, chosen: Kind) -> Kind? {
+  if interpret(text, chosen).kind() == chosen { chosen } else { read(text, chosen.other())?.kind }
+}
 
 // Every value that the text could stand for on this kind of part, the likeliest first.
 pub fn readings(text: Str, kind: Kind) -> List<Reading> {
@@ -31,8 +84,8 @@ pub fn readings(text: Str, kind: Kind) -> List<Reading> {
   written = prefixed.read(value, kind)
   coded = codes.read(value.lower_ascii(), kind)
 
-  var in_order = if looks_coded(value, kind) { coded + written } else { written + coded }
-  if less_likely(value, kind) is some(other) { in_order.push(other) }
+  usual = if looks_coded(value, kind) { coded + written } else { written + coded }
+  in_order = with_second_meaning(usual, value, kind)
   prove every amount: Amount {
     if spells(text, kind, amount) { leads_with(in_order, amount) }
   }
@@ -57,28 +110,6 @@ pub fn read(text: Str, kind: Kind) -> Reading? {
   readings(text, kind).first()
 }
 
-// What a resistor's value would be if its small "m" were a capital.
-pub fn as_megohms(text: Str) -> Reading? { prefixed.as_megohms(split_ratings(respell(text)).0) }
-
-// Whether it's a resistor's value such as "1.5 mΩ", which is refused for the reason below.
-pub fn splits_a_milliohm(text: Str) -> Bool {
-  as_megohms(text) is not none and read(text, :resistor) is none
-}
-
-pub const milliohm_rule =
-  "A small m is milli, and values go in whole milliohms. Megohms take a capital M."
-
-// Whether the text is written as a value of this kind of part, even if it's too fine to be taken.
-pub fn is_written_for(text: Str, kind: Kind) -> Bool {
-  read(text, kind) is not none or (kind == :resistor and splits_a_milliohm(text))
-}
-
-// The kind of part that the text names. It stays as it was unless only the other kind makes sense.
-pub fn kind_of(text: Str, current: Kind) -> Kind {
-  is_other = not is_written_for(text, current) and read(text, current.other()) is not none
-  if is_other { current.other() } else { current }
-}
-
 // Someone who types "470" most likely wants 470, but "472" is surely a code. With a letter, "104K"
 // is a code on a capacitor, and 104 kΩ on a resistor. But nobody makes 103 GΩ, so "103G" is a code.
 fn looks_coded(value: Str, kind: Kind) -> Bool {
@@ -86,12 +117,20 @@ fn looks_coded(value: Str, kind: Kind) -> Bool {
   kind == :capacitor or codes.ends_in_a_tolerance(value.lower_ascii())
 }
 
-// A meaning that's only ever offered after the usual one.
-fn less_likely(value: Str, kind: Kind) -> Reading? {
-  match kind {
-    :resistor => codes.as_ohms(value.lower_ascii())
+// "2m" may be 2 MΩ, since people don't always keep to the case. "47E" may be 47 Ω, and the 16 of
+// "10u16" may be a voltage.
+fn with_second_meaning(take usual: List<Reading>, value: Str, kind: Kind) -> List<Reading> {
+  // It never stands in for the usual meaning, even where that's refused.
+  claim result.first() == old usual.first()
+
+  if usual.is_empty() { return usual }
+  second = match kind {
+    :resistor => prefixed.as_megohms(value) else codes.as_ohms(value.lower_ascii())
     :capacitor => prefixed.as_whole_microfarads(value)
   }
+
+  if second is some(reading) { usual.insert(1, reading) }
+  usual
 }
 
 // Unicode has two omegas and two mus, and each is typed as whichever the keyboard has.

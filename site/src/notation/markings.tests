@@ -69,7 +69,15 @@ test "small and large values" {
 
 test "a small m is milli with a comma too" {
   expect meanings("1,500 mΩ", :resistor) == ["1.5 Ω", "1.5 GΩ"]
-  expect meanings("1,5 mΩ", :resistor) == [] and splits_a_milliohm("1,5 mΩ")
+  expect meanings("1,5 mΩ", :resistor) == []
+    and interpret("1,5 mΩ", :resistor) is :split_milliohm(_)
+}
+
+test "a split milliohm is the reason on either kind of part, and its megohms are offered once" {
+  kind = each(Kind.all)
+  expect interpret("1.5 mΩ", kind) is :split_milliohm(Reading { amount: 1_500_000_000, .. })
+  expect alternatives("1.5 mΩ", kind).map(it => it.amount) == [1_500_000_000]
+  expect interpret("2 mΩ", :capacitor) == :unreadable and interpret("what", kind) == :unreadable
 }
 
 test "EIA-96 codes" {
@@ -230,7 +238,8 @@ test "nonsense, zero and values out of range are refused" {
 test "the kind only changes for a text that needs it" {
   expect kind_of(each("100nF", "1mF", ".1MF", "22J"), :resistor) == :capacitor
   expect kind_of(each("4k7", "10k", "1M", "22K", ".047K"), :capacitor) == :resistor
-  expect kind_of(each("104", "", "what"), :capacitor) == :capacitor
+  expect kind_of("104", :capacitor) == :capacitor
+  expect kind_of(each("", "what", "1.5 mΩ"), :capacitor) is none
 }
 
 test "any value reads back from each way of writing it" (kind: Kind, amount: Amount) {

@@ -96,12 +96,6 @@ pub fn read(text: Str, kind: Kind) -> List<Reading> {
     found.push(read_prefixed(number, prefix.places, tail, kind) else continue)
   }
 
-  // People don't always keep to the case, so megohms may follow milliohms, but never stand in for
-  // them.
-  if kind == :resistor and not found.is_empty() and as_megohms(text) is some(other) {
-    found.push(other)
-  }
-
   found
 }
 
@@ -109,7 +103,8 @@ pub fn read(text: Str, kind: Kind) -> List<Reading> {
 pub fn as_megohms(text: Str) -> Reading? {
   (number, rest) = decimals.split_number(text)
   if is_in_farads(rest) { return none }
-  read_prefixed(number, 9, try after_prefix(rest, "m"), :resistor)
+  reading = try read_prefixed(number, 9, try after_prefix(rest, "m"), :resistor)
+  Reading { ..reading, notation: :miscased }
 }
 
 // The microfarads that a capacitor's value may be instead, since the 16 of "10u16" may be its

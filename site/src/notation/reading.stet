@@ -8,6 +8,7 @@ pub table Notation | label: Str {
   digit_code       | "digits and a count of zeros"
   eia_96           | "an EIA-96 code"
   color_bands      | "color bands"
+  miscased         | "a prefix in the wrong case"
 }
 
 // One thing that a text could mean. Some markings also give the part's tolerance or voltage.

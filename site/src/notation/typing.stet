@@ -12,12 +12,7 @@ pub fn Typing.new() -> Typing { Typing {} }
 pub fn Typing.kind_after(edit self, text: Str, current: Kind) -> Kind {
   is_switched = @switched_at is some(start) and text.starts_with(start)
   chosen = if is_switched { current.other() } else { current }
-  kind = if markings.is_written_for(text, chosen) {
-    chosen
-  } else {
-    markings.kind_of(text, current)
-  }
-
+  kind = markings.kind_of(text, chosen) else current
   @switched_at = if kind == chosen { none } else { copy text }
   kind
 }

@@ -19,7 +19,7 @@ test "a marking ends up as the same kind of part, whether it's typed or pasted" 
   for number in numbers {
     for ending in endings {
       text = "{start}{number}{ending}"
-      pasted = markings.kind_of(text, chosen)
+      pasted = markings.kind_of(text, chosen) else chosen
       if markings.read(text, pasted) is none { continue }
       var typing = Typing()
       expect (text, by_keys(edit typing, text, chosen)) == (text, pasted)
@@ -31,6 +31,7 @@ test "the next value starts from the kind that the last one ended as" {
   var typing = Typing()
   expect by_keys(edit typing, "100nF", :resistor) == :capacitor
   expect by_keys(edit typing, "104", :capacitor) == :capacitor
+  expect typing.kind_after(each("", "what"), :capacitor) == :capacitor
 }
 
 test "the kind doesn't flicker while the rest of a marking is typed" {
