@@ -1,5 +1,7 @@
 import test_tabs { BrowserTab, css, open_tab, wait }
-import ./helpers { choose_file, expect_tied_units, listed, open_list, open_with_drawers, open_with_few_parts }
+import ./helpers {
+  choose_file, expect_tied_units, listed, open_list, open_with_drawers, open_with_few_parts,
+}
 
 with test_tabs
 

@@ -1,5 +1,8 @@
 import test_tabs { BrowserTab, css, open_tab }
-import ../helpers { add_line, change_unheard, details, drawers_in, fill, filled, headings, hopeless, open_list, places_in, set_count, stock_of, stored, to_buy, to_open }
+import ../helpers {
+  add_line, change_unheard, details, drawers_in, fill, filled, headings, hopeless, open_list,
+  places_in, set_count, stock_of, stored, to_buy, to_open,
+}
 
 with test_tabs
 

@@ -1,5 +1,7 @@
 import test_tabs { BrowserTab, css, open_tab }
-import ../helpers { add_line, details, headings, import_drawers, labels, open_with_stored, set_places }
+import ../helpers {
+  add_line, details, headings, import_drawers, labels, open_with_stored, set_places,
+}
 
 with test_tabs
 

@@ -1,5 +1,8 @@
 import test_tabs { becomes_true, css, open_tab, wait }
-import ../helpers { add_line, drawers_in, expect_tied_units, filled, hopeless, list_of, open_list, open_with, places_in, save_elsewhere, set_count, to_buy, to_open }
+import ../helpers {
+  add_line, drawers_in, expect_tied_units, filled, hopeless, list_of, open_list, open_with,
+  places_in, save_elsewhere, set_count, to_buy, to_open,
+}
 import ../inventory/store { Saved }
 import ../planner/draft { crowded_list, thinned }
 

@@ -1,5 +1,8 @@
 import test_tabs { BrowserTab, css }
-import ../helpers { change_unheard, filled, import_drawers, open_list, places_in, set_count, set_places, stock_of, stored, to_buy, to_open }
+import ../helpers {
+  change_unheard, filled, import_drawers, open_list, places_in, set_count, set_places, stock_of,
+  stored, to_buy, to_open,
+}
 
 with test_tabs
 
