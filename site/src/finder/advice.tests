@@ -1,3 +1,4 @@
+import ../rules/effort { unbounded }
 import ../rules/model
 import ../rules/sketches { Sketch, drawer_for, request_for }
 import ../rules/units { Kind }
@@ -39,6 +40,5 @@ test "the advice is what trying everything gives" (kind: Kind, owned: [Sketch; 3
     if all.any(it => model.passes(it, easier, cabinet)) { expected.push(obstacle) }
   }
 
-  var effort = Effort { left: Int.max_value() }
-  expect obstacles(request, cabinet, edit effort) == expected
+  expect unbounded(effort => obstacles(request, cabinet, edit effort)) == expected
 }

@@ -1,15 +1,12 @@
 // All that the search screen shows for one request. Only this file can make an Outcome.
 import ../rules/cabinet { Cabinet }
-import ../rules/effort { Effort, Exhausted }
+import ../rules/effort { Effort, Exhausted, quick_steps, unbounded }
 import ../rules/judge { Match, Request, is_sound }
 import ../rules/search { search_within }
 import ./advice { Obstacle }
 
 // How many matches of each size there can be.
 const longest = 10
-
-// On a desktop these take about 50 ms.
-const quick_steps = 15_000_000
 
 // `request` and `cabinet` are what it was found for. It has `obstacles` only if nothing passes.
 pub type Outcome {
@@ -28,18 +25,18 @@ pub fn Outcome.is_for(self, request: Request, cabinet: Cabinet) -> Bool {
 pub fn quick(request: Request, cabinet: Cabinet) -> Outcome? {
   claim if result is some(outcome) { outcome.is_for(request, cabinet) }
 
-  find(request, cabinet, quick_steps) catch _ { return none }
+  var effort = Effort { left: quick_steps }
+  find(request, cabinet, edit effort) catch _ { return none }
 }
 
 // The same outcome, however long it takes.
 pub fn thorough(request: Request, cabinet: Cabinet) -> Outcome {
   claim result.is_for(request, cabinet)
 
-  find(request, cabinet, Int.max_value()) catch _ { panic("no search takes so many steps") }
+  unbounded(effort => find(request, cabinet, edit effort))
 }
 
-fn find(request: Request, cabinet: Cabinet, steps: Int) -> Outcome fails Exhausted {
-  var effort = Effort { left: steps }
+fn find(request: Request, cabinet: Cabinet, edit effort: Effort) -> Outcome fails Exhausted {
   matches = search_within(request, cabinet, longest, edit effort)
   obstacles = if matches.is_empty() { advice.obstacles(request, cabinet, edit effort) } else { [] }
   Outcome { request, cabinet, matches, obstacles }

@@ -1,10 +1,10 @@
 // Proposes an arrangement for each place. plan.stet has the last word on whether they'll do.
 import ../rules/cabinet { Cabinet }
+import ../rules/effort { Effort, Exhausted, unbounded }
 import ../rules/hunt
 import ../rules/judge { Arrangement, Request }
 import ../rules/units { Kind }
 import ./allot { Choice, Puzzle, allot }
-import ../rules/effort { Effort, Exhausted }
 import ./supply { Supply }
 
 // `chosen` has what each request's places get, in their order, and any further ones are empty.
@@ -85,9 +85,9 @@ fn Draft.fill_up(edit self, places: [Request], cabinet: Cabinet) {
 // Triples take far the longest, so they're only looked for if nothing smaller passes.
 fn first_card(request: Request, cabinet: Cabinet) -> Arrangement? {
   for max_parts in 1..=request.max_parts {
-    if hunt.propose(Request { ..request, max_parts }, cabinet, 1).first() is some(card) {
-      return card
-    }
+    narrowed = Request { ..request, max_parts }
+    cards = unbounded(effort => hunt.propose(narrowed, cabinet, 1, edit effort))
+    if cards.first() is some(card) { return card }
   }
 
   none

@@ -121,7 +121,7 @@ fn chosen_for(places: [Request], draft: Draft) -> List<Arrangement?> {
 test "fetching as it goes gives what knowing every arrangement does" (seed: u16, kind: Kind) {
   set_time_limit(120s)
   (places, cabinet) = (crowded_list(seed, kind, 10), thinned(2))
-  listed = places.map(request => hunt.propose(request, cabinet, 100_000))
+  listed = places.map(request => unbounded(it => hunt.propose(request, cabinet, 100_000, edit it)))
 
   // Here each place is a group of its own, and nothing is left out of its options.
   puzzle = Puzzle {

@@ -1,11 +1,11 @@
 // A plan for the repair list. Drafts only propose, and this file alone can make a Plan.
 import ../rules/cabinet { Cabinet, Pick, owns }
+import ../rules/effort { quick_steps }
 import ../rules/judge { Match, Request, is_sound, judge }
 import ../rules/repair { Line, Repair, Taken, Want }
 import ./draft { Draft }
 
-// Each kind of part gets this many steps. On a desktop they take about 50 ms, and about 2 s.
-const quick_steps = 15_000_000
+// In a thorough plan, each kind of part gets this many steps. On a desktop they take about 2 s.
 const most_steps = 600_000_000
 
 // What one line gets. Its first places are `filled`, and the rest are empty. It's hopeless if

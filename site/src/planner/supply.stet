@@ -1,10 +1,10 @@
 // The arrangements that pass one request, in the search's order. There may be millions, so they're
 // fetched only as far as a plan turns out to need them.
 import ../rules/cabinet { Cabinet }
+import ../rules/effort { Effort, Exhausted }
 import ../rules/hunt
 import ../rules/judge { Arrangement, Request }
 import ./allot { Option }
-import ../rules/effort { Effort, Exhausted }
 
 const first_limit = 24
 
@@ -30,8 +30,7 @@ pub fn Supply.options(self) -> List<Option> {
 
 pub fn Supply.fetch_more(edit self, cabinet: Cabinet, edit effort: Effort) fails Exhausted {
   request = Request { ..@request, max_parts: @parts }
-  (found, steps) = hunt.propose_within(request, cabinet, @limit, effort.left)
-  effort.spend(steps)
+  found = hunt.propose(request, cabinet, @limit, edit effort)
 
   // Of those that wire the same parts in different ways, only the first could be planned.
   var seen = Set.of(@known.map(drawers_of))

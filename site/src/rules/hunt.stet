@@ -1,6 +1,7 @@
 // Finds the best arrangements without trying them all. Once all but one of the parts are chosen,
 // the value rises with the last part's, so a binary search finds the few that are worth a look.
 import ./cabinet { Cabinet }
+import ./effort { Effort, Exhausted }
 import ./estimate {
   Stock, combine, is_overloaded, is_rest_overloaded, join, least_bearable, share_of, slack,
 }
@@ -12,46 +13,42 @@ import ./space { lay_out }
 // No request allows as much as this, which is 1000%.
 const any_error = 10.0
 
-// What each part of the work costs, in the planner's steps.
+// What each part of the work costs, in an Effort's steps.
 const steps_to_stock = 200
 const steps_to_reach = 40
 const steps_to_consider = 12
 const steps_to_judge = 1500
 
-pub fn propose(request: Request, cabinet: Cabinet, limit: Size) -> List<Arrangement> {
-  propose_within(request, cabinet, limit, none).0
-}
-
-// Also returns a rough count of its work. If that's over `max_steps`, it may have stopped short.
-pub fn propose_within(
+// The best `limit` arrangements of one part, then of two, then of three.
+pub fn propose(
   request: Request,
   cabinet: Cabinet,
   limit: Size,
-  max_steps: Int?,
-) -> (List<Arrangement>, Int) {
+  edit effort: Effort,
+) -> List<Arrangement> fails Exhausted {
+  effort.spend(steps_to_stock * cabinet.drawers.size)
   pool = usable_stock(request, cabinet)
   floor = least_bearable(pool, request.max_parts, request.voltage)
-  var hunt = Hunt { request, cabinet, limit, max_steps, floor, pool }
-  hunt.steps += steps_to_stock * cabinet.drawers.size
-  if not hunt.has_tight_part() { return ([], hunt.steps) }
+  var hunt = Hunt { request, cabinet, limit, floor, pool }
+  if not hunt.has_tight_part() { return [] }
 
-  hunt.try_singles()
+  hunt.try_singles(edit effort)
   var found = hunt.take_best()
 
   if request.max_parts >= 2 {
-    hunt.drop_those_that_pass_alone()
-    hunt.drop_those_with_no_room(2)
-    hunt.try_pairs()
+    hunt.drop_those_that_pass_alone(edit effort)
+    hunt.drop_those_with_no_room(2, edit effort)
+    hunt.try_pairs(edit effort)
     found.append(hunt.take_best())
   }
 
   if request.max_parts == 3 {
-    hunt.drop_those_with_no_room(3)
-    hunt.try_triples()
+    hunt.drop_those_with_no_room(3, edit effort)
+    hunt.try_triples(edit effort)
     found.append(hunt.take_best())
   }
 
-  (found, hunt.steps)
+  found
 }
 
 // The drawers that could play a part, in order of value.
@@ -83,15 +80,11 @@ type Hunt {
   request: read Request,
   cabinet: read Cabinet,
   limit: Size,
-  max_steps: Int?,
   floor: F64,
   pool: List<Stock>,
-  steps: Int = 0,
   best: List<Ranked> = [],
   verdicts: Map<Candidate, Bool> = Map(),
 }
-
-fn Hunt.is_spent(self) -> Bool { @max_steps is some(most) and @steps > most }
 
 // However parts are wired, the whole spreads at least as widely as the tightest of them does.
 fn Hunt.has_tight_part(self) -> Bool {
@@ -99,14 +92,14 @@ fn Hunt.has_tight_part(self) -> Bool {
   @pool.any(it => it.high * least <= it.low * most)
 }
 
-fn Hunt.try_singles(edit self) {
-  for a in 0..@pool.size { @consider(single(a)) }
+fn Hunt.try_singles(edit self, edit effort: Effort) {
+  for a in 0..@pool.size { @consider(single(a), edit effort) }
 }
 
-fn Hunt.drop_those_that_pass_alone(edit self) {
+fn Hunt.drop_those_that_pass_alone(edit self, edit effort: Effort) {
   var kept = List<Stock>()
   for a in 0..@pool.size {
-    if not @passes(single(a)) { kept.push(@pool[a]) }
+    if not @passes(single(a), edit effort) { kept.push(@pool[a]) }
   }
 
   @pool = kept
@@ -114,11 +107,11 @@ fn Hunt.drop_those_that_pass_alone(edit self) {
 }
 
 // A part that leaves no room for even the smallest companions isn't in any arrangement of so many.
-fn Hunt.drop_those_with_no_room(edit self, count: Size) {
+fn Hunt.drop_those_with_no_room(edit self, count: Size, edit effort: Effort) {
   space = copy @request.space
   if space.length is none or space.width is none { return }
 
-  @steps += steps_to_stock * @pool.size
+  effort.spend(steps_to_stock * @pool.size)
   smallest = within_each(@pool.map(it => it.pick.part.size)) else return
   @pool.retain(it => lay_out([it.pick.part.size, smallest, smallest][..count], space) is not none)
   @verdicts.clear()
@@ -133,31 +126,29 @@ fn within_each(sizes: [Dimensions]) -> Dimensions? {
   }
 }
 
-fn Hunt.try_pairs(edit self) {
+fn Hunt.try_pairs(edit self, edit effort: Effort) {
   for wiring in Wiring.all {
     for b in 0..@pool.size {
-      if @is_spent() { return }
-      @steps += steps_to_reach
+      effort.spend(steps_to_reach)
       (from, to) = @reach(wiring, @pool[b].value)
-      for a in from..min(to, b + 1) { @consider(pair(wiring, a, b)) }
+      for a in from..min(to, b + 1) { @consider(pair(wiring, a, b), edit effort) }
     }
   }
 }
 
-fn Hunt.try_triples(edit self) {
+fn Hunt.try_triples(edit self, edit effort: Effort) {
   for shape in Shape.all {
     if shape.count < 3 { continue }
     for c in 0..@pool.size {
       for b in 0..=c {
-        if @is_spent() { return }
-        @steps += steps_to_reach
-        @try_completing(shape, b, c)
+        effort.spend(steps_to_reach)
+        @try_completing(shape, b, c, edit effort)
       }
     }
   }
 }
 
-fn Hunt.try_completing(edit self, shape: Shape, b: Size, c: Size) {
+fn Hunt.try_completing(edit self, shape: Shape, b: Size, c: Size, edit effort: Effort) {
   (from, to) = @reach(shape.outer, join(@request.kind, shape.inner, @pool[b].value, @pool[c].value))
 
   // If all three are wired alike, their order makes no difference.
@@ -167,7 +158,7 @@ fn Hunt.try_completing(edit self, shape: Shape, b: Size, c: Size) {
   // If even the largest first part can't shield these two, then none can.
   largest = @pool[end - 1].value
   if is_rest_overloaded(shape, largest, @pool[b], @pool[c], @request.voltage) { return }
-  for a in from..end { @consider(Candidate { shape, a, b, c }) }
+  for a in from..end { @consider(Candidate { shape, a, b, c }, edit effort) }
 }
 
 fn single(a: Size) -> Candidate { Candidate { shape: :single, a, b: a, c: a } }
@@ -202,14 +193,15 @@ fn Hunt.cutoff(self) -> F64 {
 }
 
 // The checks go from the cheapest to the dearest.
-fn Hunt.consider(edit self, candidate: Candidate) {
-  @steps += steps_to_consider
+fn Hunt.consider(edit self, candidate: Candidate, edit effort: Effort) {
+  effort.spend(steps_to_consider)
   error = @error_of(candidate) else return
   if error > @cutoff() or @overloads(candidate) { return }
 
   rank = @rank_of(candidate, error)
   place = @best.partition_point(other => other.rank < rank)
-  if place >= @limit or @has_spare_part(candidate) or not @passes(candidate) { return }
+  if place >= @limit or @has_spare_part(candidate, edit effort) { return }
+  if not @passes(candidate, edit effort) { return }
   @best.insert(place, Ranked { rank, candidate })
   @best.truncate(@limit)
 }
@@ -236,21 +228,21 @@ fn Hunt.rank_of(self, candidate: Candidate, error: F64) -> Rank {
 fn Candidate.positions(self) -> List<Size> { [@a, @b, @c][..@shape.count] }
 
 // Parts that pass alone have left the pool, so only a triple can have one to spare.
-fn Hunt.has_spare_part(edit self, candidate: Candidate) -> Bool {
+fn Hunt.has_spare_part(edit self, candidate: Candidate, edit effort: Effort) -> Bool {
   Candidate { shape, a, b, c } = candidate
   shape.count == 3
-    and (@passes(pair(shape.inner, b, c))
-      or @passes(pair(shape.outer, a, b))
-      or @passes(pair(shape.outer, a, c)))
+    and (@passes(pair(shape.inner, b, c), edit effort)
+      or @passes(pair(shape.outer, a, b), edit effort)
+      or @passes(pair(shape.outer, a, c), edit effort))
 }
 
-fn Hunt.passes(edit self, candidate: Candidate) -> Bool {
+fn Hunt.passes(edit self, candidate: Candidate, edit effort: Effort) -> Bool {
   if @error_of(candidate) is none or @overloads(candidate) { return false }
-  if candidate.shape.count == 3 { return @is_approved(candidate) }
+  if candidate.shape.count == 3 { return @is_approved(candidate, edit effort) }
 
   // Each pair is asked about again for every triple that holds it.
   if @verdicts.get(candidate) is some(verdict) { return verdict }
-  verdict = @is_approved(candidate)
+  verdict = @is_approved(candidate, edit effort)
   @verdicts[candidate] = verdict
   verdict
 }
@@ -260,8 +252,8 @@ fn Hunt.overloads(self, candidate: Candidate) -> Bool {
   is_overloaded(shape, @pool[a], @pool[b], @pool[c], @request.voltage)
 }
 
-fn Hunt.is_approved(edit self, candidate: Candidate) -> Bool {
-  @steps += steps_to_judge * candidate.shape.count
+fn Hunt.is_approved(edit self, candidate: Candidate, edit effort: Effort) -> Bool {
+  effort.spend(steps_to_judge * candidate.shape.count)
   judge(@arrangement_of(candidate), @request, @cabinet) is not none
 }
 

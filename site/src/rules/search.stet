@@ -16,7 +16,6 @@ pub fn search_within(
     every found in result { is_sound(found, request, cabinet) }
   }
 
-  (proposed, steps) = hunt.propose_within(request, cabinet, limit, effort.left)
-  effort.spend(steps)
+  proposed = hunt.propose(request, cabinet, limit, edit effort)
   proposed.filter_map(arrangement => judge(arrangement, request, cabinet))
 }

@@ -1,5 +1,6 @@
 import ../notation/quantities { amount_text }
 import ./cabinet { Drawer, Pick }
+import ./effort { unbounded }
 import ./examples { amount, capacitor, resistor }
 import ./judge { Arrangement }
 import ./model { exact, name_of }
@@ -10,8 +11,7 @@ import ./space { Space }
 import ./units { Allowance, Amount, BasisPoints, Kind, Microns }
 
 pub fn search(request: Request, cabinet: Cabinet, limit: Size) -> List<Match> {
-  var effort = Effort { left: Int.max_value() }
-  search_within(request, cabinet, limit, edit effort) catch _ { panic("no search takes so long") }
+  unbounded(effort => search_within(request, cabinet, limit, edit effort))
 }
 
 fn stocked(parts: [(Part, Int)]) -> Cabinet {
@@ -228,12 +228,27 @@ test "five hundred drawers, at a voltage that overloads nearly everything" {
   expect listed(ohms("1k", 100, voltage: 28_000), cabinet).is_empty()
 }
 
+// This fails if the search takes more than ten million.
+fn steps_for(request: Request, cabinet: Cabinet) -> Int fails Exhausted {
+  var effort = Effort { left: 10_000_000 }
+  _ = search_within(request, cabinet, 10, edit effort)
+  10_000_000 - (effort.left else panic("it has a bound"))
+}
+
 test "no pair is tried when every part's tolerance is wider than the request" {
   cabinet =
     stocked(List.filled_by(500, at => (Part { ..resistor("1R", 100), amount: 1000 * (at + 1) }, 3)))
-  (found, steps) = hunt.propose_within(ohms("300R", 99), cabinet, 10, none)
-  expect found == [] and steps < 200_000
+  expect unbounded(effort => hunt.propose(ohms("300R", 99), cabinet, 10, edit effort)) == []
+  expect steps_for(ohms("300R", 99), cabinet) < 200_000
   expect listed(ohms("300R", 100), cabinet)[0] == "single: 300 Ω"
+}
+
+test "a search is whole if it has the steps that it takes, and fails with one fewer" {
+  cabinet = stocked(["1k", "1k5", "2k", "3k"].map(value => (resistor(value, 100), 3)))
+  (found, steps) = (search(ohms("3k"), cabinet, 10), steps_for(ohms("3k"), cabinet))
+  var enough = Effort { left: steps }, short = Effort { left: steps - 1 }
+  expect found.size > 2 and search_within(ohms("3k"), cabinet, 10, edit enough) == found
+  expect search_within(ohms("3k"), cabinet, 10, edit short) fails Exhausted {}
 }
 
 test "parts that fit together are found, though each is longer or wider than another" {
@@ -252,8 +267,7 @@ type Figures = Int where 100 <= it <= 999
 
 // The limit is a tenth of what it takes just to go through every two of the drawers once.
 fn expect_few_steps(request: Request, cabinet: Cabinet) {
-  most = 2 * cabinet.drawers.size * cabinet.drawers.size
-  expect hunt.propose_within(request, cabinet, 10, most).1 < most
+  expect steps_for(request, cabinet) < 2 * cabinet.drawers.size * cabinet.drawers.size
 }
 
 test "no time goes on more parts than the gap holds" (figures: Figures, width: Width) {
