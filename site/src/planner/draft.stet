@@ -42,12 +42,22 @@ pub fn complete(places: [Request], cabinet: Cabinet, steps: Int) -> Draft {
   draft.fill_up(places, cabinet)
 
   // Unless two places could be filled, there's nothing to share out, and first cards are the best.
-  has_rivals = places.count(it => not draft.hopeless.has(it)) > 1
-  if has_rivals and (not has_begun or draft.filled() == places.size) { return draft }
+  if places.count(it => not draft.hopeless.has(it)) < 2 {
+    return Draft { ..first_cards(places, cabinet, draft.hopeless), is_settled: true }
+  }
 
-  var in_turn = Draft { hopeless: draft.hopeless, is_settled: not has_rivals }
-  in_turn.fill_up(places, cabinet)
-  if in_turn.is_settled or in_turn.filled() > draft.filled() { in_turn } else { draft }
+  // One that was filled up from nothing is first cards already, and they can't beat a full one.
+  if not has_begun or draft.filled() == places.size { return draft }
+
+  in_turn = first_cards(places, cabinet, draft.hopeless)
+  if in_turn.filled() > draft.filled() { in_turn } else { draft }
+}
+
+// What taking each place's first card in turn would give.
+fn first_cards(places: [Request], cabinet: Cabinet, hopeless: Set<Request>) -> Draft {
+  var draft = Draft { hopeless, is_settled: false }
+  draft.fill_up(places, cabinet)
+  draft
 }
 
 fn Draft.filled(self) -> Int { @chosen.values().sum(chosen => chosen.size) }
