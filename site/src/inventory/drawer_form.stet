@@ -20,7 +20,7 @@ pub view DrawerForm(draft: Draft, on.close) {
   var set_aside: Package? = none
   var was_refused = false
   var is_out_of_date = false
-  live problems = if @was_refused { @typed.problems() } else { [] }
+  live problems = if @was_refused { @typed.problems() } else { Map() }
   title = if draft.opened is none { "Add a drawer" } else { "Edit drawer {draft.entry.label}" }
 
   // The kind may switch and switch back as a value is typed, so its package is kept for it.
@@ -40,8 +40,13 @@ pub view DrawerForm(draft: Draft, on.close) {
   }
 
   fn save() -> Bool {
-    @was_refused = @typed.drawer() is none
-    @is_out_of_date = not store.put(draft.opened, @typed.drawer() else return false)
+    drawer = @typed.drawer() catch _ {
+      @was_refused = true
+      return false
+    }
+
+    @was_refused = false
+    @is_out_of_date = not store.put(draft.opened, drawer)
     not @is_out_of_date
   }
 
@@ -56,28 +61,25 @@ pub view DrawerForm(draft: Draft, on.close) {
     <form on.submit={if save() { on.close() }}>
       <header><h2>{title}</h2><Preview entry={@typed}/></header>
       <div class="fields">
-        <Field
+        <TextField
           label="Drawer label"
           id="drawer-label"
           autofocus
           placeholder="B4"
           text={edit @typed.label}
-          about={[:label]}
-          problems={@problems}
+          problem={@problems.get(:label)}
         />
-        <Field
+        <TextField
           label="How many"
           inputmode="numeric"
           text={edit @typed.count}
-          about={[:count]}
-          problems={@problems}
+          problem={@problems.get(:count)}
         />
-        <Field
+        <TextField
           label="Value"
           placeholder="4k7, 104K…"
           text={edit @typed.value}
-          about={[:value, :milliohms, :tiny_can]}
-          problems={@problems}
+          problem={@problems.get(:value)}
           on.input={set_kind(@typing.kind_after(@typed.value, @typed.kind))}
         />
         <label>
@@ -86,12 +88,11 @@ pub view DrawerForm(draft: Draft, on.close) {
             for kind in Kind.all { <option value={kind.name}>{kind.title}</option> }
           </select>
         </label>
-        <Field
+        <TextField
           label="Tolerance"
-          placeholder={@typed.read_tolerance().map(tolerance_text) else ""}
+          placeholder={tolerance_text(@typed.read_tolerance()) catch _ { "" }}
           text={edit @typed.tolerance}
-          about={[:tolerance, :bare_tolerance]}
-          problems={@problems}
+          problem={@problems.get(:tolerance)}
         />
         <label>
           "Package"
@@ -101,28 +102,25 @@ pub view DrawerForm(draft: Draft, on.close) {
             }
           </select>
         </label>
-        <Field
+        <TextField
           label="Rated voltage"
-          placeholder={@typed.read_voltage().map(it => voltage_text(it)) else ""}
+          placeholder={voltage_text(@typed.read_voltage()) catch _ { "" }}
           text={edit @typed.voltage}
-          about={[:voltage]}
-          problems={@problems}
+          problem={@problems.get(:voltage)}
         />
         if @typed.kind == :resistor {
-          <Field
+          <TextField
             label="Rated power"
             placeholder={@typed.package.power.map(it => power_text(it)) else ""}
             text={edit @typed.power}
-            about={[:power, :bare_power]}
-            problems={@problems}
+            problem={@problems.get(:power)}
           />
         }
-        <Field
+        <TextField
           label="Size, L × W × H"
           placeholder={size_text(@typed.package.size())}
           text={edit @typed.size}
-          about={[:size]}
-          problems={@problems}
+          problem={@problems.get(:size)}
         />
       </div>
       <p class="muted">
@@ -144,9 +142,7 @@ pub view DrawerForm(draft: Draft, on.close) {
   </dialog.AlertDialog>
 }
 
-view Field(label: Str, edit text: Text, about: List<Problem>, problems: List<Problem>, ...input) {
-  problem = problems.first_where(it => about.has(it))
-
+view TextField(label: Str, edit text: Text, problem: Problem?, ...input) {
   <label>
     {label}
     <input
@@ -169,8 +165,7 @@ view Preview(entry: Entry) {
 
   <div class="preview">
     <strong>{amount_text(entry.kind, reading.amount)}</strong>
-    if entry.part() is some(part) {
-      <svg viewBox="-42 -24 84 48" aria-hidden="true"><PartArt part={part}/></svg>
-    }
+    part = entry.part() catch _ { return }
+    <svg viewBox="-42 -24 84 48" aria-hidden="true"><PartArt part={part}/></svg>
   </div>
 }

@@ -22,6 +22,20 @@ test "a half-filled form says what's missing, and saves nothing" {
   expect tab.value("Drawer label") == ""
 }
 
+test "the form shows the figures that it would take, and draws the part once it has them all" {
+  tab = open_with_few_parts("/?show=drawers")
+  tab.click("Add a drawer")
+  for (value, gray, drawings) in [("2A223J", "±5% 100 V", 1), ("22n 5%", "±5% ", 0)] {
+    fill(tab, [("Value", value)])
+    figures = ["Tolerance", "Rated voltage"].map(field => {
+      tab.attribute(css("dialog input[aria-label='{field}']"), "placeholder") else ""
+    })
+
+    expect figures.join(" ") == gray and tab.texts(css(".preview strong")) == ["22 nF"]
+    expect tab.count(css(".preview svg")) == drawings
+  }
+}
+
 test "several drawers are added in a row" {
   tab = open_with_few_parts("/?show=drawers")
   tab.click("Add a drawer")

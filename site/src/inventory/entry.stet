@@ -22,6 +22,10 @@ pub data Entry {
   count: Text = "",
 }
 
+// The fields that can be wrong, in the order in which they're read. The wrong package has no
+// typical ratings to offer, and asking for those would only mislead, so it hides any other problem.
+pub type Field = package | label | value | tolerance | voltage | power | size | count
+
 pub table Problem | message: Str {
   label           | "Give the drawer a label of up to 12 characters, such as B4."
   value           | "Give a value such as 4k7, 100 nF or 104."
@@ -44,122 +48,145 @@ const least_can: Amount = 100_000_000  // 0.1 µF
 const least_bare_tolerance = 1_000_000
 const most_bare_power = 10_000_000
 
-// The drawer that's described, or none if there are any `problems`.
-pub fn Entry.drawer(self) -> Drawer? {
-  Drawer { label: try @read_label(), part: try @part(), count: try @read_count() }
+// The drawer that's described. It fails with the first of the `problems`.
+pub fn Entry.drawer(self) -> Drawer fails Problem {
+  _ = @read_package()  // `part` reads it too, but that would come after the label.
+  Drawer { label: @read_label(), part: @part(), count: @read_count() }
 }
 
-pub fn Entry.part(self) -> Part? {
+pub fn Entry.part(self) -> Part fails Problem {
   // The part is what its marking says, whatever the other fields and the package have.
-  claim if result is some(part) and @reading() returns reading {
+  claim if succeeds and @reading() returns reading {
     reading is some(marked)
-      and (part.kind, part.amount) == (@kind, marked.amount)
-      and (marked.tolerance is none or marked.tolerance == part.tolerance)
-      and (marked.voltage is none or marked.voltage == part.max_voltage)
+      and (result.kind, result.amount) == (@kind, marked.amount)
+      and (marked.tolerance is none or marked.tolerance == result.tolerance)
+      and (marked.voltage is none or marked.voltage == result.max_voltage)
   }
 
   // A figure that's typed is never passed over for a typical one.
-  claim if result is some(part) {
-    (@tolerance.is_blank() or quantities.read_tolerance(@tolerance) == part.tolerance)
-      and (@voltage.is_blank() or quantities.read_voltage(@voltage) == part.max_voltage)
+  claim if succeeds {
+    (@tolerance.is_blank() or quantities.read_tolerance(@tolerance) == result.tolerance)
+      and (@voltage.is_blank() or quantities.read_voltage(@voltage) == result.max_voltage)
       and (@power.is_blank()
         or @kind == :capacitor
-        or quantities.read_power(@power) == part.max_power)
-      and (@size.is_blank() or quantities.read_size(@size) == part.size)
+        or quantities.read_power(@power) == result.max_power)
+      and (@size.is_blank() or quantities.read_size(@size) == result.size)
   }
 
   // A capacitor's voltage is never guessed.
-  claim if result is not none and @kind == :capacitor and @reading() returns some(marked) {
+  claim if succeeds and @kind == :capacitor and @reading() returns some(marked) {
     marked.voltage is not none or not @voltage.is_blank()
   }
 
   // However it's written, no can is taken to be below 0.1 µF.
-  claim if result is some(part) and part.package.body == :can { part.amount >= 100_000_000 }
-
-  if not @package.suits(@kind) or @is_tiny_can() { return none }
+  claim if succeeds and result.package.body == :can { result.amount >= 100_000_000 }
 
   Part {
     kind: @kind,
-    amount: (try @reading()).amount,
-    tolerance: try @read_tolerance(),
-    max_voltage: try @read_voltage(),
-    max_power: if @kind == :resistor { some(try @read_power()) } else { none },
-    package: @package,
-    size: try @read_size(),
+    package: @read_package(),
+    amount: @read_amount(),
+    tolerance: @read_tolerance(),
+    max_voltage: @read_voltage(),
+    max_power: @read_power(),
+    size: @read_size(),
   }
 }
 
-pub fn Entry.problems(self) -> List<Problem> {
-  // The wrong package has no typical ratings to offer, and asking for those would only mislead.
-  if not @package.suits(@kind) { return [:package] }
+// Each field that's wrong, and why.
+pub fn Entry.problems(self) -> Map<Field, Problem> {
+  var found = Map<Field, Problem>()
+  for field in Field.all {
+    @check(field) catch problem { found[field] = problem }
+    if found.has(:package) { break }
+  }
 
-  Problem.all.filter(problem => match problem {
-    :label => @read_label() is none
-    :value => markings.interpret(@value, @kind) is :unreadable
-    :milliohms => markings.interpret(@value, @kind) is :split_milliohm(_)
-    :tiny_can => @is_tiny_can()
-    :tolerance => @read_tolerance() is none and not @tolerance_needs_unit()
-    :bare_tolerance => @tolerance_needs_unit()
-    :voltage => @read_voltage() is none
-    :power => @kind == :resistor and @read_power() is none and not @power_needs_unit()
-    :bare_power => @kind == :resistor and @power_needs_unit()
-    :package => false
-    :size => @read_size() is none
-    :count => @read_count() is none
-  })
+  found
+}
+
+fn Entry.check(self, field: Field) fails Problem {
+  match field {
+    :package => _ = @read_package()
+    :label => _ = @read_label()
+    :value => _ = @read_amount()
+    :tolerance => _ = @read_tolerance()
+    :voltage => _ = @read_voltage()
+    :power => _ = @read_power()
+    :size => _ = @read_size()
+    :count => _ = @read_count()
+  }
 }
 
 pub fn Entry.reading(self) -> Reading? { markings.read(@value, @kind) }
 
-// A can's bare "100" is in microfarads, though it reads as picofarads. It's refused, not guessed
-// at.
-fn Entry.is_tiny_can(self) -> Bool {
-  @package.body == :can and @reading() is some(marked) and marked.amount < least_can
+fn Entry.read_package(self) -> Package fails Problem {
+  if not @package.suits(@kind) { fail Problem.package }
+  @package
 }
 
-// A spreadsheet holds 5% as 0.05.
-fn Entry.tolerance_needs_unit(self) -> Bool {
-  quantities.read_bare(@tolerance) is some(number) and number < least_bare_tolerance
-}
-
-// A power of 100 is likelier to be in milliwatts.
-fn Entry.power_needs_unit(self) -> Bool {
-  quantities.read_bare(@power) is some(number) and number > most_bare_power
-}
-
-fn Entry.read_label(self) -> Text? {
+fn Entry.read_label(self) -> Text fails Problem {
   label = unicode.trim(@label)
-  if 1 <= label.char_count() <= max_label_length { copy label } else { none }
+  if not 1 <= label.char_count() <= max_label_length { fail Problem.label }
+  label
+}
+
+fn Entry.read_amount(self) -> Amount fails Problem {
+  amount = match markings.interpret(@value, @kind) {
+    :taken(reading, _) => reading.amount
+    :split_milliohm(_) => fail Problem.milliohms
+    :unreadable => fail Problem.value
+  }
+
+  // A can's bare "100" is in microfarads, though it reads as picofarads. It isn't guessed at.
+  if @package.body == :can and amount < least_can { fail Problem.tiny_can }
+  amount
+}
+
+pub fn Entry.read_tolerance(self) -> Tolerance fails Problem {
+  // A spreadsheet holds 5% as 0.05.
+  if quantities.read_bare(@tolerance) is some(number) and number < least_bare_tolerance {
+    fail Problem.bare_tolerance
+  }
+
+  marked = @reading()?.tolerance
+  if @tolerance.is_blank() { return marked else fail Problem.tolerance }
+  agreed(quantities.read_tolerance(@tolerance), marked) else fail Problem.tolerance
+}
+
+pub fn Entry.read_voltage(self) -> Millivolts fails Problem {
+  marked = @reading()?.voltage
+  typical = if @kind == :resistor { @package.voltage } else { none }
+  if @voltage.is_blank() { return marked else typical else fail Problem.voltage }
+  agreed(quantities.read_voltage(@voltage), marked) else fail Problem.voltage
 }
 
 // A field may be left over from the drawer before, so it's refused if the marking contradicts it.
-pub fn Entry.read_tolerance(self) -> Tolerance? {
-  if @tolerance_needs_unit() { return none }
-
-  marked = @reading()?.tolerance
-  if @tolerance.is_blank() { marked } else { agreed(quantities.read_tolerance(@tolerance), marked) }
-}
-
-pub fn Entry.read_voltage(self) -> Millivolts? {
-  marked = @reading()?.voltage
-  if not @voltage.is_blank() { return agreed(quantities.read_voltage(@voltage), marked) }
-  if marked is none and @kind == :resistor { @package.voltage } else { marked }
-}
-
 fn agreed<T: Equal + Copy + Owned>(typed: T?, marked: T?) -> T? {
   if marked is none or typed == marked { typed } else { none }
 }
 
-fn Entry.read_power(self) -> Microwatts? {
-  if @power_needs_unit() { return none }
-  if @power.is_blank() { @package.power } else { quantities.read_power(@power) }
+// A capacitor has none, whatever the field says.
+fn Entry.read_power(self) -> Microwatts? fails Problem {
+  if @kind == :capacitor { return none }
+
+  // A power of 100 is likelier to be in milliwatts.
+  if quantities.read_bare(@power) is some(number) and number > most_bare_power {
+    fail Problem.bare_power
+  }
+
+  power = if @power.is_blank() { @package.power } else { quantities.read_power(@power) }
+  if power is none { fail Problem.power }
+  power
 }
 
-fn Entry.read_size(self) -> Dimensions? {
-  if @size.is_blank() { @package.size() } else { quantities.read_size(@size) }
+fn Entry.read_size(self) -> Dimensions fails Problem {
+  if @size.is_blank() { return @package.size() }
+  quantities.read_size(@size) else fail Problem.size
 }
 
-fn Entry.read_count(self) -> Count? { Count.of(try decimals.read(@count.trim(), 0)) }
+fn Entry.read_count(self) -> Count fails Problem {
+  number = decimals.read(@count.trim(), 0) else fail Problem.count
+  Count.of(number) else fail Problem.count
+}
 
 // Writes out every field, so that nothing depends on the package's typical figures.
 pub fn Entry.of(drawer: Drawer) -> Entry {

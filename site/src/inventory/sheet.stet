@@ -124,7 +124,7 @@ fn read_row(row: csv.Reader) -> Row {
     count: cell(row, "count"),
   }
 
-  drawer = entry.drawer() else fail at_line(row, entry.problems()[0].message)
+  drawer = entry.drawer() catch problem { fail at_line(row, problem.message) }
   Row { line: row.line, value: entry.value, drawer }
 }
 
