@@ -8,14 +8,9 @@
 }
 
 .picture {
-  display: flex;
-  flex-direction: column;
-  align-items: center;
-  justify-content: center;
   gap: 0.6rem;
   padding: 1rem 0.75rem;
   background: radial-gradient(rgb(0 0 0 / 0.2) 1.2px, transparent 1.6px) center / 14px 14px, var(--board);
-  print-color-adjust: exact;
 }
 
 .details { display: grid; gap: 0.7rem; align-content: start; padding: 0.9rem 1.1rem; min-width: 0 }
@@ -23,9 +18,6 @@ header { display: flex; justify-content: space-between; align-items: start; gap:
 header button { flex: none }
 h3 { margin: 0; font-size: 1.1rem }
 hgroup p { margin: 0; font-size: 0.85rem }
-
-.worst-case p { display: flex; flex-wrap: wrap; gap: 0 0.4rem; margin: 0 0 0.4rem }
-.offsets { margin-left: auto }
 
 .track {
   position: relative;

@@ -1,22 +1,23 @@
 // One arrangement on the shortlist.
 import icons { Icon }
-import ../drawing/board { Board }
-import ../drawing/footprint { Footprint }
+import ../drawing/picture { Picture }
 import ../inventory/store
 import ../notation/quantities { amount_text, tolerance_text, unbroken }
 import ../rules/judge { Match, Request }
+import ../rules/range { Range }
 import ./figures { Need, formula, offset_text }
+import ./worst_case { WorstCase }
 
 pub view MatchCard(found: Match, request: Request, ...article) {
   name = formula(found.arrangement)
 
   <article class="match" aria-label={name} ...>
-    <div class="picture">
-      <Board arrangement={found.arrangement} labels={store.owned.labels(found.arrangement.picks)}/>
-      if request.space.length is not none or request.space.width is not none {
-        <Footprint spots={found.spots} space={request.space}/>
-      }
-    </div>
+    <Picture
+      class="picture"
+      arrangement={found.arrangement}
+      labels={store.owned.labels(found.arrangement.picks)}
+      gap={request.space}
+    />
     <div class="details">
       <header>
         <hgroup><h3>{unbroken(name)}</h3><p>{found.arrangement.shape.title}</p></hgroup>
@@ -30,7 +31,10 @@ pub view MatchCard(found: Match, request: Request, ...article) {
           if found.arrangement.shape == :single { "Take it" } else { "Take them" }
         </button>
       </header>
-      <WorstCase found={found} request={request}/>
+      <div>
+        <WorstCase range={found.range} request={request}/>
+        <Track range={found.range} request={request}/>
+      </div>
       <ul class="needs" aria-label="Drawers to open">
         for need in figures.needs(found.arrangement, request.voltage) key need.pick.id {
           <NeedRow need={need}/>
@@ -41,31 +45,24 @@ pub view MatchCard(found: Match, request: Request, ...article) {
 }
 
 // The track is the range that was asked for, and the band on it is the arrangement's.
-view WorstCase(found: Match, request: Request) {
-  (low, high) = figures.offsets(found.range, request.amount)
+view Track(range: Range, request: Request) {
+  (low, high) = figures.offsets(range, request.amount)
   (below, above) = (request.error.below, request.error.above)
   span = F64(max(below + above, 1))
   wanted_at = if below == above { 50.0 } else { 100.0 * F64(below) / span }
 
-  <div class="worst-case">
-    <p>
-      <span class="muted">"Worst case "</span>
-      <strong class="range">{unbroken(figures.range_text(request.kind, found.range))}</strong>
-      <span class="offsets muted">"{offset_text(low)} to {offset_text(high)}"</span>
-    </p>
-    <div class="track" aria-hidden="true">
-      <div
-        class="band"
-        style.left="{wanted_at + 100.0 * F64(low) / span}%"
-        style.width="{100.0 * F64(high - low) / span}%"
-      ></div>
-      <div class="mark" style.left="{wanted_at}%"></div>
-    </div>
-    <div class="scale" aria-hidden="true">
-      <span style.flex-grow="{wanted_at}">{offset_text(-below)}</span>
-      <span>{amount_text(request.kind, request.amount)}</span>
-      <span style.flex-grow="{100.0 - wanted_at}">{offset_text(above)}</span>
-    </div>
+  <div class="track" aria-hidden="true">
+    <div
+      class="band"
+      style.left="{wanted_at + 100.0 * F64(low) / span}%"
+      style.width="{100.0 * F64(high - low) / span}%"
+    ></div>
+    <div class="mark" style.left="{wanted_at}%"></div>
+  </div>
+  <div class="scale" aria-hidden="true">
+    <span style.flex-grow="{wanted_at}">{offset_text(-below)}</span>
+    <span>{amount_text(request.kind, request.amount)}</span>
+    <span style.flex-grow="{100.0 - wanted_at}">{offset_text(above)}</span>
   </div>
 }
 

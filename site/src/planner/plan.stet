@@ -14,8 +14,8 @@ pub data Share { want: Want, filled: List<Match>, is_hopeless: Bool }
 
 pub fn Share.empty(self) -> Int { @want.count - @filled.size }
 
-// The filled places, as they're shown before they're taken and kept afterward.
-pub fn Share.as_taken(self, cabinet: Cabinet) -> List<Taken> {
+// What the line keeps of its filled places, once their parts are taken from this cabinet.
+fn Share.as_taken(self, cabinet: Cabinet) -> List<Taken> {
   claim result.map(it => it.arrangement) == @filled.map(found => found.arrangement)
   claim every place in result {
     every at, pick in place.arrangement.picks {

@@ -73,14 +73,21 @@ view LineCard(line: Line, number: Int, share: Share?, on.edit, on.open) {
       </LineButton>
     </header>
     <ol>
-      for at, contents in line.taken key at {
-        <FilledPlace number={at + 1} contents={contents} request={line.request} is_taken={true}/>
+      for at, taken in line.taken key at {
+        <FilledPlace
+          number={at + 1}
+          arrangement={taken.arrangement}
+          labels={taken.labels}
+          request={line.request}
+          is_taken={true}
+        />
       }
       if share is some(planned) {
-        for at, contents in planned.as_taken(store.owned) key at {
+        for at, found in planned.filled key at {
           <FilledPlace
             number={line.taken.size + at + 1}
-            contents={contents}
+            arrangement={found.arrangement}
+            labels={store.owned.labels(found.arrangement.picks)}
             request={line.request}
           />
         }

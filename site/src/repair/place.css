@@ -1,22 +1,11 @@
 .place { display: grid; grid-template-columns: 15rem minmax(0, 1fr); margin: 0; border-top: 1px solid var(--border) }
 
-.picture {
-  display: flex;
-  flex-direction: column;
-  align-items: center;
-  justify-content: center;
-  gap: 0.4rem;
-  padding: 0.5rem;
-  background: var(--board);
-  print-color-adjust: exact;
-}
-
+.picture { gap: 0.4rem; padding: 0.5rem; background: var(--board) }
 .details { display: grid; gap: 0.2rem; align-content: start; padding: 0.5rem 0.75rem; font-size: 0.9rem }
 .taken:not(.unfit) { background: color-mix(in srgb, var(--success-mark) 8%, transparent) }
-.broken { font-weight: 600 }
+.broken { margin: 0; font-weight: 600 }
 header { display: flex; flex-wrap: wrap; align-items: baseline; gap: 0 0.5rem }
 h4 { flex: 1 1 auto; margin: 0; font-size: 1rem }
-p { margin: 0 }
 header .muted, .vacant .muted { font-size: 0.8rem; white-space: nowrap }
 
 .needs { display: grid; gap: 0.3rem; margin: 0; padding: 0; list-style: none }

@@ -1,30 +1,27 @@
 // One place on the board: a small card for what goes there, or the reason that it's empty.
-import ../drawing/board { Board }
-import ../drawing/footprint { Footprint }
+import ../drawing/picture { Picture }
 import ../finder/card { NeededParts }
-import ../finder/figures { formula, offset_text, range_text }
+import ../finder/figures { formula }
+import ../finder/worst_case { WorstCase }
 import ../notation/quantities { unbroken }
-import ../rules/judge { Request, broken_limits }
+import ../rules/judge { Arrangement, Request, broken_limits }
 import ../rules/range
-import ../rules/repair { Taken }
-import ../rules/space { lay_out }
 
-pub view FilledPlace(number: Int, contents: Taken, request: Request, is_taken: Bool = false) {
-  (arrangement, labels) = (contents.arrangement, contents.labels)
-  (parts, gap) = (arrangement.parts(), request.space)
-  worst = range.worst_case(request.kind, arrangement.shape, parts)
-  (low, high) = figures.offsets(worst, request.amount)
+// `labels` has the drawer of each of the arrangement's picks.
+pub view FilledPlace(
+  number: Int,
+  arrangement: Arrangement,
+  labels: List<Text>,
+  request: Request,
+  is_taken: Bool = false,
+) {
+  worst = range.worst_case(request.kind, arrangement.shape, arrangement.parts())
 
   // A line's limits may have changed since its parts were taken.
   broken = if is_taken { broken_limits(arrangement, request) } else { [] }
 
   <li class="place" class.taken={is_taken} class.unfit={not broken.is_empty()}>
-    <div class="picture">
-      <Board arrangement={arrangement} labels={labels}/>
-      if gap.length is not none or gap.width is not none {
-        <Footprint spots={lay_out(parts.map(part => part.size), gap) else []} space={gap}/>
-      }
-    </div>
+    <Picture class="picture" arrangement={arrangement} labels={labels} gap={request.space}/>
     <div class="details">
       <header>
         <h4>{unbroken(formula(arrangement))}</h4>
@@ -38,11 +35,7 @@ pub view FilledPlace(number: Int, contents: Taken, request: Request, is_taken: B
           "Doesn't meet this line's limits now: {broken.map(limit => limit.label).join(", ")}."
         </p>
       }
-      <p>
-        <span class="muted">"Worst case "</span>
-        <span class="range">{unbroken(range_text(request.kind, worst))}</span>
-        <span class="offsets muted wide-only">", {offset_text(low)} to {offset_text(high)}"</span>
-      </p>
+      <WorstCase range={worst} request={request} is_brief={true}/>
       <ul class="needs" aria-label="Its drawers">
         for need in figures.needs(arrangement, request.voltage) key need.pick.id {
           at = arrangement.picks.find(need.pick) else continue

@@ -69,6 +69,11 @@ pub fn Cabinet.remove(edit self, id: Int) {
 
 // The label of each pick's drawer.
 pub fn Cabinet.labels(self, picks: [Pick]) -> List<Text> {
+  claim result.size == picks.size
+  claim every at, pick in picks {
+    if @drawers.get(pick.id) is some(drawer) { result[at] == drawer.label }
+  }
+
   picks.map(pick => @drawers.get(pick.id)?.label else "")
 }
 
