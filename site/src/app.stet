@@ -5,7 +5,7 @@ import widgets/tooltips
 import ./finder/finder { Finder }
 import ./finder/query { Query }
 import ./inventory/drawers { Drawers }
-import ./inventory/notices { SampleNotice }
+import ./inventory/notices { DamageNotice, SampleNotice }
 import ./inventory/question { ImportQuestion }
 import ./inventory/store
 import ./repair/list { RepairList }
@@ -69,6 +69,7 @@ view Page(
     </button>
   </header>
   <main>
+    <DamageNotice/>
     <SampleNotice on.start={@show = :drawers}/>
     <tabs.Panel id="screens">
       match @show {

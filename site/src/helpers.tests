@@ -22,7 +22,7 @@ pub fn open_with_few_parts(address: Str = "/") -> BrowserTab {
 }
 
 pub fn open_with_drawers(csv: Str, address: Str) -> BrowserTab {
-  drawers = sheet.read(csv) catch error { panic("the test's drawers should read") }
+  drawers = sheet.read(csv).drawers() catch error { panic("the test's drawers should read") }
   open_with(Saved { cabinet: Cabinet.of(drawers) }, address)
 }
 

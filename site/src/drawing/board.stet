@@ -7,32 +7,36 @@ import ./part_art { PartArt }
 
 const width = 320
 
-// The middles of the parts, in the order of the arrangement's picks, and the copper between them.
+// The centers of the parts, in the order of the arrangement's picks, and the copper between them.
 // The terminals are at the two sides, at the height of `middle`.
-data Plan { places: List<(Int, Int)>, middle: Int, copper: Literal }
+data Diagram { centers: List<(Int, Int)>, middle: Int, copper: Literal }
 
-fn plan_for(shape: Shape) -> Plan {
+fn diagram_of(shape: Shape) -> Diagram {
   match shape {
-    :single => Plan { places: [(160, 28)], middle: 28, copper: "M12 28H308" }
-    :series_2 => Plan { places: [(105, 28), (215, 28)], middle: 28, copper: "M12 28H308" }
-    :series_3 => Plan { places: [(64, 28), (160, 28), (256, 28)], middle: 28, copper: "M12 28H308" }
-    :parallel_2 => Plan {
-      places: [(160, 28), (160, 96)],
+    :single => Diagram { centers: [(160, 28)], middle: 28, copper: "M12 28H308" }
+    :series_2 => Diagram { centers: [(105, 28), (215, 28)], middle: 28, copper: "M12 28H308" }
+    :series_3 => Diagram {
+      centers: [(64, 28), (160, 28), (256, 28)],
+      middle: 28,
+      copper: "M12 28H308",
+    }
+    :parallel_2 => Diagram {
+      centers: [(160, 28), (160, 96)],
       middle: 62,
       copper: "M12 62H80M80 28H240V96H80ZM240 62H308",
     }
-    :parallel_3 => Plan {
-      places: [(160, 28), (160, 96), (160, 164)],
+    :parallel_3 => Diagram {
+      centers: [(160, 28), (160, 96), (160, 164)],
       middle: 96,
       copper: "M12 96H308M80 28H240V164H80Z",
     }
-    :before_a_pair => Plan {
-      places: [(78, 62), (214, 28), (214, 96)],
+    :before_a_pair => Diagram {
+      centers: [(78, 62), (214, 28), (214, 96)],
       middle: 62,
       copper: "M12 62H146M146 28H282V96H146ZM282 62H308",
     }
-    :beside_a_row => Plan {
-      places: [(160, 28), (107, 96), (213, 96)],
+    :beside_a_row => Diagram {
+      centers: [(160, 28), (107, 96), (213, 96)],
       middle: 62,
       copper: "M12 62H44M44 28H276V96H44ZM276 62H308",
     }
@@ -41,18 +45,20 @@ fn plan_for(shape: Shape) -> Plan {
 
 // `labels` has one for each of the arrangement's picks.
 pub view Board(arrangement: Arrangement, labels: List<Text>) {
-  plan = plan_for(arrangement.shape)
+  diagram = diagram_of(arrangement.shape)
 
   <svg
     class="board"
-    viewBox="0 0 {width} {2 * plan.middle + 16}"
+    viewBox="0 0 {width} {2 * diagram.middle + 16}"
     role="img"
     aria-label={arrangement.shape.title}
   >
-    <path class="copper" d={plan.copper}/>
-    for x in [12, width - 12] { <circle class="terminal" cx={x} cy={plan.middle} r="6"/> }
+    <path class="copper" d={diagram.copper}/>
+    for x in [12, width - 12] {
+      <circle class="terminal" cx={x} cy={diagram.middle} r="6"/>
+    }
     for at, pick in arrangement.picks key at {
-      (x, y) = plan.places[at]
+      (x, y) = diagram.centers[at]
       <g class="placed" transform="translate({x} {y})">
         <PartArt part={pick.part}/>
         <Caption label={labels[at]} part={pick.part}/>

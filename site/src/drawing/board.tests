@@ -16,14 +16,14 @@ test "a drawing has each part in its place, with its marking and its drawer" wit
 
 test "parts in a row are drawn level, and parts side by side one above the other" {
   for shape in Shape.all[1..] {
-    places = plan_for(shape).places
-    expect places.size == shape.count
+    centers = diagram_of(shape).centers
+    expect centers.size == shape.count
     if shape.count == 3 {
-      expect (places[1].1 == places[2].1) == (shape.inner == :series)
-      expect (places[1].0 == places[2].0) == (shape.inner == :parallel)
+      expect (centers[1].1 == centers[2].1) == (shape.inner == :series)
+      expect (centers[1].0 == centers[2].0) == (shape.inner == :parallel)
     }
 
-    is_in_line = places[0].1 == plan_for(shape).middle and places[0].0 < places[1].0
+    is_in_line = centers[0].1 == diagram_of(shape).middle and centers[0].0 < centers[1].0
     expect is_in_line == (shape.outer == :series)
   }
 }
@@ -68,16 +68,16 @@ fn traced(path: Str) -> Set<(Int, Int)> {
   points
 }
 
-fn conducts(plan: Plan, is_fitted: [Bool]) -> Bool {
-  var copper = traced(plan.copper)
-  for at, place in plan.places {
-    if not is_fitted[at] { _ = copper.swap_remove(place) }
+fn conducts(diagram: Diagram, is_fitted: [Bool]) -> Bool {
+  var copper = traced(diagram.copper)
+  for at, center in diagram.centers {
+    if not is_fitted[at] { _ = copper.swap_remove(center) }
   }
 
-  var frontier: List<(Int, Int)> = [(12, plan.middle)]
+  var frontier: List<(Int, Int)> = [(12, diagram.middle)]
   while frontier.pop() is some((x, y)) {
     if not copper.has((x, y)) { continue }
-    if (x, y) == (width - 12, plan.middle) { return true }
+    if (x, y) == (width - 12, diagram.middle) { return true }
     _ = copper.swap_remove((x, y))
     frontier.extend([(x + 1, y), (x - 1, y), (x, y + 1), (x, y - 1)])
   }
@@ -88,7 +88,7 @@ fn conducts(plan: Plan, is_fitted: [Bool]) -> Bool {
 test "the copper is wired as each shape says, whichever parts are pulled out" {
   (a, b, c) = (each(false, true), each(false, true), each(false, true))
   for shape in Shape.all {
-    expect conducts(plan_for(shape), [a, b, c]) == match shape {
+    expect conducts(diagram_of(shape), [a, b, c]) == match shape {
       :single => a
       :series_2 => a and b
       :parallel_2 => a or b

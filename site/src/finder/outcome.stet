@@ -6,7 +6,7 @@ import ../rules/search { search_within }
 import ./advice { Obstacle }
 
 // How many matches of each size there can be.
-const longest = 10
+const matches_per_size = 10
 
 // `request` and `cabinet` are what it was found for. It has `obstacles` only if nothing passes.
 pub type Outcome {
@@ -37,7 +37,7 @@ pub fn thorough(request: Request, cabinet: Cabinet) -> Outcome {
 }
 
 fn find(request: Request, cabinet: Cabinet, edit effort: Effort) -> Outcome fails Exhausted {
-  matches = search_within(request, cabinet, longest, edit effort)
+  matches = search_within(request, cabinet, matches_per_size, edit effort)
   obstacles = if matches.is_empty() { advice.obstacles(request, cabinet, edit effort) } else { [] }
   Outcome { request, cabinet, matches, obstacles }
 }

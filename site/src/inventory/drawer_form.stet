@@ -12,16 +12,14 @@ import ./entry { Entry, Problem }
 import ./store
 
 // `opened` is none for a new drawer.
-pub data Draft { opened: Opened? = none, entry: Entry = Entry {} }
-
-pub view DrawerForm(draft: Draft, on.close) {
-  var typed = draft.entry
+pub view DrawerForm(opened: Opened? = none, on.close) {
+  var typed = if opened is some(it) { Entry.to_edit(it.drawer) } else { Entry {} }
   var typing = Typing()
   var set_aside: Package? = none
   var was_refused = false
   var is_out_of_date = false
   live problems = if @was_refused { @typed.problems() } else { Map() }
-  title = if draft.opened is none { "Add a drawer" } else { "Edit drawer {draft.entry.label}" }
+  title = if opened is some(it) { "Edit drawer {it.drawer.label}" } else { "Add a drawer" }
 
   // The kind may switch and switch back as a value is typed, so its package is kept for it.
   fn set_kind(kind: Kind) {
@@ -46,7 +44,7 @@ pub view DrawerForm(draft: Draft, on.close) {
     }
 
     @was_refused = false
-    @is_out_of_date = not store.put(draft.opened, drawer)
+    @is_out_of_date = not store.put(opened, drawer)
     not @is_out_of_date
   }
 
@@ -133,7 +131,7 @@ pub view DrawerForm(draft: Draft, on.close) {
       }
       <footer>
         <button type="button" on.click={on.close()}>"Cancel"</button>
-        if draft.opened is none {
+        if opened is none {
           <button type="button" on.click={save_and_go_on()}>"Save and add another"</button>
         }
         <button class="primary">"Save"</button>

@@ -9,8 +9,7 @@ import ../notation/prefixed { letter_code }
 import ../notation/quantities { amount_text, power_text, tolerance_text, unbroken, voltage_text }
 import ../rules/cabinet { Cabinet, Drawer, Opened }
 import ../rules/units { Kind }
-import ./drawer_form { Draft, DrawerForm }
-import ./entry { Entry }
+import ./drawer_form { DrawerForm }
 import ./store
 import ./transfer { TransferButtons }
 
@@ -63,8 +62,10 @@ fn row_of(id: Int, drawer: Drawer, search: Str, verdict: Verdict) -> Row {
   }
 }
 
+type Form = closed | adding | editing(Opened)
+
 pub view Drawers() {
-  var draft: Draft? = none
+  var form = Form.closed
   var query = Query {}
   live columns = [
     data_table.column("label", "Drawer", also_shows: ["spellings"]),
@@ -99,23 +100,24 @@ pub view Drawers() {
           "actions" => <RowButtons
             id={row.id}
             drawer={drawer}
-            on.edit={@draft = Draft {
-              opened: Opened { id: row.id, drawer },
-              entry: Entry.to_edit(drawer),
-            }}
+            on.edit={@form = :editing(Opened { id: row.id, drawer })}
           />
           else => "{unbroken(@table.cell_text(row, field))}"
         }
       }
       view buttons() {
         <TransferButtons/>
-        <button type="button" class="primary" on.click={@draft = Draft {}}>
+        <button type="button" class="primary" on.click={@form = :adding}>
           <Icon name={icons.plus}/>"Add a drawer"
         </button>
       }
     </DataTable>
   </section>
-  if @draft is some(draft) { <DrawerForm draft={draft} on.close={@draft = none}/> }
+  match @form {
+    :closed => {}
+    :adding => <DrawerForm on.close={@form = :closed}/>
+    :editing(opened) => <DrawerForm opened={opened} on.close={@form = :closed}/>
+  }
 }
 
 view Contents(drawer: Drawer) {

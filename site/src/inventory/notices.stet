@@ -1,12 +1,15 @@
 // Says so whenever the drawers that are searched aren't the person's own.
 import ./store
 
-pub view SampleNotice(on.start) {
+pub view DamageNotice() {
   if store.is_unreadable {
     <p class="alert danger" role="alert">
       "Your saved drawers couldn't be read. If you exported them, import that file."
     </p>
   }
+}
+
+pub view SampleNotice(on.start) {
   if store.is_sample {
     <div class="sample">
       <span>"These are sample drawers, so that there's something to search."</span>

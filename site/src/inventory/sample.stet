@@ -5,7 +5,7 @@ import ./sheet
 const sample_csv: [u8] = embed "sample.csv"
 
 pub const stocked =
-  Cabinet.of(sheet.read(sample_csv.utf8_lossy()) catch _ { panic("the sample reads") })
+  Cabinet.of(sheet.read(sample_csv.utf8_lossy()).drawers() catch _ { panic("the sample reads") })
 
 // What's left of a cabinet that began as the sample, once the sample's drawers are gone.
 pub fn without_sample(cabinet: Cabinet) -> Cabinet {

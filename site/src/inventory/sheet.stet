@@ -59,14 +59,11 @@ pub fn write(drawers: [Drawer]) -> Text {
 }
 
 // Reads all of the rows or none, so that a mistake can't quietly lose a drawer.
-pub fn open(text: Str) -> Sheet fails Unreadable {
+pub fn read(text: Str) -> Sheet fails Unreadable {
   read_rows(text) catch csv.ParseError(error) {
     fail Unreadable { message: "Line {error.line} isn't valid CSV." }
   }
 }
-
-// Just the drawers, for a text of the program's own.
-pub fn read(text: Str) -> List<Drawer> fails Unreadable { open(text).drawers() }
 
 fn column_for(heading: Str) -> Text { heading.trim().lower_ascii() }
 

@@ -5,6 +5,8 @@ import ../rules/cabinet { Count }
 import ../rules/part { Part }
 import ./sample
 
+fn drawers_from(text: Str) -> List<Drawer> fails Unreadable { read(text).drawers() }
+
 fn complaint(text: Str) -> Text {
   _ = read(text) catch error { return error.message }
   "none"
@@ -12,7 +14,7 @@ fn complaint(text: Str) -> Text {
 
 test "the sample survives being saved and opened" {
   drawers = sample.stocked.drawers.values()
-  expect drawers.size == 48 and read(write(drawers)) == drawers
+  expect drawers.size == 48 and drawers_from(write(drawers)) == drawers
 }
 
 test "any drawer survives being saved and opened" (part: Part, count: Count) {
@@ -23,11 +25,12 @@ test "any drawer survives being saved and opened" (part: Part, count: Count) {
     return
   }
 
-  expect read(write(drawers)) == drawers and open(write(drawers)).guesses().is_empty()
+  expect drawers_from(write(drawers)) == drawers and read(write(drawers)).guesses().is_empty()
 }
 
 test "a sheet from a spreadsheet, with its own order and separator" {
-  drawers = read("Count;Value;Drawer;Package\n3;4,7k 1%;A1;603\n;;;\n2;104K 50V;A2;Ceramic Disc\n")
+  drawers =
+    drawers_from("Count;Value;Drawer;Package\n3;4,7k 1%;A1;603\n;;;\n2;104K 50V;A2;Ceramic Disc\n")
   expect drawers.map(it => (it.part.kind, Int(it.part.amount), it.part.package))
     == [(:resistor, 4_700_000, :chip_0603), (:capacitor, 100_000_000, :disc)]
 }
@@ -38,7 +41,7 @@ test "an extra column is named wherever it stands, unless it has no heading and 
   var cells: List<Text> = ["A1", "1k 1%", "1", "0603"]
   headings.insert(at, heading)
   cells.insert(at, text)
-  unread = open("{headings.join(",")}\n{cells.join(",")}").unread_columns
+  unread = read("{headings.join(",")}\n{cells.join(",")}").unread_columns
   expect unread.size == if heading.is_blank() and text.is_blank() { 0 } else { 1 }
 }
 
@@ -47,7 +50,7 @@ test "a comma before three digits is refused in a voltage, and groups thousands 
   expect complaint("{header}H1;100u;20;1;small can;{each("6,300 V", "1,000 V")}")
     .starts_with("Line 2: Give a rated voltage")
   expect complaint("{header}H1;100u 6,300V;20;1;small can;").starts_with("Line 2: Give a value")
-  part = read("{header}A1;4,700;5;1;axial 1/4 W;6,30 V")[0].part
+  part = drawers_from("{header}A1;4,700;5;1;axial 1/4 W;6,30 V")[0].part
   expect part.amount == 4_700_000 and part.max_voltage == 6300
 }
 
@@ -95,7 +98,7 @@ test "a small m is that many milliohms or is refused, however it comes in" (
       rating = if markings.read(text, :resistor)?.tolerance is none { "5%" } else { "" }
       file =
         "drawer,kind,value,tolerance,count,package,voltage\nA1,{kind},{text},{rating},1,1206,50"
-      parts = (read(file) catch _ { [] }).map(it => (it.part.kind, some(it.part.amount)))
+      parts = (drawers_from(file) catch _ { [] }).map(it => (it.part.kind, some(it.part.amount)))
       expect parts == [(:resistor, expected)] or (parts == [] and (expected is none or kind == ""))
     }
   }
@@ -114,10 +117,10 @@ test "a likely bare figure is taken, and so is any with its unit, also from an e
   (tolerance, below, above) = each(("0.05%", 5, 5), ("1", 100, 100), ("+80/-20", 2000, 8000))
   (power, milliwatts) =
     each(("0.25", 250), ("1/4", 250), ("10", 10_000), ("100 mW", 100), ("25 W", 25_000))
-  drawers = read(rated(tolerance, power))
+  drawers = drawers_from(rated(tolerance, power))
   part = drawers[0].part
   expect part.tolerance.below == below and part.tolerance.above == above
-  expect part.max_power == milliwatts * 1000 and read(write(drawers)) == drawers
+  expect part.max_power == milliwatts * 1000 and drawers_from(write(drawers)) == drawers
 }
 
 fn file_with(row: Str) -> Text {
@@ -142,9 +145,9 @@ test "a blank kind is refused if the value and the package suit both, even as a 
 }
 
 test "a blank kind is a capacitor if only a capacitor has that package" {
-  can = read(file_with("S1,,1m5,20%,4,large can,16,"))[0].part
+  can = drawers_from(file_with("S1,,1m5,20%,4,large can,16,"))[0].part
   expect can.kind == :capacitor and can.amount == 1_500_000_000_000
-  film = read(file_with("S1,,104K100,,4,film box,,"))[0].part
+  film = drawers_from(file_with("S1,,104K100,,4,film box,,"))[0].part
   expect film.kind == :capacitor and film.amount == 100_000_000
   expect (film.tolerance.below, film.tolerance.above, film.max_voltage) == (1000, 1000, 100_000)
 }

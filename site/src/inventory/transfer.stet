@@ -47,7 +47,7 @@ action import_file(file: File) {
   }
 
   text = await Files.read_text(file) else return refuse("Save the file as CSV in UTF-8.")
-  offered = sheet.open(text) catch error { return refuse(error.message) }
+  offered = sheet.read(text) catch error { return refuse(error.message) }
   if offered.rows.is_empty() { return refuse("The file has no drawers in it.") }
   if not await question.ask(offered) { return }
   store.replace_all(offered.drawers(), "Replaced your drawers with the file's {offered.rows.size}.")

@@ -136,7 +136,7 @@ fn Rest.find(self, filled: Int, parts: Int, bound: Choice?, edit effort: Effort)
       choices.push(Choice { group, option: at })
 
       // The bound's place is worth double, so that the target can't be reached without it.
-      if bound is some(limit) and group == limit.group and at < limit.option {
+      if bound is some(it) and group == it.group and at < it.option {
         uses.push(Use { row: bound_row, amount: 1 })
         items.push(Item { tag: choices.size, worth: worth + place_worth, uses })
         choices.push(Choice { group, option: at })

@@ -6,15 +6,15 @@ import ../rules/hunt
 import ../rules/judge { Arrangement, Request }
 import ./allot { Option }
 
-const first_limit = 24
+const first_batch = 24
 
 // `known` has all that have fewer than `parts` parts, and then the first few that have that many.
-// `limit` is how many of those to ask for next.
+// `batch` is how many of those to ask for next.
 pub type Supply {
   pub readonly request: Request,
   pub readonly known: List<Arrangement> = [],
   parts: Int = 1,
-  limit: Int = first_limit,
+  batch: Int = first_batch,
 }
 
 pub fn Supply.new(request: Request) -> Supply { Supply { request } }
@@ -30,7 +30,7 @@ pub fn Supply.options(self) -> List<Option> {
 
 pub fn Supply.fetch_more(edit self, cabinet: Cabinet, edit effort: Effort) fails Exhausted {
   request = Request { ..@request, max_parts: @parts }
-  found = hunt.propose(request, cabinet, @limit, edit effort)
+  found = hunt.propose(request, cabinet, @batch, edit effort)
 
   // Of those that wire the same parts in different ways, only the first could be planned.
   var seen = Set.of(@known.map(drawers_of))
@@ -41,10 +41,10 @@ pub fn Supply.fetch_more(edit self, cabinet: Cabinet, edit effort: Effort) fails
     seen.add(drawers)
   }
 
-  (@parts, @limit) = if newest.size < @limit {
-    (@parts + 1, first_limit)
+  (@parts, @batch) = if newest.size < @batch {
+    (@parts + 1, first_batch)
   } else {
-    (@parts, @limit * 6)
+    (@parts, @batch * 6)
   }
 }
 

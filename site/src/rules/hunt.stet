@@ -19,17 +19,17 @@ const steps_to_reach = 40
 const steps_to_consider = 12
 const steps_to_judge = 1500
 
-// The best `limit` arrangements of one part, then of two, then of three.
+// The best `per_size` arrangements of one part, then of two, then of three.
 pub fn propose(
   request: Request,
   cabinet: Cabinet,
-  limit: Size,
+  per_size: Size,
   edit effort: Effort,
 ) -> List<Arrangement> fails Exhausted {
   effort.spend(steps_to_stock * cabinet.drawers.size)
   pool = usable_stock(request, cabinet)
   floor = least_bearable(pool, request.max_parts, request.voltage)
-  var hunt = Hunt { request, cabinet, limit, floor, pool }
+  var hunt = Hunt { request, cabinet, per_size, floor, pool }
   if not hunt.has_tight_part() { return [] }
 
   hunt.try_singles(edit effort)
@@ -79,7 +79,7 @@ data Ranked { rank: Rank, candidate: Candidate }
 type Hunt {
   request: read Request,
   cabinet: read Cabinet,
-  limit: Size,
+  per_size: Size,
   floor: F64,
   pool: List<Stock>,
   best: List<Ranked> = [],
@@ -187,7 +187,7 @@ fn Hunt.window(self, cutoff: F64) -> (F64, F64) {
 
 // The largest error that could still get on the list, which shrinks as the list fills.
 fn Hunt.cutoff(self) -> F64 {
-  if @best.size < @limit { return any_error }
+  if @best.size < @per_size { return any_error }
   last = @best.last() else return 0.0
   F64(last.rank.0 + 1) / 1e6
 }
@@ -200,10 +200,10 @@ fn Hunt.consider(edit self, candidate: Candidate, edit effort: Effort) {
 
   rank = @rank_of(candidate, error)
   place = @best.partition_point(other => other.rank < rank)
-  if place >= @limit or @has_spare_part(candidate, edit effort) { return }
+  if place >= @per_size or @has_spare_part(candidate, edit effort) { return }
   if not @passes(candidate, edit effort) { return }
   @best.insert(place, Ranked { rank, candidate })
-  @best.truncate(@limit)
+  @best.truncate(@per_size)
 }
 
 // Its worst-case distance from the wanted value, or none if it's outside the request on either

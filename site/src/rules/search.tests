@@ -10,8 +10,8 @@ import ./sketches { Sketch, drawer_for, request_for }
 import ./space { Space }
 import ./units { Allowance, Amount, BasisPoints, Kind, Microns }
 
-pub fn search(request: Request, cabinet: Cabinet, limit: Size) -> List<Match> {
-  unbounded(effort => search_within(request, cabinet, limit, edit effort))
+pub fn search(request: Request, cabinet: Cabinet, per_size: Size) -> List<Match> {
+  unbounded(effort => search_within(request, cabinet, per_size, edit effort))
 }
 
 fn stocked(parts: [(Part, Int)]) -> Cabinet {
