@@ -1,6 +1,7 @@
 import test_tabs { BrowserTab, css, open_tab, wait }
 import ./helpers {
-  choose_file, expect_tied_units, listed, open_list, open_with_drawers, open_with_few_parts,
+  choose_file, column, expect_tied_units, labels, listed, open_list, open_with_drawers,
+  open_with_few_parts, stock_of,
 }
 
 with test_tabs
@@ -13,6 +14,38 @@ test "the first screen makes 4k7 out of the sample drawers, which have run out o
   expect listed(tab).size == 11
   tab.click("Show fewer triples")
   expect listed(tab).size == 4
+}
+
+test "README.md's search goes as it says" {
+  tab = open_tab("/?wanted=&error=&volts=")
+  tab.type("Value or marking", "4k7")
+  expect tab.texts(css("#reading strong")) == ["4.7 kΩ"]
+  tab.type("Allowed error", "2")
+  tab.type("Voltage across it", "5")
+  expect listed(tab)[0] == "6.8 kΩ ∥ 15 kΩ"
+  expect tab.texts(css(".needs .drawer-tag"))[..2] == ["C5", "D1"]
+  expect tab.texts(css(".range"))[0] == "4.6321 kΩ to 4.7257 kΩ"
+  tab.click("Take 6.8 kΩ ∥ 15 kΩ")
+  expect stock_of(tab, ["C5", "D1"]) == ["1", "5"]
+  tab.click("Undo the last change")
+  expect stock_of(tab, ["C5", "D1"]) == ["2", "6"]
+}
+
+test "README.md's file imports as it says" {
+  tab = open_tab("/?show=drawers")
+  file = """
+    drawer,kind,value,tolerance,count,package,voltage
+    A1,resistor,4k7,5%,20,axial 1/4 W,
+    A2,resistor,10k,1%,50,0805,
+    B1,capacitor,100n,10%,12,ceramic disc,50 V
+    B2,capacitor,47 µF,20%,3,small can,16 V
+    """
+  choose_file(tab, file)
+  expect tab.texts(css("dialog p, dialog li"))
+    == ["48 drawers will go, and 4 will come from the file."]
+  tab.click("Replace my drawers")
+  expect labels(tab) == ["A1", "A2", "B1", "B2"] and column(tab, 7) == ["20", "50", "12", "3"]
+  expect tab.texts(css(".contents strong")) == ["4.7 kΩ", "10 kΩ", "100 nF", "47 µF"]
 }
 
 test "every way of writing a value gives the same shortlist" {
